@@ -1,11 +1,4 @@
-import tzdata
-
-fn berlin() -> Zone {
-  tzdata.load("Europe/Berlin") else panic("Berlin is in the database")
-}
-
-fn wall_of(text: Str) -> LocalTime { (Stamp.parse(text) else panic("a bad stamp")).wall() }
-fn utc(text: Str) -> Moment { instant(Zone.new_utc(), wall_of(text)) }
+import ./samples { berlin, utc, wall_of }
 
 test "the three forms of a stamp" {
   date = Date { year: 2027, month: 1, day: 31 }
