@@ -5,6 +5,7 @@
 import time { Date, DayNumber, TimeOfDay }
 import zone { LocalTime }
 import ./rule { NthWeekday, Rule, Weekday }
+import ./times { is_after }
 
 // A rule and the start of its series. Here the rule has all the parts that the start implies.
 pub type Pattern { pub readonly rule: Rule, pub readonly first: LocalTime }
@@ -120,6 +121,103 @@ fn start_of_week(week: Int, week_start: Weekday) -> Int {
 // calendar repeating every 400 years.
 fn start_of_month(year: Int, month: time.Month) -> Int {
   Date { year: year.floor_mod(400), month, day: 1 }.day_number() + year.floor_div(400) * 146_097
+}
+
+// The starts that the rule gives in one cycle. They're worked out on demand, because a year can
+// have millions.
+type Cycle {
+  days: List<Date>,
+  times_per_day: Int,
+  // With BYSETPOS, the indexes that it picks from all the times of all the days, in order.
+  picks: List<Int>?,
+}
+
+fn Cycle.size(self) -> Int { @picks?.size else @days.size * @times_per_day }
+
+fn Pattern.start_in(self, cycle: Cycle, at: Int) -> LocalTime {
+  index = if cycle.picks is some(picks) { picks[at] } else { at }
+  LocalTime {
+    date: cycle.days[index / cycle.times_per_day],
+    time: @time_of_day(index % cycle.times_per_day),
+  }
+}
+
+fn Pattern.time_of_day(self, index: Int) -> TimeOfDay {
+  minute_index = index / @rule.seconds.size
+  TimeOfDay.of(
+    @rule.hours[minute_index / @rule.minutes.size],
+    @rule.minutes[minute_index % @rule.minutes.size],
+    @rule.seconds[index % @rule.seconds.size],
+  ) else panic("a rule's times are checked as it's read")
+}
+
+fn Pattern.cycle(self, number: Int) -> Cycle {
+  days = if @is_on_interval(number) { @matching_days(number) } else { List<Date>() }
+  times_per_day = @rule.hours.size * @rule.minutes.size * @rule.seconds.size
+  if @rule.positions.is_empty() { return Cycle { days, times_per_day, picks: none } }
+
+  size = days.size * times_per_day
+  var picks = @rule.positions
+    .map(position => if position > 0 { position - 1 } else { size + position })
+    .filter(index => 0 <= index < size)
+  picks.sort()
+  picks.dedup()
+  Cycle { days, times_per_day, picks }
+}
+
+fn Pattern.matching_days(self, cycle: Int) -> List<Date> {
+  var days = List<Date>(), next = @cycle_start(cycle)
+  end = @cycle_start(cycle + 1)
+  while next < end {
+    day = DayNumber.of(next)
+    next += 1
+    date = Date.from_day_number(day else continue)
+    match @mismatch(date) {
+      none => days.push(date)
+      some(:month) => next += month_size(date) - date.day  // The rest of it can't match either.
+      some(_) => {}
+    }
+  }
+
+  days
+}
+
+// Lists the starts after the series' first, on the dates from `from` to `to`, in order. It carries
+// on past COUNT and UNTIL, so that the caller can say what those cut off.
+pub fn Pattern.starts(self, from: Date, to: Date) -> List<LocalTime> {
+  var starts = List<LocalTime>()
+  for number in max(@cycle_of(from), @cycle_of(@first.date))..=@cycle_of(to) {
+    cycle = @cycle(number)
+    for at in 0..cycle.size() {
+      start = @start_in(cycle, at)
+      if is_after(start, @first) and from <= start.date <= to { starts.push(start) }
+    }
+  }
+
+  starts
+}
+
+// Returns the start that uses up COUNT. Returns none if there's no COUNT, or if some of it is left
+// after the cycle that has the date `horizon`.
+pub fn Pattern.last_counted(self, horizon: Date) -> LocalTime? {
+  var left = (try @rule.count) - 1  // The first start counts, even if the rule doesn't give it.
+  if left == 0 { return @first }
+
+  first_number = @cycle_of(@first.date)
+  for number in first_number..=@cycle_of(horizon) {
+    cycle = @cycle(number)
+    var at = 0
+    while number == first_number
+        and at < cycle.size()
+        and not is_after(@start_in(cycle, at), @first) {
+      at += 1
+    }
+
+    if left <= cycle.size() - at { return @start_in(cycle, at + left - 1) }
+    left -= cycle.size() - at
+  }
+
+  none
 }
 
 // A plain monthly series falls on its own day of every month that has that day, and on no other. So

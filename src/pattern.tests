@@ -28,3 +28,59 @@ test "weeks that start on Monday are ISO 8601's" (date: Date) {
   text = "YEARLY;BYDAY=MO,TU,WE,TH,FR,SA,SU;BYWEEKNO={date.iso_week().1}"
   expect why("20270104", text, date.text().replace("-", "")) is none
 }
+
+// Lists the dates after the first, up to `to`, as MMDD.
+fn dates(first: Str, text: Str, to: Str) -> Text {
+  pattern_of(first, text)
+    .starts(date_of(first), date_of(to))
+    .map(start => "{start.date.month.zero_pad(2)}{start.date.day.zero_pad(2)}")
+    .join(" ")
+}
+
+test "a date that doesn't exist is skipped, and doesn't use up the count" {
+  expect dates("20270131", "MONTHLY", "20271231") == "0331 0531 0731 0831 1031 1231"
+  expect pattern_of("20270131", "MONTHLY;COUNT=3").last_counted(date_of("20991231"))
+    == wall_of("20270531")
+  expect pattern_of("20960229", "YEARLY;COUNT=2").last_counted(date_of("21991231"))
+    == wall_of("21040229")
+}
+
+test "the first start uses one of the count, even if the rule doesn't give it" {
+  horizon = date_of("20271231")
+  expect pattern_of("20270104", "WEEKLY;BYDAY=TU;COUNT=2").last_counted(horizon)
+    == wall_of("20270105")
+  expect pattern_of("20270104", "WEEKLY;BYDAY=TU;COUNT=1").last_counted(horizon)
+    == wall_of("20270104")
+  expect pattern_of("20270104", "WEEKLY;COUNT=99").last_counted(horizon) is none
+}
+
+test "examples from RFC 5545, 3.8.5.3" {
+  expect dates("19970902", "DAILY;INTERVAL=10", "19971012") == "0912 0922 1002 1012"
+  expect dates("19970805", "WEEKLY;INTERVAL=2;BYDAY=TU,SU;WKST=MO", "19970831") == "0810 0819 0824"
+  expect dates("19970805", "WEEKLY;INTERVAL=2;BYDAY=TU,SU;WKST=SU", "19970831") == "0817 0819 0831"
+  expect dates("19970907", "MONTHLY;INTERVAL=2;BYDAY=1SU,-1SU", "19980131")
+    == "0928 1102 1130 0104 0125"
+  expect dates("19970928", "MONTHLY;BYMONTHDAY=-3", "19980228") == "1029 1128 1229 0129 0226"
+  expect dates("19970902", "MONTHLY;BYDAY=FR;BYMONTHDAY=13", "19991231") == "0213 0313 1113 0813"
+  expect dates("19970929", "MONTHLY;BYDAY=MO,TU,WE,TH,FR;BYSETPOS=-2", "19971231")
+    == "1030 1127 1230"
+  expect dates("19970101", "YEARLY;INTERVAL=3;BYYEARDAY=1,100", "20001231") == "0410 0101 0409"
+  expect dates("19970519", "YEARLY;BYDAY=20MO", "19991231") == "0518 0517"
+  expect dates("19970512", "YEARLY;BYWEEKNO=20;BYDAY=MO", "19991231") == "0511 0517"
+}
+
+test "a numbered week belongs to its own year, even where it starts in the one before" {
+  expect dates("20241230", "YEARLY;INTERVAL=2;BYWEEKNO=1", "20311231") == "0104 0101 1230"
+}
+
+test "BYSETPOS picks among a day's times too, and picks each once" {
+  pattern = pattern_of("20270104T090000", "DAILY;BYHOUR=9,17;BYMINUTE=0,30;BYSETPOS=2,-1,4,5")
+  expect pattern.starts(date_of("20270105"), date_of("20270105"))
+    == [wall_of("20270105T093000"), wall_of("20270105T173000")]
+}
+
+test "a series may reach either end of the calendar" {
+  expect dates("00000101", "WEEKLY;BYDAY=FR,SU", "00000107") == "0102 0107"
+  expect dates("00000101", "YEARLY;BYWEEKNO=-1;BYDAY=SU", "00000131") == "0102"
+  expect dates("99991224", "WEEKLY;BYDAY=FR,SA", "99991231") == "1225 1231"
+}

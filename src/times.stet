@@ -38,6 +38,8 @@ pub fn Stamp.wall(self) -> LocalTime {
   }
 }
 
+pub fn is_after(a: LocalTime, b: LocalTime) -> Bool { (a.date, a.time) > (b.date, b.time) }
+
 // Finds the instant for a local time as RFC 5545, 3.3.5 does. If the clocks show it twice, it's the
 // first. If they skip it, it's read with the offset from before the jump.
 pub fn instant(home: Zone, wall: LocalTime) -> Moment {
