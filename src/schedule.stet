@@ -1,0 +1,68 @@
+// When a series is planned to happen, before any date is excluded or any occurrence is edited.
+import time { Date }
+import zone { LocalTime, Zone }
+import ./pattern { Pattern }
+import ./times { Length, Span, Stamp, instant, is_after }
+
+pub data Schedule {
+  home: Frozen<Zone>,  // The zone whose clocks the series follows.
+  first: LocalTime,
+  length: Length = Length {},
+  patterns: List<Pattern> = [],
+  extras: List<Span> = [],  // From RDATE.
+}
+
+// How a rule has ended. `count` holds the start that used it up.
+pub type Ending = count(LocalTime) | until(Stamp)
+
+// A start that fits a rule. It only happens if the rule hasn't ended by then.
+pub data Candidate { start: LocalTime, ending: Ending? }
+
+pub fn Schedule.candidates(self, pattern: Pattern, from: Date, to: Date) -> List<Candidate> {
+  last_counted = pattern.last_counted(to)
+  pattern.starts(from, to).map(start => {
+    Candidate { start, ending: @ending_before(start, last_counted, pattern.rule.until) }
+  })
+}
+
+pub fn Schedule.ending_before(
+  self,
+  start: LocalTime,
+  last_counted: LocalTime?,
+  until: Stamp?,
+) -> Ending? {
+  if last_counted is some(last) and is_after(start, last) { return :count(last) }
+
+  limit = try until
+  is_past = match limit {
+    :date(date) => start.date > date
+    :local(wall) => is_after(start, wall)
+    :utc(wall) => instant(@home.value, start) > wall.date.at(wall.time)
+  }
+
+  if is_past { :until(limit) } else { none }
+}
+
+// Returns a range of dates that has every local date of the span, in any zone.
+pub fn dates_around(span: Span) -> (Date, Date) {
+  (time.date(span.start - 24h), time.date(span.end + 24h))
+}
+
+// Lists the planned spans that are in the period, in order. A start that's given twice is listed
+// once, with its RDATE's length if it has one.
+pub fn Schedule.spans(self, period: Span) -> List<Span> {
+  earliest = period.start - 24h * @length.days - @length.exact
+  (from, to) = dates_around(Span { start: earliest, end: period.end })
+
+  var spans = copy @extras
+  spans.push(@length.from(@home.value, @first))
+  for pattern in @patterns {
+    for candidate in @candidates(pattern, from, to) {
+      if candidate.ending is none { spans.push(@length.from(@home.value, candidate.start)) }
+    }
+  }
+
+  spans.sort_by(span => span.start)
+  spans.dedup_by(span => span.start)
+  spans.filter(span => span.is_in(period))
+}
