@@ -29,6 +29,9 @@ pub fn Property.parameter(self, name: Str) -> Str? {
   none
 }
 
+// Splits a list of dates or times at its commas.
+pub fn Property.values(self) -> List<Str> { @value.split(',').filter(text => not text.is_blank()) }
+
 pub fn Property.problem(self, message: Str) -> Problem {
   Problem { line: @line, message: "{@name}: {message}" }
 }

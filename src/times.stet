@@ -21,7 +21,8 @@ pub fn Stamp.parse(text: Str) -> Stamp? {
   :local(LocalTime { date, time: try parse_clock(clock) })
 }
 
-fn parse_clock(text: Str) -> TimeOfDay? {
+// Reads HHMMSS.
+pub fn parse_clock(text: Str) -> TimeOfDay? {
   digits = try read_digits(text, 6)
   TimeOfDay.of(digits / 10_000, digits / 100 % 100, digits % 100)
 }
