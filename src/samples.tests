@@ -13,3 +13,9 @@ pub fn wall_of(text: Str) -> LocalTime { (Stamp.parse(text) else panic("a bad st
 pub fn date_of(text: Str) -> Date { wall_of(text).date }
 
 pub fn utc(text: Str) -> Moment { date_of(text).at(wall_of(text).time) }
+
+// Builds a calendar file. Each event is its lines, with " | " between them.
+pub fn ics(events: [Str]) -> Text {
+  body = events.map(event => "BEGIN:VEVENT | {event} | END:VEVENT | ").join("")
+  "BEGIN:VCALENDAR | {body}END:VCALENDAR | ".replace(" | ", "\r\n")
+}

@@ -1,0 +1,175 @@
+// Reads one VEVENT, as the master of a series or as an edit to one of its occurrences.
+import time
+import zone { LocalTime, Zone }
+import ./ical { Component, Property }
+import ./pattern { Pattern }
+import ./rule { Rule }
+import ./schedule { Schedule }
+import ./series { Details, Edit, Master }
+import ./times { Length, Span, one_day }
+import ./zones { ZonedTime, Zones, read_rule }
+
+// `viewer` is the agenda's zone, which is used for all-day events and for times that name no zone.
+pub data EventReader { zones: Zones, viewer: Frozen<Zone> }
+
+pub const untitled: Str = "(no title)"
+
+pub fn EventReader.read_master(edit self, event: Component) -> Master {
+  if event.all("EXRULE").first() is some(property) { fail property.problem("it isn't supported") }
+
+  start = @read_time(event.required("DTSTART"), @viewer)
+  length = @read_length(event, start) else default_length(start)
+  var master = Master {
+    details: read_details(event, start, untitled, is_usually_busy: not start.is_date),
+    schedule: Schedule { home: start.home, first: start.wall, length },
+  }
+
+  for property in event.properties {
+    match property.name {
+      "RRULE" => master.schedule.patterns.push_unique(read_pattern(property, start))
+      "RDATE" => for text in property.values() {
+        master.schedule.extras.push(@read_extra(property, text, start, length))
+      }
+      "EXDATE" => for text in property.values() {
+        exclude(edit master, @zones.read_time(property, text, start.home))
+      }
+      else => {}
+    }
+  }
+
+  master
+}
+
+// Returns the start that the edit replaces, and the edit. If it doesn't give a title, a length or
+// whether it's busy, it has its master's.
+pub fn EventReader.read_edit(edit self, event: Component, master: Master?) -> (Moment, Edit) {
+  id = event.required("RECURRENCE-ID")
+  if id.parameter("RANGE") is some(range) { fail id.problem("RANGE={range} isn't supported") }
+
+  home = master?.schedule.home else @viewer
+  named = @read_time(id, home)
+  original = if master is some(known) { as_start_of(first_start(known), named) } else { named }
+  start = if event.single("DTSTART") is some(given) { @read_time(given, @viewer) } else { original }
+
+  var usual_length = default_length(start), is_usually_busy = not start.is_date
+  if master is some(known) and known.details.is_all_day == start.is_date {
+    usual_length = known.schedule.length
+    is_usually_busy = known.details.is_busy
+  }
+
+  length = @read_length(event, start) else usual_length
+  details = read_details(event, start, master?.details.title else untitled, is_usually_busy)
+  (original.moment(), Edit { details, span: length.from(start.home.value, start.wall) })
+}
+
+fn EventReader.read_time(edit self, property: Property, floating: Frozen<Zone>) -> ZonedTime {
+  @zones.read_time(property, property.value, floating)
+}
+
+fn read_details(
+  event: Component,
+  start: ZonedTime,
+  usual_title: Str,
+  is_usually_busy: Bool,
+) -> Details {
+  Details {
+    title: event.text_of("SUMMARY") else usual_title,
+    location: event.text_of("LOCATION"),
+    is_all_day: start.is_date,
+    is_busy: event.text_of("TRANSP").map(text => not text.equals_no_case_ascii("TRANSPARENT"))
+      else is_usually_busy,
+    is_canceled: event.text_of("STATUS") is some(status)
+      and status.equals_no_case_ascii("CANCELLED"),
+  }
+}
+
+fn read_pattern(property: Property, start: ZonedTime) -> Pattern {
+  var rule = read_rule(property)
+
+  // RFC 5545 says to ignore an all-day rule's times.
+  if start.is_date { rule = Rule { ..rule, hours: [], minutes: [], seconds: [] } }
+  Pattern.new(rule, start.wall)
+}
+
+fn default_length(start: ZonedTime) -> Length {
+  if start.is_date { one_day } else { Length {} }
+}
+
+// Returns none if the event doesn't say. An all-day event takes up one or more whole days.
+fn EventReader.read_length(edit self, event: Component, start: ZonedTime) -> Length? {
+  if event.single("DTEND") is some(end) {
+    return length_between(end, start, @read_time(end, start.home))
+  }
+
+  duration = try event.single("DURATION")
+  length = read_duration(duration, duration.value)
+  if not start.is_date { return length }
+
+  days = max(length.days + length.exact.seconds().ceil_div(86_400), 1)
+  Length { days: times.Days.of(days) else fail duration.problem("it's too long") }
+}
+
+fn read_duration(property: Property, text: Str) -> Length {
+  Length.parse(text) else fail property.problem("\"{text}\" isn't a length that an event can have")
+}
+
+fn length_between(property: Property, start: ZonedTime, end: ZonedTime) -> Length {
+  if start.is_date != end.is_date {
+    fail property.problem("the start and the end have to be both dates or both times")
+  }
+
+  days = time.days_between(start.wall.date, end.wall.date)
+  if start.is_date and days >= 0 { return Length { days: max(days, 1) } }
+
+  var exact = end.moment() - start.moment()
+
+  // A start that the clocks skip is put off, perhaps past its end, as with 02:30 to 03:00.
+  if exact <= 0s and start.home.value.to_moment(start.wall) is :skipped(earlier, _) {
+    exact = end.moment() - earlier
+  }
+
+  if exact < 0s { fail property.problem("the end is before the start") }
+  Length { exact }
+}
+
+// Reads one value of an RDATE, which is a start, START/END or START/DURATION.
+fn EventReader.read_extra(
+  edit self,
+  property: Property,
+  text: Str,
+  first: ZonedTime,
+  usual: Length,
+) -> Span {
+  (start_text, rest) = text.cut('/')
+  start = as_start_of(first, @zones.read_time(property, start_text, first.home))
+  length = match rest {
+    none => usual
+    some(end) if end.upper_ascii().contains("P") => read_duration(property, end)
+    some(end) => length_between(property, start, @zones.read_time(property, end, first.home))
+  }
+
+  length.from(start.home.value, start.wall)
+}
+
+fn exclude(edit master: Master, named: ZonedTime) {
+  if named.is_date and not master.details.is_all_day {
+    master.excluded_days.push(Span.of_dates(named.home.value, named.wall.date, named.wall.date))
+  } else {
+    master.excluded_starts.add(as_start_of(first_start(master), named).moment())
+  }
+}
+
+fn first_start(master: Master) -> ZonedTime {
+  ZonedTime {
+    wall: master.schedule.first,
+    home: master.schedule.home,
+    is_date: master.details.is_all_day,
+  }
+}
+
+// Exporters name an all-day occurrence by a time, and a timed one by its date. Either way, they
+// mean the series' usual start on the date that they wrote.
+fn as_start_of(first: ZonedTime, named: ZonedTime) -> ZonedTime {
+  if not first.is_date and not named.is_date { return named }
+  ZonedTime { ..first, wall: LocalTime { date: named.wall.date, time: first.wall.time } }
+}

@@ -1,0 +1,95 @@
+import ./samples { berlin, ics, utc }
+
+fn reader_and_event(lines: Str) -> (EventReader, Component) {
+  calendar = ical.parse(ics([lines]))[0]
+  (EventReader { zones: Zones.new(calendar), viewer: Frozen.of(berlin()) }, calendar.children[0])
+}
+
+fn master_of(lines: Str) -> Master {
+  var (reader, event) = reader_and_event(lines)
+  reader.read_master(event)
+}
+
+fn edit_of(lines: Str, master: Master?) -> (Moment, Edit) {
+  var (reader, event) = reader_and_event(lines)
+  reader.read_edit(event, master)
+}
+
+const in_new_york = "DTSTART;TZID=America/New_York:20270201T200000"
+const all_day = "DTSTART;VALUE=DATE:20270201"
+
+test "an event's length" {
+  (lines, length) = each(
+    ("{in_new_york}", Length {}),
+    ("{in_new_york} | DTEND:20270202T023000Z", Length { exact: 90m }),
+    ("{in_new_york} | DURATION:P1DT1H", Length { days: 1, exact: 1h }),
+    ("{all_day}", one_day),
+    ("{all_day} | DTEND:20270201", one_day),
+    ("{all_day} | DTEND:20270204", Length { days: 3 }),
+    ("{all_day} | DURATION:PT48H", Length { days: 2 }),
+  )
+  expect master_of(lines).schedule.length == length
+}
+
+test "an event keeps its length if the clocks skip its start" {
+  expect master_of("DTSTART:20270328T023000 | DTEND:20270328T030000").schedule.length.exact == 30m
+}
+
+test "each way to write an excluded date" {
+  exdate = each(
+    ";TZID=America/New_York:20270208T200000",
+    ":20270209T010000Z",
+    ":20270208T200000",
+    ";VALUE=DATE:20270101,20270208",
+  )
+  master = master_of("{in_new_york} | EXDATE{exdate}")
+  expect master.excludes(utc("20270209T010000"))
+  expect not master.excludes(utc("20270208T010000")) and not master.excludes(utc("20270210T010000"))
+}
+
+test "a time names an all-day occurrence by its date" {
+  master = master_of("{all_day} | EXDATE;TZID=Asia/Tokyo:20270208T000000")
+  expect master.excludes(utc("20270207T230000"))
+  expect edit_of("RECURRENCE-ID:20270208T000000Z", master).0 == utc("20270207T230000")
+}
+
+test "an extra date may have a length of its own" {
+  value = each("20270302T010000Z/PT2H", "20270301T200000/20270302T030000Z")
+  expect master_of("{in_new_york} | RDATE;VALUE=PERIOD:{value}").schedule.extras
+    == [Span { start: utc("20270302T010000"), end: utc("20270302T030000") }]
+}
+
+test "timed events are busy and all-day ones are free, unless they say otherwise" {
+  expect master_of(each("{in_new_york}", "{all_day} | TRANSP:OPAQUE")).details.is_busy
+  expect not master_of(each("{in_new_york} | TRANSP:TRANSPARENT", "{all_day}")).details.is_busy
+}
+
+test "an edit has its master's title and length unless it gives its own" {
+  master = master_of("{in_new_york} | DURATION:PT1H | SUMMARY:Sync")
+  (original, change) = edit_of("RECURRENCE-ID:20270208 | DTSTART:20270210T120000Z", master)
+  expect original == utc("20270209T010000")
+  expect (change.details.title, change.span.end) == ("Sync", utc("20270210T130000"))
+
+  (_, longer) = edit_of("RECURRENCE-ID:20270208 | DTSTART:20270210 | SUMMARY:Offsite", master)
+  expect longer.details == Details { title: "Offsite", is_all_day: true, is_busy: false }
+  expect longer.span.end == utc("20270210T230000")
+}
+
+test "an event that can't be placed is refused" {
+  expect master_of("SUMMARY:No start") fails ical.Problem { line: 2, .. }
+  bad = each(
+    "DTEND:20270101T000000Z",
+    "DTEND:20270301",
+    "DURATION:-PT1H",
+    "EXDATE:20270230",
+    "RDATE:x/y",
+    "RRULE:FREQ=HOURLY",
+    "EXRULE:FREQ=DAILY",
+    "DTSTART:20270101",
+  )
+  expect master_of("{in_new_york} | {bad}") fails ical.Problem { line: 4, .. }
+  expect edit_of("RECURRENCE-ID;RANGE=THISANDFUTURE:20270208", none) fails ical.Problem {
+    line: 3,
+    ..,
+  }
+}
