@@ -1,0 +1,113 @@
+// Gathers a file's events into series, and keeps a list of those that can't be read.
+import zone { Zone }
+import ./events { EventReader, untitled }
+import ./ical { Component, Problem }
+import ./series { Edit, Series }
+import ./zones { Zones }
+
+pub data Calendar {
+  viewer: Frozen<Zone>,  // The zone that the agenda is shown in.
+  series: List<Series> = [],
+  unreadable: List<Unreadable> = [],
+}
+
+// A series that's left out. All of it goes, since without one of its edits, the rest would show a
+// meeting at a time that it has moved from.
+pub data Unreadable { uid: Text, title: Text, problem: Problem }
+
+// A VEVENT, and the index of the VCALENDAR whose zones it uses.
+data Entry { event: Component, source: Int }
+
+// Fails only if the file as a whole isn't iCalendar.
+pub fn Calendar.parse(input: [u8], viewer: Frozen<Zone>) -> Calendar {
+  var readers = List<EventReader>(), groups = Map<(Text, Int), List<Entry>>()
+  var sources = ical.parse(input)
+  for source, component in take sources {
+    readers.push(EventReader { zones: Zones.new(component), viewer })
+    for event in take component.children {
+      if event.name == "VEVENT" {
+        groups.get_or_insert(series_key(event), []).push(Entry { event, source })
+      }
+    }
+  }
+
+  var calendar = Calendar { viewer }
+  for (uid, _), entries in groups {
+    series = read_series(uid, entries, edit readers) catch problem {
+      title = entries.filter_map(entry => entry.event.text_of("SUMMARY")).first() else untitled
+      calendar.unreadable.push(Unreadable { uid, title, problem })
+      continue
+    }
+
+    calendar.series.push(series)
+  }
+
+  calendar
+}
+
+// Events with no UID are told apart by their lines.
+fn series_key(event: Component) -> (Text, Int) {
+  if event.text_of("UID") is some(uid) { (uid, 0) } else { ("", event.line) }
+}
+
+fn read_series(uid: Str, entries: [Entry], edit readers: List<EventReader>) -> Series {
+  var series = Series { uid }
+  masters = entries.filter(entry => not is_edit(entry.event))
+  if not masters.is_empty() {
+    entry = latest(masters)
+    series.master = readers[entry.source].read_master(entry.event)
+  }
+
+  var versions = Map<Moment, List<Entry>>()
+  for entry in entries {
+    if not is_edit(entry.event) { continue }
+    (original, _) = readers[entry.source].read_edit(entry.event, series.master)
+    versions.get_or_insert(original, []).push(entry)
+  }
+
+  for original, choices in versions {
+    entry = latest(choices)
+    series.edits[original] = readers[entry.source].read_edit(entry.event, series.master).1
+  }
+
+  series
+}
+
+fn is_edit(event: Component) -> Bool { not event.all("RECURRENCE-ID").is_empty() }
+
+// Chooses among versions of one entry. It fails if the latest ones disagree about what happens.
+fn latest(versions: [Entry]) -> Entry {
+  for version in versions { version.event.check_undamaged() }
+
+  chosen = versions.max_by(version => revision(version.event)) else panic("there's a version")
+  newest = revision(chosen.event)
+  for other in versions {
+    if other.event.line != chosen.event.line
+        and revision(other.event) == newest
+        and timing(other.event) != timing(chosen.event) {
+      fail Problem {
+        line: other.event.line,
+        message: "this event has the UID and revision of the one on line {chosen.event.line}, but differs",
+      }
+    }
+  }
+
+  chosen
+}
+
+// Stamps are in UTC, so they sort as text. One that's missing counts as the oldest.
+fn revision(event: Component) -> (Int, Text) {
+  sequence = (event.text_of("SEQUENCE") else "").to_int() else 0
+  (sequence, event.text_of("LAST-MODIFIED") else event.text_of("DTSTAMP") else "")
+}
+
+const timing_names: [Str; 7] = [
+  "DTSTART", "DTEND", "DURATION", "RRULE", "RDATE", "EXDATE", "STATUS",
+]
+
+fn timing(event: Component) -> List<Text> {
+  event.properties
+    .filter(property => timing_names.has(property.name))
+    .map(property => "{property.name};{property.parameter("TZID") else ""}:{property.value}")
+    .sorted()
+}

@@ -1,0 +1,48 @@
+import ./samples { berlin, ics, utc }
+import ./times
+
+fn calendar_of(entries: [Str]) -> Calendar { Calendar.parse(ics(entries), Frozen.of(berlin())) }
+
+fn Calendar.starts(self) -> Text {
+  @series
+    .flat_map(series => series.occurrences(times.Span {
+      start: utc("20270101"),
+      end: utc("20280101"),
+    }))
+    .map(found => zone.format("%m%d", found.span.start))
+    .sorted()
+    .join(" ")
+}
+
+const weekly = "UID:a | SUMMARY:Sync | DTSTART:20270201T090000Z | RRULE:FREQ=WEEKLY;COUNT=2"
+const moved = "UID:a | RECURRENCE-ID:20270208T090000Z | DTSTART:20270209T090000Z"
+
+test "an edit finds its master, whichever comes first, and copies count once" {
+  expect calendar_of([weekly, moved]).starts() == "0201 0209"
+  expect calendar_of([moved, weekly, moved, weekly]).starts() == "0201 0209"
+}
+
+test "an occurrence that was moved twice is at its latest time, however its start is written" {
+  newer = each("SEQUENCE:1", "DTSTAMP:20270101T000000Z")
+  again =
+    "UID:a | RECURRENCE-ID;TZID=Asia/Tokyo:20270208T180000 | DTSTART:20270210T090000Z | {newer}"
+  expect calendar_of([weekly, moved, again]).starts() == "0201 0210"
+  expect calendar_of([weekly, again, moved]).starts() == "0201 0210"
+}
+
+test "events with no UID are separate" {
+  expect calendar_of(["DTSTART:20270201T090000Z", "DTSTART:20270202T090000Z"]).starts()
+    == "0201 0202"
+}
+
+test "a series with a bad entry is reported and left out, and the others stay" {
+  bad = each("{moved} | DTEND:soon", "{moved} | oops", "UID:a | DTSTART:20270601T090000Z")
+  calendar = calendar_of([weekly, bad, "UID:b | DTSTART:20270301T090000Z"])
+  expect calendar.starts() == "0301"
+  expect calendar.unreadable.map(left_out => left_out.title) == ["Sync"]
+}
+
+test "an alarm's properties aren't the event's" {
+  alarm = "BEGIN:VALARM | SUMMARY:Ring | DURATION:-PT5M | END:VALARM"
+  expect calendar_of(["{alarm} | {weekly}"]).series[0].master?.details.title == "Sync"
+}
