@@ -1,0 +1,47 @@
+// Lists what a calendar holds in a period, day by day.
+import time { Date }
+import zone { Zone }
+import ./calendar { Calendar }
+import ./series { Occurrence }
+import ./times { Span }
+import ./wording { add_line, date_text, hours_text, remarks, zone_name }
+
+const hours_width = "09:00-09:30".size
+
+// Lists every series' occurrences in the period, in the agenda's order.
+pub fn occurrences(calendar: Calendar, period: Span) -> List<Occurrence> {
+  var found = calendar.series.flat_map(series => series.occurrences(period))
+  found.sort_by(
+    item => (item.span.start, not item.details.is_all_day, item.span.end, item.details.title[..])
+  )
+  found
+}
+
+// Each occurrence is listed once, under the date that it starts on, even if that's before `from`.
+pub fn render(calendar: Calendar, from: Date, to: Date) -> Text {
+  viewer = calendar.viewer.value
+  found = occurrences(calendar, Span.of_dates(viewer, from, to))
+
+  var output = "", heading: Date? = none
+  add_line(edit output, "Agenda for {from} to {to} ({zone_name(viewer)})")
+  for occurrence in found {
+    date = viewer.to_local(occurrence.span.start).date
+    if heading != date { output.add("\n{date_text(date)}\n") }
+    heading = date
+    add_line(edit output, "  {describe(viewer, occurrence)}")
+  }
+
+  output.add("\n{found.size.with_noun("event", "events")}.\n")
+  if not calendar.unreadable.is_empty() {
+    count = calendar.unreadable.size.with_noun("entry", "entries")
+    add_line(edit output, "This agenda may be incomplete: {count} couldn't be read.")
+  }
+
+  output
+}
+
+fn describe(viewer: Zone, occurrence: Occurrence) -> Text {
+  hours = hours_text(viewer, occurrence).pad_end(hours_width)
+  place = if occurrence.details.location is some(location) { " @ {location}" } else { "" }
+  "{hours}  {occurrence.details.title}{place}{remarks(viewer, occurrence)}"
+}

@@ -1,0 +1,62 @@
+// How dates, times and occurrences are written for people.
+import printf
+import time { Date }
+import zone { Zone }
+import ./series { Occurrence }
+import ./times { Span }
+
+// Adds a line to the output. Calendars come from other people, so control characters are replaced.
+pub fn add_line(edit output: Text, line: Str) {
+  output.add("{printf.replace_control_chars(line)}\n")
+}
+
+pub fn zone_name(home: Zone) -> Str { home.name() else "local time" }
+
+pub fn date_text(date: Date) -> Text { zone.format("%a %F", date.start_of_day()) }
+
+pub fn clock_text(viewer: Zone, moment: Moment) -> Text {
+  viewer.format(if viewer.to_local(moment).time.second == 0 { "%H:%M" } else { "%T" }, moment)
+}
+
+pub fn start_text(viewer: Zone, start: Moment, is_all_day: Bool) -> Text {
+  date = date_text(viewer.to_local(start).date)
+  if is_all_day { date } else { "{date} {clock_text(viewer, start)}" }
+}
+
+// A span that ends at midnight doesn't reach the next day.
+pub fn last_date(viewer: Zone, span: Span) -> Date {
+  viewer.to_local(if span.end > span.start { span.end - 1s } else { span.start }).date
+}
+
+pub fn hours_text(viewer: Zone, occurrence: Occurrence) -> Text {
+  if occurrence.details.is_all_day { return "all day" }
+
+  span = occurrence.span
+  start = clock_text(viewer, span.start)
+  if span.end == span.start { start } else { "{start}-{clock_text(viewer, span.end)}" }
+}
+
+// What a reader should know besides the hours and the title, as " (…)", or "" if there's nothing.
+pub fn remarks(viewer: Zone, occurrence: Occurrence) -> Text {
+  var notes = List<Text>()
+  span = occurrence.span
+  is_all_day = occurrence.details.is_all_day
+  last = last_date(viewer, span)
+  if last > viewer.to_local(span.start).date {
+    notes.push(
+      if is_all_day {
+        "through {date_text(last)}"
+      } else {
+        "ends {date_text(viewer.to_local(span.end).date)}"
+      }
+    )
+  }
+
+  if occurrence.original != span.start {
+    notes.push("moved from {start_text(viewer, occurrence.original, is_all_day)}")
+  } else if occurrence.is_edited {
+    notes.push("edited")
+  }
+
+  if notes.is_empty() { "" } else { " ({notes.join("; ")})" }
+}
