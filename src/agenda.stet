@@ -2,9 +2,10 @@
 import time { Date }
 import zone { Zone }
 import ./calendar { Calendar }
+import ./clashes
 import ./series { Occurrence }
 import ./times { Span }
-import ./wording { add_line, date_text, hours_text, remarks, zone_name }
+import ./wording { add_line, clash_text, date_text, hours_text, remarks, zone_name }
 
 const hours_width = "09:00-09:30".size
 
@@ -21,17 +22,25 @@ pub fn occurrences(calendar: Calendar, period: Span) -> List<Occurrence> {
 pub fn render(calendar: Calendar, from: Date, to: Date) -> Text {
   viewer = calendar.viewer.value
   found = occurrences(calendar, Span.of_dates(viewer, from, to))
+  all_clashes = clashes.find(found)
 
   var output = "", heading: Date? = none
   add_line(edit output, "Agenda for {from} to {to} ({zone_name(viewer)})")
-  for occurrence in found {
+  for at, occurrence in found {
     date = viewer.to_local(occurrence.span.start).date
     if heading != date { output.add("\n{date_text(date)}\n") }
     heading = date
-    add_line(edit output, "  {describe(viewer, occurrence)}")
+    if clash_text(found, all_clashes[at]) is some(clash) {
+      add_line(edit output, "! {describe(viewer, occurrence)}")
+      add_line(edit output, "  {" ".repeat(hours_width)}    {clash}")
+    } else {
+      add_line(edit output, "  {describe(viewer, occurrence)}")
+    }
   }
 
-  output.add("\n{found.size.with_noun("event", "events")}.\n")
+  clashing = all_clashes.count(others => others.count > 0)
+  output.add("\n{found.size.with_noun("event", "events")}")
+  output.add(if clashing == 0 { ".\n" } else { ", of which {clashing.with_commas()} clash (!).\n" })
   if not calendar.unreadable.is_empty() {
     count = calendar.unreadable.size.with_noun("entry", "entries")
     add_line(edit output, "This agenda may be incomplete: {count} couldn't be read.")

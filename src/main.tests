@@ -13,8 +13,10 @@ test "a month's agenda" with scenarios {
     Agenda for 2027-02-01 to 2027-02-28 (Europe/Berlin)
 
     Mon 2027-02-01
-      09:00-10:00  Training
-      09:30-10:30  Sprint demo (moved from Fri 2027-01-29 15:00)
+    ! 09:00-10:00  Training
+                     clashes with Sprint demo
+    ! 09:30-10:30  Sprint demo (moved from Fri 2027-01-29 15:00)
+                     clashes with Training
 
     Mon 2027-02-15
       09:00-10:00  Training
@@ -25,12 +27,22 @@ test "a month's agenda" with scenarios {
     Fri 2027-02-26
       15:00-16:00  Sprint demo @ Room 4
 
-    5 events.
+    5 events, of which 2 clash (!).
 
     """
   with_tool(() => {
     period = each("--month 2027-02", "--from 2027-02-01 --to 2027-02-28")
     expect run_command("list team.ics {period} --zone Europe/Berlin") == CommandResult { stdout }
+  })
+}
+
+test "only the first three clashes are named" with scenarios {
+  entries = ["A", "B", "C", "D", "E"].map(
+    title => "SUMMARY:{title} | DTSTART:20270201T090000 | DURATION:PT1H"
+  )
+  input = ics(entries.map(entry => entry[..]))
+  with_tool(() => {
+    expect run_command("list - --month 2027-02", input).stdout.contains("with B, C, D and 1 more\n")
   })
 }
 

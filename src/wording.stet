@@ -2,6 +2,7 @@
 import printf
 import time { Date }
 import zone { Zone }
+import ./clashes { Clashes }
 import ./series { Occurrence }
 import ./times { Span }
 
@@ -59,4 +60,12 @@ pub fn remarks(viewer: Zone, occurrence: Occurrence) -> Text {
   }
 
   if notes.is_empty() { "" } else { " ({notes.join("; ")})" }
+}
+
+pub fn clash_text(agenda: [Occurrence], others: Clashes) -> Text? {
+  if others.count == 0 { return none }
+
+  titles = others.named.map(at => agenda[at].details.title).join(", ")
+  unnamed = others.count - others.named.size
+  if unnamed == 0 { "clashes with {titles}" } else { "clashes with {titles} and {unnamed} more" }
 }

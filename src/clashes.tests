@@ -1,0 +1,35 @@
+import ./series { Details }
+import ./times { Span }
+
+type Hour = Int where 0 <= it <= 6
+data Booking { from: Hour, hours: Hour, is_busy: Bool }
+
+fn Booking.holds(self, hour: Int) -> Bool { @is_busy and @from <= hour < @from + @hours }
+
+fn Booking.occurrence(self) -> Occurrence {
+  start = Moment.epoch() + 1h * @from
+  details = Details { title: "", is_busy: @is_busy }
+  Occurrence {
+    details,
+    span: Span { start, end: start + 1h * @hours },
+    original: start,
+    is_edited: false,
+  }
+}
+
+test "bookings clash exactly when they hold the same hour" (unsorted: List<Booking>) {
+  bookings = unsorted.sorted_by(booking => booking.from)
+  found = find(bookings.map(booking => booking.occurrence()))
+  for at, booking in bookings {
+    var others = List<Int>()
+    for other_at, other in bookings {
+      for hour in 0..12 {
+        if other_at != at and booking.holds(hour) and other.holds(hour) {
+          others.push_unique(other_at)
+        }
+      }
+    }
+
+    expect found[at] == Clashes { count: others.size, named: others.first_items(3) }
+  }
+}
