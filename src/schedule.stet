@@ -15,16 +15,9 @@ pub data Schedule {
 // How a rule has ended. `count` holds the start that used it up.
 pub type Ending = count(LocalTime) | until(Stamp)
 
-// A start that fits a rule. It only happens if the rule hasn't ended by then.
-pub data Candidate { start: LocalTime, ending: Ending? }
+pub fn Schedule.first_start(self) -> Moment { instant(@home.value, @first) }
 
-pub fn Schedule.candidates(self, pattern: Pattern, from: Date, to: Date) -> List<Candidate> {
-  last_counted = pattern.last_counted(to)
-  pattern.starts(from, to).map(start => {
-    Candidate { start, ending: @ending_before(start, last_counted, pattern.rule.until) }
-  })
-}
-
+// Says how a rule has ended before this start, if it has.
 pub fn Schedule.ending_before(
   self,
   start: LocalTime,
@@ -57,8 +50,11 @@ pub fn Schedule.spans(self, period: Span) -> List<Span> {
   var spans = copy @extras
   spans.push(@length.from(@home.value, @first))
   for pattern in @patterns {
-    for candidate in @candidates(pattern, from, to) {
-      if candidate.ending is none { spans.push(@length.from(@home.value, candidate.start)) }
+    last_counted = pattern.last_counted(to)
+    for start in pattern.starts(from, to) {
+      if @ending_before(start, last_counted, pattern.rule.until) is none {
+        spans.push(@length.from(@home.value, start))
+      }
     }
   }
 

@@ -48,10 +48,13 @@ pub fn Series.fate(self, start: Moment) -> Fate {
 // Canceling a master cancels its edits too.
 pub fn Series.is_canceled(self) -> Bool { @master is some(master) and master.details.is_canceled }
 
+pub fn Series.planned(self, period: Span) -> List<Span> {
+  if @master is some(master) { master.schedule.spans(period) } else { [] }
+}
+
 // Lists what really happens in the period, in no particular order.
 pub fn Series.occurrences(self, period: Span) -> List<Occurrence> {
-  planned = if @master is some(master) { master.schedule.spans(period) } else { List<Span>() }
-  @apply_exceptions(planned, period)
+  @apply_exceptions(@planned(period), period)
 }
 
 fn Series.apply_exceptions(self, planned: [Span], period: Span) -> List<Occurrence> {

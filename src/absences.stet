@@ -1,0 +1,82 @@
+// Works out why a series, or one of its occurrences, is missing from a day.
+import time { Date }
+import zone { LocalTime }
+import ./pattern { Mismatch, Pattern }
+import ./schedule { Ending, Schedule, dates_around }
+import ./series { Edit, Series }
+import ./times { Span, instant }
+
+// The dates here are in the series' own zone, which may be a day off the agenda's.
+pub type Absence =
+  | series_canceled
+  | canceled(Edit)
+  | moved(Edit)
+  | excluded(Moment)
+  | not_repeating
+  | not_begun
+  | ended(Pattern, Ending)
+  | mismatch(Pattern, Date, Mismatch)
+  | not_picked(Pattern, Date)  // The date fits the rule, but BYSETPOS passes over it.
+  | other_day(Moment)          // The rule gives that date, but at a time outside the agenda's day.
+
+// Lists what was taken off this day. If nothing was, and nothing is left on it, it says why nothing
+// was planned.
+pub fn find(series: Series, day: Span) -> List<Absence> {
+  if series.is_canceled() { return [:series_canceled] }
+
+  removed = removals(series, day)
+  if not removed.is_empty() or not series.occurrences(day).is_empty() { return removed }
+
+  schedule = series.master?.schedule else return [:not_repeating]
+  if schedule.patterns.is_empty() { return [:not_repeating] }
+  if schedule.first_start() >= day.end { return [:not_begun] }
+  schedule.patterns.map(pattern => why_unplanned(schedule, pattern, day))
+}
+
+fn removals(series: Series, day: Span) -> List<Absence> {
+  planned = Set.of(series.planned(day).map(span => span.start))
+  var found = List<Absence>()
+  for start in planned {
+    if series.fate(start) == :excluded { found.push(:excluded(start)) }
+  }
+
+  for original, change in series.edits {
+    was_here = day.has(original) or planned.has(original)
+    is_here = change.span.is_in(day)
+    if change.details.is_canceled {
+      if was_here or is_here { found.push(:canceled(change)) }
+    } else if was_here and not is_here {
+      found.push(:moved(change))
+    }
+  }
+
+  found
+}
+
+fn why_unplanned(schedule: Schedule, pattern: Pattern, day: Span) -> Absence {
+  start = expected_start(schedule, pattern, day)
+  date = start.date
+  if schedule.ending_before(start, pattern.last_counted(date), pattern.rule.until) is some(ending) {
+    return :ended(pattern, ending)
+  }
+
+  if date <= schedule.first.date { return :other_day(schedule.first_start()) }
+  if pattern.mismatch(date) is some(mismatch) { return :mismatch(pattern, date, mismatch) }
+
+  given = pattern.starts(date, date).first() else return :not_picked(pattern, date)
+  match schedule.ending_before(given, pattern.last_counted(date), pattern.rule.until) {
+    some(ending) => :ended(pattern, ending)
+    none => :other_day(instant(schedule.home.value, given))
+  }
+}
+
+// Returns the time, on the series' own clocks, at which it would start if it fell on this day.
+fn expected_start(schedule: Schedule, pattern: Pattern, day: Span) -> LocalTime {
+  home = schedule.home.value
+  (from, to) = dates_around(day)
+  at_usual_time = from.through(to).map(date => LocalTime { date, time: schedule.first.time })
+  starts = pattern.starts(from, to) + at_usual_time
+
+  // A day of 23 hours may fall between two of them.
+  starts.first_where(start => day.has(instant(home, start))) else home.to_local(day.start)
+}
