@@ -13,8 +13,9 @@ pub type Absence =
   | moved(Edit)
   | excluded(Moment)
   | not_repeating
-  | not_begun
-  | ended(Pattern, Ending)
+  | not_begun(Moment)
+  | count_used(count: Int, last: Moment)
+  | past_until(Moment)
   | mismatch(Pattern, Date, Mismatch)
   | not_picked(Pattern, Date)  // The date fits the rule, but BYSETPOS passes over it.
   | other_day(Moment)          // The rule gives that date, but at a time outside the agenda's day.
@@ -29,7 +30,7 @@ pub fn find(series: Series, day: Span) -> List<Absence> {
 
   schedule = series.master?.schedule else return [:not_repeating]
   if schedule.patterns.is_empty() { return [:not_repeating] }
-  if schedule.first_start() >= day.end { return [:not_begun] }
+  if schedule.first_start() >= day.end { return [:not_begun(schedule.first_start())] }
   schedule.patterns.map(pattern => why_unplanned(schedule, pattern, day))
 }
 
@@ -57,7 +58,7 @@ fn why_unplanned(schedule: Schedule, pattern: Pattern, day: Span) -> Absence {
   start = expected_start(schedule, pattern, day)
   date = start.date
   if schedule.ending_before(start, pattern.last_counted(date), pattern.rule.until) is some(ending) {
-    return :ended(pattern, ending)
+    return ended(schedule, pattern, ending)
   }
 
   if date <= schedule.first.date { return :other_day(schedule.first_start()) }
@@ -65,8 +66,18 @@ fn why_unplanned(schedule: Schedule, pattern: Pattern, day: Span) -> Absence {
 
   given = pattern.starts(date, date).first() else return :not_picked(pattern, date)
   match schedule.ending_before(given, pattern.last_counted(date), pattern.rule.until) {
-    some(ending) => :ended(pattern, ending)
+    some(ending) => ended(schedule, pattern, ending)
     none => :other_day(instant(schedule.home.value, given))
+  }
+}
+
+fn ended(schedule: Schedule, pattern: Pattern, ending: Ending) -> Absence {
+  home = schedule.home.value
+  match ending {
+    :count(last) => :count_used(pattern.rule.count else panic("it ran out"), instant(home, last))
+    :until(:date(date)) => :past_until(Span.of_dates(home, date, date).end - 1s)
+    :until(:local(wall)) => :past_until(instant(home, wall))
+    :until(:utc(wall)) => :past_until(wall.date.at(wall.time))
   }
 }
 

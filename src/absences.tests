@@ -1,5 +1,5 @@
 import ./calendar { Calendar }
-import ./samples { berlin, date_of, ics, utc, wall_of }
+import ./samples { berlin, date_of, ics, utc }
 
 fn why(entries: [Str], date: Str) -> List<Absence> {
   series = Calendar.parse(ics(entries), Frozen.of(berlin())).series[0]
@@ -10,13 +10,12 @@ const mondays = "UID:a | DTSTART:20270201T090000Z | RRULE:FREQ=WEEKLY;COUNT=3"
 const second_monday = "UID:a | RECURRENCE-ID:20270208T090000Z"
 
 test "before, during and after a series" {
-  expect why([mondays], "20270125") is [:not_begun]
+  expect why([mondays], "20270125") is [:not_begun(_)]
   expect why([mondays], "20270208").is_empty()
   expect why([mondays], "20270209") is [:mismatch(_, _, :weekday)]
-  expect why([mondays], "20270222") is [:ended(_, :count(last))]
-    and last == wall_of("20270215T090000")
+  expect why([mondays], "20270222") is [:count_used(3, last)] and last == utc("20270215T090000")
   expect why(["DTSTART:20270201T090000Z | RRULE:FREQ=DAILY;UNTIL=20270203T085959Z"], "20270203")
-    is [:ended(_, :until(_))]
+    is [:past_until(_)]
 }
 
 test "each kind of exception" {

@@ -41,12 +41,15 @@ pub fn render(calendar: Calendar, from: Date, to: Date) -> Text {
   clashing = all_clashes.count(others => others.count > 0)
   output.add("\n{found.size.with_noun("event", "events")}")
   output.add(if clashing == 0 { ".\n" } else { ", of which {clashing.with_commas()} clash (!).\n" })
-  if not calendar.unreadable.is_empty() {
-    count = calendar.unreadable.size.with_noun("entry", "entries")
-    add_line(edit output, "This agenda may be incomplete: {count} couldn't be read.")
-  }
-
+  if caveat(calendar) is some(text) { add_line(edit output, text) }
   output
+}
+
+// The details go to standard error, but someone who is only sent the output should be warned too.
+pub fn caveat(calendar: Calendar) -> Text? {
+  if calendar.unreadable.is_empty() { return none }
+  count = calendar.unreadable.size.with_noun("entry", "entries")
+  "This agenda may be incomplete: {count} couldn't be read."
 }
 
 fn describe(viewer: Zone, occurrence: Occurrence) -> Text {

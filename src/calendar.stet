@@ -51,7 +51,7 @@ fn series_key(event: Component) -> (Text, Int) {
 }
 
 fn read_series(uid: Str, entries: [Entry], edit readers: List<EventReader>) -> Series {
-  var series = Series { uid }
+  var series = Series { uid, line: entries[0].event.line }
   masters = entries.filter(entry => not is_edit(entry.event))
   if not masters.is_empty() {
     entry = latest(masters)

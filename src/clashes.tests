@@ -10,6 +10,7 @@ fn Booking.occurrence(self) -> Occurrence {
   start = Moment.epoch() + 1h * @from
   details = Details { title: "", is_busy: @is_busy }
   Occurrence {
+    series_line: 0,
     details,
     span: Span { start, end: start + 1h * @hours },
     original: start,

@@ -7,10 +7,13 @@ import tzdata
 import zone { Zone }
 import ./agenda
 import ./calendar { Calendar }
+import ./explain
 
 // Shows what an iCalendar file really holds.
 type Command =
   | list(file: cli.FileOrDash, ListOptions)  // print the agenda, by default for next month
+  // say why events are on a date, or not
+  | explain(file: cli.FileOrDash, date: Date, ExplainOptions)
 
 data ListOptions {
   month: YearMonth?,  // list this month, as in 2027-02
@@ -22,7 +25,13 @@ data ListOptions {
     month is none or from is none, "give either --month, or --from and --to",
     not (from is some(first) and to is some(last) and first > last), "--from is after --to"
 
+data ExplainOptions {
+  event: Text?,      // explain only events with this in their title, or with this UID
+  zone_name: Text?,  // show times in this zone, as in Europe/Berlin, and not the machine's
+}
+
 Command is cli.Cli
+ExplainOptions is cli.Cli { event as "--event TEXT", zone_name as "--zone ZONE" }
 
 ListOptions is cli.Cli {
   month as "--month MONTH", from as "--from DATE", to as "--to DATE", zone_name as "--zone ZONE"
@@ -84,6 +93,10 @@ fn run(command: Command) -> Exit {
       (from, to) = options.dates(today: viewer.to_local(Clock.now()).date)
       calendar = read_calendar(file, viewer)
       answer(agenda.render(calendar, from, to), file, calendar)
+    }
+    :explain(file, date, options) => {
+      calendar = read_calendar(file, viewer_zone(options.zone_name))
+      answer(explain.render(calendar, date, options.event), file, calendar)
     }
   }
 }

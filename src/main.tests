@@ -36,6 +36,37 @@ test "a month's agenda" with scenarios {
   })
 }
 
+test "a date's explanation" with scenarios {
+  stdout = """
+    Mon 2027-02-08 (Europe/Berlin)
+
+    Training (line 19)
+      Missing: Mon 2027-02-08 09:00 is excluded from the series.
+
+    Sprint demo (line 4)
+      Missing: it only falls on the last Friday of the month.
+
+    Send invoices (line 27)
+      Missing: it only falls on the 31st day of the month. February 2027 has only 28 days, and a date that doesn't exist is skipped, not moved.
+
+    """
+  with_tool(() => {
+    expect run_command("explain team.ics 2027-02-08 --zone Europe/Berlin")
+      == CommandResult { stdout }
+  })
+}
+
+test "both ends of a move are explained, and so is a count with an excluded date" with scenarios {
+  (question, ending) = each(
+    ("2027-01-29 --event demo", "Missing: it was moved to Mon 2027-02-01 09:30.\n"),
+    ("2027-02-01 --event demo", "(moved from Fri 2027-01-29 15:00). It clashes with Training.\n"),
+    ("2027-02-22 --event train", "2027-02-15 09:00. Excluded dates still use up the count.\n"),
+  )
+  with_tool(() => {
+    expect run_command("explain team.ics {question} --zone Europe/Berlin").stdout.ends_with(ending)
+  })
+}
+
 test "only the first three clashes are named" with scenarios {
   entries = ["A", "B", "C", "D", "E"].map(
     title => "SUMMARY:{title} | DTSTART:20270201T090000 | DURATION:PT1H"

@@ -25,13 +25,20 @@ pub data Edit { details: Details, span: Span }
 // Everything with one UID. Someone who was invited to just one occurrence has no master.
 pub data Series {
   uid: Text,
+  line: Int = 0,  // Where its first entry begins in the file.
   master: Master? = none,
   edits: Map<Moment, Edit> = Map(),  // By the start that each one replaces.
 }
 
 // A line of the agenda. `original` is the start that was planned, which identifies it in its
 // series.
-pub data Occurrence { details: Details, span: Span, original: Moment, is_edited: Bool }
+pub data Occurrence {
+  series_line: Int,
+  details: Details,
+  span: Span,
+  original: Moment,
+  is_edited: Bool,
+}
 
 // What becomes of a planned start.
 pub type Fate = kept | excluded | replaced
@@ -43,6 +50,12 @@ pub fn Master.excludes(self, start: Moment) -> Bool {
 pub fn Series.fate(self, start: Moment) -> Fate {
   if @edits.has(start) { return :replaced }
   if @master is some(master) and master.excludes(start) { :excluded } else { :kept }
+}
+
+// The details that stand for the whole series.
+pub fn Series.details(self) -> Details {
+  if @master is some(master) { return master.details }
+  @edits.values().first()?.details else panic("a series has at least one entry")
 }
 
 // Canceling a master cancels its edits too.
@@ -65,6 +78,7 @@ fn Series.apply_exceptions(self, planned: [Span], period: Span) -> List<Occurren
   for original, change in @edits {
     if not change.details.is_canceled and change.span.is_in(period) {
       found.push(Occurrence {
+        series_line: @line,
         details: change.details,
         span: change.span,
         original,
@@ -77,6 +91,7 @@ fn Series.apply_exceptions(self, planned: [Span], period: Span) -> List<Occurren
   for span in planned {
     if @fate(span.start) == :kept {
       found.push(Occurrence {
+        series_line: @line,
         details: master.details,
         span,
         original: span.start,

@@ -1,0 +1,200 @@
+// Says in words what each series does on one date.
+import time { Date, YearMonth }
+import unicode
+import zone { Zone }
+import ./absences { Absence }
+import ./agenda
+import ./calendar { Calendar }
+import ./clashes
+import ./pattern { Mismatch, Pattern, month_size }
+import ./series { Occurrence, Series }
+import ./times { Span, instant }
+import ./wording { add_line, clash_text, date_text, hours_text, remarks, start_text, zone_name }
+
+// Covers every repeating event, and any other that touches the date. With `wanted`, it covers just
+// the events with that in their title, or with that UID.
+pub fn render(calendar: Calendar, date: Date, wanted: Text?) -> Text {
+  viewer = calendar.viewer.value
+  day = Span.of_dates(viewer, date, date)
+  listed = listed_by_series(calendar, day)
+
+  // What's on the agenda comes first, then what was taken off it, and then the rest.
+  var sections = List<(Int, Text)>()
+  for series in calendar.series {
+    if wanted is some(words) and not is_named(series, words) { continue }
+    var lines: List<Text> = copy listed.get(series.line) else []
+    reasons = absences.find(series, day)
+    rank = if not lines.is_empty() { 0 } else if touches(series, day) { 1 } else { 2 }
+    if rank == 2 and wanted is none and not repeats(series) { continue }
+
+    for reason in reasons {
+      lines.push("Missing: {absence_text(viewer, date, series, reason)}.")
+    }
+
+    var section = "\n"
+    add_line(edit section, "{series.details().title} (line {series.line})")
+    for line in lines { add_line(edit section, "  {line}") }
+    sections.push((rank, section))
+  }
+
+  sections.sort_by(section => section.0)
+  var output = ""
+  add_line(edit output, "{date_text(date)} ({zone_name(viewer)})")
+  for (_, section) in sections { output.add(section) }
+  if sections.is_empty() {
+    output.add("\n")
+    add_line(
+      edit output,
+      if wanted is some(words) {
+        "No event matches \"{words}\"."
+      } else {
+        "Nothing is on this date, and no event repeats."
+      },
+    )
+  }
+
+  if agenda.caveat(calendar) is some(caveat) { output.add("\n{caveat}\n") }
+  output
+}
+
+// Describes the day's agenda, grouped by the line of each series.
+fn listed_by_series(calendar: Calendar, day: Span) -> Map<Int, List<Text>> {
+  viewer = calendar.viewer.value
+  found = agenda.occurrences(calendar, day)
+  all_clashes = clashes.find(found)
+  var listed = Map<Int, List<Text>>()
+  for at, occurrence in found {
+    var text = "On the agenda: {hours_text(viewer, occurrence)}"
+    start = occurrence.span.start
+    if start < day.start { text.add(" since {date_text(viewer.to_local(start).date)}") }
+    text.add(remarks(viewer, occurrence))
+    if clash_text(found, all_clashes[at]) is some(clash) { text.add(". It {clash}") }
+    listed.get_or_insert(occurrence.series_line, []).push("{text}.")
+  }
+
+  listed
+}
+
+fn is_named(series: Series, words: Str) -> Bool {
+  key = unicode.name_key(words)
+  series.uid == words
+    or unicode.name_key(series.details().title).contains(key)
+    or series.edits.any((_, change) => unicode.name_key(change.details.title).contains(key))
+}
+
+fn touches(series: Series, day: Span) -> Bool {
+  not series.planned(day).is_empty()
+    or series.edits.any((original, change) => day.has(original) or change.span.is_in(day))
+}
+
+fn repeats(series: Series) -> Bool {
+  schedule = series.master?.schedule else return false
+  not schedule.patterns.is_empty() or not schedule.extras.is_empty()
+}
+
+fn absence_text(viewer: Zone, asked: Date, series: Series, absence: Absence) -> Text {
+  is_all_day = series.details().is_all_day
+  match absence {
+    :series_canceled => if repeats(series) {
+      "the whole series was canceled"
+    } else {
+      "it was canceled"
+    }
+    :canceled(change) => "the occurrence on {start_text(viewer, change.span.start, change.details.is_all_day)} was canceled"
+    :moved(change) =>
+      "it was moved to {start_text(viewer, change.span.start, change.details.is_all_day)}"
+    :excluded(start) => "{start_text(viewer, start, is_all_day)} is excluded from the series"
+    :not_repeating => listed_dates_text(viewer, series)
+    :not_begun(first) => "the series doesn't begin until {start_text(viewer, first, is_all_day)}"
+    :count_used(count, last) => "its count of {count} ran out on {start_text(viewer, last, is_all_day)}{count_reminder(series)}"
+    :past_until(limit) => "the series only runs until {start_text(viewer, limit, is_all_day)}"
+    :mismatch(pattern, date, mismatch) =>
+      own_date(date, asked) + mismatch_text(pattern, date, mismatch)
+    :not_picked(pattern, date) => {
+      picks = ordinals(pattern.rule.positions)
+      "{own_date(date, asked)}the rule keeps only the {picks} match in each {pattern.rule.frequency.unit}"
+    }
+    :other_day(start) => "in this time zone, it falls on {start_text(viewer, start, is_all_day)}"
+  }
+}
+
+fn listed_dates_text(viewer: Zone, series: Series) -> Text {
+  master = series.master else return "the file has only single occurrences of it, on other dates"
+  if repeats(series) {
+    return "it repeats only on a list of dates, which doesn't have this one"
+  }
+
+  "it happens only once, on {start_text(viewer, master.schedule.first_start(), master.details.is_all_day)}"
+}
+
+fn count_reminder(series: Series) -> Text {
+  master = series.master else panic("only a master has a count")
+  if master.excluded_starts.is_empty() and master.excluded_days.is_empty() { return "" }
+  ". Excluded dates still use up the count"
+}
+
+fn own_date(date: Date, asked: Date) -> Text {
+  if date == asked { "" } else { "in its own time zone that would be {date_text(date)}, and " }
+}
+
+const weekday_names: [Str; 7] = [
+  "Monday", "Tuesday", "Wednesday", "Thursday", "Friday", "Saturday", "Sunday",
+]
+
+fn mismatch_text(pattern: Pattern, date: Date, mismatch: Mismatch) -> Text {
+  rule = pattern.rule
+  match mismatch {
+    :interval => {
+      unit = rule.frequency.unit
+      "it repeats every {rule.interval} {unit}s from {date_text(pattern.first.date)}, which skips this {unit}"
+    }
+    :month =>
+      "it only falls in {join_words(rule.months.map(month => "{time.month_names[month - 1]}"))}"
+    :week => "it only falls in the {ordinals(rule.weeks)} week of the year"
+    :year_day => "it only falls on the {ordinals(rule.year_days)} day of the year"
+    :month_day => {
+      usual = "it only falls on the {ordinals(rule.month_days)} day of the month"
+      is_short = rule.month_days.any(day => day.abs() > month_size(date))
+      if is_short { "{usual}. {short_month_text(date.year_month())}" } else { usual }
+    }
+    :weekday | :nth_weekday => {
+      scope = if pattern.numbers_weekdays_by_year() { "year" } else { "month" }
+      days = rule.weekdays.map(day => {
+        name = weekday_names[day.weekday - 1]
+        if day.nth is some(nth) { "the {ordinal(nth)} {name} of the {scope}" } else { "{name}s" }
+      })
+
+      "it only falls on {join_words(days)}"
+    }
+  }
+}
+
+pub fn short_month_text(month: YearMonth) -> Text {
+  name = "{time.month_names[month.month - 1]} {month.year}"
+  "{name} has only {month.last_day().day} days, and a date that doesn't exist is skipped, not moved"
+}
+
+// Negative positions count from the end.
+fn ordinal(position: Int) -> Text {
+  if position == -1 { return "last" }
+
+  n = position.abs()
+  suffix = match (n / 10 % 10, n % 10) {
+    (1, _) => "th"
+    (_, 1) => "st"
+    (_, 2) => "nd"
+    (_, 3) => "rd"
+    else => "th"
+  }
+
+  if position < 0 { "{n}{suffix}-to-last" } else { "{n}{suffix}" }
+}
+
+fn ordinals(positions: [Int]) -> Text {
+  join_words(positions.sorted_by(position => (position < 0, position)).map(ordinal))
+}
+
+fn join_words(words: [Text]) -> Text {
+  if words.size < 2 { return words.join("") }
+  "{words[..words.size - 1].join(", ")} and {words[words.size - 1]}"
+}
