@@ -11,9 +11,35 @@ import ./series { Occurrence, Series }
 import ./times { Span, instant }
 import ./wording { add_line, clash_text, date_text, hours_text, remarks, start_text, zone_name }
 
+// A date as someone may ask about it, which includes February 31.
+pub data AskedDate { month: YearMonth, day: time.Day }
+
+pub AskedDate is Shown {
+  fn text(self) -> Text { "{@month}-{@day.zero_pad(2)}" }
+}
+
+pub AskedDate is FromText {
+  misfit = "must be a date such as 2027-02-28"
+
+  fn read(text: Str) -> AskedDate? {
+    (month, some(digits)) = text.cut_last('-') else return none
+    if digits.size != 2 { return none }
+    AskedDate {
+      month: try YearMonth.parse(month),
+      day: try time.Day.of(try digits.parse_digits(10)),
+    }
+  }
+}
+
+pub fn answer(calendar: Calendar, asked: AskedDate, wanted: Text?) -> Text {
+  date = Date.of(asked.month.year, asked.month.month, asked.day)
+    else return "Nothing falls on {asked}. {short_month_text(asked.month)}.\n"
+  render(calendar, date, wanted)
+}
+
 // Covers every repeating event, and any other that touches the date. With `wanted`, it covers just
 // the events with that in their title, or with that UID.
-pub fn render(calendar: Calendar, date: Date, wanted: Text?) -> Text {
+fn render(calendar: Calendar, date: Date, wanted: Text?) -> Text {
   viewer = calendar.viewer.value
   day = Span.of_dates(viewer, date, date)
   listed = listed_by_series(calendar, day)
@@ -169,7 +195,7 @@ fn mismatch_text(pattern: Pattern, date: Date, mismatch: Mismatch) -> Text {
   }
 }
 
-pub fn short_month_text(month: YearMonth) -> Text {
+fn short_month_text(month: YearMonth) -> Text {
   name = "{time.month_names[month.month - 1]} {month.year}"
   "{name} has only {month.last_day().day} days, and a date that doesn't exist is skipped, not moved"
 }

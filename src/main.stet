@@ -7,13 +7,13 @@ import tzdata
 import zone { Zone }
 import ./agenda
 import ./calendar { Calendar }
-import ./explain
+import ./explain { AskedDate }
 
 // Shows what an iCalendar file really holds.
 type Command =
   | list(file: cli.FileOrDash, ListOptions)  // print the agenda, by default for next month
   // say why events are on a date, or not
-  | explain(file: cli.FileOrDash, date: Date, ExplainOptions)
+  | explain(file: cli.FileOrDash, date: AskedDate, ExplainOptions)
 
 data ListOptions {
   month: YearMonth?,  // list this month, as in 2027-02
@@ -72,7 +72,7 @@ fn read_calendar(file: cli.FileOrDash, viewer: Zone) -> Calendar {
 fn complain(message: Str) { Log.line("agenda: {system.unquoted_line(message)}") }
 
 // Prints the answer, and then what it leaves out.
-fn answer(output: Str, file: cli.FileOrDash, calendar: Calendar) -> Exit {
+fn print_answer(output: Str, file: cli.FileOrDash, calendar: Calendar) -> Exit {
   io.with_stdout(add => add(output)) catch e {
     fail Failure { exit: :output_lost, message: "the output is incomplete: {e.text()}" }
   }
@@ -92,11 +92,11 @@ fn run(command: Command) -> Exit {
       viewer = viewer_zone(options.zone_name)
       (from, to) = options.dates(today: viewer.to_local(Clock.now()).date)
       calendar = read_calendar(file, viewer)
-      answer(agenda.render(calendar, from, to), file, calendar)
+      print_answer(agenda.render(calendar, from, to), file, calendar)
     }
     :explain(file, date, options) => {
       calendar = read_calendar(file, viewer_zone(options.zone_name))
-      answer(explain.render(calendar, date, options.event), file, calendar)
+      print_answer(explain.answer(calendar, date, options.event), file, calendar)
     }
   }
 }

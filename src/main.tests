@@ -67,6 +67,14 @@ test "both ends of a move are explained, and so is a count with an excluded date
   })
 }
 
+test "a date that doesn't exist can be asked about" with scenarios {
+  stdout = "Nothing falls on 2027-04-31. April 2027 has only 30 days, "
+    + "and a date that doesn't exist is skipped, not moved.\n"
+  with_tool(() => {
+    expect run_command("explain team.ics 2027-04-31") == CommandResult { stdout }
+  })
+}
+
 test "only the first three clashes are named" with scenarios {
   entries = ["A", "B", "C", "D", "E"].map(
     title => "SUMMARY:{title} | DTSTART:20270201T090000 | DURATION:PT1H"
@@ -125,6 +133,7 @@ test "bad input ends with 2, and prints no agenda" with scenarios {
   (arguments, message) = each(
     ("list missing.ics", "no such file or folder"),
     ("list -", "-:1: expected BEGIN:VCALENDAR"),
+    ("explain team.ics 2027-02-32", "must be a date"),
     ("list team.ics --zone Mars", "unknown time zone Mars"),
     ("TZ=Mars/Olympus list team.ics", "Mars/Olympus"),
     ("list team.ics --month 2027-13", "--month"),
