@@ -1,0 +1,56 @@
+#!/usr/bin/env python3
+"""Runs both commands on calendars that are far larger, or far odder, than a team's."""
+import os
+import subprocess
+import time
+from datetime import date, timedelta
+
+
+def check(name, events, summary, period=("--month", "2027-02"), day="2027-02-01"):
+    body = "".join(f"BEGIN:VEVENT\n{event}\nEND:VEVENT\n" for event in events)
+
+    def run(*arguments):
+        began = time.monotonic()
+        output = subprocess.check_output(
+            [os.environ["PROGRAM"], *arguments, "--zone", "Europe/Berlin"],
+            input=f"BEGIN:VCALENDAR\n{body}END:VCALENDAR\n", text=True, timeout=60,
+        )
+        print(f"{name}: {arguments[0]} took {time.monotonic() - began:.2f} s")
+        return output
+
+    last_line = run("list", "-", *period).splitlines()[-1]
+    assert last_line == summary, f"{name}: {last_line}"
+    assert "On the agenda" in run("explain", "-", day), name
+
+
+def day_after(first, days):
+    return f"{first + timedelta(days):%Y%m%d}"
+
+
+history = [
+    f"UID:{n}\nSUMMARY:Old {n}\nDTSTART:{day_after(date(2010, 1, 1), n % 6000)}T090000Z\n"
+    f"DURATION:PT1H\nDESCRIPTION:{'notes ' * 60}"
+    for n in range(100_000)
+]
+weekly = [
+    f"UID:w{n}\nDTSTART;TZID=Europe/Berlin:{day_after(date(2010, 1, 1), n % 7)}T{8 + n % 10:02}0000\n"
+    "DURATION:PT1H\nRRULE:FREQ=WEEKLY;COUNT=2000"
+    for n in range(5000)
+]
+check("a long history", history + weekly, "20,000 events, of which 20,000 clash (!).")
+
+check("all at once", ["DTSTART:20270201T090000\nDURATION:PT1H"] * 10_000, "10,000 events, of which 10,000 clash (!).")
+
+days = [day_after(date(1950, 1, 1), n) for n in range(50_000)]
+edits = [f"UID:a\nRECURRENCE-ID:{day}T090000\nDTSTART:{day}T100000" for day in days]
+daily = "UID:a\nDTSTART:19500101T090000\nRRULE:FREQ=DAILY"
+check("every day moved", [f"{daily}\nEXDATE:{','.join(days)}", *edits], "28 events.")
+
+all_time = ("--from", "0000-01-01", "--to", "9999-12-31")
+check("all of time", ["DTSTART:00000131\nRRULE:FREQ=MONTHLY"], "70,000 events.", all_time, "9999-12-31")
+
+endless = "DTSTART:00000101T120000\nRRULE:FREQ=DAILY;COUNT=9223372036854775807"
+never = f"{endless};BYMONTH=2;BYMONTHDAY=30"
+check("a huge count", [endless, never], "31 events.", ("--month", "9999-12"), "9999-12-31")
+
+check("deep nesting", ["DTSTART:20270201" + "\nBEGIN:A" * 200_000 + "\nEND:A" * 200_000], "1 event.")
