@@ -1,0 +1,109 @@
+// Checks the agenda and the explanations together, from a file's text, on generated calendars.
+import tasks
+import ./explain { AskedDate }
+import ./samples { berlin, date_of, ics }
+import ./ical
+
+// Days are counted from January 28, 2027, so that series start near a month's end, and cross a
+// short month and a clock change.
+const last_day = 70
+
+type Day = Int where 0 <= it <= last_day
+type Few = Int where 1 <= it <= 4
+type Repeat = daily | weekly | monthly | yearly
+type Change = keep | exclude | cancel | move(Day)
+
+// Each change applies to the occurrence with its position.
+data Plan { first: Few, repeat: Repeat, interval: Few, count: Few?, changes: List<Change> }
+
+fn date_at(day: Int) -> Date {
+  date_of("20270128").plus_days(day) else panic("it's in 2027")
+}
+
+fn stamp_at(day: Int) -> Text {
+  ";TZID=Europe/Berlin:{date_at(day).text().replace("-", "")}T090000"
+}
+
+fn Plan.planned_days(self) -> List<Int> {
+  var days = List<Int>()
+  first = date_at(@first)
+  for day in @first..=last_day {
+    date = date_at(day)
+    fits = match @repeat {
+      :daily => (day - @first) % @interval == 0
+      :weekly => (day - @first) % (7 * @interval) == 0
+      :monthly => date.day == first.day and (date.month - first.month) % @interval == 0
+      :yearly => date == first
+    }
+
+    if fits and days.size != @count { days.push(day) }
+  }
+
+  days
+}
+
+// Returns the plan as a calendar, and the days on which it should have a meeting.
+fn Plan.build(self) -> (Calendar, List<Int>) {
+  var master = "UID:a | DTSTART{stamp_at(@first)} | RRULE:FREQ={@repeat.name};INTERVAL={@interval}"
+  if @count is some(count) { master.add(";COUNT={count}") }
+
+  var entries = List<Text>(), days = List<Int>()
+  for at, day in @planned_days() {
+    id = "UID:a | RECURRENCE-ID{stamp_at(day)}"
+    match @changes.get(at) else Change.keep {
+      :keep => days.push(day)
+      :exclude => master.add(" | EXDATE{stamp_at(day)}")
+      :cancel => entries.push("{id} | STATUS:CANCELLED")
+      :move(to) => {
+        entries.push("{id} | DTSTART{stamp_at(to)}")
+        days.push(to)
+      }
+    }
+  }
+
+  entries.push(master)
+  (Calendar.parse(ics(entries.map(entry => entry[..])), Frozen.of(berlin())), days.sorted())
+}
+
+fn explanation(calendar: Calendar, date: Date) -> Text {
+  explain.answer(calendar, AskedDate { month: date.year_month(), day: date.day }, none)
+}
+
+test "the agenda for any period matches a plain model" (plan: Plan, a: Day, b: Day) {
+  (calendar, days) = plan.build()
+  (from, to) = (min(a, b), max(a, b))
+  viewer = calendar.viewer.value
+  found = occurrences(calendar, Span.of_dates(viewer, date_at(from), date_at(to)))
+  expect found.map(occurrence => viewer.format("%F %H:%M", occurrence.span.start))
+    == days.filter(day => from <= day <= to).map(day => "{date_at(day)} 09:00")
+}
+
+test "each date's explanation lists its meetings, or else gives a reason" (plan: Plan) {
+  (calendar, days) = plan.build()
+  for day in 0..=last_day {
+    text = explanation(calendar, date_at(day))
+    expect text.count("On the agenda: 09:00") == days.count(other => other == day)
+    if not days.has(day) { expect text.contains("Missing: ") }
+  }
+}
+
+const team: [u8] = embed "../examples/team.ics"
+
+test "a damaged file is refused or listed, without a crash or a hang" (
+  position: u16,
+  new_byte: u8,
+) {
+  var input = copy team
+  input[Int(position) % input.size] = new_byte
+  _ = tasks.isolated(limits: tasks.Limits { cpu: :total(5s), memory: 1 << 28 }, () => {
+    calendar = Calendar.parse(input, Frozen.of(berlin())) catch _ { return 0 }
+    render(calendar, date_at(0), date_at(last_day)).size + explanation(calendar, date_at(4)).size
+  })
+}
+
+test "a file that's cut short anywhere is refused" {
+  viewer = Frozen.of(berlin())
+  for size in 0..team.trim_end().size {
+    expect Calendar.parse(team[..size], viewer) fails ical.Problem { .. }
+  }
+}
