@@ -15,15 +15,20 @@ pub data Calendar {
 // meeting at a time that it has moved from.
 pub data Unreadable { uid: Text, title: Text, problem: Problem }
 
-// A VEVENT, and the index of the VCALENDAR whose zones it uses.
+// A VEVENT, and the index of the reader that has its VCALENDAR's zones.
 data Entry { event: Component, source: Int }
 
 // Fails only if the file as a whole isn't iCalendar.
 pub fn Calendar.parse(input: [u8], viewer: Frozen<Zone>) -> Calendar {
   var readers = List<EventReader>(), groups = Map<(Text, Int), List<Entry>>()
-  var sources = ical.parse(input)
-  for source, component in take sources {
-    readers.push(EventReader { zones: Zones.new(component), viewer })
+  var components = ical.parse(input), sources = Map<Text, Int>()
+  for component in take components {
+    // Joined invitations each repeat the same zones, which are slow to build, so they share them.
+    source = copy sources.get_or_insert(zones.definitions_text(component), readers.size)
+    if source == readers.size {
+      readers.push(EventReader { zones: Zones.new(component), viewer })
+    }
+
     for event in take component.children {
       if event.name == "VEVENT" {
         groups.get_or_insert(series_key(event), []).push(Entry { event, source })

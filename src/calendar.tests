@@ -46,3 +46,16 @@ test "an alarm's properties aren't the event's" {
   alarm = "BEGIN:VALARM | SUMMARY:Ring | DURATION:-PT5M | END:VALARM"
   expect calendar_of(["{alarm} | {weekly}"]).series[0].master?.details.title == "Sync"
 }
+
+fn invitation(offset: Str, date: Str) -> Text {
+  observance = "DTSTART:19700101T000000\nTZOFFSETFROM:{offset}\nTZOFFSETTO:{offset}"
+  "BEGIN:VCALENDAR\nBEGIN:VEVENT\nDTSTART;TZID=Custom:{date}T030000\nEND:VEVENT\nBEGIN:VTIMEZONE\n"
+    + "TZID:Custom\nBEGIN:STANDARD\n{observance}\nEND:STANDARD\nEND:VTIMEZONE\nEND:VCALENDAR\n"
+}
+
+test "joined files may give one name to different zones" {
+  joined = invitation("+0100", "20270205")
+    + invitation("+0900", "20270215")
+    + invitation("+0100", "20270225")
+  expect Calendar.parse(joined, Frozen.of(berlin())).starts() == "0205 0214 0225"
+}

@@ -31,6 +31,23 @@ pub fn Zones.new(calendar: Component) -> Zones {
   Zones { definitions, utc: Frozen.of(Zone.new_utc()) }
 }
 
+// Returns the same text for two VCALENDARs only if they define the same zones.
+pub fn definitions_text(calendar: Component) -> Text {
+  var text = ""
+  for definition in calendar.children {
+    if definition.name != "VTIMEZONE" { continue }
+    text.add(own_text(definition))
+    for observance in definition.children { text.add(own_text(observance)) }
+  }
+
+  text
+}
+
+fn own_text(component: Component) -> Text {
+  lines = component.properties.map(property => "{property.name}:{property.value}\n")
+  "BEGIN:{component.name}:{component.damaged_line is none}\n{lines.join("")}"
+}
+
 // Reads `text`, which is one of the property's values. If it names no zone, it's in `floating`.
 pub fn Zones.read_time(
   edit self,
