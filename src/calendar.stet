@@ -89,7 +89,7 @@ fn latest(versions: [Entry]) -> Entry {
   for other in versions {
     if other.event.line != chosen.event.line
         and revision(other.event) == newest
-        and timing(other.event) != timing(chosen.event) {
+        and essentials(other.event) != essentials(chosen.event) {
       fail Problem {
         line: other.event.line,
         message: "this event has the UID and revision of the one on line {chosen.event.line}, but differs",
@@ -106,13 +106,13 @@ fn revision(event: Component) -> (Int, Text) {
   (sequence, event.text_of("LAST-MODIFIED") else event.text_of("DTSTAMP") else "")
 }
 
-const timing_names: [Str; 7] = [
-  "DTSTART", "DTEND", "DURATION", "RRULE", "RDATE", "EXDATE", "STATUS",
+const essential_names: [Str; 8] = [
+  "DTSTART", "DTEND", "DURATION", "RRULE", "RDATE", "EXDATE", "STATUS", "SUMMARY",
 ]
 
-fn timing(event: Component) -> List<Text> {
+fn essentials(event: Component) -> List<Text> {
   event.properties
-    .filter(property => timing_names.has(property.name))
+    .filter(property => essential_names.has(property.name))
     .map(property => "{property.name};{property.parameter("TZID") else ""}:{property.value}")
     .sorted()
 }

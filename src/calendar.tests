@@ -42,6 +42,10 @@ test "a series with a bad entry is reported and left out, and the others stay" {
   expect calendar.unreadable.map(left_out => left_out.title) == ["Sync"]
 }
 
+test "two meetings at one time that share a UID aren't silently merged" {
+  expect calendar_of([weekly, weekly.replace("Sync", "Review")]).unreadable.size == 1
+}
+
 test "an alarm's properties aren't the event's" {
   alarm = "BEGIN:VALARM | SUMMARY:Ring | DURATION:-PT5M | END:VALARM"
   expect calendar_of(["{alarm} | {weekly}"]).series[0].master?.details.title == "Sync"
