@@ -16,12 +16,56 @@ fn blocks_time(occurrence: Occurrence) -> Bool {
   occurrence.details.is_busy and occurrence.span.start < occurrence.span.end
 }
 
+spec fn overlap(a: Occurrence, b: Occurrence) -> Bool {
+  a.details.is_busy
+    and b.details.is_busy
+    and max(a.span.start, b.span.start) < min(a.span.end, b.span.end)
+}
+
+spec fn is_founded(agenda: [Occurrence], at: Int, clashes: Clashes) -> Bool {
+  clashes.named.size == min(clashes.count, most_named) and every other in clashes.named {
+    other != at and 0 <= other < agenda.size and overlap(agenda[at], agenda[other])
+  }
+}
+
 // Returns the clashes of each occurrence. They have to be in order of their starts.
 pub fn find(agenda: [Occurrence]) -> List<Clashes> {
+  proved require every a in 0..agenda.size {
+    every b in a..agenda.size { agenda[a].span.start <= agenda[b].span.start }
+  }
+
+  claim result.size == agenda.size
+
+  // Every overlap is marked, on both sides.
+  claim every a in 0..agenda.size {
+    every b in a + 1..agenda.size {
+      if overlap(agenda[a], agenda[b]) { result[a].count > 0 and result[b].count > 0 }
+    }
+  }
+
+  // Nothing else is, and each one that's named really overlaps.
+  claim every a in 0..agenda.size { is_founded(agenda, a, result[a]) }
+
   var found = List.filled(agenda.size, Clashes {})
   for at, occurrence in agenda {
+    invariant found.size == agenda.size
+    invariant every a in 0..agenda.size { is_founded(agenda, a, found[a]) }
+    invariant every a in 0..at {
+      every b in a + 1..agenda.size {
+        if overlap(agenda[a], agenda[b]) { found[a].count > 0 and found[b].count > 0 }
+      }
+    }
+
     if not blocks_time(occurrence) { continue }
+    spec before = found
     for later in at + 1..agenda.size {
+      invariant found.size == agenda.size
+      invariant every a in 0..agenda.size { is_founded(agenda, a, found[a]) }
+      invariant every a in 0..agenda.size { found[a].count >= before[a].count }
+      invariant every b in at + 1..later {
+        if overlap(occurrence, agenda[b]) { found[at].count > 0 and found[b].count > 0 }
+      }
+
       if agenda[later].span.start >= occurrence.span.end { break }
       if blocks_time(agenda[later]) {
         found[at].add(later)

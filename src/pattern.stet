@@ -166,6 +166,8 @@ fn Pattern.cycle(self, number: Int) -> Cycle {
 }
 
 fn Pattern.matching_days(self, cycle: Int) -> List<Date> {
+  claim every date in result { @mismatch(date) is none }
+
   var days = List<Date>(), next = @cycle_start(cycle)
   end = @cycle_start(cycle + 1)
   while next < end {
@@ -185,6 +187,8 @@ fn Pattern.matching_days(self, cycle: Int) -> List<Date> {
 // Lists the starts after the series' first, on the dates from `from` to `to`, in order. It carries
 // on past COUNT and UNTIL, so that the caller can say what those cut off.
 pub fn Pattern.starts(self, from: Date, to: Date) -> List<LocalTime> {
+  claim every start in result { @mismatch(start.date) is none }
+
   var starts = List<LocalTime>()
   for number in max(@cycle_of(from), @cycle_of(@first.date))..=@cycle_of(to) {
     cycle = @cycle(number)

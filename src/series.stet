@@ -70,7 +70,43 @@ pub fn Series.occurrences(self, period: Span) -> List<Occurrence> {
   @apply_exceptions(@planned(period), period)
 }
 
+spec fn is_excluded(series: Series, start: Moment) -> Bool {
+  series.master is some(master)
+    and (master.excluded_starts.has(start)
+      or any day in master.excluded_days { day.start <= start < day.end })
+}
+
 fn Series.apply_exceptions(self, planned: [Span], period: Span) -> List<Occurrence> {
+  // An edited occurrence appears once if its new time is in the period, and otherwise not at all.
+  claim every original, change in @edits {
+    result.count(item => item.original == original)
+      == if not @is_canceled() and not change.details.is_canceled and change.span.is_in(period) {
+        1
+      } else {
+        0
+      }
+  }
+
+  // It's at its new time. Anything else was planned, so nothing makes up for an excluded date.
+  claim every item in result {
+    if @edits.get(item.original) is some(change) {
+      item.span == change.span and item.details == change.details
+    } else {
+      planned.has(item.span) and not is_excluded(self, item.span.start)
+    }
+  }
+
+  claim every item in result { not item.details.is_canceled }
+
+  // A planned occurrence only goes missing because of an exception.
+  claim every span in planned {
+    @master is none
+      or @is_canceled()
+      or @edits.has(span.start)
+      or is_excluded(self, span.start)
+      or result.any(item => item.span == span and item.original == span.start)
+  }
+
   var found = List<Occurrence>()
   if @is_canceled() { return found }
 

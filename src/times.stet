@@ -44,6 +44,13 @@ pub fn is_after(a: LocalTime, b: LocalTime) -> Bool { (a.date, a.time) > (b.date
 // Finds the instant for a local time as RFC 5545, 3.3.5 does. If the clocks show it twice, it's the
 // first. If they skip it, it's read with the offset from before the jump.
 pub fn instant(home: Zone, wall: LocalTime) -> Moment {
+  // If the clocks ever show this time, they show it at the result, so 09:00 is 09:00 in any season.
+  claim every moment: Moment {
+    if 0 < wall.date.year < 9999 and home.shows(moment, wall) {
+      home.shows(result, wall) and result <= moment
+    }
+  }
+
   match home.to_moment(wall) {
     :unique(moment) | :ambiguous(moment, _) | :skipped(_, moment) => moment
   }
@@ -62,6 +69,12 @@ pub fn Span.of_dates(home: Zone, first: Date, last: Date) -> Span {
 
 // Whether any of this span is in the period. One with no length is in the period that it starts in.
 pub fn Span.is_in(self, period: Span) -> Bool {
+  claim if @start < @end and period.start < period.end {
+    result == (max(@start, period.start) < min(@end, period.end))
+  }
+
+  claim if @start == @end { result == (period.start <= @start < period.end) }
+
   @start < period.end and (@end > period.start or @start >= period.start)
 }
 
