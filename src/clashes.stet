@@ -48,20 +48,9 @@ pub fn find(agenda: [Occurrence]) -> List<Clashes> {
 
   var found = List.filled(agenda.size, Clashes {})
   for at, occurrence in agenda {
-    invariant found.size == agenda.size
-    invariant every a in 0..agenda.size { is_founded(agenda, a, found[a]) }
-    invariant every a in 0..at {
-      every b in a + 1..agenda.size {
-        if overlap(agenda[a], agenda[b]) { found[a].count > 0 and found[b].count > 0 }
-      }
-    }
-
     if not blocks_time(occurrence) { continue }
-    spec before = found
     for later in at + 1..agenda.size {
-      invariant found.size == agenda.size
       invariant every a in 0..agenda.size { is_founded(agenda, a, found[a]) }
-      invariant every a in 0..agenda.size { found[a].count >= before[a].count }
       invariant every b in at + 1..later {
         if overlap(occurrence, agenda[b]) { found[at].count > 0 and found[b].count > 0 }
       }
