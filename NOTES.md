@@ -19,3 +19,26 @@
 5. Meetings that overlap are marked as clashing, and no others are.
 6. The explanation of a date agrees with the agenda for that date.
 7. No event is left out silently. If one can't be read, I'm told which and why.
+
+## Other rules
+- All-day events, and times that name no zone, are taken to be in the agenda's zone.
+- A zone such as Europe/Berlin comes from the built-in tz database. For a name that it lacks, or one
+  with no slash, the file's VTIMEZONE comes first. An event whose zone is in neither is unreadable.
+- A time that the clocks show twice means the first.
+- An event is listed if any of it is in the period. It's listed once, under the date that it starts
+  on, even if that's before the period.
+- Clashes are only looked for among the listed events, and at most three are named for each. Events
+  that are back to back, have no length or are free (TRANSP:TRANSPARENT) don't clash.
+- A date that doesn't exist, such as February 30, doesn't use up a count, and nor does an RDATE.
+- A rule with both COUNT and UNTIL ends at whichever comes first. Several rules add up.
+- An EXDATE that's only a date excludes that whole day in the series' zone. A time that names an
+  all-day occurrence means the date that's written in it.
+- An all-day event lasts at least one day. DTEND wins over DURATION.
+- An edit that gives no title, length or TRANSP has its series'. It's shown even if its series is
+  missing or never had that date, but not if the whole series is canceled.
+- Among versions of one entry, the highest SEQUENCE wins, and then the latest LAST-MODIFIED, or else
+  DTSTAMP. If the latest ones disagree on the title, times or status, the series is unreadable.
+- If one entry of a series is unreadable, the whole series is left out and reported. A file that's cut
+  short, or whose BEGINs and ENDs don't match, is refused whole.
+- Several calendars may be joined in one file. To-dos, journal entries and alarms are ignored.
+- Control characters, and bytes that aren't UTF-8, are printed as U+FFFD.
