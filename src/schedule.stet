@@ -50,15 +50,25 @@ pub fn Schedule.spans(self, period: Span) -> List<Span> {
   var spans = copy @extras
   spans.push(@length.from(@home.value, @first))
   for pattern in @patterns {
-    last_counted = pattern.last_counted(to)
-    for start in pattern.starts(from, to) {
-      if @ending_before(start, last_counted, pattern.rule.until) is none {
-        spans.push(@length.from(@home.value, start))
-      }
-    }
+    for start in @running_starts(pattern, from, to) { spans.push(@length.from(@home.value, start)) }
   }
 
   spans.sort_by(span => span.start)
   spans.dedup_by(span => span.start)
   spans.filter(span => span.is_in(period))
+}
+
+// Lists a rule's starts on these dates, up to where it ends. It isn't expanded much further, so one
+// that has ended costs little in a long period.
+fn Schedule.running_starts(self, pattern: Pattern, from: Date, to: Date) -> List<LocalTime> {
+  until = pattern.rule.until
+  var last_date = to
+  if until is some(limit) {
+    last_date = min(last_date, limit.wall().date.plus_days(1) else to)
+  }
+
+  last_counted = pattern.last_counted(last_date)
+  if last_counted is some(last) { last_date = min(last_date, last.date) }
+  pattern.starts(from, last_date)
+    .filter(start => @ending_before(start, last_counted, until) is none)
 }

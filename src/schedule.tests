@@ -27,6 +27,11 @@ test "UNTIL includes its own time, in each of its forms" {
     == [utc("20270103T080000")]
 }
 
+test "an UNTIL in UTC may let in the next local date" {
+  expect in_berlin("20270101T003000", "DAILY;UNTIL=20270102T233000Z").starts("20270103", "20270131")
+    == [utc("20270102T233000")]
+}
+
 test "an occurrence that began long before the period is in it while it lasts" {
   length = each(Length { days: 40 }, Length { exact: 24h * 40 })
   schedule = in_berlin("20200101T000000", "YEARLY", length)

@@ -49,6 +49,13 @@ check("every day moved", [f"{daily}\nEXDATE:{','.join(days)}", *edits], "28 even
 all_time = ("--from", "0000-01-01", "--to", "9999-12-31")
 check("all of time", ["DTSTART:00000131\nRRULE:FREQ=MONTHLY"], "70,000 events.", all_time, "9999-12-31")
 
+ended = [
+    f"DTSTART:{day_after(date(2027, 2, 1), n)}\nRRULE:FREQ=DAILY;{ending}"
+    for n in range(1000)
+    for ending in ["COUNT=2", f"UNTIL={day_after(date(2027, 2, 2), n)}"]
+]
+check("series that have ended", ended, "4,000 events.", all_time)
+
 endless = "DTSTART:00000101T120000\nRRULE:FREQ=DAILY;COUNT=9223372036854775807"
 never = f"{endless};BYMONTH=2;BYMONTHDAY=30"
 check("a huge count", [endless, never], "31 events.", ("--month", "9999-12"), "9999-12-31")
