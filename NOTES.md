@@ -16,7 +16,7 @@
 3. A series falls on every date that its rule gives, and no others. One on the 31st skips shorter
    months.
 4. A 09:00 meeting stays at 09:00 in its own time zone when the clocks change.
-5. Meetings that overlap are marked as clashing, and no others are.
+5. Meetings that overlap are marked as clashing, and no others are, whatever period is asked for.
 6. The explanation of a date agrees with the agenda for that date.
 7. No event is left out silently. If one can't be read, I'm told which and why.
 
@@ -27,8 +27,11 @@
 - A time that the clocks show twice means the first.
 - An event is listed if any of it is in the period. It's listed once, under the date that it starts
   on, even if that's before the period.
-- Clashes are only looked for among the listed events, and at most three are named for each. Events
-  that are back to back, have no length or are free (TRANSP:TRANSPARENT) don't clash.
+- An event's clashes are looked for over its whole length, so one that's named may be outside the
+  period, and not listed. At most three are named for each. Events that are back to back, have no
+  length or are free (TRANSP:TRANSPARENT) don't clash.
+- Once that search has met 10,000 occurrences outside the period, it may stop short for a long event
+  that's already known to clash. That one then "clashes with at least" those that were found.
 - A date that doesn't exist, such as February 30, doesn't use up a count, and nor does an RDATE.
 - A rule with both COUNT and UNTIL ends at whichever comes first. Several rules add up.
 - An EXDATE that's only a date excludes that whole day in the series' zone. A time that names an

@@ -73,8 +73,8 @@ test "the agenda for any period matches a plain model" (plan: Plan, a: Day, b: D
   (calendar, days) = plan.build()
   (from, to) = (min(a, b), max(a, b))
   viewer = calendar.viewer.value
-  found = occurrences(calendar, Span.of_dates(viewer, date_at(from), date_at(to)))
-  expect found.map(occurrence => viewer.format("%F %H:%M", occurrence.span.start))
+  found = listing.entries(calendar, Span.of_dates(viewer, date_at(from), date_at(to)))
+  expect found.map(entry => viewer.format("%F %H:%M", entry.occurrence.span.start))
     == days.filter(day => from <= day <= to).map(day => "{date_at(day)} 09:00")
 }
 

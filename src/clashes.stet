@@ -12,8 +12,8 @@ fn Clashes.add(edit self, other: Int) {
   if @named.size < most_named { @named.push(other) }
 }
 
-fn blocks_time(occurrence: Occurrence) -> Bool {
-  occurrence.details.is_busy and occurrence.span.start < occurrence.span.end
+pub fn blocks_time(occurrence: Occurrence) -> Bool {
+  occurrence.details.is_busy and occurrence.span.has_length()
 }
 
 spec fn overlap(a: Occurrence, b: Occurrence) -> Bool {

@@ -5,7 +5,7 @@ import zone { Zone }
 import ./absences { Absence }
 import ./agenda
 import ./calendar { Calendar }
-import ./clashes
+import ./listing
 import ./pattern { Mismatch, Pattern, month_size }
 import ./series { Occurrence, Series }
 import ./times { Span, instant }
@@ -86,15 +86,14 @@ fn render(calendar: Calendar, date: Date, wanted: Text?) -> Text {
 // Describes the day's agenda, grouped by the line of each series.
 fn listed_by_series(calendar: Calendar, day: Span) -> Map<Int, List<Text>> {
   viewer = calendar.viewer.value
-  found = agenda.occurrences(calendar, day)
-  all_clashes = clashes.find(found)
   var listed = Map<Int, List<Text>>()
-  for at, occurrence in found {
+  for entry in listing.entries(calendar, day) {
+    occurrence = entry.occurrence
     var text = "On the agenda: {hours_text(viewer, occurrence)}"
     start = occurrence.span.start
     if start < day.start { text.add(" since {date_text(viewer.to_local(start).date)}") }
     text.add(remarks(viewer, occurrence))
-    if clash_text(found, all_clashes[at]) is some(clash) { text.add(". It {clash}") }
+    if clash_text(entry) is some(clash) { text.add(". It {clash}") }
     listed.get_or_insert(occurrence.series_line, []).push("{text}.")
   }
 

@@ -85,6 +85,29 @@ test "only the first three clashes are named" with scenarios {
   })
 }
 
+test "a clash just outside the period is marked, in the agenda and in an explanation"
+    with scenarios {
+  input = ics([
+    "SUMMARY:Release | DTSTART:20270331T230000 | DTEND:20270401T020000",
+    "SUMMARY:Backup | DTSTART:20270401T010000 | DTEND:20270401T020000",
+  ])
+  stdout = """
+    Agenda for 2027-03-01 to 2027-03-31 (UTC)
+
+    Wed 2027-03-31
+    ! 23:00-02:00  Release (ends Thu 2027-04-01)
+                     clashes with Backup
+
+    1 event, of which 1 clashes (!).
+
+    """
+  with_tool(() => {
+    expect run_command("list - --month 2027-03 --zone UTC", input) == CommandResult { stdout }
+    expect run_command("explain - 2027-03-31 --zone UTC", input).stdout
+      .ends_with("23:00-02:00 (ends Thu 2027-04-01). It clashes with Backup.\n")
+  })
+}
+
 test "the period is next month unless it's given" {
   options = ListOptions { month: none, from: none, to: none, zone_name: none }
   expect options.dates(date_of("20270131")) == (date_of("20270201"), date_of("20270228"))

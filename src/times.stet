@@ -80,6 +80,8 @@ pub fn Span.is_in(self, period: Span) -> Bool {
 
 pub fn Span.has(self, moment: Moment) -> Bool { @start <= moment < @end }
 
+pub fn Span.has_length(self) -> Bool { @start < @end }
+
 // iCalendar's years run from 0 to 9999, which is this many days.
 const calendar_days = 3_652_425
 pub type Days = Int where 0 <= it <= calendar_days

@@ -2,7 +2,7 @@
 import printf
 import time { Date }
 import zone { Zone }
-import ./clashes { Clashes }
+import ./listing { Entry }
 import ./series { Occurrence }
 import ./times { Span }
 
@@ -62,10 +62,11 @@ pub fn remarks(viewer: Zone, occurrence: Occurrence) -> Text {
   if notes.is_empty() { "" } else { " ({notes.join("; ")})" }
 }
 
-pub fn clash_text(agenda: [Occurrence], others: Clashes) -> Text? {
-  if others.count == 0 { return none }
+pub fn clash_text(entry: Entry) -> Text? {
+  if entry.clash_count == 0 { return none }
 
-  titles = others.named.map(at => agenda[at].details.title).join(", ")
-  unnamed = others.count - others.named.size
-  if unnamed == 0 { "clashes with {titles}" } else { "clashes with {titles} and {unnamed} more" }
+  opening = if entry.may_have_more { "clashes with at least" } else { "clashes with" }
+  text = "{opening} {entry.clash_titles.join(", ")}"
+  unnamed = entry.clash_count - entry.clash_titles.size
+  if unnamed == 0 { text } else { "{text} and {unnamed} more" }
 }

@@ -39,6 +39,12 @@ weekly = [
 ]
 check("a long history", history + weekly, "20,000 events, of which 20,000 clash (!).")
 
+ages = "DTSTART:20000101T000000Z\nDTEND:99991231T000000Z"
+check("an endless event in a full calendar", [ages, *weekly], "20,001 events, of which 20,001 clash (!).")
+
+reminders = ["DTSTART:20000101\nRRULE:FREQ=DAILY", "DTSTART:20000101T090000\nRRULE:FREQ=DAILY"] * 100
+check("an endless event among reminders", [ages, *reminders], "5,601 events.")
+
 check("all at once", ["DTSTART:20270201T090000\nDURATION:PT1H"] * 10_000, "10,000 events, of which 10,000 clash (!).")
 
 days = [day_after(date(1950, 1, 1), n) for n in range(50_000)]

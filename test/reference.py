@@ -99,7 +99,7 @@ def expected_agenda(occurrences, viewer, first_day, last_day):
         (
             f"{start.astimezone(viewer):%a %F %H:%M}-{(start + hour).astimezone(viewer):%H:%M}",
             title,
-            sum(abs(other - start) < hour for other, _ in shown) > 1,
+            sum(abs(other - start) < hour for other, _ in occurrences) > 1,
         )
         for start, title in shown
     ]

@@ -1,0 +1,95 @@
+// Finds what a calendar holds in a period, and what each of those occurrences clashes with. One
+// that crosses an end of the period may clash outside it, so the search goes on past the ends.
+import ./calendar { Calendar }
+import ./clashes { Clashes, blocks_time }
+import ./series { Occurrence, Series }
+import ./times { Length, Span }
+
+// An occurrence that's on the agenda.
+pub data Entry {
+  occurrence: Occurrence,
+  clash_count: Int,
+  clash_titles: List<Text>,  // The first few.
+  may_have_more: Bool,       // Whether the search gave up before the occurrence's start or end.
+}
+
+// An event may last for centuries, and clash with millions of others. So once the search has this
+// many occurrences outside the period, it only goes on for an event that hasn't clashed yet.
+const enough_outside = 10_000
+
+// Lists the period's occurrences, in the agenda's order.
+pub fn entries(calendar: Calendar, period: Span, enough: Int = enough_outside) -> List<Entry> {
+  search_around(calendar, period, enough).entries(period)
+}
+
+// What was found in a span of time, and the clashes among that.
+type Search { span: Span, found: List<Occurrence>, clashes: List<Clashes> }
+
+fn search_around(calendar: Calendar, period: Span, enough: Int) -> Search {
+  var margin = 24h  // That's enough for most periods, so they're searched just once.
+  var span = Span { start: period.start - margin, end: period.end + margin }
+  loop {
+    search = Search.new(calendar, period, span)
+    is_large = search.found.count(item => not item.span.is_in(period)) >= enough
+    var needed = span
+    for at, item in search.found {
+      if item.span.is_in(period)
+          and search.cuts_off(item)
+          and not (is_large and search.clashes[at].count > 0) {
+        needed = Span {
+          start: min(needed.start, item.span.start),
+          end: max(needed.end, item.span.end),
+        }
+      }
+    }
+
+    if needed == span { return search }
+    margin = margin * 4
+    span = Span {
+      start: max(needed.start, period.start - margin),
+      end: min(needed.end, period.end + margin),
+    }
+  }
+}
+
+// Outside the period, it leaves out any series that can't clash, such as a daily reminder.
+fn Search.new(calendar: Calendar, period: Span, span: Span) -> Search {
+  var found = calendar.series.flat_map(
+    series => series.occurrences(if can_clash(series) { span } else { period })
+  )
+  found.sort_by(
+    item => (item.span.start, not item.details.is_all_day, item.span.end, item.details.title[..])
+  )
+  Search { span, clashes: clashes.find(found), found }
+}
+
+fn can_clash(series: Series) -> Bool {
+  if series.edits.any((_, change) => change.details.is_busy and change.span.has_length()) {
+    return true
+  }
+
+  master = series.master else return false
+  master.details.is_busy
+    and (master.schedule.length != Length {}
+      or master.schedule.extras.any(span => span.has_length()))
+}
+
+// Whether the occurrence could clash at a time that wasn't searched.
+fn Search.cuts_off(self, item: Occurrence) -> Bool {
+  blocks_time(item) and (item.span.start < @span.start or item.span.end > @span.end)
+}
+
+fn Search.entries(self, period: Span) -> List<Entry> {
+  var listed = List<Entry>()
+  for at, occurrence in @found {
+    if not occurrence.span.is_in(period) { continue }
+    listed.push(Entry {
+      occurrence,
+      clash_count: @clashes[at].count,
+      clash_titles: @clashes[at].named.map(other => @found[other].details.title),
+      may_have_more: @cuts_off(occurrence),
+    })
+  }
+
+  listed
+}

@@ -1,0 +1,54 @@
+import ./samples { berlin, date_of, ics }
+import ./wording { clash_text }
+
+// Says what the event "A" clashes with, in the agenda for one date.
+fn clash_on(date: Str, events: [Str], enough: Int = enough_outside) -> Text? {
+  calendar = Calendar.parse(ics(events), Frozen.of(berlin()))
+  day = Span.of_dates(berlin(), date_of(date), date_of(date))
+  listed = entries(calendar, day, enough)
+  expect listed.all(entry => entry.occurrence.span.is_in(day))
+  clash_text(listed.first_where(entry => entry.occurrence.details.title == "A") else panic("no A"))
+}
+
+const all_year = "SUMMARY:A | DTSTART:20270101T120000 | DTEND:20271231T120000"
+const hour_long = "SUMMARY:B | DURATION:PT1H"
+
+test "an event has the same clashes on each of its days" {
+  events: [Str] = [
+    all_year,
+    "SUMMARY:Before | DTSTART:20270101T110000 | DURATION:PT1H",
+    "SUMMARY:First | DTSTART:20270101T110000 | DURATION:PT1H1S",
+    "SUMMARY:Last | DTSTART:20271231T115959 | DURATION:PT1H",
+    "SUMMARY:After | DTSTART:20271231T120000 | DURATION:PT1H",
+  ]
+  expect clash_on(each("20270101", "20270615", "20271231"), events) == "clashes with First, Last"
+}
+
+test "clashes outside the period are counted" {
+  monthly = "{hour_long} | DTSTART:20200115T090000 | RRULE:FREQ=MONTHLY"
+  expect clash_on(each("20270101", "20270615"), [all_year, monthly])
+    == "clashes with B, B, B and 9 more"
+}
+
+test "a series that's free or has no length can still clash by an edit or an extra date" {
+  start = "UID:b | SUMMARY:B | DTSTART:20271001T090000"
+  edit_of_start = "UID:b | RECURRENCE-ID:20271001T090000"
+  free = "{start} | DURATION:PT1H | TRANSP:TRANSPARENT"
+  expect clash_on("20270101", [all_year, each(copy start, copy free)]) is none
+  expect clash_on("20270101", [all_year, free, "{edit_of_start} | TRANSP:OPAQUE"]) is not none
+  expect clash_on("20270101", [all_year, start, "{edit_of_start} | DURATION:PT1H"]) is not none
+  expect clash_on("20270101", [all_year, "{start} | RDATE:20271002T090000/PT1H"]) is not none
+}
+
+test "a search that grows too large says that there may be more clashes" {
+  daily = "{hour_long} | DTSTART:20270101T150000 | RRULE:FREQ=DAILY"
+  expect clash_on("20270101", [all_year, daily], enough: 3)
+    == "clashes with at least B, B, B and 2 more"
+}
+
+test "a search doesn't give up on an event that hasn't clashed" {
+  forever = "SUMMARY:A | DTSTART:20270101T120000 | DURATION:P3652425DT87658200H"
+  expect clash_on("20270101", [forever], enough: 0) is none
+  expect clash_on("20270101", [forever, "{hour_long} | DTSTART:99991231T090000"], enough: 0)
+    is not none
+}
