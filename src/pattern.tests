@@ -1,3 +1,5 @@
+import random
+import ./plain_rules { PlainRule, date_at, day, midnight_of, one_of, written }
 import ./samples { date_of, wall_of }
 
 fn pattern_of(first: Str, text: Str) -> Pattern {
@@ -83,4 +85,30 @@ test "a series may reach either end of the calendar" {
   expect dates("00000101", "WEEKLY;BYDAY=FR,SU", "00000107") == "0102 0107"
   expect dates("00000101", "YEARLY;BYWEEKNO=-1;BYDAY=SU", "00000131") == "0102"
   expect dates("99991224", "WEEKLY;BYDAY=FR,SA", "99991231") == "1225 1231"
+}
+
+test "any rule gives the plain model's starts, and its count ends at the same one" (seed: u64) {
+  var rng = random.new(seed)
+  for _ in 0..5 {
+    // Years start on each weekday in this time, and 2100 isn't a leap year.
+    new_year = Date { year: 2090 + rng.below(16), month: 1, day: 1 }
+    days = if rng.chance(0.3) { rng.between(-4, 4) } else { rng.below(365) }
+    first = midnight_of(new_year) + days * day + rng.below(day)
+    rule = PlainRule.draw(edit rng)
+    count = one_of(edit rng, [1, 2, 3, 5, 20, 100])
+    from = date_at(first + rng.between(-10, 100) * day)
+    to = date_at(first + rng.below(if rule.unit == :year { 2500 } else { 500 }) * day)
+
+    // The rule's text is in each comparison, so that a failure shows it.
+    (start, text) = (written("%Y%m%dT%H%M%S", first), "{rule.text()};COUNT={count}")
+    pattern = Pattern.new(Rule.parse(text), wall_of(start))
+    plain =
+      rule.completed(first).starts(first, to).map(wall => wall_of(written("%Y%m%dT%H%M%S", wall)))
+    expect (start, text, pattern.starts(from, to))
+      == (start, text, plain[1..].filter(wall => wall.date >= from))
+
+    last = pattern.last_counted(to)
+    expect (start, text, if last is some(wall) and wall.date <= to { last } else { none })
+      == (start, text, plain.get(count - 1))
+  }
 }
