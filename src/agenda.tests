@@ -1,6 +1,10 @@
 // Checks the agenda and the explanations together, from a file's text, on generated calendars.
+import random
 import tasks
 import ./explain { AskedDate }
+import ./plain_agendas
+import ./plain_calendars { PlainCalendar, earliest, latest }
+import ./plain_rules { one_of }
 import ./samples { berlin, date_of, ics }
 import ./ical
 
@@ -84,6 +88,18 @@ test "each date's explanation lists its meetings, or else gives a reason" (plan:
     text = explanation(calendar, date_at(day))
     expect text.count("On the agenda: 09:00") == days.count(other => other == day)
     if not days.has(day) { expect text.contains("Missing: ") }
+  }
+}
+
+test "a drawn calendar's agenda is the plain model's, word for word" (seed: u64) {
+  var rng = random.new(seed)
+  plain = PlainCalendar.draw(edit rng)
+  calendar = plain_agendas.parse(plain)
+  expect calendar.unreadable.map(left_out => left_out.uid).sorted() == plain.unreadable
+
+  for from in earliest.through(latest) {
+    to = if rng.chance(0.9) { from } else { one_of(edit rng, from.through(latest)) }
+    expect render(calendar, from, to) == plain_agendas.agenda(plain, from, to)
   }
 }
 

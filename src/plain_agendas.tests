@@ -1,0 +1,91 @@
+// Writes out plainly what the program should print for a drawn calendar.
+import time { Date }
+import tzdata
+import ./calendar { Calendar }
+import ./plain_calendars { Meeting, PlainCalendar, PlainZone }
+import ./samples { ics }
+
+// Has the program read the calendar's text, which is logged for a failing test to show.
+pub fn parse(plain: PlainCalendar) -> Calendar {
+  for entry in plain.entries { Console.print(entry) }
+  viewer = tzdata.load(plain.viewer.name) else panic("it's in the database")
+  Calendar.parse(ics(plain.entries.map(entry => entry[..])), Frozen.of(viewer))
+}
+
+pub fn hours_text(meeting: Meeting, viewer: PlainZone) -> Text {
+  if meeting.is_all_day { return "all day" }
+  start = viewer.clock_text(meeting.span.start)
+  if meeting.span.start == meeting.span.end {
+    start
+  } else {
+    "{start}-{viewer.clock_text(meeting.span.end)}"
+  }
+}
+
+pub fn remarks(meeting: Meeting, viewer: PlainZone) -> Text {
+  var notes = List<Text>()
+  last = viewer.date_text(max(meeting.span.start, meeting.span.end - 1))
+  if last != viewer.date_text(meeting.span.start) {
+    notes.push(
+      if meeting.is_all_day {
+        "through {last}"
+      } else {
+        "ends {viewer.date_text(meeting.span.end)}"
+      }
+    )
+  }
+
+  if meeting.is_edit {
+    is_moved = meeting.original != meeting.span.start
+    notes.push(
+      if is_moved {
+        "moved from {viewer.start_text(meeting.original, meeting.is_all_day)}"
+      } else {
+        "edited"
+      }
+    )
+  }
+
+  if notes.is_empty() { "" } else { " ({notes.join("; ")})" }
+}
+
+// `all` is every meeting in the calendar, so the answer can't depend on a period.
+pub fn clash_text(meeting: Meeting, all: [Meeting]) -> Text? {
+  others = all.filter(
+    it => meeting.is_busy and it.is_busy and it.span.overlaps(meeting.span) and it != meeting
+  )
+  if others.is_empty() { return none }
+  "clashes with {others.first_items(3).map(it => it.title).join(", ")}"
+    + if others.size > 3 { " and {others.size - 3} more" } else { "" }
+}
+
+pub fn agenda(plain: PlainCalendar, from: Date, to: Date) -> Text {
+  all = plain.meetings()
+  listed = all.filter(it => it.span.is_in(plain.viewer.dates(from, to)))
+  var text = "Agenda for {from} to {to} ({plain.viewer.name})\n", clashing = 0
+  for group in listed.chunks_by(it => plain.viewer.date_text(it.span.start)) {
+    text.add("\n{plain.viewer.date_text(group[0].span.start)}\n")
+    for it in group {
+      line = "{hours_text(it, plain.viewer).pad_end(11)}  {it.title}{remarks(it, plain.viewer)}"
+      if clash_text(it, all) is some(clash) {
+        clashing += 1
+        text.add("! {line}\n                 {clash}\n")
+      } else {
+        text.add("  {line}\n")
+      }
+    }
+  }
+
+  text.add("\n{listed.size.with_noun("event", "events")}")
+  if clashing > 0 {
+    text.add(", of which {clashing.with_noun("clashes", "clash")} (!)")
+  }
+
+  text.add(".\n")
+  if not plain.unreadable.is_empty() {
+    count = plain.unreadable.size.with_noun("entry", "entries")
+    text.add("This agenda may be incomplete: {count} couldn't be read.\n")
+  }
+
+  text
+}
