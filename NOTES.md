@@ -30,7 +30,7 @@
 - An event's clashes are looked for over its whole length, so one that's named may be outside the
   period, and not listed. At most three are named for each. Events that are back to back, have no
   length or are free (TRANSP:TRANSPARENT) don't clash.
-- Once that search has met 10,000 occurrences outside the period, it may stop short for a long event
+- Once that search has met 1,000 occurrences outside the period, it may stop short for a long event
   that's already known to clash. That one then "clashes with at least" those that were found.
 - A date that doesn't exist, such as February 30, doesn't use up a count, and nor does an RDATE.
 - A rule with both COUNT and UNTIL ends at whichever comes first. Several rules add up.

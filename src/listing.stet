@@ -15,7 +15,8 @@ pub data Entry {
 
 // An event may last for centuries, and clash with millions of others. So once the search has this
 // many occurrences outside the period, it only goes on for an event that hasn't clashed yet.
-const enough_outside = 10_000
+// They may all overlap, so the cost grows with the square of this.
+const enough_outside = 1000
 
 // Lists the period's occurrences, in the agenda's order.
 pub fn entries(calendar: Calendar, period: Span, enough: Int = enough_outside) -> List<Entry> {

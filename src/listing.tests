@@ -1,3 +1,4 @@
+import tasks
 import ./samples { berlin, date_of, ics }
 import ./wording { clash_text }
 
@@ -51,4 +52,11 @@ test "a search doesn't give up on an event that hasn't clashed" {
   expect clash_on("20270101", [forever], enough: 0) is none
   expect clash_on("20270101", [forever, "{hour_long} | DTSTART:99991231T090000"], enough: 0)
     is not none
+}
+
+test "a mistyped year, which makes each of a series' occurrences last for ages, is cheap" {
+  typo = "SUMMARY:A | DTSTART:20260925T150000 | DTEND:30260925T160000 | RRULE:FREQ=MONTHLY"
+  text =
+    tasks.isolated(limits: tasks.Limits { cpu: :total(5s) }, () => clash_on("20270201", [typo]))
+  expect text is some(clash) and clash.starts_with("clashes with at least A, A, A and ")
 }
