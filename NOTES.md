@@ -44,4 +44,6 @@
 - If one entry of a series is unreadable, the whole series is left out and reported. A file that's cut
   short, or whose BEGINs and ENDs don't match, is refused whole.
 - Several calendars may be joined in one file. To-dos, journal entries and alarms are ignored.
+- A reason that comes from a rule, such as "it only falls on Mondays", describes that rule alone,
+  without the series' other rules, RDATEs and edits. Each rule gets one, though several may be true.
 - Control characters, and bytes that aren't UTF-8, are printed as U+FFFD.

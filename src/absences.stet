@@ -11,6 +11,7 @@ pub type Absence =
   | series_canceled
   | canceled(Edit)
   | moved(Edit)
+  | shortened(Edit)  // It starts as planned, but no longer reaches the day.
   | excluded(Moment)
   | not_repeating
   | not_begun(Moment)
@@ -47,7 +48,7 @@ fn removals(series: Series, day: Span) -> List<Absence> {
     if change.details.is_canceled {
       if was_here or is_here { found.push(:canceled(change)) }
     } else if was_here and not is_here {
-      found.push(:moved(change))
+      found.push(if change.span.start == original { :shortened(change) } else { :moved(change) })
     }
   }
 
@@ -85,8 +86,9 @@ fn ended(schedule: Schedule, pattern: Pattern, ending: Ending) -> Absence {
 fn expected_start(schedule: Schedule, pattern: Pattern, day: Span) -> LocalTime {
   home = schedule.home.value
   (from, to) = dates_around(day)
-  at_usual_time = from.through(to).map(date => LocalTime { date, time: schedule.first.time })
-  starts = pattern.starts(from, to) + at_usual_time
+  usual_times = pattern.earliest_and_latest_times()
+  usual = from.through(to).flat_map(date => usual_times.map(time => LocalTime { date, time }))
+  starts = pattern.starts(from, to) + usual
 
   // A day of 23 hours may fall between two of them.
   starts.first_where(start => day.has(instant(home, start))) else home.to_local(day.start)

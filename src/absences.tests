@@ -46,6 +46,12 @@ test "a rule is judged by the date in its own zone" {
     and date == date_of("20270207")
 }
 
+test "that date goes by the rule's time of day, and not by the first start's" {
+  evenings = "DTSTART;TZID=America/New_York:20270201T090000 | RRULE:FREQ=WEEKLY;BYHOUR=20"
+  expect why([evenings], "20270210") is [:mismatch(_, date, :weekday)]
+    and date == date_of("20270209")
+}
+
 test "a daily series can miss a day of 23 hours" {
   expect why(["DTSTART:20270301T223000Z | RRULE:FREQ=DAILY"], "20270328")
     == [:other_day(utc("20270327T223000"))]

@@ -128,6 +128,7 @@ fn absence_text(viewer: Zone, asked: Date, series: Series, absence: Absence) -> 
     :canceled(change) => "the occurrence on {start_text(viewer, change.span.start, change.details.is_all_day)} was canceled"
     :moved(change) =>
       "it was moved to {start_text(viewer, change.span.start, change.details.is_all_day)}"
+    :shortened(change) => "the occurrence on {start_text(viewer, change.span.start, change.details.is_all_day)} was shortened"
     :excluded(start) => "{start_text(viewer, start, is_all_day)} is excluded from the series"
     :not_repeating => listed_dates_text(viewer, series)
     :not_begun(first) => "the series doesn't begin until {start_text(viewer, first, is_all_day)}"
@@ -139,7 +140,10 @@ fn absence_text(viewer: Zone, asked: Date, series: Series, absence: Absence) -> 
       picks = ordinals(pattern.rule.positions)
       "{own_date(date, asked)}the rule keeps only the {picks} match in each {pattern.rule.frequency.unit}"
     }
-    :other_day(start) => "in this time zone, it falls on {start_text(viewer, start, is_all_day)}"
+    :other_day(start) => {
+      verb = if series.fate(start) == :kept { "falls on" } else { "was planned for" }
+      "in this time zone, it {verb} {start_text(viewer, start, is_all_day)}"
+    }
   }
 }
 
@@ -149,7 +153,13 @@ fn listed_dates_text(viewer: Zone, series: Series) -> Text {
     return "it repeats only on a list of dates, which doesn't have this one"
   }
 
-  "it happens only once, on {start_text(viewer, master.schedule.first_start(), master.details.is_all_day)}"
+  first = master.schedule.first_start()
+  when = start_text(viewer, first, master.details.is_all_day)
+  if series.edits.is_empty() and not master.excludes(first) {
+    "it happens only once, on {when}"
+  } else {
+    "it was planned only once, for {when}"
+  }
 }
 
 fn count_reminder(series: Series) -> Text {

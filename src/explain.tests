@@ -1,3 +1,7 @@
+import random
+import ./plain_agendas
+import ./plain_calendars { PlainCalendar, earliest, latest }
+import ./plain_reasons { Question }
 import ./samples { berlin, date_of, ics }
 
 fn explain(entries: [Str], date: Str, wanted: Text? = none) -> Text {
@@ -41,6 +45,30 @@ test "events with no rule, and canceled ones" {
     == "Missing: the occurrence on Mon 2027-02-01 09:00 was canceled."
 }
 
+test "a rule with a count and an end date is ended by the earlier one" {
+  daily = "{start} | RRULE:FREQ=DAILY;UNTIL=20270203T090000"
+  expect verdict(["{daily};COUNT=5"], "20270210")
+    == "Missing: the series only runs until Wed 2027-02-03 09:00."
+  expect verdict(["{daily};COUNT=2"], "20270210")
+    == "Missing: its count of 2 ran out on Tue 2027-02-02 09:00."
+}
+
+test "an occurrence that was cut short isn't said to have moved" {
+  shorter = "UID:a | RECURRENCE-ID:20270201T090000 | DURATION:PT1H"
+  expect verdict(["{start} | DURATION:P2D", shorter], "20270202")
+    == "Missing: the occurrence on Mon 2027-02-01 09:00 was shortened."
+}
+
+test "nothing is said to happen at a time that it has moved from" {
+  moved = "UID:a | RECURRENCE-ID:20270201T090000 | DTSTART:20270301T090000"
+  expect verdict([start, moved], "20270210")
+    == "Missing: it was planned only once, for Mon 2027-02-01 09:00."
+
+  late = "UID:a | DTSTART:20270301T223000Z | RRULE:FREQ=DAILY | EXDATE:20270327T223000Z"
+  expect verdict([late], "20270328")
+    == "Missing: in this time zone, it was planned for Sat 2027-03-27 23:30."
+}
+
 test "an occurrence that began earlier says so" {
   expect verdict(["{start} | DURATION:P2D"], "20270202")
     == "On the agenda: 09:00-09:00 since Mon 2027-02-01 (ends Wed 2027-02-03)."
@@ -56,4 +84,55 @@ test "a single event on another date is only explained if it's asked for" {
   expect explain([lunch], "20270210").ends_with("Nothing is on this date, and no event repeats.\n")
   expect explain([lunch], "20270210", "CAFÉ").contains("Team Café (line 2)")
   expect explain([lunch], "20270201", "tea room").ends_with("No event matches \"tea room\".\n")
+}
+
+// Returns the lines under the series' title, or none if it isn't covered.
+fn section_of(text: Str, title: Str) -> List<Text>? {
+  section = try text.split_text("\n\n").first_where(part => part.starts_with("{title} (line "))
+  section.lines()[1..].map(line => "{line.trim()}")
+}
+
+fn check_lines(question: Question, lines: [Text], listed: [Text]) {
+  expect lines.first_items(listed.size) == listed
+  reasons = lines[listed.size..].map(line => {
+    expect line.starts_with("Missing: ") and line.ends_with(".")
+    "{line.trim_prefix("Missing: ").trim_suffix(".")}"
+  })
+
+  removals = question.removals()
+  if not listed.is_empty() or not removals.is_empty() {
+    expect reasons.sorted() == removals.sorted()
+    return
+  }
+
+  // Two rules that are the same share a reason.
+  choices = question.true_reasons()
+  expect reasons.size <= choices.size
+  for reason in reasons { expect choices.join([]).has(reason) }
+  for true_ones in choices { expect reasons.any(reason => true_ones.has(reason)) }
+}
+
+test "a drawn calendar's explanations agree with the plain model, and each reason is true" (
+  seed: u64,
+) {
+  var rng = random.new(seed)
+  plain = PlainCalendar.draw(edit rng)
+  (calendar, all) = (plain_agendas.parse(plain), plain.meetings())
+  for date in earliest.through(latest) {
+    wanted = if rng.chance(0.3) { rng.choice(plain.series)?.title } else { none }
+    text = render(calendar, date, wanted)
+    expect text.contains("may be incomplete") == not plain.unreadable.is_empty()
+    for series in plain.series {
+      question = Question { series, viewer: plain.viewer, date }
+      section = section_of(text, series.title)
+      expect (section is not none)
+        == if wanted is none {
+          question.repeats() or question.is_touched()
+        } else {
+          wanted == series.title
+        }
+
+      if section is some(lines) { check_lines(question, lines, question.listed(all)) }
+    }
+  }
 }

@@ -151,9 +151,16 @@ fn Pattern.time_of_day(self, index: Int) -> TimeOfDay {
   ) else panic("a rule's times are checked as it's read")
 }
 
+fn Pattern.times_per_day(self) -> Int { @rule.hours.size * @rule.minutes.size * @rule.seconds.size }
+
+// The rule's own times of day may differ from that of the series' first start.
+pub fn Pattern.earliest_and_latest_times(self) -> List<TimeOfDay> {
+  [@time_of_day(0), @time_of_day(@times_per_day() - 1)]
+}
+
 fn Pattern.cycle(self, number: Int) -> Cycle {
   days = if @is_on_interval(number) { @matching_days(number) } else { List<Date>() }
-  times_per_day = @rule.hours.size * @rule.minutes.size * @rule.seconds.size
+  times_per_day = @times_per_day()
   if @rule.positions.is_empty() { return Cycle { days, times_per_day, picks: none } }
 
   size = days.size * times_per_day

@@ -181,7 +181,7 @@ fn Repeat.draw(edit rng: Rng, timing: Timing, first: Int) -> (Repeat, Text) {
 }
 
 // Lists the starts after the first that come before both of the rule's ends.
-fn Repeat.running(self, zone: PlainZone) -> List<Int> {
+pub fn Repeat.running(self, zone: PlainZone) -> List<Int> {
   @starts.first_items(@count else @starts.size)[1..]
     .filter(wall => not (@until is some(limit) and zone.instant(wall) > limit))
 }

@@ -200,6 +200,10 @@ fn PlainRule.cycles(self, first: Int, horizon: Date) -> List<Run> {
   cycles
 }
 
+pub fn PlainRule.skips(self, first: Int, date: Date) -> Bool {
+  not @cycles(first, date).any(cycle => cycle.from <= date <= cycle.to)
+}
+
 // Lists a completed rule's starts up to the horizon, beginning with the first, with no COUNT or
 // UNTIL.
 pub fn PlainRule.starts(self, first: Int, horizon: Date) -> List<Int> {

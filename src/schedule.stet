@@ -17,23 +17,28 @@ pub type Ending = count(LocalTime) | until(Stamp)
 
 pub fn Schedule.first_start(self) -> Moment { instant(@home.value, @first) }
 
-// Says how a rule has ended before this start, if it has.
+// Says how a rule has ended before this start, if it has. If it's past both its count and its end
+// date, that's by whichever came first.
 pub fn Schedule.ending_before(
   self,
   start: LocalTime,
   last_counted: LocalTime?,
   until: Stamp?,
 ) -> Ending? {
-  if last_counted is some(last) and is_after(start, last) { return :count(last) }
+  if until is some(limit) and @is_past(start, limit) {
+    ran_out = last_counted is some(last) and is_after(start, last) and not @is_past(last, limit)
+    if not ran_out { return :until(limit) }
+  }
 
-  limit = try until
-  is_past = match limit {
+  if last_counted is some(last) and is_after(start, last) { :count(last) } else { none }
+}
+
+fn Schedule.is_past(self, start: LocalTime, until: Stamp) -> Bool {
+  match until {
     :date(date) => start.date > date
     :local(wall) => is_after(start, wall)
     :utc(wall) => instant(@home.value, start) > wall.date.at(wall.time)
   }
-
-  if is_past { :until(limit) } else { none }
 }
 
 // Returns a range of dates that has every local date of the span, in any zone.
