@@ -2,6 +2,8 @@
 // exceptions, so neither a clock change nor an excluded date can shift a series or its count.
 //
 // A *cycle* is one day, week, month or year, by the rule's frequency. Cycles are numbered in order.
+part proofs/cycles, proofs/lists, proofs/starts
+
 import time { Date, DayNumber, TimeOfDay }
 import zone { LocalTime }
 import ./rule { NthWeekday, Rule, Weekday }
@@ -107,6 +109,14 @@ fn Pattern.cycle_start(self, cycle: Int) -> Int {
   }
 }
 
+// The calendar has fewer days than this, so no cycle's number is larger.
+const most_cycles = 4_000_000
+
+spec fn Pattern.first_day(self, cycle: Int) -> Int {
+  opaque
+  @cycle_start(max(-most_cycles, min(cycle, most_cycles)))
+}
+
 const weekday_of_day_zero = 4  // January 1, 1970 was a Thursday.
 
 fn week_of(day: Int, week_start: Weekday) -> Int {
@@ -123,6 +133,62 @@ fn start_of_month(year: Int, month: time.Month) -> Int {
   Date { year: year.floor_mod(400), month, day: 1 }.day_number() + year.floor_div(400) * 146_097
 }
 
+// In claims, a local time is a *tick*, which is its seconds since 1970 on the same clock.
+pub spec fn tick_of(wall: LocalTime) -> Int {
+  time.epoch_day(wall.date) * 86_400
+    + wall.time.hour * 3600
+    + wall.time.minute * 60
+    + wall.time.second
+}
+
+spec fn Pattern.first_tick(self, cycle: Int) -> Int { @first_day(cycle) * 86_400 }
+
+spec fn Pattern.accepts(self, day: Int) -> Bool {
+  opaque
+
+  claim if result { -719_528 <= day <= 2_932_896 }
+
+  DayNumber.of(day) is not none and @mismatch(time.date_of_epoch_day(day)) is none
+}
+
+spec fn Pattern.has_time(self, seconds: Int) -> Bool {
+  @rule.hours.has(seconds / 3600)
+    and @rule.minutes.has(seconds / 60 % 60)
+    and @rule.seconds.has(seconds % 60)
+}
+
+spec fn Pattern.fits(self, tick: Int) -> Bool {
+  @accepts(tick.floor_div(86_400)) and @has_time(tick.floor_mod(86_400))
+}
+
+spec fn Pattern.is_picked(self, index: Int, size: Int) -> Bool {
+  @rule.positions.is_empty() or @rule.positions.has(index + 1) or @rule.positions.has(index - size)
+}
+
+// What a rule means. It gives a time if it accepts the date, has that time of day, and with
+// BYSETPOS, picks it from among all such times in its cycle.
+pub spec fn Pattern.gives(self, tick: Int) -> Bool {
+  opaque
+
+  claim if result { @fits(tick) }
+
+  cycle = @cycle_of(time.date_of_epoch_day(tick.floor_div(86_400)))
+  index = range_list(@first_tick(cycle), tick).count(other => @fits(other))
+  size = range_list(@first_tick(cycle), @first_tick(cycle + 1)).count(other => @fits(other))
+  @fits(tick) and @is_picked(index, size)
+}
+
+// Whether the series has a start at this time besides its first, if COUNT and UNTIL are left aside.
+pub spec fn Pattern.repeats_at(self, wall: LocalTime) -> Bool {
+  wall.time.ms == 0 and tick_of(wall) > tick_of(@first) and @gives(tick_of(wall))
+}
+
+spec fn is_in_order(walls: [LocalTime]) -> Bool {
+  every b in 0..walls.size {
+    every a in 0..b { tick_of(walls[a]) < tick_of(walls[b]) }
+  }
+}
+
 // The starts that the rule gives in one cycle. They're worked out on demand, because a year can
 // have millions.
 type Cycle {
@@ -135,7 +201,11 @@ type Cycle {
 fn Cycle.size(self) -> Int { @picks?.size else @days.size * @times_per_day }
 
 fn Pattern.start_in(self, cycle: Cycle, at: Int) -> LocalTime {
+  proved require @is_well_formed(cycle) and 0 <= at < @ticks_in(cycle).size
+  claim tick_of(result) == @ticks_in(cycle)[at] and result.time.ms == 0
+
   index = if cycle.picks is some(picks) { picks[at] } else { at }
+  proof combined_at(day_numbers(cycle.days), @clock_seconds(), 86_400, index)
   LocalTime {
     date: cycle.days[index / cycle.times_per_day],
     time: @time_of_day(index % cycle.times_per_day),
@@ -143,7 +213,17 @@ fn Pattern.start_in(self, cycle: Cycle, at: Int) -> LocalTime {
 }
 
 fn Pattern.time_of_day(self, index: Int) -> TimeOfDay {
+  claim result.ms == 0
+  claim if 0 <= index < @clock_seconds().size {
+    result.hour * 3600 + result.minute * 60 + result.second == @clock_seconds()[index]
+  }
+
   minute_index = index / @rule.seconds.size
+  proof if 0 <= index < @clock_seconds().size {
+    combined_at(@clock_minutes(), @rule.seconds, 60, index)
+    combined_at(@rule.hours, @rule.minutes, 60, minute_index)
+  }
+
   TimeOfDay.of(
     @rule.hours[minute_index / @rule.minutes.size],
     @rule.minutes[minute_index % @rule.minutes.size],
@@ -159,31 +239,79 @@ pub fn Pattern.earliest_and_latest_times(self) -> List<TimeOfDay> {
 }
 
 fn Pattern.cycle(self, number: Int) -> Cycle {
-  days = if @is_on_interval(number) { @matching_days(number) } else { List<Date>() }
-  times_per_day = @times_per_day()
-  if @rule.positions.is_empty() { return Cycle { days, times_per_day, picks: none } }
+  proved require -most_cycles <= number < most_cycles
+  claim @is_well_formed(result) and @lists(result, number)
 
-  size = days.size * times_per_day
+  days = @matching_days(number)
+  times_per_day = @times_per_day()
+  picks = if @rule.positions.is_empty() { none } else { some(@picks(days.size * times_per_day)) }
+  cycle = Cycle { days, times_per_day, picks }
+  proof @cycle_lists_its_starts(cycle, number)
+  cycle
+}
+
+fn Pattern.picks(self, size: Int) -> List<Int> {
+  proved require not @rule.positions.is_empty()
+  claim is_listing(result, 0, size, at => @is_picked(at, size))
+
   var picks = @rule.positions
     .map(position => if position > 0 { position - 1 } else { size + position })
     .filter(index => 0 <= index < size)
   picks.sort()
   picks.dedup()
-  Cycle { days, times_per_day, picks }
+  picks
 }
 
 fn Pattern.matching_days(self, cycle: Int) -> List<Date> {
+  proved require -most_cycles <= cycle < most_cycles
   claim every date in result { @mismatch(date) is none }
+  claim is_listing(
+    day_numbers(result),
+    @first_day(cycle),
+    @first_day(cycle + 1),
+    day => @accepts(day),
+  )
 
-  var days = List<Date>(), next = @cycle_start(cycle)
+  var days = List<Date>()
+  if not @is_on_interval(cycle) {
+    prove every day in @first_day(cycle)..@first_day(cycle + 1) { not @accepts(day) } by {
+      time.date_round_trip_from_day(day)
+      @day_has_one_cycle(time.date_of_epoch_day(day), cycle)
+    }
+
+    return days
+  }
+
+  var next = @cycle_start(cycle)
   end = @cycle_start(cycle + 1)
+  prove next == @first_day(cycle) and end == @first_day(cycle + 1)
   while next < end {
+    invariant next >= @first_day(cycle)
+    invariant every date in days { @mismatch(date) is none }
+    invariant is_ascending(day_numbers(days))
+    invariant every day in day_numbers(days) {
+      @first_day(cycle) <= day < min(next, end) and @accepts(day)
+    }
+
+    invariant every day in @first_day(cycle)..next {
+      if @accepts(day) { day_numbers(days).has(day) }
+    }
+
     day = DayNumber.of(next)
+    proof time.date_round_trip_from_day(next)
     next += 1
     date = Date.from_day_number(day else continue)
+    prove @accepts(next - 1) == (@mismatch(date) is none)
     match @mismatch(date) {
       none => days.push(date)
-      some(:month) => next += month_size(date) - date.day  // The rest of it can't match either.
+      some(:month) => {
+        // The rest of it can't match either.
+        prove every later in next..next + month_size(date) - date.day { not @accepts(later) } by {
+          @month_is_left_out(date, later)
+        }
+
+        next += month_size(date) - date.day
+      }
       some(_) => {}
     }
   }
@@ -195,14 +323,51 @@ fn Pattern.matching_days(self, cycle: Int) -> List<Date> {
 // on past COUNT and UNTIL, so that the caller can say what those cut off.
 pub fn Pattern.starts(self, from: Date, to: Date) -> List<LocalTime> {
   claim every start in result { @mismatch(start.date) is none }
+  claim is_in_order(result)
+  claim every wall: LocalTime {
+    result.has(wall) == (@repeats_at(wall) and from <= wall.date <= to)
+  }
 
   var starts = List<LocalTime>()
-  for number in max(@cycle_of(from), @cycle_of(@first.date))..=@cycle_of(to) {
+  first_number = max(@cycle_of(from), @cycle_of(@first.date))
+  end_number = @cycle_of(to) + 1
+  prove every wall: LocalTime {
+    if @repeats_at(wall) and from <= wall.date <= to {
+      @first_tick(first_number) <= tick_of(wall) < @first_tick(end_number)
+    }
+  } by {
+    @cycle_bounds(wall, from)
+    @cycle_bounds(wall, to)
+    @cycle_bounds(@first, @first.date)
+  }
+
+  proof if end_number < first_number { @cycles_are_in_order(end_number, first_number) }
+
+  for number in first_number..end_number {
+    invariant @has_repeats(starts, from, to, @first_tick(number))
+
     cycle = @cycle(number)
     for at in 0..cycle.size() {
+      invariant @has_repeats(starts, from, to, @reached(cycle, number, at))
+
       start = @start_in(cycle, at)
+      proof @nothing_is_passed_over(cycle, number, at)
+      proof ticks_keep_order(start, @first)
+      prove every wall: LocalTime {
+        if wall.time.ms == 0 and tick_of(wall) == tick_of(start) { wall == start }
+      } by {
+        ticks_keep_order(wall, start)
+      }
+
+      prove @gives(tick_of(start))
       if is_after(start, @first) and from <= start.date <= to { starts.push(start) }
     }
+
+    proof @nothing_is_passed_over(cycle, number, @ticks_in(cycle).size)
+  }
+
+  prove every start in starts { @mismatch(start.date) is none } by {
+    time.epoch_day_round_trip(start.date)
   }
 
   starts

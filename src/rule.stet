@@ -11,6 +11,16 @@ pub table Frequency | unit: Str {
 pub type Weekday = Int where 1 <= it <= 7  // Monday is 1.
 pub type Positive = Int where it >= 1
 
+// A rule's times of day are in order, since COUNT and BYSETPOS count them.
+pub type Hours = List<Int> where rises_below(it, 24)
+pub type Sixtieths = List<Int> where rises_below(it, 60)
+
+fn rises_below(numbers: [Int], limit: Int) -> Bool {
+  every b in 0..numbers.size {
+    0 <= numbers[b] < limit and every a in 0..b { numbers[a] < numbers[b] }
+  }
+}
+
 // An item of BYDAY. FR is every Friday, 2FR the second one and -1FR the last.
 pub data NthWeekday { weekday: Weekday, nth: Int? = none }
 
@@ -26,9 +36,9 @@ pub data Rule {
   year_days: List<Int> = [],
   month_days: List<Int> = [],
   weekdays: List<NthWeekday> = [],
-  hours: List<Int> = [],
-  minutes: List<Int> = [],
-  seconds: List<Int> = [],
+  hours: Hours = [],
+  minutes: Sixtieths = [],
+  seconds: Sixtieths = [],
   positions: List<Int> = [],
 }
 
