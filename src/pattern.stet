@@ -2,7 +2,7 @@
 // exceptions, so neither a clock change nor an excluded date can shift a series or its count.
 //
 // A *cycle* is one day, week, month or year, by the rule's frequency. Cycles are numbered in order.
-part proofs/cycles, proofs/lists, proofs/starts
+part proofs/counting, proofs/cycles, proofs/lists, proofs/starts
 
 import time { Date, DayNumber, TimeOfDay }
 import zone { LocalTime }
@@ -183,6 +183,20 @@ pub spec fn Pattern.repeats_at(self, wall: LocalTime) -> Bool {
   wall.time.ms == 0 and tick_of(wall) > tick_of(@first) and @gives(tick_of(wall))
 }
 
+// How many starts the series has had by this tick. The first counts, even if the rule doesn't give
+// it.
+pub spec fn Pattern.place(self, tick: Int) -> Int {
+  opaque
+
+  claim if tick <= tick_of(@first) { result == 1 }
+
+  1 + range_list(tick_of(@first) + 1, tick + 1).count(other => @gives(other))
+}
+
+pub spec fn Pattern.is_within_count(self, wall: LocalTime) -> Bool {
+  if @rule.count is some(count) { @place(tick_of(wall)) <= count } else { true }
+}
+
 spec fn is_in_order(walls: [LocalTime]) -> Bool {
   every b in 0..walls.size {
     every a in 0..b { tick_of(walls[a]) < tick_of(walls[b]) }
@@ -203,6 +217,9 @@ fn Cycle.size(self) -> Int { @picks?.size else @days.size * @times_per_day }
 fn Pattern.start_in(self, cycle: Cycle, at: Int) -> LocalTime {
   proved require @is_well_formed(cycle) and 0 <= at < @ticks_in(cycle).size
   claim tick_of(result) == @ticks_in(cycle)[at] and result.time.ms == 0
+  claim is_after(result, @first) == (tick_of(result) > tick_of(@first)) by {
+    ticks_keep_order(result, @first)
+  }
 
   index = if cycle.picks is some(picks) { picks[at] } else { at }
   proof combined_at(day_numbers(cycle.days), @clock_seconds(), 86_400, index)
@@ -376,21 +393,59 @@ pub fn Pattern.starts(self, from: Date, to: Date) -> List<LocalTime> {
 // Returns the start that uses up COUNT. Returns none if there's no COUNT, or if some of it is left
 // after the cycle that has the date `horizon`.
 pub fn Pattern.last_counted(self, horizon: Date) -> LocalTime? {
-  var left = (try @rule.count) - 1  // The first start counts, even if the rule doesn't give it.
+  claim if result is some(last) {
+    (last == @first or @repeats_at(last))
+      and @rule.count is some(count)
+      and @place(tick_of(last)) == count
+  }
+
+  // So it cuts off just the starts that are beyond the count.
+  claim every wall: LocalTime {
+    if @repeats_at(wall) and (wall.date <= horizon or result is not none) {
+      @is_within_count(wall) == not (result is some(last) and is_after(wall, last))
+    }
+  }
+
+  count = try @rule.count
+  var left = count - 1  // The first start counts, even if the rule doesn't give it.
+  proof @place_tells_order(@first)
   if left == 0 { return @first }
 
   first_number = @cycle_of(@first.date)
-  for number in first_number..=@cycle_of(horizon) {
+  end_number = @cycle_of(horizon) + 1
+  proof @cycle_bounds(@first, @first.date)
+  for number in first_number..end_number {
+    invariant left >= 1 and left == count - @place(@first_tick(number) - 1)
+
     cycle = @cycle(number)
     var at = 0
     while number == first_number
         and at < cycle.size()
         and not is_after(@start_in(cycle, at), @first) {
+      invariant 0 <= at <= @ticks_in(cycle).size
+      invariant every index in 0..at { @ticks_in(cycle)[index] <= tick_of(@first) }
+
       at += 1
     }
 
-    if left <= cycle.size() - at { return @start_in(cycle, at + left - 1) }
+    proof if number > first_number { @cycles_are_in_order(first_number + 1, number) }
+    proof @places_in_cycle(cycle, number, at)
+    if left <= cycle.size() - at {
+      last = @start_in(cycle, at + left - 1)
+      proof @place_tells_order(last)
+      return last
+    }
+
     left -= cycle.size() - at
+  }
+
+  proof if end_number < first_number { @cycles_are_in_order(end_number, first_number) }
+  prove @place(@first_tick(end_number) - 1) < count
+  prove every wall: LocalTime {
+    if wall.date <= horizon { @is_within_count(wall) }
+  } by {
+    @cycle_bounds(wall, horizon)
+    @places_rise(tick_of(wall), @first_tick(end_number) - 1)
   }
 
   none
