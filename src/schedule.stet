@@ -1,7 +1,9 @@
 // When a series is planned to happen, before any date is excluded or any occurrence is edited.
+part proofs/dates
+
 import time { Date }
 import zone { LocalTime, Zone }
-import ./pattern { Pattern }
+import ./pattern { Pattern, tick_of, ticks_keep_order }
 import ./times { Length, Span, Stamp, instant, is_after }
 
 pub data Schedule {
@@ -25,6 +27,13 @@ pub fn Schedule.ending_before(
   last_counted: LocalTime?,
   until: Stamp?,
 ) -> Ending? {
+  claim if start.time.ms == 0 {
+    (result is none)
+      == (@is_within_until(start, until)
+        and not (last_counted is some(last) and is_after(start, last)))
+  }
+
+  proof if until is some(:local(limit)) { ticks_keep_order(start, limit) }
   if until is some(limit) and @is_past(start, limit) {
     ran_out = last_counted is some(last) and is_after(start, last) and not @is_past(last, limit)
     if not ran_out { return :until(limit) }
@@ -46,30 +55,127 @@ pub fn dates_around(span: Span) -> (Date, Date) {
   (time.date(span.start - 24h), time.date(span.end + 24h))
 }
 
+// Every real zone is less than a day off UTC, and so is any that a file can define.
+pub spec fn is_near_utc(home: Zone) -> Bool {
+  every wall: LocalTime { -24h < instant(home, wall) - wall.date.at(wall.time) < 24h }
+}
+
+spec fn Schedule.is_within_until(self, wall: LocalTime, until: Stamp?) -> Bool {
+  match until {
+    none => true
+    some(:date(last)) => wall.date <= last
+    some(:local(last)) => tick_of(wall) <= tick_of(last)
+    some(:utc(last)) => instant(@home.value, wall) <= last.date.at(last.time)
+  }
+}
+
+spec fn Schedule.runs_at(self, pattern: Pattern, wall: LocalTime) -> Bool {
+  pattern.repeats_at(wall)
+    and pattern.is_within_count(wall)
+    and @is_within_until(wall, pattern.rule.until)
+}
+
+// What a schedule means, whatever the period.
+pub spec fn Schedule.plans(self, span: Span) -> Bool {
+  opaque
+  @extras.has(span) or span == @length.from(@home.value, @first) or any pattern in @patterns {
+    any wall: LocalTime {
+      @runs_at(pattern, wall) and span == @length.from(@home.value, wall)
+    }
+  }
+}
+
 // Lists the planned spans that are in the period, in order. A start that's given twice is listed
 // once, with its RDATE's length if it has one.
 pub fn Schedule.spans(self, period: Span) -> List<Span> {
-  earliest = period.start - 24h * @length.days - @length.exact
-  (from, to) = dates_around(Span { start: earliest, end: period.end })
+  claim every b in 0..result.size {
+    every a in 0..b { result[a].start < result[b].start }
+  }
+
+  claim every span in result { @plans(span) and span.is_in(period) }
+
+  // None is missed, unless another with its start is kept in its place.
+  claim every span: Span {
+    if is_near_utc(@home.value) and @plans(span) and span.is_in(period) {
+      any kept: Span {
+        @plans(kept) and kept.start == span.start and (result.has(kept) or not kept.is_in(period))
+      }
+    }
+  }
+
+  var spans = @spans_around(period)
+  spec given = spans
+  spans.sort_by(span => span.start)
+  spans.dedup_by(span => span.start)
+  prove every span in spans { given.has(span) }
+  prove every span in given {
+    any kept in spans { kept.start == span.start }
+  }
+
+  spans.filter(span => span.is_in(period))
+}
+
+// The local dates on which a span that's in the period can start.
+fn Schedule.dates_for(self, period: Span) -> (Date, Date) {
+  dates_around(Span { start: period.start - 24h * @length.days - @length.exact, end: period.end })
+}
+
+fn Schedule.spans_around(self, period: Span) -> List<Span> {
+  claim every span in result { @plans(span) }
+  claim every span: Span {
+    if is_near_utc(@home.value) and @plans(span) and span.is_in(period) { result.has(span) }
+  }
+
+  (from, to) = @dates_for(period)
+  prove every wall: LocalTime {
+    if is_near_utc(@home.value) and @length.from(@home.value, wall).is_in(period) {
+      from <= wall.date <= to
+    }
+  } by {
+    @dates_are_enough(period, wall)
+  }
 
   var spans = copy @extras
   spans.push(@length.from(@home.value, @first))
-  for pattern in @patterns {
-    for start in @running_starts(pattern, from, to) { spans.push(@length.from(@home.value, start)) }
+  for at, pattern in @patterns {
+    invariant every span in spans { @plans(span) }
+    invariant every span in @extras { spans.has(span) }
+    invariant spans.has(@length.from(@home.value, @first))
+    invariant every done in @patterns[..at] {
+      every wall: LocalTime {
+        if is_near_utc(@home.value) and @runs_at(done, wall) and from <= wall.date <= to {
+          spans.has(@length.from(@home.value, wall))
+        }
+      }
+    }
+
+    spans.append(@running_starts(pattern, from, to).map(start => @length.from(@home.value, start)))
   }
 
-  spans.sort_by(span => span.start)
-  spans.dedup_by(span => span.start)
-  spans.filter(span => span.is_in(period))
+  spans
 }
 
 // Lists a rule's starts on these dates, up to where it ends. It isn't expanded much further, so one
 // that has ended costs little in a long period.
 fn Schedule.running_starts(self, pattern: Pattern, from: Date, to: Date) -> List<LocalTime> {
+  claim every start in result { @runs_at(pattern, start) }
+  claim every wall: LocalTime {
+    if is_near_utc(@home.value) and @runs_at(pattern, wall) and from <= wall.date <= to {
+      result.has(wall)
+    }
+  }
+
   until = pattern.rule.until
   var last_date = to
   if until is some(limit) {
     last_date = min(last_date, limit.wall().date.plus_days(1) else to)
+    prove every wall: LocalTime {
+      if is_near_utc(@home.value) and @is_within_until(wall, until) and wall.date <= to {
+        wall.date <= last_date
+      }
+    } by {
+      @until_bounds_dates(wall, limit)
+    }
   }
 
   last_counted = pattern.last_counted(last_date)

@@ -1,3 +1,4 @@
+import tzdata
 import ./rule { Rule }
 import ./samples { berlin, date_of, utc, wall_of }
 
@@ -45,4 +46,20 @@ test "extra dates don't use up the count, and don't double an occurrence" {
     [utc("20270103T080000"), utc("20270101T080000")].map(start => Span { start, end: start + 1h })
   expect schedule.starts("20270101", "20270131")
     == [utc("20270101T080000"), utc("20270102T080000"), utc("20270103T080000")]
+}
+
+// The proof that no span is missed assumes this.
+test "each zone in the database is less than a day off UTC" {
+  for name in tzdata.names() {
+    home = tzdata.load(name) else panic("it's listed")
+    for wall in [wall_of("00000101"), wall_of("99991231T235959")] {
+      expect -24h < instant(home, wall) - wall.date.at(wall.time) < 24h
+    }
+
+    var at = utc("00000101")
+    while at < utc("21000101") {
+      expect home.offset_at(at).seconds.abs() < 86_400
+      at = home.next_change(at) else break
+    }
+  }
 }

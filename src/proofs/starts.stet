@@ -124,7 +124,7 @@ spec fn Pattern.lists(self, cycle: Cycle, number: Int) -> Bool {
   is_listing(@ticks_in(cycle), @first_tick(number), @first_tick(number + 1), tick => @gives(tick))
 }
 
-proof fn ticks_keep_order(a: LocalTime, b: LocalTime) {
+pub proof fn ticks_keep_order(a: LocalTime, b: LocalTime) {
   claim (a.date < b.date) == (time.epoch_day(a.date) < time.epoch_day(b.date))
   claim if a.time.ms == 0 { is_after(a, b) == (tick_of(a) > tick_of(b)) }
   claim if a.time.ms == b.time.ms and tick_of(a) == tick_of(b) { a == b }
