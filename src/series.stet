@@ -67,6 +67,14 @@ pub fn Series.planned(self, period: Span) -> List<Span> {
 
 // Lists what really happens in the period, in no particular order.
 pub fn Series.occurrences(self, period: Span) -> List<Occurrence> {
+  // Nothing is listed twice, whether it was edited or not.
+  claim every item in result { result.count(other => other.original == item.original) == 1 }
+  claim every item in result { item.span.is_in(period) and @holds(item) }
+
+  claim every original: Moment {
+    if @is_due(original, period) { result.any(item => item.original == original) }
+  }
+
   @apply_exceptions(@planned(period), period)
 }
 
@@ -76,7 +84,43 @@ spec fn is_excluded(series: Series, start: Moment) -> Bool {
       or any day in master.excluded_days { day.start <= start < day.end })
 }
 
+// Whether this is one of the series' occurrences. One that isn't edited has to be in the schedule,
+// which counts the excluded dates too.
+pub spec fn Series.holds(self, item: Occurrence) -> Bool {
+  is_live =
+    not item.details.is_canceled and not (@master is some(master) and master.details.is_canceled)
+  is_live
+    and item.series_line == @line
+    and if @edits.get(item.original) is some(change) {
+      item.is_edited and item.span == change.span and item.details == change.details
+    } else {
+      @master is some(master)
+        and master.schedule.plans(item.span)
+        and not is_excluded(self, item.span.start)
+        and not item.is_edited
+        and item.original == item.span.start
+        and item.details == master.details
+    }
+}
+
+// Whether the occurrence that was planned for `original` has to be listed: it was edited to be in
+// the period, or it starts there and has no exception.
+pub spec fn Series.is_due(self, original: Moment, period: Span) -> Bool {
+  if @master is some(master) and master.details.is_canceled { return false }
+  if @edits.get(original) is some(change) {
+    return not change.details.is_canceled and change.span.is_in(period)
+  }
+
+  @master is some(master)
+    and schedule.is_near_utc(master.schedule.home.value)
+    and period.has(original)
+    and not is_excluded(self, original)
+    and any span: Span { master.schedule.plans(span) and span.start == original }
+}
+
 fn Series.apply_exceptions(self, planned: [Span], period: Span) -> List<Occurrence> {
+  proved require planned.all_distinct(span => span.start)
+
   // An edited occurrence appears once if its new time is in the period, and otherwise not at all.
   claim every original, change in @edits {
     result.count(item => item.original == original)
@@ -87,7 +131,30 @@ fn Series.apply_exceptions(self, planned: [Span], period: Span) -> List<Occurren
       }
   }
 
-  // It's at its new time. Anything else was planned, so nothing makes up for an excluded date.
+  // Any other appears once if it's planned and not excluded, and otherwise not at all.
+  claim every start: Moment {
+    if not @edits.has(start) {
+      result.count(item => item.original == start)
+        == if @master is not none
+            and not @is_canceled()
+            and not is_excluded(self, start)
+            and planned.any(span => span.start == start) {
+              1
+            } else {
+              0
+            }
+    }
+  }
+
+  claim every item in result {
+    item.series_line == @line
+      and item.is_edited == @edits.has(item.original)
+      and (item.is_edited
+        or (item.original == item.span.start and @master?.details == item.details))
+  }
+
+  // An edited one is at its new time. Anything else was planned, so nothing makes up for an
+  // excluded date.
   claim every item in result {
     if @edits.get(item.original) is some(change) {
       item.span == change.span and item.details == change.details
