@@ -16,13 +16,13 @@ pub fn blocks_time(occurrence: Occurrence) -> Bool {
   occurrence.details.is_busy and occurrence.span.has_length()
 }
 
-spec fn overlap(a: Occurrence, b: Occurrence) -> Bool {
+pub spec fn overlap(a: Occurrence, b: Occurrence) -> Bool {
   a.details.is_busy
     and b.details.is_busy
     and max(a.span.start, b.span.start) < min(a.span.end, b.span.end)
 }
 
-spec fn is_founded(agenda: [Occurrence], at: Int, clashes: Clashes) -> Bool {
+pub spec fn is_founded(agenda: [Occurrence], at: Int, clashes: Clashes) -> Bool {
   clashes.named.size == min(clashes.count, most_named) and every other in clashes.named {
     other != at and 0 <= other < agenda.size and overlap(agenda[at], agenda[other])
   }

@@ -1,7 +1,7 @@
 // Finds what a calendar holds in a period, and what each of those occurrences clashes with. One
 // that crosses an end of the period may clash outside it, so the search goes on past the ends.
 import ./calendar { Calendar }
-import ./clashes { Clashes, blocks_time }
+import ./clashes { Clashes, blocks_time, is_founded, overlap }
 import ./series { Occurrence, Series }
 import ./times { Length, Span }
 
@@ -20,20 +20,82 @@ const enough_outside = 1000
 
 // Lists the period's occurrences, in the agenda's order.
 pub fn entries(calendar: Calendar, period: Span, enough: Int = enough_outside) -> List<Entry> {
+  claim every entry in result {
+    entry.occurrence.span.is_in(period)
+      and any series in calendar.series { series.holds(entry.occurrence) }
+  }
+
+  claim every series in calendar.series {
+    every original: Moment {
+      if series.is_due(original, period) {
+        any entry in result { is_listing_of(entry.occurrence, series, original) }
+      }
+    }
+  }
+
+  // Nothing is shown as clear until the whole of it has been searched.
+  claim every entry in result { entry.clash_count > 0 or not entry.may_have_more }
+
   search_around(calendar, period, enough).entries(period)
+}
+
+spec fn is_listing_of(item: Occurrence, series: Series, original: Moment) -> Bool {
+  item.series_line == series.line and item.original == original and series.holds(item)
+}
+
+spec fn covers(outer: Span, inner: Span) -> Bool {
+  outer.start <= inner.start and inner.end <= outer.end
 }
 
 // What was found in a span of time, and the clashes among that.
 type Search { span: Span, found: List<Occurrence>, clashes: List<Clashes> }
+  claim @clashes.size == @found.size and every a in 0..@found.size {
+    is_founded(@found, a, @clashes[a]) and every b in 0..@found.size {
+      if a != b and overlap(@found[a], @found[b]) { @clashes[a].count > 0 }
+    }
+  }
+
+// Whether the search has all of the period, all else that could clash in its span, and nothing
+// false.
+spec fn Search.is_faithful(self, calendar: Calendar, period: Span) -> Bool {
+  every item in @found {
+    any series in calendar.series { series.holds(item) }
+  }
+    and every series in calendar.series {
+      every original: Moment {
+        if series.is_due(original, period) {
+          any item in @found {
+            is_listing_of(item, series, original) and item.span.is_in(period)
+          }
+        }
+      }
+    }
+}
 
 fn search_around(calendar: Calendar, period: Span, enough: Int) -> Search {
+  claim result.is_faithful(calendar, period)
+  claim every at, item in result.found {
+    if item.span.is_in(period) and result.cuts_off(item) { result.clashes[at].count > 0 }
+  }
+
   var margin = 24h  // That's enough for most periods, so they're searched just once.
   var span = Span { start: period.start - margin, end: period.end + margin }
   loop {
+    invariant covers(span, period)
+    invariant margin >= 0s
+      and covers(Span { start: period.start - margin, end: period.end + margin }, span)
+
     search = Search.new(calendar, period, span)
     is_large = search.found.count(item => not item.span.is_in(period)) >= enough
     var needed = span
     for at, item in search.found {
+      invariant covers(needed, span)
+      invariant needed != span or every done in 0..at {
+        if search.found[done].span.is_in(period) and search.cuts_off(search.found[done]) {
+          search.clashes[done].count > 0
+        }
+      }
+
       if item.span.is_in(period)
           and search.cuts_off(item)
           and not (is_large and search.clashes[at].count > 0) {
@@ -55,6 +117,14 @@ fn search_around(calendar: Calendar, period: Span, enough: Int) -> Search {
 
 // Outside the period, it leaves out any series that can't clash, such as a daily reminder.
 fn Search.new(calendar: Calendar, period: Span, span: Span) -> Search {
+  proved require covers(span, period)
+  claim result.span == span and result.is_faithful(calendar, period)
+  claim every series in calendar.series {
+    every item in series.occurrences(span) {
+      if item.details.is_busy and item.span.start < item.span.end { result.found.has(item) }
+    }
+  }
+
   var found = calendar.series.flat_map(
     series => series.occurrences(if can_clash(series) { span } else { period })
   )
@@ -65,6 +135,10 @@ fn Search.new(calendar: Calendar, period: Span, span: Span) -> Search {
 }
 
 fn can_clash(series: Series) -> Bool {
+  claim every item: Occurrence {
+    if series.holds(item) and blocks_time(item) { result }
+  }
+
   if series.edits.any((_, change) => change.details.is_busy and change.span.has_length()) {
     return true
   }
@@ -77,10 +151,23 @@ fn can_clash(series: Series) -> Bool {
 
 // Whether the occurrence could clash at a time that wasn't searched.
 fn Search.cuts_off(self, item: Occurrence) -> Bool {
+  claim result or every other: Occurrence {
+    if overlap(item, other) { other.span.is_in(@span) }
+  }
+
   blocks_time(item) and (item.span.start < @span.start or item.span.end > @span.end)
 }
 
 fn Search.entries(self, period: Span) -> List<Entry> {
+  claim result.map(entry => entry.occurrence) == @found.filter(item => item.span.is_in(period))
+  claim every entry in result {
+    any at in 0..@found.size {
+      entry.occurrence == @found[at]
+        and entry.clash_count == @clashes[at].count
+        and entry.may_have_more == @cuts_off(@found[at])
+    }
+  }
+
   var listed = List<Entry>()
   for at, occurrence in @found {
     if not occurrence.span.is_in(period) { continue }
