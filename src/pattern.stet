@@ -6,7 +6,7 @@ part proofs/counting, proofs/cycles, proofs/lists, proofs/starts
 
 import time { Date, DayNumber, TimeOfDay }
 import zone { LocalTime }
-import ./rule { NthWeekday, Rule, Weekday }
+import ./rule { Frequency, NthWeekday, Positive, Rule, Weekday }
 import ./times { is_after }
 
 // A rule and the start of its series. Here the rule has all the parts that the start implies.
@@ -464,4 +464,35 @@ pub proof fn last_weekday_is_last(first: LocalTime, weekday: Weekday, date: Date
   spec rule = Rule { frequency: :monthly, weekdays: [NthWeekday { weekday, nth: -1 }] }
   claim (Pattern.new(rule, first).mismatch(date) is none)
     == (date.weekday() == weekday and date.day + 7 > time.month_length(date.year, date.month))
+}
+
+// A rule with no BY parts repeats at its first time of day, a whole number of intervals later. This
+// doesn't go by `mismatch`, so a slip there can't change it too.
+pub proof fn plain_rules_repeat(
+  frequency: Frequency,
+  interval: Positive,
+  first: LocalTime,
+  wall: LocalTime,
+) {
+  require first.time.ms == 0
+
+  spec (from, to) = (first.date, wall.date)
+  spec days = time.epoch_day(to) - time.epoch_day(from)
+  spec years = to.year - from.year
+  spec is_a_repeat = match frequency {
+    :daily => days % interval == 0
+    :weekly => days % 7 == 0 and days / 7 % interval == 0
+    :monthly => to.day == from.day and (years * 12 + to.month - from.month) % interval == 0
+    :yearly => to.day == from.day and to.month == from.month and years % interval == 0
+  }
+
+  spec pattern = Pattern.new(Rule { frequency, interval }, first)
+  claim pattern.repeats_at(wall) == (days > 0 and wall.time == first.time and is_a_repeat)
+
+  time.epoch_day_round_trip(to)
+  date_is_in_its_year(from)
+  date_is_in_its_year(to)
+  prove (pattern.mismatch(to) is none) == is_a_repeat by { cases frequency }
+  prove pattern.accepts(time.epoch_day(to)) == is_a_repeat
+  prove pattern.gives(tick_of(wall)) == pattern.fits(tick_of(wall))
 }
