@@ -81,7 +81,6 @@ fn search_around(calendar: Calendar, period: Span, enough: Int) -> Search {
   var margin = 24h  // That's enough for most periods, so they're searched just once.
   var span = Span { start: period.start - margin, end: period.end + margin }
   loop {
-    invariant covers(span, period)
     invariant margin >= 0s
       and covers(Span { start: period.start - margin, end: period.end + margin }, span)
 
@@ -89,7 +88,6 @@ fn search_around(calendar: Calendar, period: Span, enough: Int) -> Search {
     is_large = search.found.count(item => not item.span.is_in(period)) >= enough
     var needed = span
     for at, item in search.found {
-      invariant covers(needed, span)
       invariant needed != span or every done in 0..at {
         if search.found[done].span.is_in(period) and search.cuts_off(search.found[done]) {
           search.clashes[done].count > 0

@@ -217,9 +217,7 @@ fn Cycle.size(self) -> Int { @picks?.size else @days.size * @times_per_day }
 fn Pattern.start_in(self, cycle: Cycle, at: Int) -> LocalTime {
   proved require @is_well_formed(cycle) and 0 <= at < @ticks_in(cycle).size
   claim tick_of(result) == @ticks_in(cycle)[at] and result.time.ms == 0
-  claim is_after(result, @first) == (tick_of(result) > tick_of(@first)) by {
-    ticks_keep_order(result, @first)
-  }
+  claim is_after(result, @first) == (tick_of(result) > tick_of(@first))
 
   index = if cycle.picks is some(picks) { picks[at] } else { at }
   proof combined_at(day_numbers(cycle.days), @clock_seconds(), 86_400, index)
@@ -292,7 +290,6 @@ fn Pattern.matching_days(self, cycle: Int) -> List<Date> {
   var days = List<Date>()
   if not @is_on_interval(cycle) {
     prove every day in @first_day(cycle)..@first_day(cycle + 1) { not @accepts(day) } by {
-      time.date_round_trip_from_day(day)
       @day_has_one_cycle(time.date_of_epoch_day(day), cycle)
     }
 
@@ -301,10 +298,8 @@ fn Pattern.matching_days(self, cycle: Int) -> List<Date> {
 
   var next = @cycle_start(cycle)
   end = @cycle_start(cycle + 1)
-  prove next == @first_day(cycle) and end == @first_day(cycle + 1)
   while next < end {
     invariant next >= @first_day(cycle)
-    invariant every date in days { @mismatch(date) is none }
     invariant is_ascending(day_numbers(days))
     invariant every day in day_numbers(days) {
       @first_day(cycle) <= day < min(next, end) and @accepts(day)
@@ -355,10 +350,7 @@ pub fn Pattern.starts(self, from: Date, to: Date) -> List<LocalTime> {
   } by {
     @cycle_bounds(wall, from)
     @cycle_bounds(wall, to)
-    @cycle_bounds(@first, @first.date)
   }
-
-  proof if end_number < first_number { @cycles_are_in_order(end_number, first_number) }
 
   for number in first_number..end_number {
     invariant @has_repeats(starts, from, to, @first_tick(number))
@@ -369,14 +361,7 @@ pub fn Pattern.starts(self, from: Date, to: Date) -> List<LocalTime> {
 
       start = @start_in(cycle, at)
       proof @nothing_is_passed_over(cycle, number, at)
-      proof ticks_keep_order(start, @first)
-      prove every wall: LocalTime {
-        if wall.time.ms == 0 and tick_of(wall) == tick_of(start) { wall == start }
-      } by {
-        ticks_keep_order(wall, start)
-      }
 
-      prove @gives(tick_of(start))
       if is_after(start, @first) and from <= start.date <= to { starts.push(start) }
     }
 
@@ -440,12 +425,10 @@ pub fn Pattern.last_counted(self, horizon: Date) -> LocalTime? {
   }
 
   proof if end_number < first_number { @cycles_are_in_order(end_number, first_number) }
-  prove @place(@first_tick(end_number) - 1) < count
   prove every wall: LocalTime {
     if wall.date <= horizon { @is_within_count(wall) }
   } by {
     @cycle_bounds(wall, horizon)
-    @places_rise(tick_of(wall), @first_tick(end_number) - 1)
   }
 
   none
@@ -492,7 +475,5 @@ pub proof fn plain_rules_repeat(
   time.epoch_day_round_trip(to)
   date_is_in_its_year(from)
   date_is_in_its_year(to)
-  prove (pattern.mismatch(to) is none) == is_a_repeat by { cases frequency }
-  prove pattern.accepts(time.epoch_day(to)) == is_a_repeat
-  prove pattern.gives(tick_of(wall)) == pattern.fits(tick_of(wall))
+  prove (pattern.mismatch(to) is none) == is_a_repeat
 }

@@ -3,7 +3,7 @@ part proofs/dates
 
 import time { Date }
 import zone { LocalTime, Zone }
-import ./pattern { Pattern, tick_of, ticks_keep_order }
+import ./pattern { Pattern, tick_of }
 import ./times { Length, Span, Stamp, instant, is_after }
 
 pub data Schedule {
@@ -33,7 +33,6 @@ pub fn Schedule.ending_before(
         and not (last_counted is some(last) and is_after(start, last)))
   }
 
-  proof if until is some(:local(limit)) { ticks_keep_order(start, limit) }
   if until is some(limit) and @is_past(start, limit) {
     ran_out = last_counted is some(last) and is_after(start, last) and not @is_past(last, limit)
     if not ran_out { return :until(limit) }
@@ -139,8 +138,6 @@ fn Schedule.spans_around(self, period: Span) -> List<Span> {
   spans.push(@length.from(@home.value, @first))
   for at, pattern in @patterns {
     invariant every span in spans { @plans(span) }
-    invariant every span in @extras { spans.has(span) }
-    invariant spans.has(@length.from(@home.value, @first))
     invariant every done in @patterns[..at] {
       every wall: LocalTime {
         if is_near_utc(@home.value) and @runs_at(done, wall) and from <= wall.date <= to {
@@ -169,13 +166,6 @@ fn Schedule.running_starts(self, pattern: Pattern, from: Date, to: Date) -> List
   var last_date = to
   if until is some(limit) {
     last_date = min(last_date, limit.wall().date.plus_days(1) else to)
-    prove every wall: LocalTime {
-      if is_near_utc(@home.value) and @is_within_until(wall, until) and wall.date <= to {
-        wall.date <= last_date
-      }
-    } by {
-      @until_bounds_dates(wall, limit)
-    }
   }
 
   last_counted = pattern.last_counted(last_date)

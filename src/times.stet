@@ -120,9 +120,7 @@ fn add_terms(text: [u8], units: [(u8, Int)]) -> Int? {
 // Returns the span of this length that starts at a local time.
 pub fn Length.from(self, home: Zone, wall: LocalTime) -> Span {
   claim result.start == instant(home, wall)
-  claim if @days == 0 { result.end == result.start + @exact } by {
-    time.epoch_day_round_trip(wall.date)
-  }
+  claim if @days == 0 { result.end == result.start + @exact }
 
   start = instant(home, wall)
   after_days = match wall.date.plus_days(@days) {

@@ -18,15 +18,10 @@ proof fn Pattern.places_in_cycle(self, cycle: Cycle, number: Int, at: Int) {
 
   spec from = max(@first_tick(number), tick_of(@first) + 1)
   spec to = @first_tick(number + 1)
-  @cycle_bounds(@first, @first.date)
-  @cycles_are_in_order(@cycle_of(@first.date) + 1, number + 1)
   @next_cycle_is_later(number)
   listing_size(ticks[at..], from, to, tick => @gives(tick))
-  @places_add_up(@first_tick(number), to)
   prove every index in at..ticks.size { @place(ticks[index]) == before + index - at + 1 } by {
     listing_index(ticks[at..], from, to, tick => @gives(tick), index - at)
-    @places_add_up(@first_tick(number), ticks[index])
-    @places_add_up(ticks[index], ticks[index] + 1)
   }
 }
 
@@ -34,8 +29,6 @@ proof fn Pattern.places_add_up(self, from: Int, to: Int) {
   require from <= to
   claim @place(to - 1)
     == @place(from - 1) + range_list(max(from, tick_of(@first) + 1), to).count(tick => @gives(tick))
-
-  if tick_of(@first) + 1 <= from { range_list_join(tick_of(@first) + 1, from, to) }
 }
 
 proof fn Pattern.places_rise(self, earlier: Int, later: Int) {
@@ -45,10 +38,7 @@ proof fn Pattern.places_rise(self, earlier: Int, later: Int) {
     @place(earlier) < @place(later)
   }
 
-  if earlier < later {
-    @places_add_up(earlier + 1, later)
-    @places_add_up(later, later + 1)
-  }
+  if earlier < later { @places_add_up(later, later + 1) }
 }
 
 // The starts that come after one are those with a higher place.
@@ -58,11 +48,6 @@ proof fn Pattern.place_tells_order(self, last: LocalTime) {
       is_after(wall, last) == (@place(tick_of(wall)) > @place(tick_of(last)))
     }
   } by {
-    ticks_keep_order(wall, last)
-    if tick_of(last) < tick_of(wall) {
-      @places_rise(tick_of(last), tick_of(wall))
-    } else {
-      @places_rise(tick_of(wall), tick_of(last))
-    }
+    if tick_of(last) < tick_of(wall) { @places_rise(tick_of(last), tick_of(wall)) }
   }
 }

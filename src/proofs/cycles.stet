@@ -42,7 +42,6 @@ proof fn Pattern.date_is_in_its_cycle(self, date: Date) {
   month_has_its_length(date.year, date.month)
   date_is_in_its_year(date)
   year_has_its_length(date.year - 1)
-  year_has_its_length(date.year + 1)
 }
 
 proof fn Pattern.day_has_one_cycle(self, date: Date, cycle: Int) {
@@ -62,5 +61,4 @@ proof fn Pattern.month_is_left_out(self, date: Date, day: Int) {
 
   spec later = Date { ..date, day: date.day + day - time.epoch_day(date) }
   prove time.epoch_day(later) == day
-  time.epoch_day_round_trip(later)
 }

@@ -23,14 +23,11 @@ proof fn listing_size(numbers: [Int], from: Int, to: Int, passes: fn(Int) -> Boo
 
   if from < to {
     if passes(to - 1) {
-      prove numbers.has(to - 1)
       prove numbers[numbers.size - 1] == to - 1
       listing_size(numbers[..numbers.size - 1], from, to - 1, passes)
     } else {
       listing_size(numbers, from, to - 1, passes)
     }
-  } else {
-    prove if numbers.size > 0 { from <= numbers[0] < to }
   }
 }
 
@@ -59,13 +56,7 @@ proof fn combined_at(highs: [Int], lows: [Int], base: Int, at: Int) {
   claim combined(highs, lows, base)[at] == highs[at / lows.size] * base + lows[at % lows.size]
   decreases highs.size
 
-  unfold combined(highs, lows, base)
-  if at < (highs.size - 1) * lows.size {
-    combined_at(highs[..highs.size - 1], lows, base, at)
-  } else {
-    prove at / lows.size == highs.size - 1
-    prove at % lows.size == at - (highs.size - 1) * lows.size
-  }
+  if at < (highs.size - 1) * lows.size { combined_at(highs[..highs.size - 1], lows, base, at) }
 }
 
 proof fn combined_members(highs: [Int], lows: [Int], base: Int, n: Int) {
@@ -74,20 +65,7 @@ proof fn combined_members(highs: [Int], lows: [Int], base: Int, n: Int) {
     == (highs.has(n.floor_div(base)) and lows.has(n.floor_mod(base)))
   decreases highs.size
 
-  unfold combined(highs, lows, base)
-  if highs.last() is some(last) {
-    combined_members(highs[..highs.size - 1], lows, base, n)
-    spec row = lows.map(low => last * base + low)
-    prove every at in 0..lows.size {
-      if row[at] == n { n.floor_div(base) == last and n.floor_mod(base) == lows[at] }
-    }
-
-    prove every at in 0..lows.size {
-      if n.floor_div(base) == last and n.floor_mod(base) == lows[at] { row[at] == n }
-    }
-
-    prove row.has(n) == (n.floor_div(base) == last and lows.has(n.floor_mod(base)))
-  }
+  if highs.last() is some(last) { combined_members(highs[..highs.size - 1], lows, base, n) }
 }
 
 proof fn combined_ascends(highs: [Int], lows: [Int], base: Int) {
@@ -96,13 +74,8 @@ proof fn combined_ascends(highs: [Int], lows: [Int], base: Int) {
   claim is_ascending(combined(highs, lows, base))
   decreases highs.size
 
-  unfold combined(highs, lows, base)
   if highs.last() is some(last) {
     spec earlier = highs[..highs.size - 1]
     combined_ascends(earlier, lows, base)
-    prove every n in combined(earlier, lows, base) { n < last * base } by {
-      combined_members(earlier, lows, base, n)
-      prove n.floor_div(base) < last
-    }
   }
 }

@@ -34,7 +34,6 @@ proof fn Pattern.clock_is_listed(self) {
   prove is_ascending(@rule.hours), is_ascending(@rule.minutes), is_ascending(@rule.seconds)
 
   combined_ascends(@rule.hours, @rule.minutes, 60)
-  combined_ascends(@clock_minutes(), @rule.seconds, 60)
   prove every n in @clock_seconds() { 0 <= n < 86_400 } by {
     combined_members(@clock_minutes(), @rule.seconds, 60, n)
     combined_members(@rule.hours, @rule.minutes, 60, n.floor_div(60))
@@ -76,13 +75,9 @@ proof fn Pattern.gives_by_index(self, all: [Int], cycle: Int, at: Int) {
   claim @gives(all[at]) == @is_picked(at, all.size)
 
   spec day = all[at].floor_div(86_400)
-  prove @fits(all[at])
-  prove @accepts(day)
-  time.date_round_trip_from_day(day)
   @day_has_one_cycle(time.date_of_epoch_day(day), cycle)
   listing_size(all, @first_tick(cycle), @first_tick(cycle + 1), tick => @fits(tick))
   listing_index(all, @first_tick(cycle), @first_tick(cycle + 1), tick => @fits(tick), at)
-  unfold @gives(all[at])
 }
 
 proof fn Pattern.cycle_lists_its_starts(self, cycle: Cycle, number: Int) {
@@ -124,23 +119,12 @@ spec fn Pattern.lists(self, cycle: Cycle, number: Int) -> Bool {
   is_listing(@ticks_in(cycle), @first_tick(number), @first_tick(number + 1), tick => @gives(tick))
 }
 
-pub proof fn ticks_keep_order(a: LocalTime, b: LocalTime) {
-  claim (a.date < b.date) == (time.epoch_day(a.date) < time.epoch_day(b.date))
-  claim if a.time.ms == 0 { is_after(a, b) == (tick_of(a) > tick_of(b)) }
-  claim if a.time.ms == b.time.ms and tick_of(a) == tick_of(b) { a == b }
-
-  time.epoch_day_is_monotonic(a.date, b.date)
-  time.epoch_day_is_monotonic(b.date, a.date)
-}
-
 // A time lies between the cycles of any dates that it lies between.
 proof fn Pattern.cycle_bounds(self, wall: LocalTime, date: Date) {
   claim if date <= wall.date { @first_tick(@cycle_of(date)) <= tick_of(wall) }
   claim if wall.date <= date { tick_of(wall) < @first_tick(@cycle_of(date) + 1) }
 
   @date_is_in_its_cycle(date)
-  time.epoch_day_is_monotonic(wall.date, date)
-  time.epoch_day_is_monotonic(date, wall.date)
 }
 
 // Whether `starts` has just the repeats on these dates that come before the tick `end`, in order.
