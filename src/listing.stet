@@ -55,8 +55,7 @@ type Search { span: Span, found: List<Occurrence>, clashes: List<Clashes> }
     }
   }
 
-// Whether the search has all of the period, all else that could clash in its span, and nothing
-// false.
+// Whether the search has all that's due in the period, and nothing that isn't in the calendar.
 spec fn Search.is_faithful(self, calendar: Calendar, period: Span) -> Bool {
   every item in @found {
     any series in calendar.series { series.holds(item) }
@@ -74,6 +73,14 @@ spec fn Search.is_faithful(self, calendar: Calendar, period: Span) -> Bool {
 
 fn search_around(calendar: Calendar, period: Span, enough: Int) -> Search {
   claim result.is_faithful(calendar, period)
+
+  // It has all that takes up time in its span, which covers each listed event that hasn't clashed.
+  claim every series in calendar.series {
+    every item in series.occurrences(result.span) {
+      if item.details.is_busy and item.span.start < item.span.end { result.found.has(item) }
+    }
+  }
+
   claim every at, item in result.found {
     if item.span.is_in(period) and result.cuts_off(item) { result.clashes[at].count > 0 }
   }
@@ -122,6 +129,14 @@ fn Search.new(calendar: Calendar, period: Span, span: Span) -> Search {
       if item.details.is_busy and item.span.start < item.span.end { result.found.has(item) }
     }
   }
+
+  // Nothing is repeated, which would make it clash with itself.
+  claim is_permutation(
+    result.found,
+    calendar.series.flat_map(
+      series => series.occurrences(if can_clash(series) { span } else { period })
+    ),
+  )
 
   var found = calendar.series.flat_map(
     series => series.occurrences(if can_clash(series) { span } else { period })

@@ -47,6 +47,7 @@ pub data BadRule { message: Text }
 const weekday_codes: [Str; 7] = ["MO", "TU", "WE", "TH", "FR", "SA", "SU"]
 
 // Fails for a part that it doesn't know, since ignoring one could give the wrong dates.
+// allow(slow-guard): the lists that it tests are empty.
 pub fn Rule.parse(text: Str) -> Rule {
   var rule = Rule { frequency: :daily }, seen = Set<Text>()
   for part in text.split(';') {
@@ -64,6 +65,7 @@ pub fn Rule.parse(text: Str) -> Rule {
   rule
 }
 
+// allow(slow-guard): a list of hours, minutes or seconds has at most 60 items.
 fn Rule.with_part(take self, name: Str, value: Str) -> Rule? {
   match name {
     "FREQ" => @frequency = try Frequency.from_name(value.lower_ascii())
@@ -106,8 +108,16 @@ fn Rule.conflict(self) -> Text? {
 
 // Returns the numbers in order, without repeats.
 fn parse_numbers(text: Str, low: Int, high: Int) -> List<Int>? {
+  claim if result is some(sorted) {
+    every b in 0..sorted.size {
+      low <= sorted[b] <= high and every a in 0..b { sorted[a] < sorted[b] }
+    }
+  }
+
   var numbers = List<Int>()
   for item in text.split(',') {
+    invariant numbers.all_distinct(number => number)
+
     number = try item.trim().to_int()
     if not (low <= number <= high) { return none }
     numbers.push_unique(number)

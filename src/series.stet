@@ -113,7 +113,7 @@ pub spec fn Series.is_due(self, original: Moment, period: Span) -> Bool {
 
   @master is some(master)
     and schedule.is_near_utc(master.schedule.home.value)
-    and period.has(original)
+    and period.start <= original < period.end
     and not is_excluded(self, original)
     and any span: Span { master.schedule.plans(span) and span.start == original }
 }
