@@ -9,6 +9,9 @@
   still the first occurrence, and uses one of the count.
 - **Do all-day events clash?** Only those that say that they're busy (TRANSP:OPAQUE), so that a
   birthday doesn't clash with the whole day.
+- **Where does an all-day series end if its UNTIL is a time in UTC?** RFC 5545 forbids that, but
+  exporters write it. A day counts if it begins by that instant in the agenda's zone, so the last
+  day can differ from one zone to another.
 
 ## Rules that must always hold
 1. A moved meeting appears once, at its new time, wherever its original date lies.

@@ -35,6 +35,7 @@ Build it with `stet build -o tmp/agenda`.
 - `list` covers next month, unless you give `--month`, or `--from` and `--to` (both included).
 - `explain` covers every repeating event, and any other that touches the date. `--event` chooses
   events by part of their title, or by UID.
+- An event is marked if it clashes at any time, even with one that's outside the period.
 - Times are shown in the machine's zone, unless you give `--zone`. The file `-` is standard input.
 
 It exits with 0 for a complete answer, clashes or not, 1 if some events couldn't be read, 2 for a bad
@@ -44,23 +45,47 @@ below a day, EXRULE, RSCALE and RANGE=THISANDFUTURE. NOTES.md has the finer rule
 
 ## What's proved
 
-- Given a series' planned times and its exceptions:
-  - A moved occurrence appears once, at its new time, if that's in the period, wherever its original
-    date lies. Otherwise it doesn't appear.
+The proofs begin once the file has been read into series, and end before anything is printed. They
+cover the calls that return, so they don't rule out a crash or a hang.
+
+- **Rules.** A rule is expanded to every start that it gives, once each and in order, and to no
+  other. That includes its times of day and BYSETPOS.
+  - A daily, weekly, monthly or yearly rule with no BY parts gives just the dates that are a whole
+    number of intervals after its first, so the 31st skips shorter months.
+  - "The last Friday of every month", or any other weekday, accepts exactly those dates.
+  - For any other rule, which dates its BY parts and its interval accept is only tested, and so is
+    where its weeks, months and years begin for BYSETPOS.
+- **Ends.** COUNT cuts off just the starts that come after that many, counting the first, and UNTIL
+  those that come after it. Neither looks at exceptions, so an excluded date still uses up the count.
+- **Periods.** A series' planned times for a period are distinct, in order and in the period. Each
+  is its first start, an RDATE or a start of one of its rules, and none of those is missed.
+  - That none is missed assumes a zone that's less than a day off UTC. It's tested that every zone
+    in the database is.
+  - If two have the same start, one stands for both. That it's the RDATE is only tested.
+- **Exceptions.** No occurrence of a series is listed twice.
+  - A moved one appears at its new time, if that's in the period, wherever its original date lies.
+    Otherwise it doesn't appear.
   - Nothing canceled appears. An excluded occurrence doesn't either, unless it was also edited, and
     no other is added to make up for it.
   - Every other planned occurrence appears.
-- A plain monthly rule accepts exactly the dates with its own day of the month, so the 31st skips
-  shorter months. "The last Friday of every month", or any other weekday, accepts exactly those. No
-  rule is expanded to a date that it doesn't accept.
-- A local time that exists becomes the first instant at which its zone's clocks show it (in the years
-  1 to 9998).
-- Among the listed events, one is found to clash exactly when it's busy and shares some time with
-  another busy one. Those that it's said to clash with really do.
+- **The agenda** has only the series' occurrences that are in the period. It has each edited one
+  that's in it, and each other one that starts in it. That it also has the unedited ones that began
+  earlier is proved for each series, but only tested for the agenda.
+- **Local times.** One that exists becomes the first instant at which its zone's clocks show it (in
+  the years 1 to 9998), and each occurrence starts at the instant for its own local time.
+- **Clashes.** Among the occurrences that were searched, one is found to clash exactly when it's
+  busy and shares some time with another busy one. Those that are picked to be named really do.
+  A busy event that's found clear had its whole length searched, even outside the period.
 
 ## What's only tested
 
-Reading the file and its time zones, matching exceptions to their series, the other kinds of rule,
-that a rule's dates are all found, where COUNT and UNTIL end it, the number in "and 2 more", the
-explanations, and all printing. The tests compare generated calendars with a plain model and with
-Python's dateutil, and also try damaged files and one with over 100,000 events.
+Besides what's named above: reading the file and its time zones, matching exceptions to their
+series, reporting unreadable events, the end of an event that lasts some days, the titles and the
+number in "clashes with", the explanations, and all printing.
+
+- Plain models, which share no code with the program, draw rules with every BY part, and calendars
+  of several series in seven zones. Those have all-day and long events, RDATEs, every kind of
+  exception, and unreadable entries. Each agenda has to be the model's, word for word, and each
+  reason in an explanation has to be one that the model finds true.
+- A script compares agendas with ones from Python's dateutil, and skips itself if that's missing.
+- Other tests try damaged files, and calendars with over 100,000 events.
