@@ -43,3 +43,8 @@ test "a file with the wrong structure is refused" {
   expect calendar_of("BEGIN:VEVENT") fails Problem { line: 3, .. }
   expect calendar_of("BEGIN:A\nBEGIN:VEVENT\nEND:VEVENT\nEND:A") fails Problem { line: 3, .. }
 }
+
+test "a first line that's indented is refused" {
+  indent = each("  ", "\t\t", "\r")
+  expect parse("{indent}BEGIN:VCALENDAR\nEND:VCALENDAR") fails Problem { line: 1, .. }
+}
