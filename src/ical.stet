@@ -139,6 +139,8 @@ fn parse_property(line: Int, text: Str) -> Property? {
 // Returns each VCALENDAR in the input. It fails unless every BEGIN has its END, since a file that
 // was cut short may have lost the exceptions to the events that are left.
 pub fn parse(input: [u8]) -> List<Component> {
+  claim never panics
+
   var calendars = List<Component>(), open = List<Component>()
   each_unfolded_line(input, (line, text) => {
     if open.is_empty() and not text.trim().equals_no_case_ascii("BEGIN:VCALENDAR") {
