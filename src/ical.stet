@@ -136,6 +136,10 @@ fn parse_property(line: Int, text: Str) -> Property? {
   Property { line, name, parameters, value: text[at + 1..].trim() }
 }
 
+fn begins_calendar(property: Property) -> Bool {
+  property.name == "BEGIN" and property.value.equals_no_case_ascii("VCALENDAR")
+}
+
 // Returns each VCALENDAR in the input. It fails unless every BEGIN has its END, since a file that
 // was cut short may have lost the exceptions to the events that are left.
 pub fn parse(input: [u8]) -> List<Component> {
@@ -143,11 +147,12 @@ pub fn parse(input: [u8]) -> List<Component> {
 
   var calendars = List<Component>(), open = List<Component>()
   each_unfolded_line(input, (line, text) => {
-    if open.is_empty() and not text.trim().equals_no_case_ascii("BEGIN:VCALENDAR") {
+    parsed = parse_property(line, text)
+    if open.is_empty() and not (parsed is some(first) and begins_calendar(first)) {
       fail Problem { line, message: "expected BEGIN:VCALENDAR" }
     }
 
-    property = parse_property(line, text) else {
+    property = parsed else {
       edit damaged = open[open.size - 1]
       if damaged.damaged_line is none { damaged.damaged_line = line }
       return
