@@ -63,3 +63,8 @@ test "joined files may give one name to different zones" {
     + invitation("+0100", "20270225")
   expect Calendar.parse(joined, Frozen.of(berlin())).starts() == "0205 0214 0225"
 }
+
+test "an event whose BEGIN and END are both damaged isn't left out silently" {
+  text = ics([weekly]).replace(":VEVENT", " VEVENT")
+  expect Calendar.parse(text, Frozen.of(berlin())) fails Problem { line: 5, .. }
+}
