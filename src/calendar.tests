@@ -68,3 +68,48 @@ test "an event whose BEGIN and END are both damaged isn't left out silently" {
   text = ics([weekly]).replace(":VEVENT", " VEVENT")
   expect Calendar.parse(text, Frozen.of(berlin())) fails Problem { line: 5, .. }
 }
+
+fn observance(name: Str, start: Str, from: Str, to: Str) -> Text {
+  "BEGIN:{name}\nDTSTART:{start}T030000\nTZOFFSETFROM:{from}\nTZOFFSETTO:{to}\nEND:{name}\n"
+}
+
+fn Calendar.year_of(self, uid: Str) -> List<times.Span> {
+  year = times.Span { start: utc("20270101"), end: utc("20280101") }
+  @series
+    .filter(series => series.uid == uid)
+    .flat_map(series => series.occurrences(year))
+    .map(found => found.span)
+}
+
+test "whichever BEGIN and END lines are lost, each series is right, or reported" {
+  definition = "BEGIN:VTIMEZONE\nTZID:Custom\n"
+    + observance("STANDARD", "20261025", "+0200", "+0100")
+    + observance("DAYLIGHT", "20270328", "+0100", "+0200")
+    + "END:VTIMEZONE\n"
+  summer = "UID:b | DTSTART;TZID=Custom:20270701T090000"
+  text = ics([weekly, moved, summer]).replace("END:VCALENDAR", "{definition}END:VCALENDAR")
+  viewer = Frozen.of(berlin())
+  whole = Calendar.parse(text, viewer)
+
+  edges = text.count("BEGIN:") + text.count("END:")
+  is_garbled = each(false, true)
+  for lost in 0..1 << edges {
+    var damaged = "", bits = lost
+    for line in text.lines() {
+      is_edge = line.starts_with("BEGIN:") or line.starts_with("END:")
+      if not is_edge or bits % 2 == 0 {
+        damaged.add("{line}\n")
+      } else if is_garbled {
+        damaged.add("{line.replace(":", " ")}\n")
+      }
+
+      if is_edge { bits /= 2 }
+    }
+
+    calendar = Calendar.parse(damaged, viewer) catch _ { continue }
+    for uid in ["a", "b"] {
+      expect calendar.unreadable.any(left_out => left_out.uid == uid)
+        or calendar.year_of(uid) == whole.year_of(uid)
+    }
+  }
+}
