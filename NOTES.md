@@ -45,7 +45,7 @@
 - Among versions of one entry, the highest SEQUENCE wins, and then the latest LAST-MODIFIED, or else
   DTSTAMP. If the latest ones disagree on the title, times or status, the series is unreadable.
 - If one entry of a series is unreadable, the whole series is left out and reported. A file that's cut
-  short, or whose BEGINs and ENDs don't match, is refused whole.
+  short, whose BEGINs and ENDs don't match, or where an event has lost its own, is refused whole.
 - Several calendars may be joined in one file. To-dos, journal entries and alarms are ignored.
 - A reason that comes from a rule, such as "it only falls on Mondays", describes that rule alone,
   without the series' other rules, RDATEs and edits. Each rule gets one, though several may be true.

@@ -23,6 +23,8 @@ pub fn Calendar.parse(input: [u8], viewer: Frozen<Zone>) -> Calendar {
   var readers = List<EventReader>(), groups = Map<(Text, Int), List<Entry>>()
   var components = ical.parse(input), sources = Map<Text, Int>()
   for component in take components {
+    check_event_edges(component)
+
     // Joined invitations each repeat the same zones, which are slow to build, so they share them.
     source = copy sources.get_or_insert(zones.definitions_text(component), readers.size)
     if source == readers.size {
@@ -48,6 +50,20 @@ pub fn Calendar.parse(input: [u8], viewer: Frozen<Zone>) -> Calendar {
   }
 
   calendar
+}
+
+// Fails if an event is outside any VEVENT, or two have run together. What's lost may be an edit to
+// any series, so it's the whole file that can't be trusted.
+fn check_event_edges(calendar: Component) {
+  if calendar.all("DTSTART").first() is some(stray) { fail stray.problem("it isn't in a VEVENT") }
+
+  for event in calendar.children {
+    if event.name == "VEVENT"
+        and event.all("UID") is [_, second, ..]
+        and event.all("DTSTART").size > 1 {
+      fail second.problem("another event begins with no BEGIN:VEVENT")
+    }
+  }
 }
 
 // Events with no UID are told apart by their lines.

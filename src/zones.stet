@@ -135,6 +135,10 @@ fn read_onsets(observance: Component, before: Offset) -> List<Moment> {
 data ClockChange { at: Moment, before: Offset, after: Offset }
 
 fn build_zone(definition: Component) -> Zone {
+  if definition.all("DTSTART").first() is some(stray) {
+    fail stray.problem("it isn't in a STANDARD or DAYLIGHT")
+  }
+
   var changes = List<ClockChange>()
   for observance in definition.children {
     observance.check_undamaged()
