@@ -113,3 +113,19 @@ test "whichever BEGIN and END lines are lost, each series is right, or reported"
     }
   }
 }
+
+test "two copies of a series that only differ in how they're written are one series" {
+  again = each("{weekly} | STATUS:CONFIRMED", weekly.replace("WEEKLY", "WEEKLY;INTERVAL=1"))
+  expect calendar_of([weekly, again]).starts() == "0201 0208"
+}
+
+test "two copies that are written alike, but in different zones, aren't silently merged" {
+  joined = invitation("+0100", "20270205") + invitation("+0900", "20270205")
+  calendar =
+    Calendar.parse(joined.replace("BEGIN:VEVENT", "BEGIN:VEVENT\nUID:a"), Frozen.of(berlin()))
+  expect calendar.unreadable.size == 1
+}
+
+test "a meeting can clash if either of two copies is busy" {
+  expect calendar_of(["{weekly} | TRANSP:TRANSPARENT", weekly]).series[0].details().is_busy
+}
