@@ -129,3 +129,65 @@ test "two copies that are written alike, but in different zones, aren't silently
 test "a meeting can clash if either of two copies is busy" {
   expect calendar_of(["{weekly} | TRANSP:TRANSPARENT", weekly]).series[0].details().is_busy
 }
+
+const at_nine = "DTSTART;TZID=Europe/Berlin:20270201T090000"
+const one_hour = "{at_nine} | DURATION:PT1H"
+const mondays = "{one_hour} | RRULE:FREQ=WEEKLY"
+
+// Each row has ways to write one entry, and no two rows give the same meetings.
+const spellings: List<List<Text>> = [
+  [
+    one_hour,
+    "DTSTART:20270201T080000Z | DTEND:20270201T090000Z",
+    "{one_hour} | STATUS:CONFIRMED",
+    "{one_hour} | TRANSP:TRANSPARENT",
+    "{one_hour} | LOCATION:Room 4",
+  ],
+  ["{at_nine} | DURATION:PT2H"],
+  ["{one_hour} | STATUS:CANCELLED", "{one_hour} | status:cancelled"],
+  ["{one_hour} | SUMMARY:A\\, B", "{one_hour} | SUMMARY:A, B"],
+  ["DTSTART:20270201", "DTSTART;VALUE=DATE:20270201 | DTEND;VALUE=DATE:20270202"],
+  ["DTSTART:20270201T000000 | DURATION:P1D"],
+]
+
+// These only mean something in a master.
+const series_spellings: List<List<Text>> = [
+  [
+    mondays,
+    "{one_hour} | RRULE:BYDAY=MO;INTERVAL=1;FREQ=WEEKLY",
+    mondays.replace("Europe/Berlin", "Europe/Paris"),
+  ],
+  [mondays.replace("Europe/Berlin", "Africa/Lagos")],  // It's only an hour apart in summer.
+  ["{mondays};BYDAY=MO,FR", "{mondays};BYDAY=FR,MO"],
+  ["{mondays};COUNT=2"],
+  ["{mondays} | RRULE:FREQ=MONTHLY", "{one_hour} | RRULE:FREQ=MONTHLY | RRULE:FREQ=WEEKLY"],
+  ["{mondays} | EXDATE:20270208,20270215", "{mondays} | EXDATE:20270215 | EXDATE:20270208"],
+  ["{mondays} | EXDATE:20270208T090000", "{mondays} | EXDATE:20270208T080000Z"],
+  ["{mondays} | RDATE:20270203,20270204", "{mondays} | RDATE:20270204T080000Z,20270203"],
+  ["{at_nine} | DURATION:P1D | RRULE:FREQ=DAILY"],
+  ["{at_nine} | DURATION:PT24H | RRULE:FREQ=DAILY"],
+]
+
+test "two versions with one revision are merged just when they give the same meetings" {
+  is_edit = each(false, true)
+  id = if is_edit { "UID:a | RECURRENCE-ID:20270101T090000Z" } else { "UID:a" }
+  rows = if is_edit { spellings } else { spellings + series_spellings }
+  for row in rows {
+    for other_row in rows {
+      for a in row {
+        for b in other_row {
+          (first, second) = (calendar_of(["{id} | {a}"]), calendar_of(["{id} | {b}"]))
+          both = calendar_of(["{id} | {a}", "{id} | {b}"])
+          expect both.unreadable.is_empty() == (row == other_row)
+          if row != other_row { continue }
+
+          expect both.year_of("a") == first.year_of("a")
+            and both.year_of("a") == second.year_of("a")
+          details = [first, second].map(calendar => calendar.series[0].details())
+          expect both.series[0].details().is_busy == details.any(it => it.is_busy)
+          expect both.series[0].details().location == details.filter_map(it => it.location).first()
+        }
+      }
+    }
+  }
+}
