@@ -73,10 +73,13 @@ fn series_key(event: Component) -> (Text, Int) {
 
 fn read_series(uid: Str, entries: [Entry], edit readers: List<EventReader>) -> Series {
   var series = Series { uid, line: entries[0].event.line }
-  masters = entries.filter(entry => not is_edit(entry.event))
-  if not masters.is_empty() {
-    entry = latest(masters)
-    series.master = readers[entry.source].read_master(entry.event)
+  masters = latest(entries.filter(entry => not is_edit(entry.event)))
+  for entry in masters {
+    version = readers[entry.source].read_master(entry.event)
+    series.master = match series.master {
+      none => version
+      some(known) => known.merged_with(version) else fail disagreement(masters[0], entry)
+    }
   }
 
   var versions = Map<Moment, List<Entry>>()
@@ -87,8 +90,14 @@ fn read_series(uid: Str, entries: [Entry], edit readers: List<EventReader>) -> S
   }
 
   for original, choices in versions {
-    entry = latest(choices)
-    series.edits[original] = readers[entry.source].read_edit(entry.event, series.master).1
+    newest = latest(choices)
+    for entry in newest {
+      (_, version) = readers[entry.source].read_edit(entry.event, series.master)
+      series.edits[original] = match series.edits.get(original) {
+        none => version
+        some(known) => known.merged_with(version) else fail disagreement(newest[0], entry)
+      }
+    }
   }
 
   series
@@ -96,39 +105,23 @@ fn read_series(uid: Str, entries: [Entry], edit readers: List<EventReader>) -> S
 
 fn is_edit(event: Component) -> Bool { not event.all("RECURRENCE-ID").is_empty() }
 
-// Chooses among versions of one entry. It fails if the latest ones disagree about what happens.
-fn latest(versions: [Entry]) -> Entry {
+// Returns the versions of one entry that have its latest revision.
+fn latest(versions: [Entry]) -> List<Entry> {
   for version in versions { version.event.check_undamaged() }
 
-  chosen = versions.max_by(version => revision(version.event)) else panic("there's a version")
-  newest = revision(chosen.event)
-  for other in versions {
-    if other.event.line != chosen.event.line
-        and revision(other.event) == newest
-        and essentials(other.event) != essentials(chosen.event) {
-      fail Problem {
-        line: other.event.line,
-        message: "this event has the UID and revision of the one on line {chosen.event.line}, but differs",
-      }
-    }
-  }
+  newest = versions.map(version => revision(version.event)).max()
+  versions.filter(version => revision(version.event) == newest)
+}
 
-  chosen
+fn disagreement(first: Entry, other: Entry) -> Problem {
+  Problem {
+    line: other.event.line,
+    message: "this event has the UID and revision of the one on line {first.event.line}, but differs",
+  }
 }
 
 // Stamps are in UTC, so they sort as text. One that's missing counts as the oldest.
 fn revision(event: Component) -> (Int, Text) {
   sequence = (event.text_of("SEQUENCE") else "").to_int() else 0
   (sequence, event.text_of("LAST-MODIFIED") else event.text_of("DTSTAMP") else "")
-}
-
-const essential_names: [Str; 8] = [
-  "DTSTART", "DTEND", "DURATION", "RRULE", "RDATE", "EXDATE", "STATUS", "SUMMARY",
-]
-
-fn essentials(event: Component) -> List<Text> {
-  event.properties
-    .filter(property => essential_names.has(property.name))
-    .map(property => "{property.name};{property.parameter("TZID") else ""}:{property.value}")
-    .sorted()
 }

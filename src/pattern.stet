@@ -31,6 +31,13 @@ pub fn Pattern.new(take rule: Rule, first: LocalTime) -> Pattern {
   Pattern { rule, first }
 }
 
+// BYDAY is the only part that's kept in the order in which it was written.
+pub fn Pattern.is_same_as(self, other: Pattern) -> Bool {
+  @first == other.first
+    and Rule { ..other.rule, weekdays: @rule.weekdays } == @rule
+    and Set.of(@rule.weekdays) == Set.of(other.rule.weekdays)
+}
+
 // Says why the rule leaves this date out, if it does. BYSETPOS and the series' ends come on top.
 pub fn Pattern.mismatch(self, date: Date) -> Mismatch? {
   if not allows(@rule.months, date.month, 12) { return :month }

@@ -4,7 +4,7 @@ part proofs/dates
 import time { Date }
 import zone { LocalTime, Zone }
 import ./pattern { Pattern, tick_of }
-import ./times { Length, Span, Stamp, instant, is_after }
+import ./times { Length, Span, Stamp, clocks_agree, instant, is_after }
 
 pub data Schedule {
   home: Frozen<Zone>,  // The zone whose clocks the series follows.
@@ -18,6 +18,21 @@ pub data Schedule {
 pub type Ending = count(LocalTime) | until(Stamp)
 
 pub fn Schedule.first_start(self) -> Moment { instant(@home.value, @first) }
+
+// Whether two schedules have the same times and rules. Their zones only matter to a rule.
+pub fn Schedule.is_same_as(self, other: Schedule) -> Bool {
+  (home, other_home) = (@home.value, other.home.value)
+  @length.from(home, @first) == other.length.from(other_home, other.first)
+    and Set.of(@extras) == Set.of(other.extras)
+    and @has_rules_of(other)
+    and other.has_rules_of(self)
+    and (@patterns.is_empty()
+      or (@length == other.length and clocks_agree(home, other_home, since: @first_start())))
+}
+
+fn Schedule.has_rules_of(self, other: Schedule) -> Bool {
+  other.patterns.all(theirs => @patterns.any(ours => ours.is_same_as(theirs)))
+}
 
 // Says how a rule has ended before this start, if it has. If it's past both its count and its end
 // date, that's by whichever came first.

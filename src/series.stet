@@ -43,6 +43,30 @@ pub data Occurrence {
 // What becomes of a planned start.
 pub type Fate = kept | excluded | replaced
 
+// Two people's copies of a meeting may differ in whether it's busy, and in how they name its place.
+// Returns none if they differ in more than that.
+fn Details.merged_with(self, other: Details) -> Details? {
+  if Details { ..other, location: @location, is_busy: @is_busy } != self { return none }
+  Details { ..self, location: @location else other.location, is_busy: @is_busy or other.is_busy }
+}
+
+// Makes one master of two copies, or returns none if they give different meetings.
+pub fn Master.merged_with(self, other: Master) -> Master? {
+  is_same = @schedule.is_same_as(other.schedule)
+    and @excluded_starts == other.excluded_starts
+    and Set.of(@excluded_days) == Set.of(other.excluded_days)
+  if is_same {
+    Master { ..self, details: try @details.merged_with(other.details) }
+  } else {
+    none
+  }
+}
+
+pub fn Edit.merged_with(self, other: Edit) -> Edit? {
+  if @span != other.span { return none }
+  Edit { ..self, details: try @details.merged_with(other.details) }
+}
+
 pub fn Master.excludes(self, start: Moment) -> Bool {
   @excluded_starts.has(start) or @excluded_days.any(day => day.has(start))
 }

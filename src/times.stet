@@ -56,6 +56,19 @@ pub fn instant(home: Zone, wall: LocalTime) -> Moment {
   }
 }
 
+// Whether two zones' clocks show the same time from an instant on, whatever they're called.
+pub fn clocks_agree(a: Zone, b: Zone, since: Moment) -> Bool {
+  // This is the usual case, and spares a walk to the year 9999.
+  if a.name() is some(name) and b.name() == name { return true }
+
+  var at = since
+  while a.offset_at(at).seconds == b.offset_at(at).seconds {
+    at = [a.next_change(at), b.next_change(at)].filter_map(change => change).min() else return true
+  }
+
+  false
+}
+
 // The time from `start` up to, but not including, `end`.
 pub data Span { start: Moment, end: Moment }
 

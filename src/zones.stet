@@ -33,14 +33,13 @@ pub fn Zones.new(calendar: Component) -> Zones {
 
 // Returns the same text for two VCALENDARs only if they define the same zones.
 pub fn definitions_text(calendar: Component) -> Text {
-  var text = ""
-  for definition in calendar.children {
-    if definition.name != "VTIMEZONE" { continue }
-    text.add(own_text(definition))
-    for observance in definition.children { text.add(own_text(observance)) }
-  }
+  calendar.children
+    .map(child => if child.name == "VTIMEZONE" { definition_text(child) } else { "" })
+    .join("")
+}
 
-  text
+fn definition_text(definition: Component) -> Text {
+  own_text(definition) + definition.children.map(own_text).join("")
 }
 
 fn own_text(component: Component) -> Text {
@@ -72,7 +71,8 @@ fn Zones.find(edit self, name: Str) -> Frozen<Zone>? {
 
   var found = tzdata.load(name)
   if (found is none or not name.contains("/")) and @definitions.get(name) is some(definition) {
-    found = build_zone(definition)
+    // Files may give one TZID to different zones, so only the whole definition can name one.
+    found = build_zone(definition).named(definition_text(definition))
   }
 
   home = Frozen.of(try found)
