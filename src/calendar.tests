@@ -191,3 +191,11 @@ test "two versions with one revision are merged just when they give the same mee
     }
   }
 }
+
+test "a revision that's oddly written doesn't make the older version win" {
+  earlier = "UID:a | DTSTART:20270201T090000Z | SEQUENCE:1 | DTSTAMP:20260101T000000Z"
+  later = "UID:a | DTSTART:20270202T090000Z"
+  expect calendar_of([earlier, "{later} | SEQUENCE:1 | DTSTAMP:2026-06-01T00:00:00Z"]).starts()
+    == "0202"
+  expect calendar_of([earlier, "{later} | SEQUENCE:2.0"]).unreadable.size == 1
+}
