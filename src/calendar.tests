@@ -199,3 +199,46 @@ test "a revision that's oddly written doesn't make the older version win" {
     == "0202"
   expect calendar_of([earlier, "{later} | SEQUENCE:2.0"]).unreadable.size == 1
 }
+
+// A way to write a revision, and whether the program has to be able to read it.
+data Revision { lines: Text, is_readable: Bool }
+
+fn revisions(sequence: Int, month: Int) -> List<Revision> {
+  var found = List<Revision>()
+  for s, number in ["{sequence}", "+0{sequence}", "{sequence}.0"] {
+    stamps = [
+      "20260{month}01T000000Z",
+      "20260{month}01t000000z",
+      "2026-0{month}-01T00:00:00Z",
+      "01.0{month}.2026",
+    ]
+    for t, stamp in stamps {
+      for name in ["DTSTAMP", "LAST-MODIFIED"] {
+        found.push(Revision {
+          lines: "SEQUENCE:{number} | {name}:{stamp}",
+          is_readable: s < 2 and t < 3,
+        })
+      }
+    }
+  }
+
+  found
+}
+
+test "however two revisions are written, the older version never wins" {
+  newer_ones = each(revisions(9, month: 6), revisions(10, month: 1))
+  for older in revisions(9, month: 3) {
+    for newer in newer_ones {
+      stale = "UID:a | DTSTART:20270201T090000Z | {older.lines}"
+      calendar = calendar_of([stale, "UID:a | DTSTART:20270202T090000Z | {newer.lines}"])
+      if calendar.unreadable.is_empty() {
+        expect calendar.starts() == "0202"
+      } else {
+        expect not (older.is_readable and newer.is_readable)
+      }
+
+      // With no other version to choose from, a revision doesn't matter.
+      expect calendar_of([stale, stale]).starts() == "0201"
+    }
+  }
+}
