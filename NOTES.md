@@ -44,7 +44,8 @@
   missing or never had that date, but not if the whole series is canceled.
 - Among versions of one entry, the highest SEQUENCE wins, and then the latest LAST-MODIFIED, or else
   DTSTAMP. If the latest ones disagree on the title, times, rules or being canceled, the series is
-  unreadable. Otherwise it's busy if any of them is, and has the first location that's given.
+  unreadable. Otherwise it's busy if any of them is, and has the first location that's given. A
+  number or a stamp that can't be read leaves them tied.
 - If one entry of a series is unreadable, the whole series is left out and reported. A file that's cut
   short, whose BEGINs and ENDs don't match, or where an event has lost its own, is refused whole.
 - Several calendars may be joined in one file. To-dos, journal entries and alarms are ignored.

@@ -3,6 +3,7 @@ import zone { Zone }
 import ./events { EventReader, untitled }
 import ./ical { Component, Problem }
 import ./series { Edit, Series }
+import ./times { Stamp }
 import ./zones { Zones }
 
 pub data Calendar {
@@ -105,23 +106,34 @@ fn read_series(uid: Str, entries: [Entry], edit readers: List<EventReader>) -> S
 
 fn is_edit(event: Component) -> Bool { not event.all("RECURRENCE-ID").is_empty() }
 
-// Returns the versions of one entry that have its latest revision.
+// Returns the versions of one entry that aren't known to have been replaced by a later one.
 fn latest(versions: [Entry]) -> List<Entry> {
   for version in versions { version.event.check_undamaged() }
 
-  newest = versions.map(version => revision(version.event)).max()
-  versions.filter(version => revision(version.event) == newest)
+  highest = with_highest(versions, sequence) else return copy versions
+  with_highest(highest, modified_at) else highest
+}
+
+// Returns none if any version's rank can't be read, since that one may be the latest.
+fn with_highest(versions: [Entry], rank: fn(Component) -> Int?) -> List<Entry>? {
+  ranks = versions.filter_map(version => rank(version.event))
+  if ranks.size < versions.size { return none }
+  top = ranks.max()
+  versions.filter(version => rank(version.event) == top)
+}
+
+fn sequence(event: Component) -> Int? { (event.text_of("SEQUENCE") else "0").to_int() }
+
+// A stamp that's missing counts as the oldest. One may be written as 2027-01-31T09:00:00Z.
+fn modified_at(event: Component) -> Int? {
+  text = event.text_of("LAST-MODIFIED") else event.text_of("DTSTAMP") else return Int.min_value()
+  wall = (try Stamp.parse(text.replace("-", "").replace(":", ""))).wall()
+  wall.date.at(wall.time).seconds()
 }
 
 fn disagreement(first: Entry, other: Entry) -> Problem {
   Problem {
     line: other.event.line,
-    message: "this event has the UID and revision of the one on line {first.event.line}, but differs",
+    message: "this version differs from the one on line {first.event.line}, and it isn't clear which is later",
   }
-}
-
-// Stamps are in UTC, so they sort as text. One that's missing counts as the oldest.
-fn revision(event: Component) -> (Int, Text) {
-  sequence = (event.text_of("SEQUENCE") else "").to_int() else 0
-  (sequence, event.text_of("LAST-MODIFIED") else event.text_of("DTSTAMP") else "")
 }
