@@ -242,3 +242,27 @@ test "however two revisions are written, the older version never wins" {
     }
   }
 }
+
+// Puts these bytes in place of the "?"s in a file.
+fn with_bytes(text: Str, pieces: [List<u8>]) -> List<u8> {
+  var bytes = List<u8>(), used = 0
+  for byte in text.bytes {
+    if byte != '?' {
+      bytes.push(byte)
+    } else {
+      bytes.extend(pieces[used])
+      used += 1
+    }
+  }
+
+  bytes
+}
+
+test "Müller's and Möller's events are both listed, in a Latin-1 file" {
+  text = ics([
+    "UID:M?ller | DTSTART:20270201T090000Z | DTSTAMP:20260101T000000Z",
+    "UID:M?ller | DTSTART:20270202T090000Z | DTSTAMP:20260101T000001Z",
+  ])
+  expect Calendar.parse(with_bytes(text, [[0xFC], [0xF6]]), Frozen.of(berlin())).starts()
+    == "0201 0202"
+}
