@@ -266,3 +266,17 @@ test "Müller's and Möller's events are both listed, in a Latin-1 file" {
   expect Calendar.parse(with_bytes(text, [[0xFC], [0xF6]]), Frozen.of(berlin())).starts()
     == "0201 0202"
 }
+
+test "UIDs and zones' names are told apart by any byte that isn't ASCII" (first: u8, second: u8) {
+  (a, b) = (first | 0x80, second | 0x80)
+  if a == b { return }
+
+  definitions = ["+0100", "+0900"].map(offset => {
+    "BEGIN:VTIMEZONE\nTZID:?\n{observance("STANDARD", "19700101", offset, offset)}END:VTIMEZONE\n"
+  })
+
+  text = ics(["UID:? | DTSTART;TZID=?:20270205T030000", "UID:? | DTSTART;TZID=?:20270215T030000"])
+    .replace("END:VCALENDAR", "{definitions.join("")}END:VCALENDAR")
+  input = with_bytes(text, [[a], [a], [b], [b], [a], [b]])
+  expect Calendar.parse(input, Frozen.of(berlin())).starts() == "0205 0214"
+}
