@@ -51,4 +51,4 @@
 - Several calendars may be joined in one file. To-dos, journal entries and alarms are ignored.
 - A reason that comes from a rule, such as "it only falls on Mondays", describes that rule alone,
   without the series' other rules, RDATEs and edits. Each rule gets one, though several may be true.
-- Control characters, and bytes that aren't UTF-8, are printed as U+FFFD.
+- A byte that isn't UTF-8 is read as Latin-1. Control characters are printed as U+FFFD.

@@ -86,6 +86,21 @@ pub fn Component.check_undamaged(self) {
   if @damaged_line is some(line) { fail Problem { line, message: "expected NAME:VALUE" } }
 }
 
+// Reads a byte that isn't UTF-8 as Latin-1. With one stand-in for all of them, two UIDs or two
+// zones' names could become the same.
+fn decode(bytes: [u8]) -> Text {
+  if bytes.utf8() is some(valid) { return valid }
+
+  var text = "", at = 0
+  while at < bytes.size {
+    (c, size) = bytes.decode_char(at) else (Char(bytes[at]), 1)
+    text.push_char(c)
+    at += size
+  }
+
+  text
+}
+
 // Joins folded lines, and passes each on with its number. This works on bytes, because a fold may
 // fall in the middle of a character.
 fn each_unfolded_line<E>(input: [u8], handle: fn(Int, Str) fails E) {
@@ -99,13 +114,13 @@ fn each_unfolded_line<E>(input: [u8], handle: fn(Int, Str) fails E) {
       continue
     }
 
-    if not pending.trim().is_empty() { handle(began_at, pending.utf8_lossy()) }
+    if not pending.trim().is_empty() { handle(began_at, decode(pending)) }
     pending.clear()
     pending.extend(line.strip_prefix(byte_order_mark) else line)
     began_at = number
   }
 
-  if not pending.trim().is_empty() { handle(began_at, pending.utf8_lossy()) }
+  if not pending.trim().is_empty() { handle(began_at, decode(pending)) }
 }
 
 // Returns the position of the first colon or semicolon that's outside quotes.

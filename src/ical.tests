@@ -16,6 +16,10 @@ test "a line may be folded anywhere, even inside a character" {
   expect calendar_of(folded).text_of("SUMMARY") == "Café ☕ time"
 }
 
+test "a byte that isn't UTF-8 is read as Latin-1" {
+  expect calendar_of(concat(["SUMMARY:☕ Caf", [0xE9]])).text_of("SUMMARY") == "☕ Café"
+}
+
 test "text loses its escapes" {
   expect calendar_of(`SUMMARY:a\, b\; c\nd \\n`).text_of("SUMMARY") == `a, b; c d \n`
 }
