@@ -280,3 +280,16 @@ test "UIDs and zones' names are told apart by any byte that isn't ASCII" (first:
   input = with_bytes(text, [[a], [a], [b], [b], [a], [b]])
   expect Calendar.parse(input, Frozen.of(berlin())).starts() == "0205 0214"
 }
+
+test "a moved occurrence that's named by its date appears once, whatever its time of day" {
+  extra = "UID:a | DTSTART:20270201T090000Z | RDATE:20270208T130000Z"
+  by_date = "UID:a | RECURRENCE-ID;VALUE=DATE:20270208 | DTSTART:20270209T130000Z"
+  expect calendar_of([extra, by_date]).starts() == "0201 0209"
+}
+
+test "a moved all-day occurrence that's named by its start in UTC appears once" {
+  duty = "UID:a | DTSTART;VALUE=DATE:20270201 | RRULE:FREQ=WEEKLY;COUNT=2"
+  by_instant = "UID:a | RECURRENCE-ID:20270207T230000Z | DTSTART;VALUE=DATE:20270209"
+  expect calendar_of([duty, by_instant]).year_of("a").map(span => span.start).sorted()
+    == [utc("20270131T230000"), utc("20270208T230000")]
+}
