@@ -123,7 +123,7 @@ fn Timing.stamp(self, wall: Int) -> Text {
 
 // Names a start in its own way, or in UTC.
 fn Timing.draw_name(self, edit rng: Rng, wall: Int) -> Text {
-  if @is_all_day or rng.chance(0.5) { @stamp(wall) } else { ":{in_utc(@zone.instant(wall))}" }
+  if rng.chance(0.5) { @stamp(wall) } else { ":{in_utc(@zone.instant(wall))}" }
 }
 
 fn Timing.draw_lines(self, edit rng: Rng, wall: Int) -> Text {
@@ -279,6 +279,16 @@ fn PlainSeries.draw_exclusion(edit self, edit rng: Rng, wall: Int) -> Text {
   written(" | EXDATE;VALUE=DATE:%Y%m%d", wall)
 }
 
+// A start that has its date to itself may also be named by that.
+fn PlainSeries.draw_id(self, edit rng: Rng, wall: Int) -> Text {
+  whole = @timing.zone.dates(date_at(wall), date_at(wall))
+  if @planned.count(meeting => whole.has(meeting.original)) == 1 and rng.chance(0.3) {
+    written(";VALUE=DATE:%Y%m%d", wall)
+  } else {
+    @timing.draw_name(edit rng, wall)
+  }
+}
+
 // Moves, resizes or cancels the occurrence with this start, and returns the entry that says so.
 fn PlainSeries.draw_edit(edit self, edit rng: Rng, wall: Int, viewer: PlainZone) -> Text {
   var timing = Timing.draw(edit rng, viewer)
@@ -299,7 +309,7 @@ fn PlainSeries.draw_edit(edit self, edit rng: Rng, wall: Int, viewer: PlainZone)
   }
 
   @edits.push(meeting)
-  "UID:{@title} | SUMMARY:{meeting.title} | RECURRENCE-ID{@timing.draw_name(edit rng, wall)}"
+  "UID:{@title} | SUMMARY:{meeting.title} | RECURRENCE-ID{@draw_id(edit rng, wall)}"
     + " | {timing.draw_lines(edit rng, start)}{transparency(meeting.is_busy)}"
     + if meeting.is_canceled { " | STATUS:CANCELLED" } else { "" }
 }
