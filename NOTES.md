@@ -38,7 +38,10 @@
 - A date that doesn't exist, such as February 30, doesn't use up a count, and nor does an RDATE.
 - A rule with both COUNT and UNTIL ends at whichever comes first. Several rules add up.
 - An EXDATE that's only a date excludes that whole day in the series' zone. A time that names an
-  all-day occurrence means the date that's written in it.
+  all-day occurrence means the date that's written in it, unless it's another zone's way to write
+  the start of a day in the agenda's zone.
+- An edit that names only a date replaces the occurrence on that date. If there are several, it's the
+  one at the series' first time of day, and without that, the series is unreadable.
 - An all-day event lasts at least one day. DTEND wins over DURATION.
 - An edit that gives no title, length or TRANSP has its series'. It's shown even if its series is
   missing or never had that date, but not if the whole series is canceled.

@@ -1,12 +1,12 @@
 // Reads one VEVENT, as the master of a series or as an edit to one of its occurrences.
-import time
+import time { Date }
 import zone { LocalTime, Zone }
 import ./ical { Component, Property }
 import ./pattern { Pattern }
 import ./rule { Rule }
 import ./schedule { Schedule }
 import ./series { Details, Edit, Master }
-import ./times { Length, Span, one_day }
+import ./times { Length, Span, midnight, one_day }
 import ./zones { ZonedTime, Zones, read_rule }
 
 // `viewer` is the agenda's zone, which is used for all-day events and for times that name no zone.
@@ -48,7 +48,7 @@ pub fn EventReader.read_edit(edit self, event: Component, master: Master?) -> (M
 
   home = master?.schedule.home else @viewer
   named = @read_time(id, home)
-  original = if master is some(known) { as_start_of(first_start(known), named) } else { named }
+  original = if master is some(known) { replaced_start(known, id, named) } else { named }
   start = if event.single("DTSTART") is some(given) { @read_time(given, @viewer) } else { original }
 
   var usual_length = default_length(start), is_usually_busy = not start.is_date
@@ -167,9 +167,32 @@ fn first_start(master: Master) -> ZonedTime {
   }
 }
 
-// Exporters name an all-day occurrence by a time, and a timed one by its date. Either way, they
-// mean the series' usual start on the date that they wrote.
+// Finds the start that an edit names. A date alone stands for the occurrence on that date, which
+// BYHOUR or an RDATE may put at another time of day than the first.
+fn replaced_start(master: Master, id: Property, named: ZonedTime) -> ZonedTime {
+  usual = as_start_of(first_start(master), named)
+  if usual.is_date or not named.is_date { return usual }
+
+  home = usual.home.value
+  day = Span.of_dates(home, named.wall.date, named.wall.date)
+  starts = master.schedule.spans(day).map(span => span.start).filter(start => day.has(start))
+  if starts.is_empty() or starts.has(usual.moment()) { return usual }
+  [only] = starts else fail id.problem("the series has several occurrences on this date")
+  ZonedTime { ..usual, wall: home.to_local(only) }
+}
+
+// Exporters name an all-day occurrence by a time, and a timed one by its date. Either way, this
+// gives the series' usual start on that date.
 fn as_start_of(first: ZonedTime, named: ZonedTime) -> ZonedTime {
   if not first.is_date and not named.is_date { return named }
-  ZonedTime { ..first, wall: LocalTime { date: named.wall.date, time: first.wall.time } }
+  date = date_named_by(named, first.home.value)
+  ZonedTime { ..first, wall: LocalTime { date, time: first.wall.time } }
+}
+
+// That's the date that's written, unless it's the start of a day in `home`, given in another zone.
+// February 8 in Berlin may be written as 23:00 UTC on February 7.
+fn date_named_by(named: ZonedTime, home: Zone) -> Date {
+  if named.wall.time == midnight { return named.wall.date }
+  date = home.to_local(named.moment()).date
+  if home.start_of_day(date) == named.moment() { date } else { named.wall.date }
 }

@@ -53,6 +53,13 @@ test "a time names an all-day occurrence by its date" {
   expect edit_of("RECURRENCE-ID:20270208T000000Z", master).0 == utc("20270207T230000")
 }
 
+test "a date that has several occurrences names the one at the first time of day, or is refused" {
+  twice_a_day = "{in_new_york} | RRULE:FREQ=DAILY;BYHOUR=9,"
+  id = "RECURRENCE-ID:20270208"
+  expect edit_of(id, master_of("{twice_a_day}20")).0 == utc("20270209T010000")
+  expect edit_of(id, master_of("{twice_a_day}14")) fails ical.Problem { line: 3, .. }
+}
+
 test "an extra date may have a length of its own" {
   value = each("20270302T010000Z/PT2H", "20270301T200000/20270302T030000Z")
   expect master_of("{in_new_york} | RDATE;VALUE=PERIOD:{value}").schedule.extras
