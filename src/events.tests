@@ -100,3 +100,8 @@ test "an event that can't be placed is refused" {
     ..,
   }
 }
+
+test "an all-day series' extra date takes up its whole day" {
+  expect master_of("{all_day} | RDATE;VALUE=PERIOD:20270210T090000Z/PT2H").schedule.extras
+    == [Span { start: utc("20270209T230000"), end: utc("20270210T230000") }]
+}
