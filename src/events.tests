@@ -105,3 +105,20 @@ test "an all-day series' extra date takes up its whole day" {
   expect master_of("{all_day} | RDATE;VALUE=PERIOD:20270210T090000Z/PT2H").schedule.extras
     == [Span { start: utc("20270209T230000"), end: utc("20270210T230000") }]
 }
+
+test "an all-day occurrence takes up each day that it reaches, wherever its length is given" (
+  days: u8,
+  minutes: u16,
+) {
+  length = "P{days}DT{minutes}M"
+  master = master_of("{all_day} | DURATION:{length} | RDATE:20270201,20270201/{length}")
+  (_, change) = edit_of("RECURRENCE-ID:20270201 | DURATION:{length}", master_of(all_day))
+  spans = master.schedule.extras
+    + [master.schedule.length.from(berlin(), master.schedule.first), change.span]
+
+  reached = max(Int(days) + Int(minutes).ceil_div(24 * 60), 1)
+  day_after = master.schedule.first.date.plus_days(reached) else panic("it's in 2027")
+  for span in spans {
+    expect span == Span { start: utc("20270131T230000"), end: berlin().start_of_day(day_after) }
+  }
+}
