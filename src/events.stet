@@ -95,22 +95,24 @@ fn default_length(start: ZonedTime) -> Length {
   if start.is_date { one_day } else { Length {} }
 }
 
-// Returns none if the event doesn't say. An all-day event takes up one or more whole days.
+// Returns none if the event doesn't say.
 fn EventReader.read_length(edit self, event: Component, start: ZonedTime) -> Length? {
   if event.single("DTEND") is some(end) {
     return length_between(end, start, @read_time(end, start.home))
   }
 
   duration = try event.single("DURATION")
-  length = read_duration(duration, duration.value)
+  read_duration(duration, duration.value, start)
+}
+
+// An all-day event takes up one or more whole days.
+fn read_duration(property: Property, text: Str, start: ZonedTime) -> Length {
+  length = Length.parse(text)
+    else fail property.problem("\"{text}\" isn't a length that an event can have")
   if not start.is_date { return length }
 
   days = max(length.days + length.exact.seconds().ceil_div(86_400), 1)
-  Length { days: times.Days.of(days) else fail duration.problem("it's too long") }
-}
-
-fn read_duration(property: Property, text: Str) -> Length {
-  Length.parse(text) else fail property.problem("\"{text}\" isn't a length that an event can have")
+  Length { days: times.Days.of(days) else fail property.problem("it's too long") }
 }
 
 fn length_between(property: Property, start: ZonedTime, end: ZonedTime) -> Length {
@@ -144,7 +146,7 @@ fn EventReader.read_extra(
   start = as_start_of(first, @zones.read_time(property, start_text, first.home))
   length = match rest {
     none => usual
-    some(end) if end.upper_ascii().contains("P") => read_duration(property, end)
+    some(end) if end.upper_ascii().contains("P") => read_duration(property, end, start)
     some(end) => length_between(property, start, @zones.read_time(property, end, first.home))
   }
 
