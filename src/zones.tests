@@ -1,3 +1,4 @@
+import tasks
 import ./samples { berlin, utc }
 
 // Central European time, as Outlook defines it.
@@ -66,4 +67,23 @@ test "a zone that's unknown or broken isn't guessed" {
   expect zones_with("Z", "").moment("Z", "20270701T120000") fails Problem { line: 2, .. }
   daily = zones_with("Z", outlook_observances.replace("YEARLY;INTERVAL=1;BYDAY=-1SU", "DAILY"))
   expect daily.moment("Z", "20270701T120000") fails Problem { line: 8, .. }
+}
+
+// Looks a zone up for each of many events, and returns how many of them couldn't be read.
+fn failures_among_many(observances: Str) -> Int {
+  tasks.isolated(limits: tasks.Limits { cpu: :total(5s) }, () => {
+    var zones = zones_with("Z", observances), failures = 0
+    for _ in 0..20_000 {
+      _ = zones.find("Z") catch _ {
+        failures += 1
+        continue
+      }
+    }
+
+    failures
+  })
+}
+
+test "a broken zone is quick to report for each of its events" {
+  expect failures_among_many(outlook_observances.replace("TO:+0200", "TO:+02")) == 20_000
 }
