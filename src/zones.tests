@@ -87,3 +87,12 @@ fn failures_among_many(observances: Str) -> Int {
 test "a broken zone is quick to report for each of its events" {
   expect failures_among_many(outlook_observances.replace("TO:+0200", "TO:+02")) == 20_000
 }
+
+test "a zone is quick to look up again, whichever of its lines is missing or bad" {
+  var lines = outlook_observances.lines().map(line => "{line}")
+  at = each(0..lines.size)
+  if lines[at].starts_with("BEGIN:") or lines[at].starts_with("END:") { return }
+  lines[at] = each("", "oops", "{lines[at]}?")
+  failures = failures_among_many(lines.join("\n"))
+  expect failures is 0 | 20_000
+}
