@@ -13,10 +13,11 @@ pub data ZonedTime { wall: LocalTime, home: Frozen<Zone>, is_date: Bool }
 
 pub fn ZonedTime.moment(self) -> Moment { instant(@home.value, @wall) }
 
-// The zones of one VCALENDAR. Each is built when it's first used.
+// The zones of one VCALENDAR. Each is built just once, when it's first used, even if that fails.
 pub type Zones {
   definitions: Map<Text, Component>,
   built: Map<Text, Frozen<Zone>> = Map(),
+  broken: Map<Text, Problem> = Map(),
   utc: Frozen<Zone>,
 }
 
@@ -68,11 +69,17 @@ pub fn Zones.read_time(
 // a bare name such as EST may mean something else there, so the file's definition comes first.
 fn Zones.find(edit self, name: Str) -> Frozen<Zone>? {
   if @built.get(name) is some(known) { return known }
+  if @broken.get(name) is some(problem) { fail problem }
 
   var found = tzdata.load(name)
   if (found is none or not name.contains("/")) and @definitions.get(name) is some(definition) {
+    defined = build_zone(definition) catch problem {
+      @broken[name] = problem
+      fail problem
+    }
+
     // Files may give one TZID to different zones, so only the whole definition can name one.
-    found = build_zone(definition).named(definition_text(definition))
+    found = defined.named(definition_text(definition))
   }
 
   home = Frozen.of(try found)
