@@ -60,3 +60,10 @@ test "a mistyped year, which makes each of a series' occurrences last for ages, 
     tasks.isolated(limits: tasks.Limits { cpu: :total(5s) }, () => clash_on("20270201", [typo]))
   expect text is some(clash) and clash.starts_with("clashes with at least A, A, A and ")
 }
+
+test "so is a mistyped year in a series' start, which puts all of them on the agenda" {
+  typo = "SUMMARY:A | DTSTART:00260925T150000Z | DTEND:20260925T160000Z | RRULE:FREQ=WEEKLY"
+  text =
+    tasks.isolated(limits: tasks.Limits { cpu: :total(5s) }, () => clash_on("20270201", [typo]))
+  expect text is some(clash) and clash.starts_with("clashes with at least A, A, A and 104")
+}
