@@ -1,3 +1,4 @@
+import tasks
 import ./series { Details }
 import ./times { Span }
 
@@ -5,6 +6,10 @@ type Hour = Int where 0 <= it <= 6
 data Booking { from: Hour, hours: Hour, is_busy: Bool }
 
 fn Booking.holds(self, hour: Int) -> Bool { @is_busy and @from <= hour < @from + @hours }
+
+fn Booking.shares_an_hour_with(self, other: Booking) -> Bool {
+  any hour in 0..12 { @holds(hour) and other.holds(hour) }
+}
 
 fn Booking.occurrence(self) -> Occurrence {
   start = Moment.epoch() + 1h * @from
@@ -32,5 +37,16 @@ test "bookings clash exactly when they hold the same hour" (unsorted: List<Booki
     }
 
     expect found[at] == Clashes { count: others.size, named: others.first_items(3) }
+  }
+}
+
+test "a crowd of any shape is counted without comparing every pair" (kinds: [Booking; 3]) {
+  copies = 5000
+  bookings = kinds.sorted_by(booking => booking.from)
+  crowd = bookings.flat_map(booking => List.filled(copies, booking.occurrence()))
+  found = tasks.isolated(limits: tasks.Limits { cpu: :total(50ms) }, () => find(crowd))
+  for at, booking in bookings {
+    others = bookings.count(other => booking.shares_an_hour_with(other))
+    expect found[at * copies].count == max(others * copies - 1, 0)
   }
 }
