@@ -6,11 +6,7 @@ const most_named = 3
 
 // How many others an occurrence clashes with, and the positions of the first few.
 pub data Clashes { count: Int = 0, named: List<Int> = [] }
-
-fn Clashes.add(edit self, other: Int) {
-  @count += 1
-  if @named.size < most_named { @named.push(other) }
-}
+  where named.size == min(count, most_named)
 
 pub fn blocks_time(occurrence: Occurrence) -> Bool {
   occurrence.details.is_busy and occurrence.span.has_length()
@@ -46,22 +42,71 @@ pub fn find(agenda: [Occurrence]) -> List<Clashes> {
   // Nothing else is, and each one that's named really overlaps.
   claim every a in 0..agenda.size { is_founded(agenda, a, result[a]) }
 
-  var found = List.filled(agenda.size, Clashes {})
+  // A mistyped year can make 100,000 occurrences overlap, so they aren't compared in pairs.
+  busy = agenda.filter_map(item => if blocks_time(item) { item.span } else { none })
+  ends = busy.map(span => span.end).sorted()
+  var found = List<Clashes>(), unended = Unended {}
   for at, occurrence in agenda {
-    if not blocks_time(occurrence) { continue }
-    for later in at + 1..agenda.size {
-      invariant every a in 0..agenda.size { is_founded(agenda, a, found[a]) }
-      invariant every b in at + 1..later {
-        if overlap(occurrence, agenda[b]) { found[at].count > 0 and found[b].count > 0 }
-      }
-
-      if agenda[later].span.start >= occurrence.span.end { break }
-      if blocks_time(agenda[later]) {
-        found[at].add(later)
-        found[later].add(at)
+    invariant found.size == at
+    invariant every a in 0..at { is_founded(agenda, a, found[a]) }
+    invariant every a in 0..at {
+      every b in 0..agenda.size {
+        if a != b and overlap(agenda[a], agenda[b]) { found[a].count > 0 }
       }
     }
+
+    invariant every a in at..agenda.size { unended.is_behind(agenda, agenda[a].span.start) }
+
+    if not blocks_time(occurrence) {
+      found.push(Clashes {})
+      continue
+    }
+
+    span = occurrence.span
+    unended.advance(agenda, span.start)
+    others = unended.first.filter(other => other != at and agenda[other].span.start < span.end)
+    prove every b in 0..agenda.size {
+      if b != at and overlap(occurrence, agenda[b]) { others.size > 0 }
+    } by {
+      // One that hasn't been looked at yet starts no earlier than those that are kept.
+      prove if b < unended.next { others.has(b) }
+      prove if b >= unended.next { others.has(unended.first[0]) or others.has(unended.first[1]) }
+    }
+
+    begun = busy.partition_point(other => other.start < span.end)
+    ended = ends.partition_point(end => end <= span.start)
+    found.push(Clashes { count: begun - ended - 1, named: others.first_items(most_named) })
   }
 
   found
+}
+
+// The positions of the first few busy occurrences that end after some time, and the position of the
+// next one to look at. It keeps one more than are named, since none clashes with itself.
+type Unended { first: List<Int> = [], next: Int = 0 }
+
+spec fn Unended.is_behind(self, agenda: [Occurrence], time: Moment) -> Bool {
+  0 <= @next <= agenda.size
+    and every b in 0..@first.size {
+      0 <= @first[b] < @next
+        and blocks_time(agenda[@first[b]])
+        and every a in 0..b { @first[a] < @first[b] }
+    }
+    and every at in 0..@next {
+      if blocks_time(agenda[at]) and agenda[at].span.end > time { @first.has(at) }
+    }
+}
+
+fn Unended.advance(edit self, agenda: [Occurrence], time: Moment) {
+  proved require @is_behind(agenda, time)
+  claim @is_behind(agenda, time) and every at in @first { agenda[at].span.end > time }
+  claim @first.size > most_named or @next == agenda.size
+
+  @first.retain(at => agenda[at].span.end > time)
+  while @first.size <= most_named and @next < agenda.size {
+    invariant @is_behind(agenda, time) and every at in @first { agenda[at].span.end > time }
+
+    if blocks_time(agenda[@next]) and agenda[@next].span.end > time { @first.push(@next) }
+    @next += 1
+  }
 }

@@ -15,7 +15,6 @@ pub data Entry {
 
 // An event may last for centuries, and clash with millions of others. So once the search has this
 // many occurrences outside the period, it only goes on for an event that hasn't clashed yet.
-// They may all overlap, so the cost grows with the square of this.
 const enough_outside = 1000
 
 // Lists the period's occurrences, in the agenda's order.
