@@ -128,7 +128,7 @@ pub spec fn Series.holds(self, item: Occurrence) -> Bool {
 }
 
 // Whether the occurrence that was planned for `original` has to be listed: it was edited to be in
-// the period, or it starts there and has no exception.
+// the period, or it's there as planned, even if it began earlier, and has no exception.
 pub spec fn Series.is_due(self, original: Moment, period: Span) -> Bool {
   if @master is some(master) and master.details.is_canceled { return false }
   if @edits.get(original) is some(change) {
@@ -137,9 +137,11 @@ pub spec fn Series.is_due(self, original: Moment, period: Span) -> Bool {
 
   @master is some(master)
     and schedule.is_near_utc(master.schedule.home.value)
-    and period.start <= original < period.end
     and not is_excluded(self, original)
-    and any span: Span { master.schedule.plans(span) and span.start == original }
+    and (any span: Span { master.schedule.plans(span) and span.start == original })
+    and every span: Span {
+      if master.schedule.plans(span) and span.start == original { span.is_in(period) }
+    }
 }
 
 fn Series.apply_exceptions(self, planned: [Span], period: Span) -> List<Occurrence> {
