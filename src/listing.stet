@@ -32,15 +32,49 @@ pub fn entries(calendar: Calendar, period: Span, enough: Int = enough_outside) -
     }
   }
 
+  // Nothing is listed twice. A series is known by its line.
+  claim if calendar.series.all_distinct(series => series.line) {
+    result.all_distinct(entry => identity(entry.occurrence))
+  }
+
+  // Two that overlap are both marked, and one that's marked overlaps something in the calendar.
+  claim every a in 0..result.size {
+    every b in 0..result.size {
+      if a != b and overlap(result[a].occurrence, result[b].occurrence) {
+        result[a].clash_count > 0
+      }
+    }
+  }
+
+  claim every entry in result {
+    if entry.clash_count > 0 and calendar.series.all_distinct(series => series.line) {
+      any other: Occurrence {
+        other != entry.occurrence
+          and overlap(entry.occurrence, other)
+          and any series in calendar.series { series.holds(other) }
+      }
+    }
+  }
+
   // Nothing is shown as clear until the whole of it has been searched.
   claim every entry in result { entry.clash_count > 0 or not entry.may_have_more }
 
-  search_around(calendar, period, enough).entries(period)
+  search = search_around(calendar, period, enough)
+  prove every at in 0..search.found.size {
+    if search.clashes[at].count > 0 and calendar.series.all_distinct(series => series.line) {
+      search.found[search.clashes[at].named[0]] != search.found[at]
+        and overlap(search.found[at], search.found[search.clashes[at].named[0]])
+    }
+  }
+
+  search.entries(period)
 }
 
 spec fn is_listing_of(item: Occurrence, series: Series, original: Moment) -> Bool {
   item.series_line == series.line and item.original == original and series.holds(item)
 }
+
+spec fn identity(item: Occurrence) -> (Int, Moment) { (item.series_line, item.original) }
 
 spec fn covers(outer: Span, inner: Span) -> Bool {
   outer.start <= inner.start and inner.end <= outer.end
@@ -54,20 +88,26 @@ type Search { span: Span, found: List<Occurrence>, clashes: List<Clashes> }
     }
   }
 
-// Whether the search has all that's due in the period, and nothing that isn't in the calendar.
+// Whether the search has all that's due in the period, nothing that isn't in the calendar, and
+// nothing twice.
 spec fn Search.is_faithful(self, calendar: Calendar, period: Span) -> Bool {
   every item in @found {
     any series in calendar.series { series.holds(item) }
   }
-    and every series in calendar.series {
-      every original: Moment {
-        if series.is_due(original, period) {
-          any item in @found {
-            is_listing_of(item, series, original) and item.span.is_in(period)
-          }
-        }
+    and (if calendar.series.all_distinct(series => series.line) {
+      @found.all_distinct(item => identity(item))
+    })
+    and every series in calendar.series { has_what_is_due(@found, series, period) }
+}
+
+spec fn has_what_is_due(found: [Occurrence], series: Series, period: Span) -> Bool {
+  every original: Moment {
+    if series.is_due(original, period) {
+      any item in found {
+        is_listing_of(item, series, original) and item.span.is_in(period)
       }
     }
+  }
 }
 
 fn search_around(calendar: Calendar, period: Span, enough: Int) -> Search {
@@ -119,7 +159,6 @@ fn search_around(calendar: Calendar, period: Span, enough: Int) -> Search {
   }
 }
 
-// Outside the period, it leaves out any series that can't clash, such as a daily reminder.
 fn Search.new(calendar: Calendar, period: Span, span: Span) -> Search {
   proved require covers(span, period)
   claim result.span == span and result.is_faithful(calendar, period)
@@ -129,21 +168,45 @@ fn Search.new(calendar: Calendar, period: Span, span: Span) -> Search {
     }
   }
 
-  // Nothing is repeated, which would make it clash with itself.
   claim is_permutation(
     result.found,
-    calendar.series.flat_map(
-      series => series.occurrences(if can_clash(series) { span } else { period })
-    ),
+    calendar.series.flat_map(series => series.occurrences(reach(series, period, span))),
   )
 
-  var found = calendar.series.flat_map(
-    series => series.occurrences(if can_clash(series) { span } else { period })
-  )
+  var found = gather(calendar.series, period, span)
   found.sort_by(
     item => (item.span.start, not item.details.is_all_day, item.span.end, item.details.title[..])
   )
   Search { span, clashes: clashes.find(found), found }
+}
+
+fn gather(all: [Series], period: Span, span: Span) -> List<Occurrence> {
+  proved require covers(span, period)
+  claim every series in all { has_what_is_due(result, series, period) }
+  claim result == all.flat_map(series => series.occurrences(reach(series, period, span)))
+  claim if all.all_distinct(series => series.line) { result.all_distinct(item => identity(item)) }
+
+  var found = List<Occurrence>()
+  for at, series in all {
+    invariant every done in all[..at] { has_what_is_due(found, done, period) }
+    invariant found == all[..at].flat_map(done => done.occurrences(reach(done, period, span)))
+    invariant every item in found {
+      any done in 0..at { all[done].line == item.series_line }
+    }
+
+    invariant if all.all_distinct(other => other.line) {
+      found.all_distinct(item => identity(item))
+    }
+
+    found.append(series.occurrences(reach(series, period, span)))
+  }
+
+  found
+}
+
+// A series that can't clash, such as a daily reminder, isn't searched outside the period.
+fn reach(series: Series, period: Span, span: Span) -> Span {
+  if can_clash(series) { span } else { period }
 }
 
 fn can_clash(series: Series) -> Bool {
