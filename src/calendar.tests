@@ -293,3 +293,9 @@ test "a moved all-day occurrence that's named by its start in UTC appears once" 
   expect calendar_of([duty, by_instant]).year_of("a").map(span => span.start).sorted()
     == [utc("20270131T230000"), utc("20270208T230000")]
 }
+
+test "a moved occurrence that's named by its date appears once, if the clocks show its time twice" {
+  extra = "UID:a | DTSTART;TZID=Europe/Berlin:20271001T090000 | RDATE:20271031T013000Z"
+  by_date = "UID:a | RECURRENCE-ID;VALUE=DATE:20271031 | DTSTART:20271020T090000"
+  expect calendar_of([extra, by_date]).starts() == "1001 1020"
+}
