@@ -1,4 +1,4 @@
-import ./samples { berlin, ics, utc }
+import ./samples { berlin, date_of, ics, utc }
 
 fn reader_and_event(lines: Str) -> (EventReader, Component) {
   calendar = ical.parse(ics([lines]))[0]
@@ -120,5 +120,18 @@ test "an all-day occurrence takes up each day that it reaches, wherever its leng
   day_after = master.schedule.first.date.plus_days(reached) else panic("it's in 2027")
   for span in spans {
     expect span == Span { start: utc("20270131T230000"), end: berlin().start_of_day(day_after) }
+  }
+}
+
+test "a date names its only occurrence, at any instant of a day on which the clocks change" {
+  date = date_of(each("20270328", "20271031"))
+  day = Span.of_dates(berlin(), date, date)
+  id = zone.format("RECURRENCE-ID:%Y%m%d", date.start_of_day())
+  var start = day.start
+  while start < day.end {
+    master = master_of("DTSTART:20270201T090000 | RDATE:{zone.format("%Y%m%dT%H%M%SZ", start)}")
+    (original, change) = edit_of(id, master)
+    expect original == start and change.span.start == start
+    start += 15m
   }
 }
