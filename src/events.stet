@@ -175,12 +175,16 @@ fn replaced_start(master: Master, id: Property, named: ZonedTime) -> ZonedTime {
   usual = as_start_of(first_start(master), named)
   if usual.is_date or not named.is_date { return usual }
 
-  home = usual.home.value
+  home = master.schedule.home.value
   day = Span.of_dates(home, named.wall.date, named.wall.date)
   starts = master.schedule.spans(day).map(span => span.start).filter(start => day.has(start))
   if starts.is_empty() or starts.has(usual.moment()) { return usual }
   [only] = starts else fail id.problem("the series has several occurrences on this date")
-  ZonedTime { ..usual, wall: home.to_local(only) }
+  local = ZonedTime { ..usual, wall: home.to_local(only) }
+  if local.moment() == only { return local }
+
+  // It's the second time that the clocks show this, which only its offset can say.
+  ZonedTime { ..local, home: Frozen.of(Zone.from_changes(home.offset_at(only), [])) }
 }
 
 // Exporters name an all-day occurrence by a time, and a timed one by its date. Either way, this
