@@ -1,3 +1,4 @@
+import tzdata
 import ./samples { berlin, ics, utc }
 import ./times
 
@@ -298,4 +299,11 @@ test "a moved occurrence that's named by its date appears once, if the clocks sh
   extra = "UID:a | DTSTART;TZID=Europe/Berlin:20271001T090000 | RDATE:20271031T013000Z"
   by_date = "UID:a | RECURRENCE-ID;VALUE=DATE:20271031 | DTSTART:20271020T090000"
   expect calendar_of([extra, by_date]).starts() == "1001 1020"
+}
+
+test "an all-day series ends on the date that its UNTIL gives, on either side of Greenwich" {
+  (name, until) = each(("America/New_York", "20270203T000000Z"), ("Asia/Tokyo", "20270203T235959Z"))
+  text = ics(["UID:a | DTSTART;VALUE=DATE:20270201 | RRULE:FREQ=DAILY;UNTIL={until}"])
+  viewer = tzdata.load(name) else panic("it's in the database")
+  expect Calendar.parse(text, Frozen.of(viewer)).year_of("a").size == 3
 }
