@@ -175,6 +175,7 @@ fn Repeat.draw(edit rng: Rng, timing: Timing, first: Int) -> (Repeat, Text) {
     }
 
     line.add(";UNTIL={if is_date { written("%Y%m%d", wall) } else { in_utc(instant) }}")
+    if timing.is_all_day { line.add(one_of(edit rng, ["", "T000000Z", "T235959Z"])) }
   }
 
   (repeat, line)
