@@ -10,8 +10,9 @@
 - **Do all-day events clash?** Only those that say that they're busy (TRANSP:OPAQUE), so that a
   birthday doesn't clash with the whole day.
 - **Where does an all-day series end if its UNTIL is a time in UTC?** RFC 5545 forbids that, but
-  exporters write it. A day counts if it begins by that instant in the agenda's zone, so the last
-  day can differ from one zone to another.
+  exporters write it. 00:00:00 and 23:59:59 mean the date that's written. For any other time, a day
+  counts if it begins by that instant in the agenda's zone, so the last day can differ from one zone
+  to another.
 
 ## Rules that must always hold
 1. A moved meeting appears once, at its new time, wherever its original date lies.

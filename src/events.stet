@@ -1,5 +1,5 @@
 // Reads one VEVENT, as the master of a series or as an edit to one of its occurrences.
-import time { Date }
+import time { Date, TimeOfDay }
 import zone { LocalTime, Zone }
 import ./ical { Component, Property }
 import ./pattern { Pattern }
@@ -84,11 +84,20 @@ fn read_details(
 }
 
 fn read_pattern(property: Property, start: ZonedTime) -> Pattern {
-  var rule = read_rule(property)
+  rule = read_rule(property)
+  Pattern.new(if start.is_date { for_whole_days(rule) } else { rule }, start.wall)
+}
 
-  // RFC 5545 says to ignore an all-day rule's times.
-  if start.is_date { rule = Rule { ..rule, hours: [], minutes: [], seconds: [] } }
-  Pattern.new(rule, start.wall)
+const last_second = TimeOfDay { hour: 23, minute: 59, second: 59, ms: 0 }
+
+// RFC 5545 says to ignore an all-day rule's times. Its UNTIL has to be a date, but exporters write
+// that as the date's first or last second in UTC, whatever their zone.
+fn for_whole_days(take rule: Rule) -> Rule {
+  if rule.until is some(:utc(wall)) and (wall.time == midnight or wall.time == last_second) {
+    rule.until = :date(wall.date)
+  }
+
+  Rule { ..rule, hours: [], minutes: [], seconds: [] }
 }
 
 fn default_length(start: ZonedTime) -> Length {
