@@ -136,3 +136,13 @@ test "a drawn calendar's explanations agree with the plain model, and each reaso
     }
   }
 }
+
+test "a meeting that's made all-day, or given hours, says where it really moved from" {
+  all_day = "UID:a | RECURRENCE-ID:20270201T090000 | DTSTART:20270201"
+  expect verdict([start, all_day], "20270201")
+    == "On the agenda: all day (moved from Mon 2027-02-01 09:00)."
+
+  timed = "UID:a | RECURRENCE-ID:20270201 | DTSTART:20270201T090000"
+  expect verdict(["UID:a | DTSTART:20270201", timed], "20270201")
+    == "On the agenda: 09:00 (moved from Mon 2027-02-01)."
+}
