@@ -37,13 +37,7 @@ pub fn remarks(meeting: Meeting, viewer: PlainZone) -> Text {
 
   if meeting.is_edit {
     is_moved = meeting.original != meeting.span.start
-    notes.push(
-      if is_moved {
-        "moved from {viewer.start_text(meeting.original, meeting.is_all_day)}"
-      } else {
-        "edited"
-      }
-    )
+    notes.push(if is_moved { "moved from {meeting.original_text}" } else { "edited" })
   }
 
   if notes.is_empty() { "" } else { " ({notes.join("; ")})" }

@@ -192,6 +192,7 @@ pub data Meeting {
   title: Text,
   span: PlainSpan,
   original: Int,
+  original_text: Text = "",  // For an edit, how the agenda would have shown that start.
   is_all_day: Bool,
   is_busy: Bool,
   is_edit: Bool = false,
@@ -303,6 +304,7 @@ fn PlainSeries.draw_edit(edit self, edit rng: Rng, wall: Int, viewer: PlainZone)
     title: "{@title}{@edits.size}",
     span: timing.span(start),
     original: @timing.zone.instant(wall),
+    original_text: viewer.start_text(@timing.zone.instant(wall), @timing.is_all_day),
     is_all_day: timing.is_all_day,
     is_busy: rng.chance(0.7),
     is_edit: true,
