@@ -59,7 +59,8 @@ pub fn EventReader.read_edit(edit self, event: Component, master: Master?) -> (M
 
   length = @read_length(event, start) else usual_length
   details = read_details(event, start, master?.details.title else untitled, is_usually_busy)
-  (original.moment(), Edit { details, span: length.from(start.home.value, start.wall) })
+  span = length.from(start.home.value, start.wall)
+  (original.moment(), Edit { details, span, was_all_day: original.is_date })
 }
 
 fn EventReader.read_time(edit self, property: Property, floating: Frozen<Zone>) -> ZonedTime {

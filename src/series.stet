@@ -20,7 +20,11 @@ pub data Master {
 }
 
 // An entry that replaces one occurrence, which it may move, change or cancel.
-pub data Edit { details: Details, span: Span }
+pub data Edit {
+  details: Details,
+  span: Span,
+  was_all_day: Bool = false,  // Whether the occurrence that it replaces was.
+}
 
 // Everything with one UID. Someone who was invited to just one occurrence has no master.
 pub data Series {
@@ -37,6 +41,7 @@ pub data Occurrence {
   details: Details,
   span: Span,
   original: Moment,
+  was_all_day: Bool = false,  // Whether it was planned that way.
   is_edited: Bool,
 }
 
@@ -116,7 +121,10 @@ pub spec fn Series.holds(self, item: Occurrence) -> Bool {
   is_live
     and item.series_line == @line
     and if @edits.get(item.original) is some(change) {
-      item.is_edited and item.span == change.span and item.details == change.details
+      item.is_edited
+        and item.span == change.span
+        and item.details == change.details
+        and item.was_all_day == change.was_all_day
     } else {
       @master is some(master)
         and master.schedule.plans(item.span)
@@ -124,6 +132,7 @@ pub spec fn Series.holds(self, item: Occurrence) -> Bool {
         and not item.is_edited
         and item.original == item.span.start
         and item.details == master.details
+        and item.was_all_day == master.details.is_all_day
     }
 }
 
@@ -190,6 +199,9 @@ fn Series.apply_exceptions(self, planned: [Span], period: Span) -> List<Occurren
   }
 
   claim every item in result { not item.details.is_canceled }
+  claim every item in result {
+    item.was_all_day == (@edits.get(item.original)?.was_all_day else item.details.is_all_day)
+  }
 
   // A planned occurrence only goes missing because of an exception.
   claim every span in planned {
@@ -211,6 +223,7 @@ fn Series.apply_exceptions(self, planned: [Span], period: Span) -> List<Occurren
         details: change.details,
         span: change.span,
         original,
+        was_all_day: change.was_all_day,
         is_edited: true,
       })
     }
@@ -224,6 +237,7 @@ fn Series.apply_exceptions(self, planned: [Span], period: Span) -> List<Occurren
         details: master.details,
         span,
         original: span.start,
+        was_all_day: master.details.is_all_day,
         is_edited: false,
       })
     }

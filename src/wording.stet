@@ -41,11 +41,10 @@ pub fn hours_text(viewer: Zone, occurrence: Occurrence) -> Text {
 pub fn remarks(viewer: Zone, occurrence: Occurrence) -> Text {
   var notes = List<Text>()
   span = occurrence.span
-  is_all_day = occurrence.details.is_all_day
   last = last_date(viewer, span)
   if last > viewer.to_local(span.start).date {
     notes.push(
-      if is_all_day {
+      if occurrence.details.is_all_day {
         "through {date_text(last)}"
       } else {
         "ends {date_text(viewer.to_local(span.end).date)}"
@@ -54,7 +53,7 @@ pub fn remarks(viewer: Zone, occurrence: Occurrence) -> Text {
   }
 
   if occurrence.original != span.start {
-    notes.push("moved from {start_text(viewer, occurrence.original, is_all_day)}")
+    notes.push("moved from {start_text(viewer, occurrence.original, occurrence.was_all_day)}")
   } else if occurrence.is_edited {
     notes.push("edited")
   }
