@@ -2,7 +2,19 @@
 
 ## Open questions
 - **An occurrence is both excluded and edited. Which wins?** The edit does, and it's shown. Some
-  exporters write both for a move, and a missed meeting costs more than a spare line.
+  exporters write both for a move, and a missed meeting costs more than a spare line. But a meeting
+  that was moved and later deleted still shows, if the file has its old edit.
+- **Does an edit outlive its occurrence?** It does. If a series goes from 09:00 to 10:00, an edit that
+  still names 09:00 is shown as well as that week's 10:00. It could be reported instead.
+- **Are two entries with one UID always versions of one event?** They're taken to be, so the older is
+  dropped with no warning, even if its title differs. Some generators reuse a UID for other events.
+- **Do invitations' METHODs count?** They don't. A METHOD:CANCEL with no STATUS:CANCELLED cancels
+  nothing, since it may only uninvite someone, and a METHOD:COUNTER proposal counts as a version.
+- **What if one calendar defines a zone twice, or an event has two STATUS or TRANSP lines?** The last
+  zone is used, and the first line, with no warning. Refusing them would also refuse a merged file
+  whose zones differ only in the distant past.
+- **Which day does 23:00 UTC name in an all-day series?** The next one in Berlin, but the written one
+  in UTC. So an EXDATE or an edit that's written that way is only right in the exporter's zone.
 - **What if the clocks skip an occurrence's time?** It still happens, and counts: 02:30 becomes
   03:30, as RFC 5545 3.3.5 reads such a time. Its section 3.3.10 would drop the occurrence.
 - **What if the rule doesn't give the event's own start (DTSTART), or ends before it?** The start is
@@ -45,7 +57,9 @@
   one at the series' first time of day, and without that, the series is unreadable.
 - An all-day event lasts at least one day. DTEND wins over DURATION.
 - An edit that gives no title, length or TRANSP has its series'. It's shown even if its series is
-  missing or never had that date, but not if the whole series is canceled.
+  missing or never had that date, but not if the whole series is canceled. Any RRULE, RDATE or EXDATE
+  in it is ignored.
+- Only STATUS:CANCELLED cancels, spelled with two Ls.
 - Among versions of one entry, the highest SEQUENCE wins, and then the latest LAST-MODIFIED, or else
   DTSTAMP. If the latest ones disagree on the title, times, rules or being canceled, the series is
   unreadable. Otherwise it's busy if any of them is, and has the first location that's given. A
