@@ -46,7 +46,8 @@ below a day, EXRULE, RSCALE and RANGE=THISANDFUTURE. NOTES.md has the finer rule
 ## What's proved
 
 The proofs begin once the file has been read into series, and end before anything is printed. They
-cover the calls that return, so they don't rule out a crash or a hang.
+cover the calls that return, so they don't rule out a crash or a hang. The one exception is that
+splitting a file into its lines and entries is proved never to crash.
 
 - **Rules.** A rule is expanded to every start that it gives, once each and in order, and to no
   other. That includes its times of day and BYSETPOS.
@@ -68,19 +69,21 @@ cover the calls that return, so they don't rule out a crash or a hang.
   - Nothing canceled appears. An excluded occurrence doesn't either, unless it was also edited, and
     no other is added to make up for it.
   - Every other planned occurrence appears.
-- **The agenda** has only the series' occurrences that are in the period. It has each edited one
-  that's in it, and each other one that starts in it. That it also has the unedited ones that began
-  earlier is proved for each series, but only tested for the agenda.
+  - Which occurrence an edit or an exclusion names is only tested. A mistake there would leave a
+    meeting at its old time too.
+- **The agenda** has each series' occurrences that are in the period, even those that began earlier,
+  once each, and nothing else. Their order is only tested.
 - **Local times.** One that exists becomes the first instant at which its zone's clocks show it (in
-  the years 1 to 9998), and each occurrence starts at the instant for its own local time.
-- **Clashes.** Among the occurrences that were searched, one is found to clash exactly when it's
-  busy and shares some time with another busy one. Those that are picked to be named really do.
+  the years 1 to 9998), and each occurrence starts at the instant for its own local time. What
+  becomes of a time that the clocks skip is only tested.
+- **Clashes.** Two busy events on the agenda that share some time are both marked, and one that's
+  marked really shares time with another busy one. Those that are picked to be named really do.
   A busy event that's found clear had its whole length searched, even outside the period.
 
 ## What's only tested
 
-Besides what's named above: reading the file and its time zones, matching exceptions to their
-series, reporting unreadable events, the end of an event that lasts some days, the titles and the
+Besides what's named above: reading the file and its time zones, choosing among versions of an
+event, reporting unreadable events, the end of an event that lasts some days, the titles and the
 number in "clashes with", the explanations, and all printing.
 
 - Plain models, which share no code with the program, draw rules with every BY part, and calendars
