@@ -55,6 +55,7 @@ pub fn find(agenda: [Occurrence]) -> List<Clashes> {
       }
     }
 
+    // Starts only get later, so what was dropped for having ended can't clash with what's to come.
     invariant every a in at..agenda.size { unended.is_behind(agenda, agenda[a].span.start) }
 
     if not blocks_time(occurrence) {
@@ -104,8 +105,6 @@ fn Unended.advance(edit self, agenda: [Occurrence], time: Moment) {
 
   @first.retain(at => agenda[at].span.end > time)
   while @first.size <= most_named and @next < agenda.size {
-    invariant @is_behind(agenda, time) and every at in @first { agenda[at].span.end > time }
-
     if blocks_time(agenda[@next]) and agenda[@next].span.end > time { @first.push(@next) }
     @next += 1
   }

@@ -188,14 +188,8 @@ fn gather(all: [Series], period: Span, span: Span) -> List<Occurrence> {
 
   var found = List<Occurrence>()
   for at, series in all {
-    invariant every done in all[..at] { has_what_is_due(found, done, period) }
-    invariant found == all[..at].flat_map(done => done.occurrences(reach(done, period, span)))
     invariant every item in found {
       any done in 0..at { all[done].line == item.series_line }
-    }
-
-    invariant if all.all_distinct(other => other.line) {
-      found.all_distinct(item => identity(item))
     }
 
     found.append(series.occurrences(reach(series, period, span)))

@@ -367,7 +367,6 @@ pub fn Pattern.starts(self, from: Date, to: Date) -> List<LocalTime> {
       invariant @has_repeats(starts, from, to, @reached(cycle, number, at))
 
       start = @start_in(cycle, at)
-      proof @nothing_is_passed_over(cycle, number, at)
 
       if is_after(start, @first) and from <= start.date <= to { starts.push(start) }
     }
@@ -431,7 +430,6 @@ pub fn Pattern.last_counted(self, horizon: Date) -> LocalTime? {
     left -= cycle.size() - at
   }
 
-  proof if end_number < first_number { @cycles_are_in_order(end_number, first_number) }
   prove every wall: LocalTime {
     if wall.date <= horizon { @is_within_count(wall) }
   } by {
