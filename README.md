@@ -43,6 +43,14 @@ command line or file, and 3 if output was lost. Each event that's left out is na
 error, with its line and the reason. That includes those that use what isn't supported: a frequency
 below a day, EXRULE, RSCALE and RANGE=THISANDFUTURE. NOTES.md has the finer rules.
 
+## Limits
+
+- An invitation's METHOD is ignored, so a cancellation only counts if it says STATUS:CANCELLED, and
+  a counter-proposal counts as a version of its event.
+- A zone that one calendar defines twice uses its last definition.
+- An all-day date that's written as a time in UTC, such as 23:00 on the day before, may be right
+  only in the exporter's zone. That goes for an EXDATE, an edit and an UNTIL.
+
 ## What's proved
 
 The proofs begin once the file has been read into series, and end before anything is printed. They
