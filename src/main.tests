@@ -177,3 +177,67 @@ test "a reader that goes away ends the tool with 141" with scenarios {
     expect process.wait_for_exit(1m) == 141
   })
 }
+
+const in_berlin = "TZID=Europe/Berlin"
+
+fn drill_and_audit() -> Text {
+  ics([
+    "UID:1 | DTSTAMP:20270101T100000Z | SUMMARY:Fire drill"
+      + " | DTSTART;{in_berlin}:20270203T110000 | DURATION:PT1H",
+    "UID:1 | DTSTAMP:20270101T100001Z | SUMMARY:Audit"
+      + " | DTSTART;{in_berlin}:20270210T090000 | DURATION:PT1H",
+  ])
+}
+
+const list_february = "list - --month 2027-02 --zone Europe/Berlin"
+
+const drill_left_out =
+  "agenda: -:2: left out \"Fire drill\": it shares its UID with a later entry\n"
+
+test "an event that loses to another with its UID is reported" with scenarios {
+  stdout = """
+    Agenda for 2027-02-01 to 2027-02-28 (Europe/Berlin)
+
+    Wed 2027-02-10
+      09:00-10:00  Audit
+
+    1 event.
+    This agenda may be incomplete: 1 entry couldn't be read.
+
+    """
+  with_tool(() => {
+    expect run_command(list_february, drill_and_audit())
+      == CommandResult { exit_code: 1, stdout, stderr: drill_left_out }
+  })
+}
+
+test "an older version goes quietly if it has the same title or start, or was canceled"
+    with scenarios {
+  input = ics([
+    "UID:1 | SEQUENCE:0 | SUMMARY:Audit | DTSTART;{in_berlin}:20270203T090000 | DURATION:PT1H",
+    "UID:1 | SEQUENCE:1 | SUMMARY:Audit | DTSTART;{in_berlin}:20270210T090000 | DURATION:PT1H",
+    "UID:2 | SEQUENCE:0 | SUMMARY:Lunch | DTSTART:20270211T110000Z | DURATION:PT1H",
+    "UID:2 | SEQUENCE:1 | SUMMARY:Team lunch | DTSTART;{in_berlin}:20270211T120000 | DURATION:PT1H",
+    "UID:3 | SEQUENCE:0 | STATUS:CANCELLED | SUMMARY:Party"
+      + " | DTSTART;{in_berlin}:20270205T180000 | DURATION:PT2H",
+    "UID:3 | SEQUENCE:1 | SUMMARY:Dinner | DTSTART;{in_berlin}:20270212T190000 | DURATION:PT2H",
+  ])
+  stdout = """
+    Agenda for 2027-02-01 to 2027-02-28 (Europe/Berlin)
+
+    Wed 2027-02-10
+      09:00-10:00  Audit
+
+    Thu 2027-02-11
+      12:00-13:00  Team lunch
+
+    Fri 2027-02-12
+      19:00-21:00  Dinner
+
+    3 events.
+
+    """
+  with_tool(() => {
+    expect run_command(list_february, input) == CommandResult { stdout }
+  })
+}
