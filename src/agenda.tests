@@ -95,11 +95,21 @@ test "a drawn calendar's agenda is the plain model's, word for word" (seed: u64)
   var rng = random.new(seed)
   plain = PlainCalendar.draw(edit rng)
   calendar = plain_agendas.parse(plain)
-  expect calendar.unreadable.map(left_out => left_out.uid).sorted() == plain.unreadable
+  expect calendar.unreadable.map(it => it.uid).sorted() == plain.unreadable.map(it => it.uid)
 
   for from in earliest.through(latest) {
     to = if rng.chance(0.9) { from } else { one_of(edit rng, from.through(latest)) }
     expect render(calendar, from, to) == plain_agendas.agenda(plain, from, to)
+  }
+}
+
+test "all that a drawn calendar loses is reported, under a title of its own" (seed: u64) {
+  var rng = random.new(seed)
+  plain = PlainCalendar.draw(edit rng, spoil_chance: 0.5)
+  reports = plain_agendas.parse(plain).unreadable
+  expect reports.size == plain.unreadable.size
+  for left_out in plain.unreadable {
+    expect reports.count(it => it.uid == left_out.uid and left_out.titles.has(it.title)) == 1
   }
 }
 

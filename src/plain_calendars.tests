@@ -326,30 +326,83 @@ pub fn PlainSeries.meetings(self) -> List<Meeting> {
     + @edits.filter(it => not it.is_canceled)
 }
 
+// A version of a series' master that loses to it. `start` is none if it can't be read.
+data OlderVersion { title: Text, start: Int?, is_canceled: Bool }
+
+// Returns the version, and its entry in the file.
+fn OlderVersion.draw(
+  edit rng: Rng,
+  series: PlainSeries,
+  other_title: Str,
+  viewer: PlainZone,
+) -> (OlderVersion, Text) {
+  title = if rng.chance(0.3) { series.title[..] } else { other_title }
+  var older = OlderVersion { title, start: none, is_canceled: rng.chance(0.2) }
+  var entry = "UID:{series.title} | SUMMARY:{title} | DTSTAMP:20200101T000000Z"
+  if rng.chance(0.2) {
+    entry.add(one_of(edit rng, ["", " | DTSTART:soon", " | DTSTART;TZID=Mars:20210301T090000"]))
+  } else {
+    is_same = rng.chance(0.4)
+    timing = if is_same { series.timing } else { Timing.draw(edit rng, viewer) }
+    wall = if is_same { series.first } else { timing.draw_start(edit rng) }
+    older.start = timing.zone.instant(wall)
+    entry.add(" | DTSTART{timing.draw_name(edit rng, wall)}")
+  }
+
+  if older.is_canceled { entry.add(" | STATUS:CANCELLED") }
+  if rng.chance(0.2) { entry.add(" | RRULE:FREQ=HOURLY") }  // Its other values don't matter.
+  (older, entry)
+}
+
+// Something that has to be reported, and the titles that go missing with it.
+pub data LeftOut { uid: Text, titles: List<Text> }
+
 pub data PlainCalendar {
   viewer: PlainZone,
   entries: List<Text> = [],  // Each VEVENT's lines, with " | " between them.
   series: List<PlainSeries> = [],
-  unreadable: List<Text> = [],  // The titles of the series that were spoiled.
+  unreadable: List<LeftOut> = [],
 }
 
-pub fn PlainCalendar.draw(edit rng: Rng) -> PlainCalendar {
+pub fn PlainCalendar.draw(edit rng: Rng, spoil_chance: F64 = 0.05) -> PlainCalendar {
   var calendar = PlainCalendar { viewer: one_of(edit rng, zones) }
   for title in ["A", "B", "C", "D"].first_items(rng.between(1, 4)) {
-    var (series, entries) = PlainSeries.draw(edit rng, title, calendar.viewer)
-    if rng.chance(0.05) {
-      at = rng.below(entries.size)
-      entries[at].add(one_of(edit rng, [" | DTEND:soon", " | DTSTART:20210230", " | oops"]))
-      calendar.unreadable.push(title)
-    } else {
-      calendar.series.push(series)
-    }
-
-    calendar.entries.append(entries)
+    calendar.draw_series(edit rng, title, spoil_chance)
   }
 
   rng.shuffle(edit calendar.entries)
   calendar
+}
+
+fn PlainCalendar.draw_series(edit self, edit rng: Rng, title: Str, spoil_chance: F64) {
+  var (series, entries) = PlainSeries.draw(edit rng, title, @viewer)
+  master_at = entries.size - 1
+  entries[master_at].add(one_of(edit rng, [" | SEQUENCE:1", " | DTSTAMP:20200101T000001Z"]))
+
+  var start: Int? = series.timing.zone.instant(series.first)
+  is_spoiled = rng.chance(spoil_chance)
+  if is_spoiled {
+    at = rng.below(entries.size)
+    line = one_of(edit rng, ["DTEND:soon", "DTSTART:20210230", "oops"])
+    entries[at].add(" | {line}")
+    if at == master_at and line.starts_with("DTSTART") { start = none }
+  }
+
+  has_winner = not entries[master_at].ends_with("oops")
+  var titles = [copy series.title] + series.edits.map(it => it.title)
+  while rng.chance(0.3) {
+    (older, entry) = OlderVersion.draw(edit rng, series, "Z{entries.size}", @viewer)
+    entries.push(entry)
+    is_same_start = start is not none and older.start == start
+    if has_winner and not older.is_canceled and older.title != title and not is_same_start {
+      @unreadable.push(LeftOut { uid: title, titles: [older.title] })
+    } else {
+      titles.push(older.title)
+    }
+  }
+
+  if is_spoiled { @unreadable.push(LeftOut { uid: title, titles }) } else { @series.push(series) }
+  @entries.append(entries)
 }
 
 // Lists every meeting, whatever the period, in the agenda's order.
