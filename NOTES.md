@@ -53,6 +53,13 @@ None.
   DTSTAMP. If the latest ones disagree on the title, times, rules or being canceled, the series is
   unreadable. Otherwise it's busy if any of them is, and has the first location that's given. A
   number or a stamp that can't be read leaves them tied.
+- A losing version with no RECURRENCE-ID is reported as left out, and counts as one unreadable entry,
+  if it isn't canceled, and both its title and its first start differ from the winner's. Other
+  losing versions go quietly.
+  - Starts are compared as instants, and one that can't be read differs. If several versions tie for
+    latest, it has to differ from each.
+  - It's reported even if the winner's series is left out too, and comes before that. But if a
+    malformed line spoils any of the versions, none wins, and the series is reported just once.
 - If one entry of a series is unreadable, the whole series is left out and reported. A file that's cut
   short, whose BEGINs and ENDs don't match, or where an event has lost its own, is refused whole.
 - Several calendars may be joined in one file. To-dos, journal entries and alarms are ignored.

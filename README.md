@@ -45,6 +45,10 @@ below a day, EXRULE, RSCALE and RANGE=THISANDFUTURE. NOTES.md has the finer rule
 
 ## Limits
 
+- A file can't say whether two entries with one UID are versions of an event, or different events.
+  The latest wins, and the other is reported as left out if it isn't canceled, and has both another
+  title and another first start. That's a guess: an event that was both renamed and moved is
+  reported, and a different one with the same title or start goes quietly.
 - An invitation's METHOD is ignored, so a cancellation only counts if it says STATUS:CANCELLED, and
   a counter-proposal counts as a version of its event.
 - A zone that one calendar defines twice uses its last definition.
@@ -96,7 +100,7 @@ number in "clashes with", the explanations, and all printing.
 
 - Plain models, which share no code with the program, draw rules with every BY part, and calendars
   of several series in seven zones. Those have all-day and long events, RDATEs, every kind of
-  exception, and unreadable entries. Each agenda has to be the model's, word for word, and each
-  reason in an explanation has to be one that the model finds true.
+  exception, older versions and unreadable entries. Each agenda has to be the model's, word for
+  word, and each reason in an explanation has to be one that the model finds true.
 - A script compares agendas with ones from Python's dateutil, and skips itself if that's missing.
 - Other tests try damaged files, and calendars with over 100,000 events.

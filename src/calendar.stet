@@ -1,6 +1,6 @@
 // Gathers a file's events into series, and keeps a list of those that can't be read.
 import zone { Zone }
-import ./events { EventReader, untitled }
+import ./events { EventReader, is_canceled, untitled }
 import ./ical { Component, Problem }
 import ./series { Edit, Series }
 import ./times { Stamp }
@@ -12,8 +12,8 @@ pub data Calendar {
   unreadable: List<Unreadable> = [],
 }
 
-// A series that's left out. All of it goes, since without one of its edits, the rest would show a
-// meeting at a time that it has moved from.
+// A series that's left out, or an event that lost its UID to another. All of a series goes, since
+// without one of its edits, the rest would show a meeting at a time that it has moved from.
 pub data Unreadable { uid: Text, title: Text, problem: Problem }
 
 // A VEVENT, and the index of the reader that has its VCALENDAR's zones.
@@ -41,8 +41,15 @@ pub fn Calendar.parse(input: [u8], viewer: Frozen<Zone>) -> Calendar {
 
   var calendar = Calendar { viewer }
   for (uid, _), entries in groups {
+    displaced = displaced_titles(entries, edit readers)
+    for line, title in displaced {
+      problem = Problem { line, message: "it shares its UID with a later entry" }
+      calendar.unreadable.push(Unreadable { uid, title, problem })
+    }
+
     series = read_series(uid, entries, edit readers) catch problem {
-      title = entries.filter_map(entry => entry.event.text_of("SUMMARY")).first() else untitled
+      own = entries.filter(entry => not displaced.has(entry.event.line))
+      title = own.filter_map(entry => entry.event.text_of("SUMMARY")).first() else untitled
       calendar.unreadable.push(Unreadable { uid, title, problem })
       continue
     }
@@ -70,6 +77,35 @@ fn check_event_edges(calendar: Component) {
 // Events with no UID are told apart by their lines.
 fn series_key(event: Component) -> (Text, Int) {
   if event.text_of("UID") is some(uid) { (uid, 0) } else { ("", event.line) }
+}
+
+// Finds the losing versions of a master that look like other events, and returns their titles by
+// their lines. Some generators reuse a UID, and the file can't tell that from a revision.
+fn displaced_titles(entries: [Entry], edit readers: List<EventReader>) -> Map<Int, Text> {
+  var displaced = Map<Int, Text>()
+  if entries.count(entry => not is_edit(entry.event)) < 2 { return displaced }
+
+  versions = entries.filter(entry => not is_edit(entry.event))
+  winners = latest(versions) catch _ { return displaced }  // The whole series is reported.
+
+  // Each winner has one of these titles, so only a loser can get past them.
+  titles = Set.of(winners.map(entry => title_of(entry.event)))
+  starts = Set.of(winners.filter_map(entry => first_start(entry, edit readers)))
+  for entry in versions {
+    title = title_of(entry.event)
+    if is_canceled(entry.event) or titles.has(title) { continue }
+    if first_start(entry, edit readers) is some(start) and starts.has(start) { continue }
+    displaced[entry.event.line] = title
+  }
+
+  displaced
+}
+
+fn title_of(event: Component) -> Text { event.text_of("SUMMARY") else untitled }
+
+// Returns none if it can't be read.
+fn first_start(entry: Entry, edit readers: List<EventReader>) -> Moment? {
+  readers[entry.source].read_start(entry.event).moment() catch _ { none }
 }
 
 fn read_series(uid: Str, entries: [Entry], edit readers: List<EventReader>) -> Series {

@@ -307,3 +307,20 @@ test "an all-day series ends on the date that its UNTIL gives, on either side of
   viewer = tzdata.load(name) else panic("it's in the database")
   expect Calendar.parse(text, Frozen.of(viewer)).year_of("a").size == 3
 }
+
+test "a loser is quiet if it's like any of the versions that tie for latest" {
+  tied =
+    ["A | DTSTART:20270201", "B | DTSTART:20270202"].map(it => "UID:a | SEQUENCE:1 | SUMMARY:{it}")
+  (loser, titles) = each(
+    ("B | DTSTART:20270203", "A"),
+    ("C | DTSTART:20270202", "A"),
+    ("C | DTSTART:20270203", "C A"),
+  )
+  calendar = calendar_of([tied[0], tied[1], "UID:a | SUMMARY:{loser}"])
+  expect calendar.unreadable.map(left_out => left_out.title).join(" ") == titles
+}
+
+test "an older version of an edit goes quietly, whatever its title and start" {
+  again = "UID:a | RECURRENCE-ID:20270208T090000Z | DTSTART:20270210 | SUMMARY:Party | SEQUENCE:1"
+  expect calendar_of([weekly, moved, again]).unreadable.is_empty()
+}

@@ -17,7 +17,7 @@ pub const untitled: Str = "(no title)"
 pub fn EventReader.read_master(edit self, event: Component) -> Master {
   if event.all("EXRULE").first() is some(property) { fail property.problem("it isn't supported") }
 
-  start = @read_time(event.required("DTSTART"), @viewer)
+  start = @read_start(event)
   length = @read_length(event, start) else default_length(start)
   var master = Master {
     details: read_details(event, start, untitled, is_usually_busy: not start.is_date),
@@ -63,6 +63,10 @@ pub fn EventReader.read_edit(edit self, event: Component, master: Master?) -> (M
   (original.moment(), Edit { details, span, was_all_day: original.is_date })
 }
 
+pub fn EventReader.read_start(edit self, event: Component) -> ZonedTime {
+  @read_time(event.required("DTSTART"), @viewer)
+}
+
 fn EventReader.read_time(edit self, property: Property, floating: Frozen<Zone>) -> ZonedTime {
   @zones.read_time(property, property.value, floating)
 }
@@ -79,9 +83,12 @@ fn read_details(
     is_all_day: start.is_date,
     is_busy: event.text_of("TRANSP").map(text => not text.equals_no_case_ascii("TRANSPARENT"))
       else is_usually_busy,
-    is_canceled: event.text_of("STATUS") is some(status)
-      and status.equals_no_case_ascii("CANCELLED"),
+    is_canceled: is_canceled(event),
   }
+}
+
+pub fn is_canceled(event: Component) -> Bool {
+  event.text_of("STATUS") is some(status) and status.equals_no_case_ascii("CANCELLED")
 }
 
 fn read_pattern(property: Property, start: ZonedTime) -> Pattern {
