@@ -241,3 +241,29 @@ test "an older version goes quietly if it has the same title or start, or was ca
     expect run_command(list_february, input) == CommandResult { stdout }
   })
 }
+
+fn standup(hour: Str, more: Str) -> Text {
+  "UID:s | SUMMARY:Standup | DTSTART;{in_berlin}:20270201T{hour}0000 | DURATION:PT30M"
+    + " | RRULE:FREQ=WEEKLY;COUNT=3 | {more}"
+}
+
+test "a guest's badly written name doesn't drop a series" with scenarios {
+  guests =
+    `ATTENDEE;CN=Doe; John:mailto:john@example.com | ORGANIZER;CN="Ann:mailto:ann@example.com`
+  input = ics([standup("09", "{guests} | EXDATE;{in_berlin}:20270208T090000")])
+  stdout = """
+    Agenda for 2027-02-01 to 2027-02-28 (Europe/Berlin)
+
+    Mon 2027-02-01
+      09:00-09:30  Standup
+
+    Mon 2027-02-15
+      09:00-09:30  Standup
+
+    2 events.
+
+    """
+  with_tool(() => {
+    expect run_command(list_february, input) == CommandResult { stdout }
+  })
+}
