@@ -324,3 +324,56 @@ test "an older version of an edit goes quietly, whatever its title and start" {
   again = "UID:a | RECURRENCE-ID:20270208T090000Z | DTSTART:20270210 | SUMMARY:Party | SEQUENCE:1"
   expect calendar_of([weekly, moved, again]).unreadable.is_empty()
 }
+
+const unused_names: List<Text> = [
+  "ATTENDEE", "organizer", "DESCRIPTION", "X-ALT-DESC", "X-DTSTART", "DTSTART2", "item1.X_URL",
+]
+
+// Each of these can change what's on the agenda.
+const needed_names: List<Text> = [
+  "BEGIN", "END", "UID", "RECURRENCE-ID", "SEQUENCE", "LAST-MODIFIED", "DTSTAMP", "SUMMARY",
+  "LOCATION", "STATUS", "TRANSP", "DTSTART", "DTEND", "DURATION", "RRULE", "RDATE", "EXDATE",
+  "EXRULE", "exdate",
+]
+
+// Lists every text of up to four of the pieces that parameters are made of.
+fn parameter_texts() -> List<Text> {
+  var texts: List<Text> = [""]
+  for _ in 0..4 {
+    texts = [""] + texts.flat_map(text => ["a", "=", ";", ":", "\""].map(piece => "{text}{piece}"))
+  }
+
+  texts
+}
+
+test "an unused line's parameters, however written, never lose an event" {
+  name = each(unused_names)
+  for text in parameter_texts() {
+    calendar = calendar_of(["{name};{text} | {weekly}", "{moved} | {name};{text}"])
+    expect calendar.unreadable.is_empty() and calendar.starts() == "0201 0209"
+  }
+}
+
+test "nor do any other bytes in them" (bytes: List<u8>) {
+  input = with_bytes(ics(["{weekly} | ATTENDEE;?"]), [bytes.filter(byte => byte != '\n')])
+  expect Calendar.parse(input, Frozen.of(berlin())).starts() == "0201 0208"
+}
+
+test "any other malformed line still leaves its series out, even after one that's ignored" {
+  others: List<Text> = ["ATTENDEE", "Doe, John;x:y", ";x:y", "\"ATTENDEE\";x:y", "ATTENDEE ;x:y"]
+  bad = each(needed_names.map(name => "{name};TZID:20270208T090000") + others)
+  for entries in [
+    ["{weekly} | ATTENDEE;x | {bad}", copy moved],
+    ["{moved} | ATTENDEE;x | {bad}", copy weekly],
+  ] {
+    calendar = calendar_of([entries[0], entries[1]])
+    expect calendar.series.is_empty()
+    expect calendar.unreadable is [left_out]
+      and ics([entries[0]]).lines()[left_out.problem.line - 1] == bad
+  }
+}
+
+test "in a time zone, any malformed line still makes its events unreadable" {
+  text = invitation("+0100", "20270205").replace("END:STANDARD", "TZNAME;x\nEND:STANDARD")
+  expect Calendar.parse(text, Frozen.of(berlin())).unreadable.size == 1
+}
