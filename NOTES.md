@@ -13,6 +13,7 @@ None.
 5. Meetings that overlap are marked as clashing, and no others are, whatever period is asked for.
 6. The explanation of a date agrees with the agenda for that date.
 7. No event is left out silently. If one can't be read, I'm told which and why.
+8. An unused line's parameters, however written, never lose an event.
 
 ## Other rules
 - All-day events, and times that name no zone, are taken to be in the agenda's zone.
@@ -62,6 +63,10 @@ None.
     malformed line spoils any of the versions, none wins, and the series is reported just once.
 - If one entry of a series is unreadable, the whole series is left out and reported. A file that's cut
   short, whose BEGINs and ENDs don't match, or where an event has lost its own, is refused whole.
+- In an event, a malformed line is ignored if it begins with a well-formed name and `;`, and the
+  agenda doesn't use that name. Any other makes its entry unreadable. The agenda uses BEGIN, END,
+  UID, RECURRENCE-ID, SEQUENCE, LAST-MODIFIED, DTSTAMP, SUMMARY, LOCATION, STATUS, TRANSP, DTSTART,
+  DTEND, DURATION, RRULE, RDATE, EXDATE and EXRULE.
 - Several calendars may be joined in one file. To-dos, journal entries and alarms are ignored.
 - A reason that comes from a rule, such as "it only falls on Mondays", describes that rule alone,
   without the series' other rules, RDATEs and edits. Each rule gets one, though several may be true.

@@ -41,7 +41,8 @@ Build it with `stet build -o tmp/agenda`.
 It exits with 0 for a complete answer, clashes or not, 1 if some events couldn't be read, 2 for a bad
 command line or file, and 3 if output was lost. Each event that's left out is named on standard
 error, with its line and the reason. That includes those that use what isn't supported: a frequency
-below a day, EXRULE, RSCALE and RANGE=THISANDFUTURE. NOTES.md has the finer rules.
+below a day, EXRULE, RSCALE and RANGE=THISANDFUTURE. Badly written parameters are ignored on a line
+that the agenda doesn't use, such as a guest's. NOTES.md has the finer rules.
 
 ## Limits
 

@@ -19,6 +19,14 @@ pub data Unreadable { uid: Text, title: Text, problem: Problem }
 // A VEVENT, and the index of the reader that has its VCALENDAR's zones.
 data Entry { event: Component, source: Int }
 
+// Every name that's read in a VEVENT, here or by an EventReader. A malformed line with any other is
+// ignored, so a property that comes into use has to be added.
+const used_names: [Str; 18] = [
+  "BEGIN", "END", "UID", "RECURRENCE-ID", "SEQUENCE", "LAST-MODIFIED", "DTSTAMP", "SUMMARY",
+  "LOCATION", "STATUS", "TRANSP", "DTSTART", "DTEND", "DURATION", "RRULE", "RDATE", "EXDATE",
+  "EXRULE",
+]
+
 // Fails only if the file as a whole isn't iCalendar.
 pub fn Calendar.parse(input: [u8], viewer: Frozen<Zone>) -> Calendar {
   var readers = List<EventReader>(), groups = Map<(Text, Int), List<Entry>>()
@@ -144,7 +152,7 @@ fn is_edit(event: Component) -> Bool { not event.all("RECURRENCE-ID").is_empty()
 
 // Returns the versions of one entry that aren't known to have been replaced by a later one.
 fn latest(versions: [Entry]) -> List<Entry> {
-  for version in versions { version.event.check_undamaged() }
+  for version in versions { version.event.check_undamaged(name => used_names.has(name)) }
 
   highest = with_highest(versions, sequence) else return copy versions
   with_highest(highest, modified_at) else highest

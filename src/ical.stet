@@ -12,9 +12,12 @@ pub data Component {
   name: Text,
   properties: List<Property> = [],
   children: List<Component> = [],
-  // The first line that isn't a property. It spoils this component, but not the whole file.
-  damaged_line: Int? = none,
+  damaged_lines: List<DamagedLine> = [],
 }
+
+// A line that isn't a property. It may spoil its component, but not the whole file. It has a name,
+// in upper case, if it only goes wrong after that and a semicolon.
+pub data DamagedLine { line: Int, name: Text? }
 
 // A calendar holds time zones, which hold their observances. Nothing deeper matters to an agenda.
 const deepest_kept = 3
@@ -82,8 +85,12 @@ pub fn Component.text_of(self, name: Str) -> Text? {
   if text.is_empty() { none } else { text }
 }
 
-pub fn Component.check_undamaged(self) {
-  if @damaged_line is some(line) { fail Problem { line, message: "expected NAME:VALUE" } }
+// Fails for the first damaged line, apart from those with a name that isn't needed.
+pub fn Component.check_undamaged(self, is_needed: fn(Str) -> Bool) {
+  for damaged in @damaged_lines {
+    if damaged.name is some(name) and not is_needed(name) { continue }
+    fail Problem { line: damaged.line, message: "expected NAME:VALUE" }
+  }
 }
 
 // Reads a byte that isn't UTF-8 as Latin-1. With one stand-in for all of them, two UIDs or two
@@ -134,10 +141,13 @@ fn find_separator(text: Str) -> Int? {
   none
 }
 
+fn parse_name(text: Str) -> Text? {
+  if text.is_empty() or text.skip(0, name_bytes) < text.size { none } else { text.upper_ascii() }
+}
+
 fn parse_property(line: Int, text: Str) -> Property? {
   var at = try find_separator(text)
-  name = text[..at].upper_ascii()
-  if name.is_empty() or name.skip(0, name_bytes) < name.size { return none }
+  name = try parse_name(text[..at])
 
   var parameters = List<(Text, Text)>()
   while text[at] == ';' {
@@ -168,8 +178,8 @@ pub fn parse(input: [u8]) -> List<Component> {
     }
 
     property = parsed else {
-      edit damaged = open[open.size - 1]
-      if damaged.damaged_line is none { damaged.damaged_line = line }
+      name = if text.cut(';') is (before, some(_)) { parse_name(before) } else { none }
+      open[open.size - 1].damaged_lines.push(DamagedLine { line, name })
       return
     }
 

@@ -26,8 +26,8 @@ test "text loses its escapes" {
 
 test "a line that isn't a property spoils only its own component" {
   calendar = calendar_of("BEGIN:VEVENT\n{each("oops", "see also: this", "A;B:c", ":")}\nEND:VEVENT")
-  calendar.check_undamaged()
-  expect calendar.children[0].check_undamaged() fails Problem { line: 3, .. }
+  calendar.check_undamaged(_ => true)
+  expect calendar.children[0].check_undamaged(_ => true) fails Problem { line: 3, .. }
 }
 
 test "a single property may be repeated, but not contradicted" {

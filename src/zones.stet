@@ -45,7 +45,7 @@ fn definition_text(definition: Component) -> Text {
 
 fn own_text(component: Component) -> Text {
   lines = component.properties.map(property => "{property.name}:{property.value}\n")
-  "BEGIN:{component.name}:{component.damaged_line is none}\n{lines.join("")}"
+  "BEGIN:{component.name}:{component.damaged_lines.is_empty()}\n{lines.join("")}"
 }
 
 // Reads `text`, which is one of the property's values. If it names no zone, it's in `floating`.
@@ -148,7 +148,7 @@ fn build_zone(definition: Component) -> Zone {
 
   var changes = List<ClockChange>()
   for observance in definition.children {
-    observance.check_undamaged()
+    observance.check_undamaged(_ => true)
     before = read_offset(observance.required("TZOFFSETFROM"))
     after = read_offset(observance.required("TZOFFSETTO"))
     for at in read_onsets(observance, before) { changes.push(ClockChange { at, before, after }) }
