@@ -267,3 +267,33 @@ test "a guest's badly written name doesn't drop a series" with scenarios {
     expect run_command(list_february, input) == CommandResult { stdout }
   })
 }
+
+const one_unread = "This agenda may be incomplete: 1 entry couldn't be read.\n"
+
+test "an unreadable event is explained as unknown, unless another is asked for" with scenarios {
+  input = ics([
+    standup("09", "EXDATE;TZID:20270208T090000"),
+    "UID:r | SUMMARY:Review | DTSTART;{in_berlin}:20270208T150000 | DURATION:PT1H",
+  ])
+  unknown = "Standup (line 8)\n  Unknown: it couldn't be read.\n"
+  (option, sections) = each(
+    ("", "Review (line 10)\n  On the agenda: 15:00-16:00.\n\n{unknown}"),
+    (" --event standup", copy unknown),
+    (" --event retro", "No event matches \"retro\".\n"),
+  )
+  stdout = "Mon 2027-02-08 (Europe/Berlin)\n\n{sections}\n{one_unread}"
+  stderr = "agenda: -:8: left out \"Standup\": expected NAME:VALUE\n"
+  with_tool(() => {
+    expect run_command("explain - 2027-02-08 --zone Europe/Berlin{option}", input)
+      == CommandResult { exit_code: 1, stdout, stderr }
+  })
+}
+
+test "so is an event that lost to another with its UID" with scenarios {
+  stdout = "Wed 2027-02-03 (Europe/Berlin)\n\n"
+    + "Fire drill (line 2)\n  Unknown: it couldn't be read.\n\n{one_unread}"
+  with_tool(() => {
+    expect run_command("explain - 2027-02-03 --event fire --zone Europe/Berlin", drill_and_audit())
+      == CommandResult { exit_code: 1, stdout, stderr: drill_left_out }
+  })
+}
