@@ -2,6 +2,7 @@ import random
 import ./plain_agendas
 import ./plain_calendars { PlainCalendar, earliest, latest }
 import ./plain_reasons { Question }
+import ./plain_rules { one_of }
 import ./samples { berlin, date_of, ics }
 
 fn explain(entries: [Str], date: Str, wanted: Text? = none) -> Text {
@@ -145,4 +146,44 @@ test "a meeting that's made all-day, or given hours, says where it really moved 
   timed = "UID:a | RECURRENCE-ID:20270201 | DTSTART:20270201T090000"
   expect verdict(["UID:a | DTSTART:20270201", timed], "20270201")
     == "On the agenda: 09:00 (moved from Mon 2027-02-01)."
+}
+
+test "each left-out entry that's asked for has a section, last, and none is denied" (seed: u64) {
+  var rng = random.new(seed)
+  plain = PlainCalendar.draw(edit rng, spoil_chance: 0.5)
+  calendar = plain_agendas.parse(plain)
+  date = one_of(edit rng, earliest.through(latest))
+  var questions: List<Text?> = [none, "B", "z", "1", "nothing"]
+  for left_out in plain.unreadable {
+    questions.push(left_out.uid)
+    questions.push(one_of(edit rng, left_out.titles).lower_ascii())
+  }
+
+  for wanted in questions {
+    // The reports give the order and the headings, and the model says which of them match.
+    unknown = calendar.unreadable.filter_map(report => {
+      left_out = plain.unreadable.first_where(
+        it => it.uid == report.uid and it.titles.has(report.title)
+      ) else panic("the model has it")
+      if wanted is some(words)
+          and left_out.uid != words
+          and not left_out.titles.any(title => title.contains(words.upper_ascii())) {
+        return none
+      }
+
+      "{report.title} (line {report.problem.line})\n  Unknown: it couldn't be read."
+    })
+
+    text = render(calendar, date, wanted)
+    sections = text.split_text("\n\n").filter(part => part.contains(" (line "))
+    expect sections.last_items(unknown.size).map(part => "{part}") == unknown
+    expect text.count("Unknown") == unknown.size
+    expect (text.contains("No event matches") or text.contains("no event repeats"))
+      == sections.is_empty()
+  }
+}
+
+test "a left-out event is found like any other, with no title or whatever its case" {
+  expect explain(["UID:a"], "20270201", "no title").contains("(no title) (line 2)")
+  expect explain(["SUMMARY:Team Café"], "20270201", "CAFÉ").contains("Team Café (line 2)")
 }
