@@ -14,6 +14,7 @@ None.
 6. The explanation of a date agrees with the agenda for that date.
 7. No event is left out silently. If one can't be read, I'm told which and why.
 8. An unused line's parameters, however written, never lose an event.
+9. `explain` never says that nothing matches when a left-out event does.
 
 ## Other rules
 - All-day events, and times that name no zone, are taken to be in the agenda's zone.
@@ -68,6 +69,9 @@ None.
   UID, RECURRENCE-ID, SEQUENCE, LAST-MODIFIED, DTSTAMP, SUMMARY, LOCATION, STATUS, TRANSP, DTSTART,
   DTEND, DURATION, RRULE, RDATE, EXDATE and EXRULE.
 - Several calendars may be joined in one file. To-dos, journal entries and alarms are ignored.
+- `explain` gives each left-out entry a section, after all the others, in standard error's order and
+  with its title and line. `--event` finds one by its UID, or by the title of any entry that was left
+  out with it. It only says that nothing matches, or nothing repeats, if there's no section at all.
 - A reason that comes from a rule, such as "it only falls on Mondays", describes that rule alone,
   without the series' other rules, RDATEs and edits. Each rule gets one, though several may be true.
 - A byte that isn't UTF-8 is read as Latin-1. Control characters are printed as U+FFFD.

@@ -34,7 +34,7 @@ Build it with `stet build -o tmp/agenda`.
 
 - `list` covers next month, unless you give `--month`, or `--from` and `--to` (both included).
 - `explain` covers every repeating event, and any other that touches the date. `--event` chooses
-  events by part of their title, or by UID.
+  events by part of their title, or by UID. Those that were left out come last, as "Unknown".
 - An event is marked if it clashes at any time, even with one that's outside the period.
 - Times are shown in the machine's zone, unless you give `--zone`. The file `-` is standard input.
 

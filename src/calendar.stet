@@ -14,7 +14,12 @@ pub data Calendar {
 
 // A series that's left out, or an event that lost its UID to another. All of a series goes, since
 // without one of its edits, the rest would show a meeting at a time that it has moved from.
-pub data Unreadable { uid: Text, title: Text, problem: Problem }
+pub data Unreadable {
+  uid: Text,
+  title: Text,
+  titles: List<Text> = [],  // All that a series' entries give, of which `title` is the first.
+  problem: Problem,
+}
 
 // A VEVENT, and the index of the reader that has its VCALENDAR's zones.
 data Entry { event: Component, source: Int }
@@ -57,8 +62,9 @@ pub fn Calendar.parse(input: [u8], viewer: Frozen<Zone>) -> Calendar {
 
     series = read_series(uid, entries, edit readers) catch problem {
       own = entries.filter(entry => not displaced.has(entry.event.line))
-      title = own.filter_map(entry => entry.event.text_of("SUMMARY")).first() else untitled
-      calendar.unreadable.push(Unreadable { uid, title, problem })
+      titles = own.filter_map(entry => entry.event.text_of("SUMMARY"))
+      title = titles.first() else untitled
+      calendar.unreadable.push(Unreadable { uid, title, titles, problem })
       continue
     }
 

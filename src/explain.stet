@@ -4,7 +4,7 @@ import unicode
 import zone { Zone }
 import ./absences { Absence }
 import ./agenda
-import ./calendar { Calendar }
+import ./calendar { Calendar, Unreadable }
 import ./listing
 import ./pattern { Mismatch, Pattern, month_size }
 import ./series { Occurrence, Series }
@@ -37,14 +37,14 @@ pub fn answer(calendar: Calendar, asked: AskedDate, wanted: Text?) -> Text {
   render(calendar, date, wanted)
 }
 
-// Covers every repeating event, and any other that touches the date. With `wanted`, it covers just
-// the events with that in their title, or with that UID.
+// Covers every repeating event, any other that touches the date, and all that were left out. With
+// `wanted`, it covers just the events with that in their title, or with that UID.
 fn render(calendar: Calendar, date: Date, wanted: Text?) -> Text {
   viewer = calendar.viewer.value
   day = Span.of_dates(viewer, date, date)
   listed = listed_by_series(calendar, day)
 
-  // What's on the agenda comes first, then what was taken off it, and then the rest.
+  // What's on the agenda comes first, then what was taken off it, the rest, and what's unknown.
   var sections = List<(Int, Text)>()
   for series in calendar.series {
     if wanted is some(words) and not is_named(series, words) { continue }
@@ -57,10 +57,13 @@ fn render(calendar: Calendar, date: Date, wanted: Text?) -> Text {
       lines.push("Missing: {absence_text(viewer, date, series, reason)}.")
     }
 
-    var section = "\n"
-    add_line(edit section, "{series.details().title} (line {series.line})")
-    for line in lines { add_line(edit section, "  {line}") }
-    sections.push((rank, section))
+    sections.push((rank, section_text(series.details().title, series.line, lines)))
+  }
+
+  for entry in calendar.unreadable {
+    if wanted is some(words) and not is_left_out_named(entry, words) { continue }
+    lines: List<Text> = ["Unknown: it couldn't be read."]
+    sections.push((3, section_text(entry.title, entry.problem.line, lines)))
   }
 
   sections.sort_by(section => section.0)
@@ -81,6 +84,13 @@ fn render(calendar: Calendar, date: Date, wanted: Text?) -> Text {
 
   if agenda.caveat(calendar) is some(caveat) { output.add("\n{caveat}\n") }
   output
+}
+
+fn section_text(title: Str, file_line: Int, lines: [Text]) -> Text {
+  var section = "\n"
+  add_line(edit section, "{title} (line {file_line})")
+  for line in lines { add_line(edit section, "  {line}") }
+  section
 }
 
 // Describes the day's agenda, grouped by the line of each series.
@@ -105,6 +115,13 @@ fn is_named(series: Series, words: Str) -> Bool {
   series.uid == words
     or unicode.name_key(series.details().title).contains(key)
     or series.edits.any((_, change) => unicode.name_key(change.details.title).contains(key))
+}
+
+fn is_left_out_named(entry: Unreadable, words: Str) -> Bool {
+  key = unicode.name_key(words)
+  entry.uid == words
+    or unicode.name_key(entry.title).contains(key)
+    or entry.titles.any(title => unicode.name_key(title).contains(key))
 }
 
 fn touches(series: Series, day: Span) -> Bool {
