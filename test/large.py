@@ -6,14 +6,14 @@ import time
 from datetime import date, timedelta
 
 
-def check(name, events, summary, period=("--month", "2027-02"), day="2027-02-01"):
+def check(name, events, summary, period=("--month", "2027-02"), day="2027-02-01", seconds=60):
     body = "".join(f"BEGIN:VEVENT\n{event}\nEND:VEVENT\n" for event in events)
 
     def run(*arguments):
         began = time.monotonic()
         output = subprocess.check_output(
             [os.environ["PROGRAM"], *arguments, "--zone", "Europe/Berlin"],
-            input=f"BEGIN:VCALENDAR\n{body}END:VCALENDAR\n", text=True, timeout=60,
+            input=f"BEGIN:VCALENDAR\n{body}END:VCALENDAR\n", text=True, timeout=seconds,
         )
         print(f"{name}: {arguments[0]} took {time.monotonic() - began:.2f} s")
         return output
@@ -51,6 +51,11 @@ days = [day_after(date(1950, 1, 1), n) for n in range(50_000)]
 edits = [f"UID:a\nRECURRENCE-ID:{day}T090000\nDTSTART:{day}T100000" for day in days]
 daily = "UID:a\nDTSTART:19500101T090000\nRRULE:FREQ=DAILY"
 check("every day moved", [f"{daily}\nEXDATE:{','.join(days)}", *edits], "28 events.")
+
+counted = "UID:a\nDTSTART:20000101T090000\nRRULE:FREQ=DAILY;COUNT=20000"
+days = [day_after(date(2000, 1, 1), n) for n in range(20_000)]
+edits = [f"UID:a\nRECURRENCE-ID;VALUE=DATE:{day}\nDTSTART:{day}T100000" for day in days]
+check("every day moved by its date", [counted, *edits], "28 events.", seconds=10)
 
 all_time = ("--from", "0000-01-01", "--to", "9999-12-31")
 check("all of time", ["DTSTART:00000131\nRRULE:FREQ=MONTHLY"], "70,000 events.", all_time, "9999-12-31")
