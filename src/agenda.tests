@@ -113,6 +113,26 @@ test "all that a drawn calendar loses is reported, under a title of its own" (se
   }
 }
 
+test "a series' edits are quick to read and to list, however it's planned and they're named" {
+  days = date_at(0).through(date_at(4999)).map(date => date.text().replace("-", ""))
+  plan = each(
+    "RRULE:FREQ=DAILY;COUNT=5000",
+    "RRULE:FREQ=WEEKLY;BYDAY=MO,TU,WE,TH,FR,SA,SU;COUNT=5000",
+    "RRULE:FREQ=DAILY | DURATION:P5000D",
+    "RDATE:{days.join(",")}",
+  )
+  clock = each("", "T090000")
+  edits =
+    days.map(day => "UID:a | RECURRENCE-ID:{day}{clock} | DTSTART:{day}T100000 | DURATION:PT1H")
+  entries = ["UID:a | DTSTART:20270128T090000 | {plan}"] + edits
+  input = ics(entries.map(entry => entry[..]))
+  text = tasks.isolated(limits: tasks.Limits { cpu: :total(1s) }, () => {
+    render(Calendar.parse(input, Frozen.of(berlin())), date_at(0), date_at(4999))
+  })
+
+  expect text.count(" 09:00)\n") == 5000 and text.ends_with("\n5,000 events.\n")
+}
+
 const team: [u8] = embed "../examples/team.ics"
 
 test "a damaged file is refused or listed, without a crash or a hang" (
