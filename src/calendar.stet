@@ -1,6 +1,6 @@
 // Gathers a file's events into series, and keeps a list of those that can't be read.
 import zone { Zone }
-import ./events { EventReader, is_canceled, untitled }
+import ./events { EventReader, StartsByDate, is_canceled, named_date, untitled }
 import ./ical { Component, Problem }
 import ./series { Edit, Series }
 import ./times { Stamp }
@@ -133,17 +133,18 @@ fn read_series(uid: Str, entries: [Entry], edit readers: List<EventReader>) -> S
     }
   }
 
+  by_date = StartsByDate.new(series.master, entries.filter_map(entry => named_date(entry.event)))
   var versions = Map<Moment, List<Entry>>()
   for entry in entries {
     if not is_edit(entry.event) { continue }
-    (original, _) = readers[entry.source].read_edit(entry.event, series.master)
+    (original, _) = readers[entry.source].read_edit(entry.event, series.master, by_date)
     versions.get_or_insert(original, []).push(entry)
   }
 
   for original, choices in versions {
     newest = latest(choices)
     for entry in newest {
-      (_, version) = readers[entry.source].read_edit(entry.event, series.master)
+      (_, version) = readers[entry.source].read_edit(entry.event, series.master, by_date)
       series.edits[original] = match series.edits.get(original) {
         none => version
         some(known) => known.merged_with(version) else fail disagreement(newest[0], entry)

@@ -6,7 +6,7 @@ import ./pattern { Pattern }
 import ./rule { Rule }
 import ./schedule { Schedule }
 import ./series { Details, Edit, Master }
-import ./times { Length, Span, midnight, one_day }
+import ./times { Length, Span, Stamp, midnight, one_day }
 import ./zones { ZonedTime, Zones, read_rule }
 
 // `viewer` is the agenda's zone, which is used for all-day events and for times that name no zone.
@@ -40,15 +40,43 @@ pub fn EventReader.read_master(edit self, event: Component) -> Master {
   master
 }
 
+// Returns the date by which an edit names its occurrence, if it gives no time.
+pub fn named_date(event: Component) -> Date? {
+  id = try event.properties.first_where(property => property.name == "RECURRENCE-ID")
+  if Stamp.parse(id.value) is some(:date(date)) { date } else { none }
+}
+
+// A timed series' starts on each date that's named by one of its edits.
+pub type StartsByDate { starts: Map<Date, List<Moment>> = Map() }
+
+pub fn StartsByDate.new(master: Master?, dates: [Date]) -> StartsByDate {
+  var found = StartsByDate {}
+  if master is some(known) and not known.details.is_all_day and not dates.is_empty() {
+    days = dates.map(date => Span.of_dates(known.schedule.home.value, date, date))
+    starts = known.schedule.starts_around(days)
+    for at, day in days {
+      first = starts.partition_point(start => start < day.start)
+      found.starts[dates[at]] = starts[first..starts.partition_point(start => start < day.end)]
+    }
+  }
+
+  found
+}
+
 // Returns the start that the edit replaces, and the edit. If it doesn't give a title, a length or
 // whether it's busy, it has its master's.
-pub fn EventReader.read_edit(edit self, event: Component, master: Master?) -> (Moment, Edit) {
+pub fn EventReader.read_edit(
+  edit self,
+  event: Component,
+  master: Master?,
+  by_date: StartsByDate,
+) -> (Moment, Edit) {
   id = event.required("RECURRENCE-ID")
   if id.parameter("RANGE") is some(range) { fail id.problem("RANGE={range} isn't supported") }
 
   home = master?.schedule.home else @viewer
   named = @read_time(id, home)
-  original = if master is some(known) { replaced_start(known, id, named) } else { named }
+  original = if master is some(known) { replaced_start(known, by_date, id, named) } else { named }
   start = if event.single("DTSTART") is some(given) { @read_time(given, @viewer) } else { original }
 
   var usual_length = default_length(start), is_usually_busy = not start.is_date
@@ -188,13 +216,17 @@ fn first_start(master: Master) -> ZonedTime {
 
 // Finds the start that an edit names. A date alone stands for the occurrence on that date, which
 // BYHOUR or an RDATE may put at another time of day than the first.
-fn replaced_start(master: Master, id: Property, named: ZonedTime) -> ZonedTime {
+fn replaced_start(
+  master: Master,
+  by_date: StartsByDate,
+  id: Property,
+  named: ZonedTime,
+) -> ZonedTime {
   usual = as_start_of(first_start(master), named)
   if usual.is_date or not named.is_date { return usual }
 
   home = master.schedule.home.value
-  day = Span.of_dates(home, named.wall.date, named.wall.date)
-  starts = master.schedule.spans(day).map(span => span.start).filter(start => day.has(start))
+  starts = by_date.starts.get(named.wall.date) else panic("each named date was looked up")
   if starts.is_empty() or starts.has(usual.moment()) { return usual }
   [only] = starts else fail id.problem("the series has several occurrences on this date")
   local = ZonedTime { ..usual, wall: home.to_local(only) }

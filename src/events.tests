@@ -12,7 +12,7 @@ fn master_of(lines: Str) -> Master {
 
 fn edit_of(lines: Str, master: Master?) -> (Moment, Edit) {
   var (reader, event) = reader_and_event(lines)
-  reader.read_edit(event, master)
+  reader.read_edit(event, master, StartsByDate.new(master, [event].filter_map(named_date)))
 }
 
 const in_new_york = "DTSTART;TZID=America/New_York:20270201T200000"

@@ -188,3 +188,92 @@ fn Schedule.running_starts(self, pattern: Pattern, from: Date, to: Date) -> List
   pattern.starts(from, last_date)
     .filter(start => @ending_before(start, last_counted, until) is none)
 }
+
+pub spec fn Schedule.plans_start(self, start: Moment) -> Bool {
+  any span: Span { @plans(span) and span.start == start }
+}
+
+// Lists the planned starts that are in any of these short periods, and perhaps others, in order.
+// Each rule is counted just once, where `spans` would count it again for each period.
+pub fn Schedule.starts_around(self, periods: [Span]) -> List<Moment> {
+  claim every b in 0..result.size {
+    every a in 0..b { result[a] < result[b] }
+  }
+
+  claim every start in result { @plans_start(start) }
+  claim every period in periods {
+    every span: Span {
+      if is_near_utc(@home.value) and @plans(span) and period.start <= span.start <= period.end {
+        result.has(span.start)
+      }
+    }
+  }
+
+  prove every period in periods {
+    every wall: LocalTime {
+      if is_near_utc(@home.value) and period.start <= instant(@home.value, wall) <= period.end {
+        dates_around(period).0 <= wall.date <= dates_around(period).1
+      }
+    }
+  } by {
+    date_bounds(wall, period.start - 24h)
+    date_bounds(wall, period.end + 24h)
+  }
+
+  var starts = @spans_on(dates_around_all(periods)).map(span => span.start)
+  starts.sort()
+  starts.dedup()
+  starts
+}
+
+fn dates_around_all(periods: [Span]) -> List<Date> {
+  claim every period in periods {
+    every date: Date {
+      if dates_around(period).0 <= date <= dates_around(period).1 { result.has(date) }
+    }
+  }
+
+  dates = periods.flat_map(period => dates_around(period).0.through(dates_around(period).1))
+  Set.of(dates).keys()
+}
+
+// Lists the first span, the extra ones, and those that the rules give on these local dates.
+fn Schedule.spans_on(self, dates: [Date]) -> List<Span> {
+  claim every span in result { @plans(span) }
+  claim every span: Span {
+    if @plans(span) and not result.has(span) {
+      any wall: LocalTime {
+        span.start == instant(@home.value, wall) and not dates.has(wall.date)
+      }
+    }
+  }
+
+  var spans = copy @extras
+  spans.push(@length.from(@home.value, @first))
+  for at, pattern in @patterns {
+    invariant every span in spans { @plans(span) }
+    invariant every done in @patterns[..at] {
+      every wall: LocalTime {
+        if @runs_at(done, wall) and dates.has(wall.date) {
+          spans.has(@length.from(@home.value, wall))
+        }
+      }
+    }
+
+    spans.append(@running_starts_on(pattern, dates).map(start => @length.from(@home.value, start)))
+  }
+
+  spans
+}
+
+fn Schedule.running_starts_on(self, pattern: Pattern, dates: [Date]) -> List<LocalTime> {
+  claim every start in result { @runs_at(pattern, start) }
+  claim every wall: LocalTime {
+    if @runs_at(pattern, wall) and dates.has(wall.date) { result.has(wall) }
+  }
+
+  last_counted = pattern.last_counted(dates.max() else return [])
+  dates
+    .flat_map(date => pattern.starts(date, date))
+    .filter(start => @ending_before(start, last_counted, pattern.rule.until) is none)
+}
