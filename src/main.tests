@@ -297,3 +297,55 @@ test "so is an event that lost to another with its UID" with scenarios {
       == CommandResult { exit_code: 1, stdout, stderr: drill_left_out }
   })
 }
+
+fn standup_edit(from: Str, to: Str) -> Text {
+  "UID:s | RECURRENCE-ID;{in_berlin}:202702{from}0000 | DTSTART;{in_berlin}:202702{to}0000"
+}
+
+test "an edit whose occurrence is gone says that it may be outdated" with scenarios {
+  input = ics([
+    standup("10", "EXDATE;{in_berlin}:20270215T100000"),
+    standup_edit("01T10", to: "02T10"),
+    standup_edit("08T09", to: "09T14"),
+    standup_edit("15T10", to: "16T10"),
+    standup_edit("22T10", to: "22T10"),
+    "UID:g | SUMMARY:Guest talk | RECURRENCE-ID;{in_berlin}:20270209T130000"
+      + " | DTSTART;{in_berlin}:20270209T140000 | DURATION:PT1H",
+  ])
+  listed = """
+    Agenda for 2027-02-01 to 2027-02-28 (Europe/Berlin)
+
+    Tue 2027-02-02
+      10:00-10:30  Standup (moved from Mon 2027-02-01 10:00)
+
+    Mon 2027-02-08
+      10:00-10:30  Standup
+
+    Tue 2027-02-09
+    ! 14:00-14:30  Standup (moved from Mon 2027-02-08 09:00; may be outdated)
+                     clashes with Guest talk
+    ! 14:00-15:00  Guest talk (moved from Tue 2027-02-09 13:00)
+                     clashes with Standup
+
+    Tue 2027-02-16
+      10:00-10:30  Standup (moved from Mon 2027-02-15 10:00; may be outdated)
+
+    Mon 2027-02-22
+      10:00-10:30  Standup (edited; may be outdated)
+
+    6 events, of which 2 clash (!).
+
+    """
+  explained = """
+    Mon 2027-02-22 (Europe/Berlin)
+
+    Standup (line 2)
+      On the agenda: 10:00-10:30 (edited; may be outdated).
+
+    """
+  with_tool(() => {
+    expect run_command(list_february, input) == CommandResult { stdout: listed }
+    expect run_command("explain - 2027-02-22 --event standup --zone Europe/Berlin", input)
+      == CommandResult { stdout: explained }
+  })
+}
