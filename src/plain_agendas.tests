@@ -40,6 +40,7 @@ pub fn remarks(meeting: Meeting, viewer: PlainZone) -> Text {
     notes.push(if is_moved { "moved from {meeting.original_text}" } else { "edited" })
   }
 
+  if meeting.may_be_outdated { notes.push("may be outdated") }
   if notes.is_empty() { "" } else { " ({notes.join("; ")})" }
 }
 

@@ -196,6 +196,7 @@ pub data Meeting {
   is_all_day: Bool,
   is_busy: Bool,
   is_edit: Bool = false,
+  may_be_outdated: Bool = false,
   is_canceled: Bool = false,
 }
 
@@ -261,6 +262,16 @@ fn PlainSeries.draw(edit rng: Rng, title: Str, viewer: PlainZone) -> (PlainSerie
     if rng.chance(odds) { entries.push(series.draw_edit(edit rng, wall, viewer)) }
   }
 
+  // Edits that are left over from another time of day, or from before or after the series.
+  while rng.chance(0.3) {
+    usual = one_of(edit rng, series.repeats.flat_map(repeat => repeat.starts) + walls)
+    wall =
+      usual + one_of(edit rng, [0, 0, -day, day] + if timing.is_all_day { [] } else { [-hour, 1] })
+    if date_at(wall) < horizon and not series.is_edited(timing.zone.instant(wall)) {
+      entries.push(series.draw_edit(edit rng, wall, viewer))
+    }
+  }
+
   entries.push(master)
   (series, entries)
 }
@@ -281,10 +292,14 @@ fn PlainSeries.draw_exclusion(edit self, edit rng: Rng, wall: Int) -> Text {
   written(" | EXDATE;VALUE=DATE:%Y%m%d", wall)
 }
 
-// A start that has its date to itself may also be named by that.
+// A start that has its date to itself may also be named by that, and so may the usual time of day
+// on a date that has none.
 fn PlainSeries.draw_id(self, edit rng: Rng, wall: Int) -> Text {
   whole = @timing.zone.dates(date_at(wall), date_at(wall))
-  if @planned.count(meeting => whole.has(meeting.original)) == 1 and rng.chance(0.3) {
+  starts = @planned.map(meeting => meeting.original).filter(start => whole.has(start))
+  is_meant =
+    starts == [@timing.zone.instant(wall)] or (starts.is_empty() and (wall - @first) % day == 0)
+  if is_meant and rng.chance(0.3) {
     written(";VALUE=DATE:%Y%m%d", wall)
   } else {
     @timing.draw_name(edit rng, wall)
@@ -322,8 +337,12 @@ pub fn PlainSeries.is_edited(self, start: Int) -> Bool { @edits.any(it => it.ori
 // Lists all that really happens.
 pub fn PlainSeries.meetings(self) -> List<Meeting> {
   if @is_canceled { return [] }
-  @planned.filter(it => not @excluded.has(it.original) and not @is_edited(it.original))
-    + @edits.filter(it => not it.is_canceled)
+  kept = @planned.filter(it => not @excluded.has(it.original))
+  kept.filter(it => not @is_edited(it.original))
+    + @edits.filter(it => not it.is_canceled).map(it => Meeting {
+      ..it,
+      may_be_outdated: not kept.any(other => other.original == it.original),
+    })
 }
 
 // A version of a series' master that loses to it. `start` is none if it can't be read.

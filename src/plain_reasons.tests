@@ -19,6 +19,7 @@ pub fn Question.repeats(self) -> Bool { @series.has_extras or not @series.repeat
 // Whether anything is on the date, or was meant to be.
 pub fn Question.is_touched(self) -> Bool {
   (@series.planned + @series.edits).any(it => it.span.is_in(@span()))
+    or @series.edits.any(it => @span().has(it.original))
 }
 
 // The lines for what's on the date. `all` is every meeting in the calendar.
@@ -42,7 +43,8 @@ pub fn Question.removals(self) -> List<Text> {
     .filter(start => @series.excluded.has(start) and not @series.is_edited(start))
     .map(start => "{@when(start)} is excluded from the series")
   for it in @series.edits {
-    (was_here, is_here) = (planned.has(it.original), it.span.is_in(@span()))
+    was_here = planned.has(it.original) or @span().has(it.original)
+    is_here = it.span.is_in(@span())
     start = @viewer.start_text(it.span.start, it.is_all_day)
     if it.is_canceled {
       if was_here or is_here { reasons.push("the occurrence on {start} was canceled") }
