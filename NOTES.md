@@ -5,8 +5,8 @@ None.
 
 ## Rules that must always hold
 1. A moved meeting appears once, at its new time, wherever its original date lies.
-2. A canceled meeting never appears, and nor does an excluded one, unless it's also edited. Either
-   way it still uses up its series' count.
+2. An excluded or canceled meeting never appears, and it still uses up its series' count. But one
+   that's both excluded and edited appears, marked "may be outdated".
 3. A series falls on every date that its rule gives, and no others. One on the 31st skips shorter
    months.
 4. A 09:00 meeting stays at 09:00 in its own time zone when the clocks change.
@@ -15,6 +15,8 @@ None.
 7. No event is left out silently. If one can't be read, I'm told which and why.
 8. An unused line's parameters, however written, never lose an event.
 9. `explain` never says that nothing matches when a left-out event does.
+10. An edit says that it may be outdated exactly when its series is in the file and lacks or excludes
+    the occurrence that it replaces.
 
 ## Other rules
 - All-day events, and times that name no zone, are taken to be in the agenda's zone.
@@ -47,6 +49,8 @@ None.
 - An edit that gives no title, length or TRANSP has its series'. It's shown even if its series is
   missing or never had that date, but not if the whole series is canceled. Any RRULE, RDATE or EXDATE
   in it is ignored.
+- "may be outdated" is an edit's last remark, in `list` and in `explain`'s "On the agenda" lines. The
+  edit still clashes, and the exit is still 0.
 - Only STATUS:CANCELLED cancels, spelled with two Ls. Of two STATUS or TRANSP lines, the first counts.
 - An invitation's METHOD is ignored. A METHOD:CANCEL with no STATUS:CANCELLED cancels nothing, and a
   METHOD:COUNTER proposal counts as a version.

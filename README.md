@@ -50,6 +50,10 @@ that the agenda doesn't use, such as a guest's. NOTES.md has the finer rules.
   The latest wins, and the other is reported as left out if it isn't canceled, and has both another
   title and another first start. That's a guess: an event that was both renamed and moved is
   reported, and a different one with the same title or start goes quietly.
+- Nor can it say whether an edit still stands, once its series doesn't plan the occurrence that it
+  replaces, or excludes it. The edit is listed, with the remark "may be outdated". That's a guess
+  too: some exporters write both an exclusion and an edit for a move. An edit whose series' main
+  entry isn't in the file is never marked.
 - An invitation's METHOD is ignored, so a cancellation only counts if it says STATUS:CANCELLED, and
   a counter-proposal counts as a version of its event.
 - A zone that one calendar defines twice uses its last definition.
@@ -82,8 +86,11 @@ splitting a file into its lines and entries is proved never to crash.
   - Nothing canceled appears. An excluded occurrence doesn't either, unless it was also edited, and
     no other is added to make up for it.
   - Every other planned occurrence appears.
+  - An edit is marked as perhaps outdated just when its series' main entry is there, and doesn't
+    plan or excludes the start that it replaces. Nothing else is. That none is marked needlessly
+    also assumes a zone that's less than a day off UTC.
   - Which occurrence an edit or an exclusion names is only tested. A mistake there would leave a
-    meeting at its old time too.
+    meeting at its old time too, or mark an edit wrongly.
 - **The agenda** has each series' occurrences that are in the period, even those that began earlier,
   once each, and nothing else. Their order is only tested.
 - **Local times.** One that exists becomes the first instant at which its zone's clocks show it (in

@@ -187,3 +187,18 @@ test "a left-out event is found like any other, with no title or whatever its ca
   expect explain(["UID:a"], "20270201", "no title").contains("(no title) (line 2)")
   expect explain(["SUMMARY:Team Café"], "20270201", "CAFÉ").contains("Team Café (line 2)")
 }
+
+test "an edit may be outdated however far its occurrence is from the series, or the period" {
+  (named, is_outdated) = each(
+    ("00000101T090000", true),
+    ("20270201T090000", false),
+    ("20270201T090001", true),
+    ("99990201T090000", false),
+    ("99990201", false),
+    ("99991231", true),
+  )
+  moved = "UID:a | RECURRENCE-ID:{named} | DTSTART:20270210T090000"
+  expect verdict(["{start} | RRULE:FREQ=YEARLY", moved], "20270210")
+      .ends_with("; may be outdated).")
+    == is_outdated
+}

@@ -49,7 +49,7 @@ pub fn entries(calendar: Calendar, period: Span, enough: Int = enough_outside) -
   claim every entry in result {
     if entry.clash_count > 0 and calendar.series.all_distinct(series => series.line) {
       any other: Occurrence {
-        other != entry.occurrence
+        identity(other) != identity(entry.occurrence)
           and overlap(entry.occurrence, other)
           and any series in calendar.series { series.holds(other) }
       }
@@ -62,7 +62,7 @@ pub fn entries(calendar: Calendar, period: Span, enough: Int = enough_outside) -
   search = search_around(calendar, period, enough)
   prove every at in 0..search.found.size {
     if search.clashes[at].count > 0 and calendar.series.all_distinct(series => series.line) {
-      search.found[search.clashes[at].named[0]] != search.found[at]
+      identity(search.found[search.clashes[at].named[0]]) != identity(search.found[at])
         and overlap(search.found[at], search.found[search.clashes[at].named[0]])
     }
   }

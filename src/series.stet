@@ -43,6 +43,7 @@ pub data Occurrence {
   original: Moment,
   was_all_day: Bool = false,  // Whether it was planned that way.
   is_edited: Bool,
+  may_be_outdated: Bool = false,  // Whether it's an edit of an occurrence that its master lacks.
 }
 
 // What becomes of a planned start.
@@ -104,7 +105,34 @@ pub fn Series.occurrences(self, period: Span) -> List<Occurrence> {
     if @is_due(original, period) { result.any(item => item.original == original) }
   }
 
-  @apply_exceptions(@planned(period), period)
+  @apply_exceptions(@planned(period), @outdated_edits(period), period)
+}
+
+// Of the edits that are in the period, finds those that replace a start which the master doesn't
+// plan, or excludes.
+fn Series.outdated_edits(self, period: Span) -> Set<Moment> {
+  claim every original, change in @edits {
+    if change.span.is_in(period) { @is_marked_rightly(original, result.has(original)) }
+  }
+
+  master = @master else return Set()
+  originals =
+    @edits.filter_map((original, change) => if change.span.is_in(period) { original } else { none })
+  if originals.is_empty() { return Set() }
+
+  planned =
+    Set.of(master.schedule.starts_around(originals.map(start => Span { start, end: start })))
+  Set.of(originals.filter(start => not planned.has(start) or master.excludes(start)))
+}
+
+// An edit may be outdated exactly when its master is there, and lacks or excludes its occurrence.
+spec fn Series.is_marked_rightly(self, original: Moment, may_be_outdated: Bool) -> Bool {
+  master = @master else return not may_be_outdated
+  if not master.schedule.plans_start(original) or is_excluded(self, original) {
+    return may_be_outdated
+  }
+
+  if schedule.is_near_utc(master.schedule.home.value) { not may_be_outdated } else { true }
 }
 
 spec fn is_excluded(series: Series, start: Moment) -> Bool {
@@ -125,11 +153,13 @@ pub spec fn Series.holds(self, item: Occurrence) -> Bool {
         and item.span == change.span
         and item.details == change.details
         and item.was_all_day == change.was_all_day
+        and @is_marked_rightly(item.original, item.may_be_outdated)
     } else {
       @master is some(master)
         and master.schedule.plans(item.span)
         and not is_excluded(self, item.span.start)
         and not item.is_edited
+        and not item.may_be_outdated
         and item.original == item.span.start
         and item.details == master.details
         and item.was_all_day == master.details.is_all_day
@@ -153,7 +183,12 @@ pub spec fn Series.is_due(self, original: Moment, period: Span) -> Bool {
     }
 }
 
-fn Series.apply_exceptions(self, planned: [Span], period: Span) -> List<Occurrence> {
+fn Series.apply_exceptions(
+  self,
+  planned: [Span],
+  outdated: Set<Moment>,
+  period: Span,
+) -> List<Occurrence> {
   proved require planned.all_distinct(span => span.start)
 
   // An edited occurrence appears once if its new time is in the period, and otherwise not at all.
@@ -203,6 +238,10 @@ fn Series.apply_exceptions(self, planned: [Span], period: Span) -> List<Occurren
     item.was_all_day == (@edits.get(item.original)?.was_all_day else item.details.is_all_day)
   }
 
+  claim every item in result {
+    item.may_be_outdated == (item.is_edited and outdated.has(item.original))
+  }
+
   // A planned occurrence only goes missing because of an exception.
   claim every span in planned {
     @master is none
@@ -225,6 +264,7 @@ fn Series.apply_exceptions(self, planned: [Span], period: Span) -> List<Occurren
         original,
         was_all_day: change.was_all_day,
         is_edited: true,
+        may_be_outdated: outdated.has(original),
       })
     }
   }

@@ -58,6 +58,7 @@ pub fn remarks(viewer: Zone, occurrence: Occurrence) -> Text {
     notes.push("edited")
   }
 
+  if occurrence.may_be_outdated { notes.push("may be outdated") }
   if notes.is_empty() { "" } else { " ({notes.join("; ")})" }
 }
 

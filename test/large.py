@@ -57,6 +57,10 @@ days = [day_after(date(2000, 1, 1), n) for n in range(20_000)]
 edits = [f"UID:a\nRECURRENCE-ID;VALUE=DATE:{day}\nDTSTART:{day}T100000" for day in days]
 check("every day moved by its date", [counted, *edits], "28 events.", seconds=10)
 
+edits = [f"UID:a\nRECURRENCE-ID:{day}T080000\nDTSTART:{day}T100000" for day in days]
+all_days = ("--from", "2000-01-01", "--to", "2059-12-31")
+check("every edit outdated, and listed", [counted, *edits], "40,000 events.", all_days, seconds=10)
+
 all_time = ("--from", "0000-01-01", "--to", "9999-12-31")
 check("all of time", ["DTSTART:00000131\nRRULE:FREQ=MONTHLY"], "70,000 events.", all_time, "9999-12-31")
 
