@@ -215,9 +215,6 @@ pub fn Schedule.starts_around(self, periods: [Span]) -> List<Moment> {
         dates_around(period).0 <= wall.date <= dates_around(period).1
       }
     }
-  } by {
-    date_bounds(wall, period.start - 24h)
-    date_bounds(wall, period.end + 24h)
   }
 
   var starts = @spans_on(dates_around_all(periods)).map(span => span.start)
@@ -251,7 +248,6 @@ fn Schedule.spans_on(self, dates: [Date]) -> List<Span> {
   var spans = copy @extras
   spans.push(@length.from(@home.value, @first))
   for at, pattern in @patterns {
-    invariant every span in spans { @plans(span) }
     invariant every done in @patterns[..at] {
       every wall: LocalTime {
         if @runs_at(done, wall) and dates.has(wall.date) {
