@@ -377,3 +377,12 @@ test "in a time zone, any malformed line still makes its events unreadable" {
   text = invitation("+0100", "20270205").replace("END:STANDARD", "TZNAME;x\nEND:STANDARD")
   expect Calendar.parse(text, Frozen.of(berlin())).unreadable.size == 1
 }
+
+test "an edit may name a date that ends before it begins, in a zone that jumps by over a day" {
+  jump = observance("STANDARD", "20270207", "-2000", "+2000")
+  text = ics([
+    "UID:a | DTSTART;TZID=Odd:20270201T090000 | RDATE:20270208T120000Z",
+    "UID:a | RECURRENCE-ID:20270208 | DTSTART:20270301T090000Z",
+  ]).replace("END:VCALENDAR", "BEGIN:VTIMEZONE\nTZID:Odd\n{jump}END:VTIMEZONE\nEND:VCALENDAR")
+  expect Calendar.parse(text, Frozen.of(berlin())).starts() == "0202 0208 0301"
+}
