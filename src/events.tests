@@ -135,3 +135,24 @@ test "a date names its only occurrence, at any instant of a day on which the clo
     start += 15m
   }
 }
+
+type OffsetHours = Int where -23 <= it <= 23
+
+test "each date has the starts that the schedule gives it, however the clocks jump" (
+  before: OffsetHours,
+  after: OffsetHours,
+) {
+  [from, to] = [before, after].map(hours => zone.Offset { seconds: hours * 3600, name: "" })
+    else panic("there are two")
+  home = Zone.from_changes(from, [(utc("20270207T230000"), to)])
+  var master =
+    master_of("DTSTART:20270201T090000 | RRULE:FREQ=DAILY;BYHOUR=0,9 | RDATE:20270208T120000Z")
+  master.schedule.home = Frozen.of(home)
+  dates = date_of("20270205").through(date_of("20270211"))
+  found = StartsByDate.new(master, dates)
+  for date in dates {
+    day = Span.of_dates(home, date, date)
+    expect found.starts.get(date)
+      == master.schedule.spans(day).map(span => span.start).filter(start => day.has(start))
+  }
+}
