@@ -55,8 +55,8 @@ pub fn StartsByDate.new(master: Master?, dates: [Date]) -> StartsByDate {
     days = dates.map(date => Span.of_dates(known.schedule.home.value, date, date))
     starts = known.schedule.starts_around(days)
     for at, day in days {
-      first = starts.partition_point(start => start < day.start)
-      found.starts[dates[at]] = starts[first..starts.partition_point(start => start < day.end)]
+      later = starts[starts.partition_point(start => start < day.start)..]
+      found.starts[dates[at]] = later[..later.partition_point(start => start < day.end)]
     }
   }
 
