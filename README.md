@@ -86,9 +86,9 @@ splitting a file into its lines and entries is proved never to crash.
   - Nothing canceled appears. An excluded occurrence doesn't either, unless it was also edited, and
     no other is added to make up for it.
   - Every other planned occurrence appears.
-  - An edit is marked as perhaps outdated just when its series' main entry is there, and doesn't
-    plan or excludes the start that it replaces. Nothing else is. That none is marked needlessly
-    also assumes a zone that's less than a day off UTC.
+  - An edit is marked as perhaps outdated just when its series' main entry is there, and either
+    excludes the start that it replaces, or doesn't plan it. Nothing else is marked. That no edit is
+    marked needlessly also assumes a zone that's less than a day off UTC.
   - Which occurrence an edit or an exclusion names is only tested. A mistake there would leave a
     meeting at its old time too, or mark an edit wrongly.
 - **The agenda** has each series' occurrences that are in the period, even those that began earlier,
@@ -103,8 +103,8 @@ splitting a file into its lines and entries is proved never to crash.
 ## What's only tested
 
 Besides what's named above: reading the file and its time zones, choosing among versions of an
-event, reporting unreadable events, the end of an event that lasts some days, the titles and the
-number in "clashes with", the explanations, and all printing.
+event, which malformed lines are ignored, reporting what's left out, the end of an event that lasts
+some days, the titles and the number in "clashes with", the explanations, and all printing.
 
 - Plain models, which share no code with the program, draw rules with every BY part, and calendars
   of several series in seven zones. Those have all-day and long events, RDATEs, every kind of

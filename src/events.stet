@@ -64,7 +64,7 @@ pub fn StartsByDate.new(master: Master?, dates: [Date]) -> StartsByDate {
 }
 
 // Returns the start that the edit replaces, and the edit. If it doesn't give a title, a length or
-// whether it's busy, it has its master's.
+// whether it's busy, it has its master's. `by_date` has to have the edit's `named_date`, if any.
 pub fn EventReader.read_edit(
   edit self,
   event: Component,

@@ -209,6 +209,7 @@ pub fn Schedule.starts_around(self, periods: [Span]) -> List<Moment> {
     }
   }
 
+  // A local time is less than a day from its instant, so the dates around each period are enough.
   prove every period in periods {
     every wall: LocalTime {
       if is_near_utc(@home.value) and period.start <= instant(@home.value, wall) <= period.end {

@@ -43,7 +43,7 @@ pub data Occurrence {
   original: Moment,
   was_all_day: Bool = false,  // Whether it was planned that way.
   is_edited: Bool,
-  may_be_outdated: Bool = false,  // Whether it's an edit of an occurrence that its master lacks.
+  may_be_outdated: Bool = false,  // Whether it's an edit of what the master lacks or excludes.
 }
 
 // What becomes of a planned start.
