@@ -10,13 +10,41 @@ None.
 3. A series falls on every date that its rule gives, and no others. One on the 31st skips shorter
    months.
 4. A 09:00 meeting stays at 09:00 in its own time zone when the clocks change.
-5. Meetings that overlap are marked as clashing, and no others are, whatever period is asked for.
+5. Busy occurrences that overlap clash exactly when somebody attends both (with `--person`, that
+   person), whatever period is asked for. No others clash.
 6. The explanation of a date agrees with the agenda for that date.
 7. No event is left out silently. If one can't be read, I'm told which and why.
-8. An unused line's parameters, however written, never lose an event.
+8. The parameters of an unused line, an ORGANIZER or an ATTENDEE, however written, never lose an
+   event.
 9. `explain` never says that nothing matches when a left-out event does.
 10. An edit says that it may be outdated exactly when its series is in the file and lacks or excludes
     the occurrence that it replaces.
+11. A person's agenda has every occurrence of the full agenda that they attend, once, and no other,
+    and `explain --person` agrees with it.
+12. Without `--person`, who attends never changes which occurrences are listed. In a calendar that
+    names nobody, all busy occurrences that overlap clash, and no address is printed.
+
+## Who attends
+- An event names people in its own ORGANIZER and ATTENDEE lines, and not in an alarm's. A room that's
+  invited is a person, but a LOCATION isn't.
+- An address is the line's value, less one leading `mailto:` and any spaces around it. ASCII case is
+  ignored in addresses, `mailto:` and PARTSTAT, and addresses are printed in lower case.
+- A malformed ORGANIZER or ATTENDEE line that begins with its name and `;` gives the address after its
+  last `mailto:`, and never says DECLINED. Any line that gives no address is ignored.
+- A named person attends unless they have an ATTENDEE line, and all of those say PARTSTAT=DECLINED.
+  So an organizer can decline, but not in the ORGANIZER line. Of two PARTSTATs in a line, the first
+  counts.
+- An event that names nobody is everyone's. One where all declined is listed, but clashes with nothing.
+- Versions that tie for latest pool their lines, and losing ones add nobody. An edit that then names
+  nobody has its series' people and answers, or is everyone's if the main entry is missing. Any other
+  edit has only its own.
+- A clash's title is followed by the first address, in byte order, that attends both, and how many
+  others do, as in `[ann@example.com +2]`. That's left off if either is everyone's, or with `--person`.
+- `explain --person` has the sections of `explain`, in their order. For an occurrence that the person
+  doesn't attend, "declined" or "isn't invited to", with its actual start, replaces "On the agenda".
+- With `--person`, every left-out entry is still reported. But if no event names the address, not even
+  a canceled, replaced or left-out one, only that is reported, and the exit is 2. That goes for a
+  calendar that names nobody, and for a date that doesn't exist.
 
 ## Other rules
 - All-day events, and times that name no zone, are taken to be in the agenda's zone.
@@ -35,6 +63,7 @@ None.
 - An all-day event only clashes if it says that it's busy (TRANSP:OPAQUE).
 - Once the search for clashes has met 1,000 occurrences outside the period, it may stop short for a
   long event that's known to clash. That one then "clashes with at least" those that were found.
+  More than a day from the period, it only looks at series that share somebody with a long event.
 - A date that doesn't exist, such as February 30, doesn't use up a count, and nor does an RDATE.
 - A rule with both COUNT and UNTIL ends at whichever comes first. Several rules add up.
 - An EXDATE that's only a date excludes that whole day in the series' zone. A time that names an
@@ -68,8 +97,8 @@ None.
     malformed line spoils any of the versions, none wins, and the series is reported just once.
 - If one entry of a series is unreadable, the whole series is left out and reported. A file that's cut
   short, whose BEGINs and ENDs don't match, or where an event has lost its own, is refused whole.
-- In an event, a malformed line is ignored if it begins with a well-formed name and `;`, and the
-  agenda doesn't use that name. Any other makes its entry unreadable. The agenda uses BEGIN, END,
+- In an event, a malformed line does no harm if it begins with a well-formed name and `;`, and the
+  agenda doesn't need that name. Any other makes its entry unreadable. The agenda needs BEGIN, END,
   UID, RECURRENCE-ID, SEQUENCE, LAST-MODIFIED, DTSTAMP, SUMMARY, LOCATION, STATUS, TRANSP, DTSTART,
   DTEND, DURATION, RRULE, RDATE, EXDATE and EXRULE.
 - Several calendars may be joined in one file. To-dos, journal entries and alarms are ignored.
