@@ -2,6 +2,7 @@
 import zone { Zone }
 import ./events { EventReader, StartsByDate, is_canceled, named_date, untitled }
 import ./ical { Component, Problem }
+import ./people { People, mentions }
 import ./series { Edit, Series }
 import ./times { Stamp }
 import ./zones { Zones }
@@ -24,8 +25,9 @@ pub data Unreadable {
 // A VEVENT, and the index of the reader that has its VCALENDAR's zones.
 data Entry { event: Component, source: Int }
 
-// Every name that's read in a VEVENT, here or by an EventReader. A malformed line with any other is
-// ignored, so a property that comes into use has to be added.
+// Every name that's read in a VEVENT, here or by an EventReader. A malformed line with any other
+// loses no event, so a property that comes into use has to be added. ORGANIZER and ATTENDEE aren't
+// here, since `mentions` makes what it can of those.
 const used_names: [Str; 18] = [
   "BEGIN", "END", "UID", "RECURRENCE-ID", "SEQUENCE", "LAST-MODIFIED", "DTSTAMP", "SUMMARY",
   "LOCATION", "STATUS", "TRANSP", "DTSTART", "DTEND", "DURATION", "RRULE", "RDATE", "EXDATE",
@@ -133,6 +135,9 @@ fn read_series(uid: Str, entries: [Entry], edit readers: List<EventReader>) -> S
     }
   }
 
+  usual_people = pooled_people(masters) else People.everyone
+  if edit series.master is some(master) { master.details.people = usual_people }
+
   by_date = StartsByDate.new(series.master, entries.filter_map(entry => named_date(entry.event)))
   var versions = Map<Moment, List<Entry>>()
   for entry in entries {
@@ -150,9 +155,17 @@ fn read_series(uid: Str, entries: [Entry], edit readers: List<EventReader>) -> S
         some(known) => known.merged_with(version) else fail disagreement(newest[0], entry)
       }
     }
+
+    edit change = series.edits.get(original) else panic("some version is the latest")
+    change.details.people = pooled_people(newest) else usual_people
   }
 
   series
+}
+
+// Returns none if none of these versions names anybody.
+fn pooled_people(tied: [Entry]) -> People? {
+  People.of(tied.flat_map(entry => mentions(entry.event)))
 }
 
 fn is_edit(event: Component) -> Bool { not event.all("RECURRENCE-ID").is_empty() }

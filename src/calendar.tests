@@ -386,3 +386,36 @@ test "an edit may name a date that ends before it begins, in a zone that jumps b
   ]).replace("END:VCALENDAR", "BEGIN:VTIMEZONE\nTZID:Odd\n{jump}END:VTIMEZONE\nEND:VCALENDAR")
   expect Calendar.parse(text, Frozen.of(berlin())).starts() == "0202 0208 0301"
 }
+
+// Says which of three people attend each of the first series' occurrences, in order.
+fn Calendar.attendance(self) -> List<Text> {
+  @series[0].occurrences(times.Span { start: utc("20270101"), end: utc("20280101") })
+    .sorted_by(found => found.span.start)
+    .map(found => ["ann", "bob", "cy"].filter(it => found.details.people.includes(it)).join(" "))
+}
+
+const bob_declines = "ATTENDEE;PARTSTAT=DECLINED:bob"
+
+test "an edit has its series' people and their answers, unless it names its own" {
+  master = "{weekly} | ORGANIZER:ann | {bob_declines}"
+  expect calendar_of([master, "{moved} | ATTENDEE:"]).attendance() == ["ann", "ann"]
+  expect calendar_of([master, "{moved} | ORGANIZER:bob"]).attendance() == ["ann", "bob"]
+  expect calendar_of([master, "{moved} | {bob_declines}"]).attendance() == ["ann", ""]
+  expect calendar_of([weekly, "{moved} | ATTENDEE:cy"]).attendance() == ["ann bob cy", "cy"]
+  expect calendar_of([moved]).attendance() == ["ann bob cy"]
+}
+
+test "versions that tie pool their people first, and losing ones add nobody" {
+  (one, other, expected) = each(
+    ("ATTENDEE:ann", "ATTENDEE:bob", "ann bob"),
+    ("ATTENDEE:ann", "LOCATION:Room 4", "ann"),
+    ("ORGANIZER:bob", bob_declines, ""),
+    ("ATTENDEE:bob", bob_declines, "bob"),
+    ("ATTENDEE:ann | SEQUENCE:1", "ATTENDEE:bob", "ann"),
+  )
+  (a, b) = each((one, other), (other, one))
+  expect calendar_of(["{weekly} | {a}", moved, "{weekly} | {b}"]).attendance()
+    == [expected, expected]
+  expect calendar_of(["{weekly} | ATTENDEE:cy", "{moved} | {a}", "{moved} | {b}"]).attendance()
+    == ["cy", expected]
+}

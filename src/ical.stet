@@ -17,7 +17,7 @@ pub data Component {
 
 // A line that isn't a property. It may spoil its component, but not the whole file. It has a name,
 // in upper case, if it only goes wrong after that and a semicolon.
-pub data DamagedLine { line: Int, name: Text? }
+pub data DamagedLine { line: Int, name: Text?, text: Text }
 
 // A calendar holds time zones, which hold their observances. Nothing deeper matters to an agenda.
 const deepest_kept = 3
@@ -179,7 +179,7 @@ pub fn parse(input: [u8]) -> List<Component> {
 
     property = parsed else {
       name = if text.cut(';') is (before, some(_)) { parse_name(before) } else { none }
-      open[open.size - 1].damaged_lines.push(DamagedLine { line, name })
+      open[open.size - 1].damaged_lines.push(DamagedLine { line, name, text })
       return
     }
 

@@ -1,5 +1,6 @@
 // Applies a series' exceptions to its schedule. The schedule is worked out first and never sees
 // them, which is why an excluded date still uses up the count.
+import ./people { People }
 import ./schedule { Schedule }
 import ./times { Span }
 
@@ -9,6 +10,7 @@ pub data Details {
   is_all_day: Bool = false,
   is_busy: Bool = true,
   is_canceled: Bool = false,
+  people: People = :everyone,
 }
 
 // The entry that stands for a whole series. An event that happens once is one with no rule.

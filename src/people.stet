@@ -1,0 +1,68 @@
+// Who attends an event, as its ORGANIZER and ATTENDEE lines say.
+import ./ical { Component }
+
+// An event that names nobody is everyone's. Any other has an answer for each address that it names,
+// and its occurrences share those.
+pub type People = everyone | named(Frozen<Map<Text, Answer>>)
+
+// What a line says of somebody. Of several lines, the one with the most weight counts.
+pub table Answer | weight: Int {
+  organizes      | 0
+  declined       | 1
+  invited        | 2
+}
+
+const mailto = "mailto:"
+
+pub fn address_of(value: Str) -> Text { value.lower_ascii().trim().trim_prefix(mailto).trim() }
+
+// Lists the address and the answer in each of the event's lines that names somebody.
+pub fn mentions(event: Component) -> List<(Text, Answer)> {
+  var found = List<(Text, Answer)>()
+  for property in event.properties {
+    answer = answer_in(property.name, property.parameter("PARTSTAT")) else continue
+    found.push((address_of(property.value), answer))
+  }
+
+  // There's no telling where a malformed line's parameters end, so its address is a guess.
+  for damaged in event.damaged_lines {
+    name = damaged.name else continue
+    answer = answer_in(name, status: none) else continue
+    if damaged.text.lower_ascii().split_text(mailto).list() is [_, .., last] {
+      found.push((last.trim(), answer))
+    }
+  }
+
+  found.retain(((address, _)) => not address.is_empty())
+  found
+}
+
+// Returns none for a line that isn't about people.
+fn answer_in(line_name: Str, status: Str?) -> Answer? {
+  match line_name {
+    "ORGANIZER" => :organizes
+    "ATTENDEE" if status is some(given) and given.equals_no_case_ascii("DECLINED") => :declined
+    "ATTENDEE" => :invited
+    else => none
+  }
+}
+
+// Returns none if nobody is named.
+pub fn People.of(mentioned: [(Text, Answer)]) -> People? {
+  if mentioned.is_empty() { return none }
+
+  var answers = Map<Text, Answer>()
+  for (address, answer) in mentioned {
+    edit known = answers.get_or_insert(address, answer)
+    if answer.weight > known.weight { known = answer }
+  }
+
+  :named(Frozen.of(answers))
+}
+
+pub fn People.includes(self, address: Str) -> Bool {
+  match self {
+    :everyone => true
+    :named(answers) => answers.value.get(address) is some(answer) and answer != :declined
+  }
+}

@@ -1,0 +1,58 @@
+import ./samples { ics }
+
+// Says which of "ann" and "bob" attend an event with these lines.
+fn attending(lines: Str) -> Text {
+  people = People.of(mentions(ical.parse(ics([lines]))[0].children[0])) else return "names nobody"
+  ["ann", "bob"].filter(address => people.includes(address)).join(" ")
+}
+
+test "each way to name somebody" {
+  line = each(
+    "ORGANIZER:mailto:ann",
+    "attendee:MAILTO:Ann",
+    "ATTENDEE:ann",
+    "ATTENDEE: mailto: ann ",
+    "ATTENDEE;CUTYPE=ROOM;PARTSTAT=TENTATIVE:mailto:ann",
+    `ATTENDEE;DELEGATED-FROM="mailto:bob";CN="PARTSTAT=DECLINED":mailto:ann`,
+    "ORGANIZER;PARTSTAT=DECLINED:mailto:ann",
+  )
+  expect attending(line) == "ann"
+}
+
+expect address_of("MailTo:Émile@Example.com") == "Émile@example.com"
+
+test "somebody has declined if all their ATTENDEE lines say so, in any order" {
+  declines = each("ATTENDEE;PARTSTAT=DECLINED:mailto:ann", `ATTENDEE;partstat="Declined":ANN`)
+  (other, expected) = each(
+    ("LOCATION:bob", ""),
+    ("ORGANIZER:ann", ""),
+    ("ORGANIZER;x:mailto:ann", ""),
+    ("ATTENDEE;PARTSTAT=DECLINED:ann", ""),
+    ("ATTENDEE:bob", "bob"),
+    ("ATTENDEE:ann", "ann"),
+    ("ATTENDEE;PARTSTAT=DECLINED;x:mailto:ann", "ann"),
+  )
+  expect attending(each("{declines} | {other}", "{other} | {declines}")) == expected
+}
+
+test "a malformed line names whoever follows its last mailto:" {
+  line = each(
+    "ATTENDEE;CN=Lee; Ann:mailto:ann",
+    `organizer;CN="Ann:MAILTO:Ann `,
+    `ATTENDEE;x;SENT-BY="mailto:bob":mailto:ann`,
+  )
+  expect attending(line) == "ann"
+}
+
+test "a line with no address names nobody, and nor does any other kind of line" {
+  lines = each(
+    "ATTENDEE:",
+    "ORGANIZER;CN=Ann:mailto:",
+    "ATTENDEE;x:ann",
+    "ATTENDEE;x:mailto:ann mailto: ",
+    "CONTACT:mailto:ann",
+    "CONTACT;x:mailto:ann",
+    "BEGIN:VALARM | ATTENDEE:mailto:ann | ATTENDEE;x:mailto:bob | END:VALARM",
+  )
+  expect attending(lines) == "names nobody"
+}
