@@ -1,5 +1,7 @@
-// Finds the occurrences that overlap.
+// Finds the occurrences that overlap, and that somebody attends both of.
+import ./people { Roster }
 import ./series { Occurrence }
+import ./tally { Tally }
 
 // Naming every clash would make a crowded agenda grow with the square of its events.
 const most_named = 3
@@ -18,9 +20,13 @@ pub spec fn overlap(a: Occurrence, b: Occurrence) -> Bool {
     and max(a.span.start, b.span.start) < min(a.span.end, b.span.end)
 }
 
+pub spec fn clash(a: Occurrence, b: Occurrence) -> Bool {
+  overlap(a, b) and a.details.people.meets(b.details.people)
+}
+
 pub spec fn is_founded(agenda: [Occurrence], at: Int, clashes: Clashes) -> Bool {
   clashes.named.size == min(clashes.count, most_named) and every other in clashes.named {
-    other != at and 0 <= other < agenda.size and overlap(agenda[at], agenda[other])
+    other != at and 0 <= other < agenda.size and clash(agenda[at], agenda[other])
   }
 }
 
@@ -32,80 +38,91 @@ pub fn find(agenda: [Occurrence]) -> List<Clashes> {
 
   claim result.size == agenda.size
 
-  // Every overlap is marked, on both sides.
+  // Every clash is marked, on both sides.
   claim every a in 0..agenda.size {
     every b in a + 1..agenda.size {
-      if overlap(agenda[a], agenda[b]) { result[a].count > 0 and result[b].count > 0 }
+      if clash(agenda[a], agenda[b]) { result[a].count > 0 and result[b].count > 0 }
     }
   }
 
-  // Nothing else is, and each one that's named really overlaps.
+  // Nothing else is, and each one that's named really clashes.
   claim every a in 0..agenda.size { is_founded(agenda, a, result[a]) }
 
-  // A mistyped year can make 100,000 occurrences overlap, so they aren't compared in pairs.
-  busy = agenda.filter_map(item => if blocks_time(item) { item.span } else { none })
-  ends = busy.map(span => span.end).sorted()
-  var found = List<Clashes>(), unended = Unended {}
-  for at, occurrence in agenda {
-    invariant found.size == at
-    invariant every a in 0..at { is_founded(agenda, a, found[a]) }
-    invariant every a in 0..at {
-      every b in 0..agenda.size {
-        if a != b and overlap(agenda[a], agenda[b]) { found[a].count > 0 }
-      }
-    }
-
-    // Starts only get later, so what was dropped for having ended can't clash with what's to come.
-    invariant every a in at..agenda.size { unended.is_behind(agenda, agenda[a].span.start) }
-
-    if not blocks_time(occurrence) {
-      found.push(Clashes {})
-      continue
-    }
-
-    span = occurrence.span
-    unended.advance(agenda, span.start)
-    others = unended.first.filter(other => other != at and agenda[other].span.start < span.end)
-    prove every b in 0..agenda.size {
-      if b != at and overlap(occurrence, agenda[b]) { others.size > 0 }
-    } by {
-      // One that hasn't been looked at yet starts no earlier than those that are kept.
-      prove if b < unended.next { others.has(b) }
-      prove if b >= unended.next { others.has(unended.first[0]) or others.has(unended.first[1]) }
-    }
-
-    begun = busy.partition_point(other => other.start < span.end)
-    ended = ends.partition_point(end => end <= span.start)
-    found.push(Clashes { count: begun - ended - 1, named: others.first_items(most_named) })
+  members = members_by_roster(agenda)
+  counts = count_clashes(agenda, members)
+  var found = List<Clashes>()
+  for at, named in take first_clashes(agenda, members) {
+    found.push(Clashes { count: counts[at], named })
   }
 
   found
 }
 
-// The positions of the first few busy occurrences that end after some time, and the position of the
-// next one to look at. It keeps one more than are named, since none clashes with itself.
-type Unended { first: List<Int> = [], next: Int = 0 }
+// Lists the positions of the occurrences on each roster, leaving out those that can't clash.
+fn members_by_roster(agenda: [Occurrence]) -> Map<Roster, List<Int>> {
+  var members = Map<Roster, List<Int>>()
+  for at, occurrence in agenda {
+    if not blocks_time(occurrence) { continue }
+    for roster in occurrence.details.people.rosters() { members.get_or_insert(roster, []).push(at) }
+  }
 
-spec fn Unended.is_behind(self, agenda: [Occurrence], time: Moment) -> Bool {
-  0 <= @next <= agenda.size
-    and every b in 0..@first.size {
-      0 <= @first[b] < @next
-        and blocks_time(agenda[@first[b]])
-        and every a in 0..b { @first[a] < @first[b] }
-    }
-    and every at in 0..@next {
-      if blocks_time(agenda[at]) and agenda[at].span.end > time { @first.has(at) }
-    }
+  members
 }
 
-fn Unended.advance(edit self, agenda: [Occurrence], time: Moment) {
-  proved require @is_behind(agenda, time)
-  claim @is_behind(agenda, time) and every at in @first { agenda[at].span.end > time }
-  claim @first.size > most_named or @next == agenda.size
+fn count_clashes(agenda: [Occurrence], members: Map<Roster, List<Int>>) -> List<Int> {
+  var alike = Map<List<Int>, List<Int>>()
+  for at, occurrence in agenda {
+    if not blocks_time(occurrence) { continue }
+    chosen =
+      occurrence.details.people.rival_rosters().filter_map(roster => members.position(roster))
+    if not chosen.is_empty() { alike.get_or_insert(chosen, []).push(at) }
+  }
 
+  spans = agenda.map(occurrence => occurrence.span)
+  tally = Tally.new(spans, members.values())
+  var counts = List.filled(agenda.size, 0)
+  for chosen, positions in alike {
+    for index, count in tally.overlaps(chosen, positions.map(at => spans[at])) {
+      counts[positions[index]] = count - 1  // It overlaps itself.
+    }
+  }
+
+  counts
+}
+
+// Returns the positions of the first few that each occurrence clashes with. Each of those is among
+// the first few on some roster.
+fn first_clashes(agenda: [Occurrence], members: Map<Roster, List<Int>>) -> List<List<Int>> {
+  var found = List<List<Int>>(), progress = Map<Roster, Unended>()
+  for at, occurrence in agenda {
+    var others = List<Int>()
+    if blocks_time(occurrence) {
+      for roster in occurrence.details.people.rival_rosters() {
+        edit unended = progress.get_or_insert(roster, Unended {})
+        unended.advance(agenda, members.get(roster) else continue, occurrence.span.start)
+        for other in unended.first {
+          if other != at and agenda[other].span.start < occurrence.span.end { others.push(other) }
+        }
+      }
+    }
+
+    others.sort()
+    others.dedup()
+    found.push(others.first_items(most_named))
+  }
+
+  found
+}
+
+// The positions of a roster's first few members that end after some time, and the index of the next
+// member to look at. It keeps one more than are named, since none clashes with itself.
+type Unended { first: List<Int> = [], next: Int = 0 }
+
+// Starts only get later, so what's dropped for having ended can't clash with what's to come.
+fn Unended.advance(edit self, agenda: [Occurrence], members: [Int], time: Moment) {
   @first.retain(at => agenda[at].span.end > time)
-  while @first.size <= most_named and @next < agenda.size {
-    if blocks_time(agenda[@next]) and agenda[@next].span.end > time { @first.push(@next) }
+  while @first.size <= most_named and @next < members.size {
+    if agenda[members[@next]].span.end > time { @first.push(members[@next]) }
     @next += 1
   }
 }

@@ -1,19 +1,32 @@
 import tasks
+import ./people { Answer, People }
 import ./series { Details }
 import ./times { Span }
 
 type Hour = Int where 0 <= it <= 6
-data Booking { from: Hour, hours: Hour, is_busy: Bool }
+type Name = ann | bob | cy | stranger
+data Booking { from: Hour, hours: Hour, is_busy: Bool, answers: [Answer?; 3] }
+
+fn Booking.is_attended_by(self, name: Name) -> Bool {
+  @answers.all(answer => answer is none)
+    or (name != :stranger and @answers[Int(name)] is some(:organizes | :invited))
+}
 
 fn Booking.holds(self, hour: Int) -> Bool { @is_busy and @from <= hour < @from + @hours }
 
-fn Booking.shares_an_hour_with(self, other: Booking) -> Bool {
-  any hour in 0..12 { @holds(hour) and other.holds(hour) }
+fn Booking.double_books(self, other: Booking) -> Bool {
+  Name.all.any(name => @is_attended_by(name) and other.is_attended_by(name))
+    and any hour in 0..12 { @holds(hour) and other.holds(hour) }
 }
 
 fn Booking.occurrence(self) -> Occurrence {
   start = Moment.epoch() + 1h * @from
-  details = Details { title: "", is_busy: @is_busy }
+  var lines = List<(Text, Answer)>()
+  for at, answer in @answers {
+    if answer is some(given) { lines.push((Name.all[at].name, given)) }
+  }
+
+  details = Details { title: "", is_busy: @is_busy, people: People.of(lines) else :everyone }
   Occurrence {
     series_line: 0,
     details,
@@ -23,17 +36,13 @@ fn Booking.occurrence(self) -> Occurrence {
   }
 }
 
-test "bookings clash exactly when they hold the same hour" (unsorted: List<Booking>) {
+test "bookings clash exactly when they hold the same hour of somebody's" (unsorted: List<Booking>) {
   bookings = unsorted.sorted_by(booking => booking.from)
   found = find(bookings.map(booking => booking.occurrence()))
   for at, booking in bookings {
     var others = List<Int>()
     for other_at, other in bookings {
-      for hour in 0..12 {
-        if other_at != at and booking.holds(hour) and other.holds(hour) {
-          others.push_unique(other_at)
-        }
-      }
+      if other_at != at and booking.double_books(other) { others.push(other_at) }
     }
 
     expect found[at] == Clashes { count: others.size, named: others.first_items(3) }
@@ -46,7 +55,7 @@ test "a crowd of any shape is counted without comparing every pair" (kinds: [Boo
   crowd = bookings.flat_map(booking => List.filled(copies, booking.occurrence()))
   found = tasks.isolated(limits: tasks.Limits { cpu: :total(50ms) }, () => find(crowd))
   for at, booking in bookings {
-    others = bookings.count(other => booking.shares_an_hour_with(other))
+    others = bookings.count(other => booking.double_books(other))
     expect found[at * copies].count == max(others * copies - 1, 0)
   }
 }

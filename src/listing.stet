@@ -1,7 +1,7 @@
 // Finds what a calendar holds in a period, and what each of those occurrences clashes with. One
 // that crosses an end of the period may clash outside it, so the search goes on past the ends.
 import ./calendar { Calendar }
-import ./clashes { Clashes, blocks_time, is_founded, overlap }
+import ./clashes { Clashes, blocks_time, clash, is_founded }
 import ./series { Occurrence, Series }
 import ./times { Length, Span }
 
@@ -37,12 +37,10 @@ pub fn entries(calendar: Calendar, period: Span, enough: Int = enough_outside) -
     result.all_distinct(entry => identity(entry.occurrence))
   }
 
-  // Two that overlap are both marked, and one that's marked overlaps something in the calendar.
+  // Two that clash are both marked, and one that's marked clashes with something in the calendar.
   claim every a in 0..result.size {
     every b in 0..result.size {
-      if a != b and overlap(result[a].occurrence, result[b].occurrence) {
-        result[a].clash_count > 0
-      }
+      if a != b and clash(result[a].occurrence, result[b].occurrence) { result[a].clash_count > 0 }
     }
   }
 
@@ -50,7 +48,7 @@ pub fn entries(calendar: Calendar, period: Span, enough: Int = enough_outside) -
     if entry.clash_count > 0 and calendar.series.all_distinct(series => series.line) {
       any other: Occurrence {
         identity(other) != identity(entry.occurrence)
-          and overlap(entry.occurrence, other)
+          and clash(entry.occurrence, other)
           and any series in calendar.series { series.holds(other) }
       }
     }
@@ -63,7 +61,7 @@ pub fn entries(calendar: Calendar, period: Span, enough: Int = enough_outside) -
   prove every at in 0..search.found.size {
     if search.clashes[at].count > 0 and calendar.series.all_distinct(series => series.line) {
       identity(search.found[search.clashes[at].named[0]]) != identity(search.found[at])
-        and overlap(search.found[at], search.found[search.clashes[at].named[0]])
+        and clash(search.found[at], search.found[search.clashes[at].named[0]])
     }
   }
 
@@ -84,7 +82,7 @@ spec fn covers(outer: Span, inner: Span) -> Bool {
 type Search { span: Span, found: List<Occurrence>, clashes: List<Clashes> }
   claim @clashes.size == @found.size and every a in 0..@found.size {
     is_founded(@found, a, @clashes[a]) and every b in 0..@found.size {
-      if a != b and overlap(@found[a], @found[b]) { @clashes[a].count > 0 }
+      if a != b and clash(@found[a], @found[b]) { @clashes[a].count > 0 }
     }
   }
 
@@ -221,7 +219,7 @@ fn can_clash(series: Series) -> Bool {
 // Whether the occurrence could clash at a time that wasn't searched.
 fn Search.cuts_off(self, item: Occurrence) -> Bool {
   claim result or every other: Occurrence {
-    if overlap(item, other) { other.span.is_in(@span) }
+    if clash(item, other) { other.span.is_in(@span) }
   }
 
   blocks_time(item) and (item.span.start < @span.start or item.span.end > @span.end)

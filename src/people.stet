@@ -66,3 +66,34 @@ pub fn People.includes(self, address: Str) -> Bool {
     :named(answers) => answers.value.get(address) is some(answer) and answer != :declined
   }
 }
+
+pub spec fn People.meets(self, other: People) -> Bool {
+  any address: Text { @includes(address) and other.includes(address) }
+}
+
+// A kind of event, by who attends: those that anybody does, those that are everyone's, or those
+// that name one person who does. They let a search skip the events that share nobody with another.
+pub type Roster = anybody | everybody | person(Text)
+
+// The rosters that an event with these people is on.
+pub fn People.rosters(self) -> List<Roster> {
+  :named(answers) = self else return [:anybody, :everybody]
+  own_rosters(answers.value, along_with: :anybody)
+}
+
+// The rosters that have, between them, just the events that share somebody with these people.
+pub fn People.rival_rosters(self) -> List<Roster> {
+  :named(answers) = self else return [:anybody]
+  own_rosters(answers.value, along_with: :everybody)
+}
+
+// There are none at all if nobody attends.
+fn own_rosters(answers: Map<Text, Answer>, along_with: Roster) -> List<Roster> {
+  var found = List<Roster>()
+  for address, answer in answers {
+    if answer != :declined { found.push(:person(address)) }
+  }
+
+  if not found.is_empty() { found.push(along_with) }
+  found
+}
