@@ -48,14 +48,23 @@ pub fn find(agenda: [Occurrence]) -> List<Clashes> {
   // Nothing else is, and each one that's named really clashes.
   claim every a in 0..agenda.size { is_founded(agenda, a, result[a]) }
 
-  members = members_by_roster(agenda)
-  counts = count_clashes(agenda, members)
-  var found = List<Clashes>()
-  for at, named in take first_clashes(agenda, members) {
-    found.push(Clashes { count: counts[at], named })
+  var sweep = Sweep { members: members_by_roster(agenda) }, found = List<Clashes>()
+  counts = count_clashes(agenda, sweep.members)
+  for at in 0..agenda.size {
+    found.push(Clashes { count: counts[at], named: sweep.first_clashes(agenda, at) })
   }
 
   found
+}
+
+// Returns those of these positions whose occurrences have no clash. They have to be in order too.
+pub fn clear_among(agenda: [Occurrence], positions: [Int]) -> List<Int> {
+  var sweep = Sweep { members: members_by_roster(agenda) }, clear = List<Int>()
+  for at in positions {
+    if sweep.first_clashes(agenda, at).is_empty() { clear.push(at) }
+  }
+
+  clear
 }
 
 // Lists the positions of the occurrences on each roster, leaving out those that can't clash.
@@ -90,28 +99,28 @@ fn count_clashes(agenda: [Occurrence], members: Map<Roster, List<Int>>) -> List<
   counts
 }
 
-// Returns the positions of the first few that each occurrence clashes with. Each of those is among
-// the first few on some roster.
-fn first_clashes(agenda: [Occurrence], members: Map<Roster, List<Int>>) -> List<List<Int>> {
-  var found = List<List<Int>>(), progress = Map<Roster, Unended>()
-  for at, occurrence in agenda {
-    var others = List<Int>()
-    if blocks_time(occurrence) {
-      for roster in occurrence.details.people.rival_rosters() {
-        edit unended = progress.get_or_insert(roster, Unended {})
-        unended.advance(agenda, members.get(roster) else continue, occurrence.span.start)
-        for other in unended.first {
-          if other != at and agenda[other].span.start < occurrence.span.end { others.push(other) }
-        }
-      }
-    }
+// A pass through the agenda in order, and how far it has come on each roster.
+type Sweep { members: Map<Roster, List<Int>>, progress: Map<Roster, Unended> = Map() }
 
-    others.sort()
-    others.dedup()
-    found.push(others.first_items(most_named))
+// Returns the positions of the first few that an occurrence clashes with. Each of those is among
+// the first few on some roster.
+fn Sweep.first_clashes(edit self, agenda: [Occurrence], at: Int) -> List<Int> {
+  occurrence = agenda[at]
+  if not blocks_time(occurrence) { return [] }
+
+  var others = List<Int>()
+  for roster in occurrence.details.people.rival_rosters() {
+    members = @members.get(roster) else continue
+    edit unended = @progress.get_or_insert(roster, Unended {})
+    unended.advance(agenda, members, occurrence.span.start)
+    for other in unended.first {
+      if other != at and agenda[other].span.start < occurrence.span.end { others.push(other) }
+    }
   }
 
-  found
+  others.sort()
+  others.dedup()
+  others.first_items(most_named)
 }
 
 // The positions of a roster's first few members that end after some time, and the index of the next

@@ -1,9 +1,10 @@
 // Finds what a calendar holds in a period, and what each of those occurrences clashes with. One
 // that crosses an end of the period may clash outside it, so the search goes on past the ends.
 import ./calendar { Calendar }
-import ./clashes { Clashes, blocks_time, clash, is_founded }
+import ./clashes { Clashes, clash, is_founded }
+import ./reach { Reach }
 import ./series { Occurrence, Series }
-import ./times { Length, Span }
+import ./times { Span }
 
 // An occurrence that's on the agenda.
 pub data Entry {
@@ -74,12 +75,8 @@ spec fn is_listing_of(item: Occurrence, series: Series, original: Moment) -> Boo
 
 spec fn identity(item: Occurrence) -> (Int, Moment) { (item.series_line, item.original) }
 
-spec fn covers(outer: Span, inner: Span) -> Bool {
-  outer.start <= inner.start and inner.end <= outer.end
-}
-
-// What was found in a span of time, and the clashes among that.
-type Search { span: Span, found: List<Occurrence>, clashes: List<Clashes> }
+// What was found within some reach, and the clashes among that.
+type Search { reach: Reach, found: List<Occurrence>, clashes: List<Clashes> }
   claim @clashes.size == @found.size and every a in 0..@found.size {
     is_founded(@found, a, @clashes[a]) and every b in 0..@found.size {
       if a != b and clash(@found[a], @found[b]) { @clashes[a].count > 0 }
@@ -111,77 +108,52 @@ spec fn has_what_is_due(found: [Occurrence], series: Series, period: Span) -> Bo
 fn search_around(calendar: Calendar, period: Span, enough: Int) -> Search {
   claim result.is_faithful(calendar, period)
 
-  // It has all that takes up time in its span, which covers each listed event that hasn't clashed.
+  // It has all that's within its reach, which covers each listed event that hasn't clashed.
   claim every series in calendar.series {
-    every item in series.occurrences(result.span) {
-      if item.details.is_busy and item.span.start < item.span.end { result.found.has(item) }
+    every item in series.occurrences(result.reach.of_series(series, period)) {
+      result.found.has(item)
     }
   }
 
   claim every at, item in result.found {
-    if item.span.is_in(period) and result.cuts_off(item) { result.clashes[at].count > 0 }
+    if item.span.is_in(period) and result.reach.cuts_off(item) { result.clashes[at].count > 0 }
   }
 
   var margin = 24h  // That's enough for most periods, so they're searched just once.
-  var span = Span { start: period.start - margin, end: period.end + margin }
+  var reach = Reach { near: period.with_margin(margin) }
   loop {
-    invariant margin >= 0s
-      and covers(Span { start: period.start - margin, end: period.end + margin }, span)
-
-    search = Search.new(calendar, period, span)
-    is_large = search.found.count(item => not item.span.is_in(period)) >= enough
-    var needed = span
-    for at, item in search.found {
-      invariant needed != span or every done in 0..at {
-        if search.found[done].span.is_in(period) and search.cuts_off(search.found[done]) {
-          search.clashes[done].count > 0
-        }
-      }
-
-      if item.span.is_in(period)
-          and search.cuts_off(item)
-          and not (is_large and search.clashes[at].count > 0) {
-        needed = Span {
-          start: min(needed.start, item.span.start),
-          end: max(needed.end, item.span.end),
-        }
-      }
+    found = gather_in_order(calendar, period, reach)
+    var unsettled = List<Int>()
+    for at, item in found {
+      if item.span.is_in(period) and reach.cuts_off(item) { unsettled.push(at) }
     }
 
-    if needed == span { return search }
+    if not unsettled.is_empty() and found.count(item => not item.span.is_in(period)) >= enough {
+      unsettled = clashes.clear_among(found, unsettled)
+    }
+
+    if unsettled.is_empty() { return Search { reach, clashes: clashes.find(found), found } }
     margin = margin * 4
-    span = Span {
-      start: max(needed.start, period.start - margin),
-      end: min(needed.end, period.end + margin),
-    }
+    for at in unsettled { reach.widen(found[at], limit: period.with_margin(margin)) }
   }
 }
 
-fn Search.new(calendar: Calendar, period: Span, span: Span) -> Search {
-  proved require covers(span, period)
-  claim result.span == span and result.is_faithful(calendar, period)
-  claim every series in calendar.series {
-    every item in series.occurrences(span) {
-      if item.details.is_busy and item.span.start < item.span.end { result.found.has(item) }
-    }
-  }
-
+fn gather_in_order(calendar: Calendar, period: Span, reach: Reach) -> List<Occurrence> {
   claim is_permutation(
-    result.found,
-    calendar.series.flat_map(series => series.occurrences(reach(series, period, span))),
+    result,
+    calendar.series.flat_map(series => series.occurrences(reach.of_series(series, period))),
   )
 
-  var found = gather(calendar.series, period, span)
+  var found = gather(calendar.series, period, reach)
   found.sort_by(
     item => (item.span.start, not item.details.is_all_day, item.span.end, item.details.title[..])
   )
-  Search { span, clashes: clashes.find(found), found }
+  found
 }
 
-fn gather(all: [Series], period: Span, span: Span) -> List<Occurrence> {
-  proved require covers(span, period)
+fn gather(all: [Series], period: Span, reach: Reach) -> List<Occurrence> {
   claim every series in all { has_what_is_due(result, series, period) }
-  claim result == all.flat_map(series => series.occurrences(reach(series, period, span)))
+  claim result == all.flat_map(series => series.occurrences(reach.of_series(series, period)))
   claim if all.all_distinct(series => series.line) { result.all_distinct(item => identity(item)) }
 
   var found = List<Occurrence>()
@@ -190,39 +162,10 @@ fn gather(all: [Series], period: Span, span: Span) -> List<Occurrence> {
       any done in 0..at { all[done].line == item.series_line }
     }
 
-    found.append(series.occurrences(reach(series, period, span)))
+    found.append(series.occurrences(reach.of_series(series, period)))
   }
 
   found
-}
-
-// A series that can't clash, such as a daily reminder, isn't searched outside the period.
-fn reach(series: Series, period: Span, span: Span) -> Span {
-  if can_clash(series) { span } else { period }
-}
-
-fn can_clash(series: Series) -> Bool {
-  claim every item: Occurrence {
-    if series.holds(item) and blocks_time(item) { result }
-  }
-
-  if series.edits.any((_, change) => change.details.is_busy and change.span.has_length()) {
-    return true
-  }
-
-  master = series.master else return false
-  master.details.is_busy
-    and (master.schedule.length != Length {}
-      or master.schedule.extras.any(span => span.has_length()))
-}
-
-// Whether the occurrence could clash at a time that wasn't searched.
-fn Search.cuts_off(self, item: Occurrence) -> Bool {
-  claim result or every other: Occurrence {
-    if clash(item, other) { other.span.is_in(@span) }
-  }
-
-  blocks_time(item) and (item.span.start < @span.start or item.span.end > @span.end)
 }
 
 fn Search.entries(self, period: Span) -> List<Entry> {
@@ -231,7 +174,7 @@ fn Search.entries(self, period: Span) -> List<Entry> {
     any at in 0..@found.size {
       entry.occurrence == @found[at]
         and entry.clash_count == @clashes[at].count
-        and entry.may_have_more == @cuts_off(@found[at])
+        and entry.may_have_more == @reach.cuts_off(@found[at])
     }
   }
 
@@ -242,7 +185,7 @@ fn Search.entries(self, period: Span) -> List<Entry> {
       occurrence,
       clash_count: @clashes[at].count,
       clash_titles: @clashes[at].named.map(other => @found[other].details.title),
-      may_have_more: @cuts_off(occurrence),
+      may_have_more: @reach.cuts_off(occurrence),
     })
   }
 

@@ -67,3 +67,38 @@ test "so is a mistyped year in a series' start, which puts all of them on the ag
     tasks.isolated(limits: tasks.Limits { cpu: :total(5s) }, () => clash_on("20270201", [typo]))
   expect text is some(clash) and clash.starts_with("clashes with at least A, A, A and 104")
 }
+
+const anns_ages = "SUMMARY:A | DTSTART:20270101T120000 | DTEND:99991231T120000 | ATTENDEE:ann"
+const bobs_daily = "UID:b | {hour_long} | DTSTART:20270101T150000 | RRULE:FREQ=DAILY | ATTENDEE:bob"
+
+fn quick_clash(events: [Str]) -> Text? {
+  tasks.isolated(limits: tasks.Limits { cpu: :total(1s) }, () => clash_on("20270101", events))
+}
+
+test "one person's endless event doesn't have other people's series expanded to its end" {
+  other = each(
+    "SUMMARY:C | DTSTART:20270101",
+    "{bobs_daily} | ATTENDEE;PARTSTAT=DECLINED:ann",
+    "SUMMARY:C | DTSTART:20270101T120000 | DTEND:99991231T120000 | ATTENDEE:bob",
+    "UID:b | RECURRENCE-ID:20270101T150000 | DTSTART:20270101T090000 | ATTENDEE:ann",
+    "UID:b | RECURRENCE-ID:20270601T150000 | TRANSP:TRANSPARENT | ATTENDEE:ann",
+  )
+  expect quick_clash([anns_ages, bobs_daily, other]) is none
+}
+
+test "nor does one that's an edit of such a series, or that nobody attends" {
+  expect quick_clash(["{anns_ages} | UID:b | RECURRENCE-ID:20270101T150000", bobs_daily]) is none
+
+  declined = anns_ages.replace("ATTENDEE", "ATTENDEE;PARTSTAT=DECLINED")
+  expect quick_clash([declined, bobs_daily.trim_suffix(" | ATTENDEE:bob")]) is none
+}
+
+test "its one real clash is still found, years away and among other people's meetings" {
+  far = each(
+    "DTSTART:20400601T150000 | DURATION:PT1H",
+    "DTSTART:20400601T150000 | DURATION:PT1H | ATTENDEE:ann",
+    "UID:b | RECURRENCE-ID:20400601T150000 | ATTENDEE:ann",
+  )
+  expect quick_clash([anns_ages, bobs_daily, "SUMMARY:Far | {far}"]) is some(text)
+    and text.contains("Far")
+}

@@ -95,6 +95,22 @@ pub fn Span.has(self, moment: Moment) -> Bool { @start <= moment < @end }
 
 pub fn Span.has_length(self) -> Bool { @start < @end }
 
+pub fn Span.covers(self, inner: Span) -> Bool { @start <= inner.start and inner.end <= @end }
+
+// The shortest span that covers both.
+pub fn Span.joined(self, other: Span) -> Span {
+  Span { start: min(@start, other.start), end: max(@end, other.end) }
+}
+
+// The part of this span that's in the limit. Some of it has to be.
+pub fn Span.within(self, limit: Span) -> Span {
+  Span { start: max(@start, limit.start), end: min(@end, limit.end) }
+}
+
+pub fn Span.with_margin(self, margin: Duration) -> Span {
+  Span { start: @start - margin, end: @end + margin }
+}
+
 // iCalendar's years run from 0 to 9999, which is this many days.
 const calendar_days = 3_652_425
 pub type Days = Int where 0 <= it <= calendar_days
