@@ -2,6 +2,7 @@
 // that crosses an end of the period may clash outside it, so the search goes on past the ends.
 import ./calendar { Calendar }
 import ./clashes { Clashes, clash, is_founded }
+import ./people { Shared }
 import ./reach { Reach }
 import ./series { Occurrence, Series }
 import ./times { Span }
@@ -10,9 +11,12 @@ import ./times { Span }
 pub data Entry {
   occurrence: Occurrence,
   clash_count: Int,
-  clash_titles: List<Text>,  // The first few.
-  may_have_more: Bool,       // Whether the search gave up before the occurrence's start or end.
+  rivals: List<Rival>,  // The first few.
+  may_have_more: Bool,  // Whether the search gave up before the occurrence's start or end.
 }
+
+// What an entry clashes with, and who is in both if that's to be shown.
+pub data Rival { title: Text, shared: Shared? }
 
 // An event may last for centuries, and clash with millions of others. So once the search has this
 // many occurrences outside the period, it only goes on for an event that hasn't clashed yet.
@@ -184,10 +188,17 @@ fn Search.entries(self, period: Span) -> List<Entry> {
     listed.push(Entry {
       occurrence,
       clash_count: @clashes[at].count,
-      clash_titles: @clashes[at].named.map(other => @found[other].details.title),
+      rivals: @clashes[at].named.map(other => rival_of(occurrence, @found[other])),
       may_have_more: @reach.cuts_off(occurrence),
     })
   }
 
   listed
+}
+
+fn rival_of(item: Occurrence, other: Occurrence) -> Rival {
+  Rival {
+    title: other.details.title,
+    shared: item.details.people.shared_with(other.details.people),
+  }
 }

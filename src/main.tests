@@ -349,3 +349,146 @@ test "an edit whose occurrence is gone says that it may be outdated" with scenar
       == CommandResult { stdout: explained }
   })
 }
+
+const list_march = "list - --month 2027-03 --zone Europe/Berlin"
+const ann = "mailto:ann@example.com"
+const bob = "mailto:bob@example.com"
+const cy = "mailto:cy@example.com"
+
+test "a clash needs somebody in both, and says who" with scenarios {
+  input = ics([
+    "UID:a | SUMMARY:Planning | DTSTART;{in_berlin}:20270301T090000 | DURATION:PT1H"
+      + " | ORGANIZER:{bob} | ATTENDEE:{ann} | ATTENDEE:{cy} | LOCATION:Online",
+    "UID:b | SUMMARY:Interview | DTSTART;{in_berlin}:20270301T090000 | DURATION:PT45M"
+      + " | ORGANIZER:mailto:dee@example.com | ATTENDEE;CUTYPE=ROOM:mailto:room1@example.com"
+      + " | LOCATION:Online",
+    "UID:c | SUMMARY:Review | DTSTART;{in_berlin}:20270301T093000 | DURATION:PT1H"
+      + " | ORGANIZER:MAILTO:Bob@Example.com | ATTENDEE;CN=\"Lee, Ann\";PARTSTAT=TENTATIVE:{ann}"
+      + " | ATTENDEE;CUTYPE=ROOM:mailto:room1@example.com",
+    "UID:d | SUMMARY:All hands | DTSTART;{in_berlin}:20270301T101500 | DURATION:PT30M",
+    "UID:e | SUMMARY:Support | DTSTART;{in_berlin}:20270301T090000 | DURATION:PT30M"
+      + " | ATTENDEE:mailto:eli@example.com | LOCATION:Online | BEGIN:VALARM | ACTION:EMAIL"
+      + " | TRIGGER:-PT5M | ATTENDEE:{ann} | END:VALARM",
+  ])
+  stdout = """
+    Agenda for 2027-03-01 to 2027-03-31 (Europe/Berlin)
+
+    Mon 2027-03-01
+      09:00-09:30  Support @ Online
+    ! 09:00-09:45  Interview @ Online
+                     clashes with Review [room1@example.com]
+    ! 09:00-10:00  Planning @ Online
+                     clashes with Review [ann@example.com +1]
+    ! 09:30-10:30  Review
+                     clashes with Interview [room1@example.com], Planning [ann@example.com +1], All hands
+    ! 10:15-10:45  All hands
+                     clashes with Review
+
+    5 events, of which 4 clash (!).
+
+    """
+  with_tool(() => {
+    expect run_command(list_march, input) == CommandResult { stdout }
+  })
+}
+
+test "those who declined, or are only in a losing version, make no clash" with scenarios {
+  input = ics([
+    "UID:a | SUMMARY:Budget | DTSTART;{in_berlin}:20270302T090000 | DURATION:PT1H"
+      + " | ORGANIZER:{ann} | ATTENDEE;PARTSTAT=DECLINED:{ann} | ATTENDEE:{bob}",
+    "UID:b | SUMMARY:Dentist | DTSTART;{in_berlin}:20270302T093000 | DURATION:PT1H"
+      + " | ORGANIZER:{ann}",
+    "UID:c | SUMMARY:Retro | DTSTART;{in_berlin}:20270303T090000 | DURATION:PT1H"
+      + " | ATTENDEE;PARTSTAT=DECLINED:{ann} | ATTENDEE;PARTSTAT=declined:{bob}",
+    "UID:d | SUMMARY:Fire drill | DTSTART;{in_berlin}:20270303T093000 | DURATION:PT1H",
+    "UID:e | SUMMARY:Audit | DTSTART;{in_berlin}:20270304T090000 | DURATION:PT1H | SEQUENCE:0"
+      + " | ATTENDEE:{bob}",
+    "UID:e | SUMMARY:Audit | DTSTART;{in_berlin}:20270304T090000 | DURATION:PT1H | SEQUENCE:1"
+      + " | ATTENDEE;PARTSTAT=DECLINED:{cy}",
+    "UID:e | SUMMARY:Audit | DTSTART;{in_berlin}:20270304T090000 | DURATION:PT1H | SEQUENCE:1"
+      + " | ATTENDEE:{cy} | ATTENDEE;PARTSTAT=DECLINED;CN=Doe; John:mailto:john@example.com",
+    "UID:f | SUMMARY:Demo | DTSTART;{in_berlin}:20270304T093000 | DURATION:PT1H"
+      + " | ATTENDEE:{bob} | ATTENDEE:{cy} | ATTENDEE:mailto:john@example.com | ATTENDEE;x",
+  ])
+  stdout = """
+    Agenda for 2027-03-01 to 2027-03-31 (Europe/Berlin)
+
+    Tue 2027-03-02
+      09:00-10:00  Budget
+      09:30-10:30  Dentist
+
+    Wed 2027-03-03
+      09:00-10:00  Retro
+      09:30-10:30  Fire drill
+
+    Thu 2027-03-04
+    ! 09:00-10:00  Audit
+                     clashes with Demo [cy@example.com +1]
+    ! 09:30-10:30  Demo
+                     clashes with Audit [cy@example.com +1]
+
+    6 events, of which 2 clash (!).
+
+    """
+  with_tool(() => {
+    expect run_command(list_march, input) == CommandResult { stdout }
+  })
+}
+
+test "only real clashes are named and counted" with scenarios {
+  input = ics([
+    "UID:w | SUMMARY:Workshop | DTSTART;{in_berlin}:20270305T090000 | DURATION:PT8H"
+      + " | ATTENDEE:{ann} | ATTENDEE:{bob}",
+    "UID:0 | SUMMARY:Support | DTSTART;{in_berlin}:20270305T090000 | DURATION:PT30M"
+      + " | ATTENDEE:{cy}",
+    "UID:1 | SUMMARY:Call | DTSTART;{in_berlin}:20270305T100000 | DURATION:PT30M"
+      + " | RRULE:FREQ=DAILY;BYHOUR=10,11,12,13;COUNT=4 | ATTENDEE:{bob} | ATTENDEE:{ann}",
+  ])
+  stdout = """
+    Agenda for 2027-03-01 to 2027-03-31 (Europe/Berlin)
+
+    Fri 2027-03-05
+      09:00-09:30  Support
+    ! 09:00-17:00  Workshop
+                     clashes with Call [ann@example.com +1], Call [ann@example.com +1], Call [ann@example.com +1] and 1 more
+    ! 10:00-10:30  Call
+                     clashes with Workshop [ann@example.com +1]
+    ! 11:00-11:30  Call
+                     clashes with Workshop [ann@example.com +1]
+    ! 12:00-12:30  Call
+                     clashes with Workshop [ann@example.com +1]
+    ! 13:00-13:30  Call
+                     clashes with Workshop [ann@example.com +1]
+
+    6 events, of which 5 clash (!).
+
+    """
+  with_tool(() => {
+    expect run_command(list_march, input) == CommandResult { stdout }
+  })
+}
+
+fn night_work() -> Text {
+  ics([
+    "UID:n | SUMMARY:Night deploy | DTSTART;{in_berlin}:20270331T230000 | DURATION:PT3H"
+      + " | ORGANIZER:{ann} | ATTENDEE:{bob}",
+    "UID:b | SUMMARY:Backup | DTSTART;{in_berlin}:20270401T003000 | DURATION:PT1H"
+      + " | ORGANIZER:{cy}",
+    "UID:m | SUMMARY:Migration | DTSTART;{in_berlin}:20270401T010000 | DURATION:PT1H"
+      + " | ORGANIZER:{bob}",
+  ])
+}
+
+test "outside the period too, a clash needs somebody in both" with scenarios {
+  stdout = """
+    Wed 2027-03-31 (Europe/Berlin)
+
+    Night deploy (line 2)
+      On the agenda: 23:00-02:00 (ends Thu 2027-04-01). It clashes with Migration [bob@example.com].
+
+    """
+  with_tool(() => {
+    expect run_command("explain - 2027-03-31 --zone Europe/Berlin", night_work())
+      == CommandResult { stdout }
+  })
+}

@@ -71,6 +71,22 @@ pub spec fn People.meets(self, other: People) -> Bool {
   any address: Text { @includes(address) and other.includes(address) }
 }
 
+// Of those who attend two events, the first address in byte order, and how many others there are.
+pub data Shared { first: Text, others: Int }
+
+// Returns none if either event is everyone's, or nobody attends both.
+pub fn People.shared_with(self, other: People) -> Shared? {
+  :named(ours) = self else return none
+  :named(theirs) = other else return none
+  fewer = if ours.value.size <= theirs.value.size { ours } else { theirs }
+  var both = List<Str>()
+  for address, _ in fewer.value {
+    if other.includes(address) and @includes(address) { both.push(address) }
+  }
+
+  Shared { first: try both.min(), others: both.size - 1 }
+}
+
 // A kind of event, by who attends: those that anybody does, those that are everyone's, or those
 // that name one person who does. They let a search skip the events that share nobody with another.
 pub type Roster = anybody | everybody | person(Text)

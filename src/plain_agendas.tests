@@ -3,6 +3,7 @@ import time { Date }
 import tzdata
 import ./calendar { Calendar }
 import ./plain_calendars { Meeting, PlainCalendar, PlainZone }
+import ./plain_people { addresses, attends }
 import ./samples { ics }
 
 // Has the program read the calendar's text, which is logged for a failing test to show.
@@ -46,11 +47,19 @@ pub fn remarks(meeting: Meeting, viewer: PlainZone) -> Text {
 
 // `all` is every meeting in the calendar, so the answer can't depend on a period.
 pub fn clash_text(meeting: Meeting, all: [Meeting]) -> Text? {
-  others = all.filter(
-    it => meeting.is_busy and it.is_busy and it.span.overlaps(meeting.span) and it != meeting
-  )
+  others = all.filter_map(it => {
+    if not (meeting.is_busy and it.is_busy and it.span.overlaps(meeting.span)) or it == meeting {
+      return none
+    }
+
+    both = addresses.filter(who => attends(meeting.mentions, who) and attends(it.mentions, who))
+    first = try both.first()
+    if meeting.mentions.is_empty() or it.mentions.is_empty() { return "{it.title}" }
+    "{it.title} [{first}{if both.size > 1 { " +{both.size - 1}" } else { "" }}]"
+  })
+
   if others.is_empty() { return none }
-  "clashes with {others.first_items(3).map(it => it.title).join(", ")}"
+  "clashes with {others.first_items(3).join(", ")}"
     + if others.size > 3 { " and {others.size - 3} more" } else { "" }
 }
 

@@ -2,6 +2,7 @@
 // program.
 import random { Rng }
 import time { Date }
+import ./plain_people { Mention, draw_mentions }
 import ./plain_rules { PlainRule, date_at, day, hour, midnight_of, minute, one_of, written }
 
 // Series start and are asked about between these dates, which have a short month and clock changes.
@@ -198,12 +199,14 @@ pub data Meeting {
   is_edit: Bool = false,
   may_be_outdated: Bool = false,
   is_canceled: Bool = false,
+  mentions: List<Mention> = [],
 }
 
 pub data PlainSeries {
   title: Text,
   timing: Timing,
   first: Int,
+  mentions: List<Mention>,
   repeats: List<Repeat> = [],
   has_extras: Bool = false,
   is_canceled: Bool = false,
@@ -231,8 +234,9 @@ fn PlainSeries.draw(edit rng: Rng, title: Str, viewer: PlainZone) -> (PlainSerie
   timing = Timing.draw(edit rng, viewer)
   first = timing.draw_start(edit rng)
   is_busy = rng.chance(if timing.is_all_day { 0.3 } else { 0.8 })
-  var series = PlainSeries { title, timing, first, is_canceled: rng.chance(0.05) }
-  var master = "UID:{title} | SUMMARY:{title} | {timing.draw_lines(edit rng, first)}"
+  (mentions, guests) = draw_mentions(edit rng)
+  var series = PlainSeries { title, timing, first, mentions, is_canceled: rng.chance(0.05) }
+  var master = "UID:{title} | SUMMARY:{title} | {timing.draw_lines(edit rng, first)}{guests}"
   if is_busy == timing.is_all_day { master.add(transparency(is_busy)) }
   if series.is_canceled { master.add(" | STATUS:CANCELLED") }
 
@@ -315,6 +319,7 @@ fn PlainSeries.draw_edit(edit self, edit rng: Rng, wall: Int, viewer: PlainZone)
     start = wall + one_of(edit rng, [0, 0, -day, if timing.is_all_day { day } else { hour }])
   }
 
+  (mentions, guests) = draw_mentions(edit rng)
   meeting = Meeting {
     title: "{@title}{@edits.size}",
     span: timing.span(start),
@@ -324,12 +329,28 @@ fn PlainSeries.draw_edit(edit self, edit rng: Rng, wall: Int, viewer: PlainZone)
     is_busy: rng.chance(0.7),
     is_edit: true,
     is_canceled: rng.chance(0.3),
+    mentions,
   }
 
   @edits.push(meeting)
   "UID:{@title} | SUMMARY:{meeting.title} | RECURRENCE-ID{@draw_id(edit rng, wall)}"
-    + " | {timing.draw_lines(edit rng, start)}{transparency(meeting.is_busy)}"
+    + " | {timing.draw_lines(edit rng, start)}{transparency(meeting.is_busy)}{guests}"
     + if meeting.is_canceled { " | STATUS:CANCELLED" } else { "" }
+}
+
+// Returns copies of some of the series' entries, which tie with them but name other people.
+fn PlainSeries.draw_ties(edit self, edit rng: Rng, entries: [Text]) -> List<Text> {
+  var copies = List<Text>()
+  for at, entry in entries {
+    if rng.chance(0.8) { continue }
+    (mentions, guests) = draw_mentions(edit rng)
+    kept = entry.split_text(" | ")
+      .filter(line => not line.starts_with("ATTENDEE") and not line.starts_with("ORGANIZER"))
+    copies.push(kept.join(" | ") + guests)
+    if at < @edits.size { @edits[at].mentions.append(mentions) } else { @mentions.append(mentions) }
+  }
+
+  copies
 }
 
 pub fn PlainSeries.is_edited(self, start: Int) -> Bool { @edits.any(it => it.original == start) }
@@ -338,10 +359,11 @@ pub fn PlainSeries.is_edited(self, start: Int) -> Bool { @edits.any(it => it.ori
 pub fn PlainSeries.meetings(self) -> List<Meeting> {
   if @is_canceled { return [] }
   kept = @planned.filter(it => not @excluded.has(it.original))
-  kept.filter(it => not @is_edited(it.original))
+  kept.filter(it => not @is_edited(it.original)).map(it => Meeting { ..it, mentions: @mentions })
     + @edits.filter(it => not it.is_canceled).map(it => Meeting {
       ..it,
       may_be_outdated: not kept.any(other => other.original == it.original),
+      mentions: if it.mentions.is_empty() { @mentions } else { it.mentions },
     })
 }
 
@@ -357,7 +379,8 @@ fn OlderVersion.draw(
 ) -> (OlderVersion, Text) {
   title = if rng.chance(0.3) { series.title[..] } else { other_title }
   var older = OlderVersion { title, start: none, is_canceled: rng.chance(0.2) }
-  var entry = "UID:{series.title} | SUMMARY:{title} | DTSTAMP:20200101T000000Z"
+  var entry =
+    "UID:{series.title} | SUMMARY:{title} | DTSTAMP:20200101T000000Z{draw_mentions(edit rng).1}"
   if rng.chance(0.2) {
     entry.add(one_of(edit rng, ["", " | DTSTART:soon", " | DTSTART;TZID=Mars:20210301T090000"]))
   } else {
@@ -406,6 +429,8 @@ fn PlainCalendar.draw_series(edit self, edit rng: Rng, title: Str, spoil_chance:
     entries[at].add(" | {line}")
     if at == master_at and line.starts_with("DTSTART") { start = none }
   }
+
+  if not is_spoiled { entries.append(series.draw_ties(edit rng, entries)) }
 
   has_winner = not entries[master_at].ends_with("oops")
   var titles = [copy series.title] + series.edits.map(it => it.title)

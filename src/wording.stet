@@ -2,7 +2,7 @@
 import printf
 import time { Date }
 import zone { Zone }
-import ./listing { Entry }
+import ./listing { Entry, Rival }
 import ./series { Occurrence }
 import ./times { Span }
 
@@ -66,7 +66,13 @@ pub fn clash_text(entry: Entry) -> Text? {
   if entry.clash_count == 0 { return none }
 
   opening = if entry.may_have_more { "clashes with at least" } else { "clashes with" }
-  text = "{opening} {entry.clash_titles.join(", ")}"
-  unnamed = entry.clash_count - entry.clash_titles.size
+  text = "{opening} {entry.rivals.map(rival_text).join(", ")}"
+  unnamed = entry.clash_count - entry.rivals.size
   if unnamed == 0 { text } else { "{text} and {unnamed} more" }
+}
+
+fn rival_text(rival: Rival) -> Text {
+  shared = rival.shared else return rival.title
+  others = if shared.others == 0 { "" } else { " +{shared.others}" }
+  "{rival.title} [{shared.first}{others}]"
 }
