@@ -5,17 +5,17 @@ import ./calendar { Calendar }
 import ./listing
 import ./series { Occurrence }
 import ./times { Span }
-import ./wording { add_line, clash_text, date_text, hours_text, remarks, zone_name }
+import ./wording { add_line, clash_text, date_text, for_person, hours_text, remarks, zone_name }
 
 const hours_width = "09:00-09:30".size
 
 // Each occurrence is listed once, under the date that it starts on, even if that's before `from`.
-pub fn render(calendar: Calendar, from: Date, to: Date) -> Text {
+pub fn render(calendar: Calendar, from: Date, to: Date, person: Text? = none) -> Text {
   viewer = calendar.viewer.value
-  entries = listing.entries(calendar, Span.of_dates(viewer, from, to))
+  entries = listing.attended_entries(calendar, Span.of_dates(viewer, from, to), person)
 
   var output = "", heading: Date? = none
-  add_line(edit output, "Agenda for {from} to {to} ({zone_name(viewer)})")
+  add_line(edit output, "Agenda for {from} to {to} ({zone_name(viewer)}){for_person(person)}")
   for entry in entries {
     occurrence = entry.occurrence
     date = viewer.to_local(occurrence.span.start).date

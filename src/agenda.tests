@@ -4,6 +4,7 @@ import tasks
 import ./explain { AskedDate }
 import ./plain_agendas
 import ./plain_calendars { PlainCalendar, earliest, latest }
+import ./plain_people { addresses }
 import ./plain_rules { one_of }
 import ./samples { berlin, date_of, ics }
 import ./ical
@@ -99,7 +100,10 @@ test "a drawn calendar's agenda is the plain model's, word for word" (seed: u64)
 
   for from in earliest.through(latest) {
     to = if rng.chance(0.9) { from } else { one_of(edit rng, from.through(latest)) }
-    expect render(calendar, from, to) == plain_agendas.agenda(plain, from, to)
+    expect render(calendar, from, to) == plain_agendas.agenda(plain, from, to, none)
+
+    person = one_of(edit rng, addresses)
+    expect render(calendar, from, to, person) == plain_agendas.agenda(plain, from, to, person)
   }
 }
 

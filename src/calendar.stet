@@ -11,6 +11,7 @@ pub data Calendar {
   viewer: Frozen<Zone>,  // The zone that the agenda is shown in.
   series: List<Series> = [],
   unreadable: List<Unreadable> = [],
+  addresses: Set<Text> = Set(),  // All that any event names, whatever becomes of it.
 }
 
 // A series that's left out, or an event that lost its UID to another. All of a series goes, since
@@ -37,7 +38,7 @@ const used_names: [Str; 18] = [
 // Fails only if the file as a whole isn't iCalendar.
 pub fn Calendar.parse(input: [u8], viewer: Frozen<Zone>) -> Calendar {
   var readers = List<EventReader>(), groups = Map<(Text, Int), List<Entry>>()
-  var components = ical.parse(input), sources = Map<Text, Int>()
+  var components = ical.parse(input), sources = Map<Text, Int>(), addresses = Set<Text>()
   for component in take components {
     check_event_edges(component)
 
@@ -49,12 +50,13 @@ pub fn Calendar.parse(input: [u8], viewer: Frozen<Zone>) -> Calendar {
 
     for event in take component.children {
       if event.name == "VEVENT" {
+        for (address, _) in mentions(event) { addresses.add(address) }
         groups.get_or_insert(series_key(event), []).push(Entry { event, source })
       }
     }
   }
 
-  var calendar = Calendar { viewer }
+  var calendar = Calendar { viewer, addresses }
   for (uid, _), entries in groups {
     displaced = displaced_titles(entries, edit readers)
     for line, title in displaced {

@@ -1,4 +1,5 @@
-// Finds the occurrences that overlap, and that somebody attends both of.
+// Finds the occurrences that overlap, and that somebody attends both of. Where there's a `person`,
+// that has to be them.
 import ./people { Roster }
 import ./series { Occurrence }
 import ./tally { Tally }
@@ -20,18 +21,18 @@ pub spec fn overlap(a: Occurrence, b: Occurrence) -> Bool {
     and max(a.span.start, b.span.start) < min(a.span.end, b.span.end)
 }
 
-pub spec fn clash(a: Occurrence, b: Occurrence) -> Bool {
-  overlap(a, b) and a.details.people.meets(b.details.people)
+pub spec fn clash(a: Occurrence, b: Occurrence, person: Text?) -> Bool {
+  overlap(a, b) and a.details.people.meets(b.details.people, person)
 }
 
-pub spec fn is_founded(agenda: [Occurrence], at: Int, clashes: Clashes) -> Bool {
+pub spec fn is_founded(agenda: [Occurrence], at: Int, clashes: Clashes, person: Text?) -> Bool {
   clashes.named.size == min(clashes.count, most_named) and every other in clashes.named {
-    other != at and 0 <= other < agenda.size and clash(agenda[at], agenda[other])
+    other != at and 0 <= other < agenda.size and clash(agenda[at], agenda[other], person)
   }
 }
 
 // Returns the clashes of each occurrence. They have to be in order of their starts.
-pub fn find(agenda: [Occurrence]) -> List<Clashes> {
+pub fn find(agenda: [Occurrence], person: Text?) -> List<Clashes> {
   proved require every a in 0..agenda.size {
     every b in a..agenda.size { agenda[a].span.start <= agenda[b].span.start }
   }
@@ -41,15 +42,15 @@ pub fn find(agenda: [Occurrence]) -> List<Clashes> {
   // Every clash is marked, on both sides.
   claim every a in 0..agenda.size {
     every b in a + 1..agenda.size {
-      if clash(agenda[a], agenda[b]) { result[a].count > 0 and result[b].count > 0 }
+      if clash(agenda[a], agenda[b], person) { result[a].count > 0 and result[b].count > 0 }
     }
   }
 
   // Nothing else is, and each one that's named really clashes.
-  claim every a in 0..agenda.size { is_founded(agenda, a, result[a]) }
+  claim every a in 0..agenda.size { is_founded(agenda, a, result[a], person) }
 
-  var sweep = Sweep { members: members_by_roster(agenda) }, found = List<Clashes>()
-  counts = count_clashes(agenda, sweep.members)
+  var sweep = Sweep { person, members: members_by_roster(agenda, person) }, found = List<Clashes>()
+  counts = count_clashes(agenda, sweep.members, person)
   for at in 0..agenda.size {
     found.push(Clashes { count: counts[at], named: sweep.first_clashes(agenda, at) })
   }
@@ -58,8 +59,8 @@ pub fn find(agenda: [Occurrence]) -> List<Clashes> {
 }
 
 // Returns those of these positions whose occurrences have no clash. They have to be in order too.
-pub fn clear_among(agenda: [Occurrence], positions: [Int]) -> List<Int> {
-  var sweep = Sweep { members: members_by_roster(agenda) }, clear = List<Int>()
+pub fn clear_among(agenda: [Occurrence], positions: [Int], person: Text?) -> List<Int> {
+  var sweep = Sweep { person, members: members_by_roster(agenda, person) }, clear = List<Int>()
   for at in positions {
     if sweep.first_clashes(agenda, at).is_empty() { clear.push(at) }
   }
@@ -68,22 +69,28 @@ pub fn clear_among(agenda: [Occurrence], positions: [Int]) -> List<Int> {
 }
 
 // Lists the positions of the occurrences on each roster, leaving out those that can't clash.
-fn members_by_roster(agenda: [Occurrence]) -> Map<Roster, List<Int>> {
+fn members_by_roster(agenda: [Occurrence], person: Text?) -> Map<Roster, List<Int>> {
   var members = Map<Roster, List<Int>>()
   for at, occurrence in agenda {
     if not blocks_time(occurrence) { continue }
-    for roster in occurrence.details.people.rosters() { members.get_or_insert(roster, []).push(at) }
+    for roster in occurrence.details.people.rosters(person) {
+      members.get_or_insert(roster, []).push(at)
+    }
   }
 
   members
 }
 
-fn count_clashes(agenda: [Occurrence], members: Map<Roster, List<Int>>) -> List<Int> {
+fn count_clashes(
+  agenda: [Occurrence],
+  members: Map<Roster, List<Int>>,
+  person: Text?,
+) -> List<Int> {
   var alike = Map<List<Int>, List<Int>>()
   for at, occurrence in agenda {
     if not blocks_time(occurrence) { continue }
     chosen =
-      occurrence.details.people.rival_rosters().filter_map(roster => members.position(roster))
+      occurrence.details.people.rival_rosters(person).filter_map(roster => members.position(roster))
     if not chosen.is_empty() { alike.get_or_insert(chosen, []).push(at) }
   }
 
@@ -100,7 +107,11 @@ fn count_clashes(agenda: [Occurrence], members: Map<Roster, List<Int>>) -> List<
 }
 
 // A pass through the agenda in order, and how far it has come on each roster.
-type Sweep { members: Map<Roster, List<Int>>, progress: Map<Roster, Unended> = Map() }
+type Sweep {
+  person: Text?,
+  members: Map<Roster, List<Int>>,
+  progress: Map<Roster, Unended> = Map(),
+}
 
 // Returns the positions of the first few that an occurrence clashes with. Each of those is among
 // the first few on some roster.
@@ -109,7 +120,7 @@ fn Sweep.first_clashes(edit self, agenda: [Occurrence], at: Int) -> List<Int> {
   if not blocks_time(occurrence) { return [] }
 
   var others = List<Int>()
-  for roster in occurrence.details.people.rival_rosters() {
+  for roster in occurrence.details.people.rival_rosters(@person) {
     members = @members.get(roster) else continue
     edit unended = @progress.get_or_insert(roster, Unended {})
     unended.advance(agenda, members, occurrence.span.start)

@@ -22,8 +22,14 @@ pub data Rival { title: Text, shared: Shared? }
 // many occurrences outside the period, it only goes on for an event that hasn't clashed yet.
 const enough_outside = 1000
 
-// Lists the period's occurrences, in the agenda's order.
-pub fn entries(calendar: Calendar, period: Span, enough: Int = enough_outside) -> List<Entry> {
+// Lists the period's occurrences, in the agenda's order. With a person, it still has them all, but
+// only those that the person attends can clash.
+pub fn entries(
+  calendar: Calendar,
+  period: Span,
+  person: Text? = none,
+  enough: Int = enough_outside,
+) -> List<Entry> {
   claim every entry in result {
     entry.occurrence.span.is_in(period)
       and any series in calendar.series { series.holds(entry.occurrence) }
@@ -45,7 +51,9 @@ pub fn entries(calendar: Calendar, period: Span, enough: Int = enough_outside) -
   // Two that clash are both marked, and one that's marked clashes with something in the calendar.
   claim every a in 0..result.size {
     every b in 0..result.size {
-      if a != b and clash(result[a].occurrence, result[b].occurrence) { result[a].clash_count > 0 }
+      if a != b and clash(result[a].occurrence, result[b].occurrence, person) {
+        result[a].clash_count > 0
+      }
     }
   }
 
@@ -53,7 +61,7 @@ pub fn entries(calendar: Calendar, period: Span, enough: Int = enough_outside) -
     if entry.clash_count > 0 and calendar.series.all_distinct(series => series.line) {
       any other: Occurrence {
         identity(other) != identity(entry.occurrence)
-          and clash(entry.occurrence, other)
+          and clash(entry.occurrence, other, person)
           and any series in calendar.series { series.holds(other) }
       }
     }
@@ -62,15 +70,25 @@ pub fn entries(calendar: Calendar, period: Span, enough: Int = enough_outside) -
   // Nothing is shown as clear until the whole of it has been searched.
   claim every entry in result { entry.clash_count > 0 or not entry.may_have_more }
 
-  search = search_around(calendar, period, enough)
+  search = search_around(calendar, period, person, enough)
   prove every at in 0..search.found.size {
     if search.clashes[at].count > 0 and calendar.series.all_distinct(series => series.line) {
       identity(search.found[search.clashes[at].named[0]]) != identity(search.found[at])
-        and clash(search.found[at], search.found[search.clashes[at].named[0]])
+        and clash(search.found[at], search.found[search.clashes[at].named[0]], person)
     }
   }
 
   search.entries(period)
+}
+
+// Lists a person's agenda, or the full one if there's no person.
+pub fn attended_entries(calendar: Calendar, period: Span, person: Text?) -> List<Entry> {
+  var listed = entries(calendar, period, person)
+  if person is some(address) {
+    listed.retain(entry => entry.occurrence.details.people.includes(address))
+  }
+
+  listed
 }
 
 spec fn is_listing_of(item: Occurrence, series: Series, original: Moment) -> Bool {
@@ -82,8 +100,8 @@ spec fn identity(item: Occurrence) -> (Int, Moment) { (item.series_line, item.or
 // What was found within some reach, and the clashes among that.
 type Search { reach: Reach, found: List<Occurrence>, clashes: List<Clashes> }
   claim @clashes.size == @found.size and every a in 0..@found.size {
-    is_founded(@found, a, @clashes[a]) and every b in 0..@found.size {
-      if a != b and clash(@found[a], @found[b]) { @clashes[a].count > 0 }
+    is_founded(@found, a, @clashes[a], @reach.person) and every b in 0..@found.size {
+      if a != b and clash(@found[a], @found[b], @reach.person) { @clashes[a].count > 0 }
     }
   }
 
@@ -109,8 +127,8 @@ spec fn has_what_is_due(found: [Occurrence], series: Series, period: Span) -> Bo
   }
 }
 
-fn search_around(calendar: Calendar, period: Span, enough: Int) -> Search {
-  claim result.is_faithful(calendar, period)
+fn search_around(calendar: Calendar, period: Span, person: Text?, enough: Int) -> Search {
+  claim result.reach.person == person and result.is_faithful(calendar, period)
 
   // It has all that's within its reach, which covers each listed event that hasn't clashed.
   claim every series in calendar.series {
@@ -124,7 +142,7 @@ fn search_around(calendar: Calendar, period: Span, enough: Int) -> Search {
   }
 
   var margin = 24h  // That's enough for most periods, so they're searched just once.
-  var reach = Reach { near: period.with_margin(margin) }
+  var reach = Reach { person, near: period.with_margin(margin) }
   loop {
     found = gather_in_order(calendar, period, reach)
     var unsettled = List<Int>()
@@ -133,10 +151,13 @@ fn search_around(calendar: Calendar, period: Span, enough: Int) -> Search {
     }
 
     if not unsettled.is_empty() and found.count(item => not item.span.is_in(period)) >= enough {
-      unsettled = clashes.clear_among(found, unsettled)
+      unsettled = clashes.clear_among(found, unsettled, person)
     }
 
-    if unsettled.is_empty() { return Search { reach, clashes: clashes.find(found), found } }
+    if unsettled.is_empty() {
+      return Search { reach, clashes: clashes.find(found, person), found }
+    }
+
     margin = margin * 4
     for at in unsettled { reach.widen(found[at], limit: period.with_margin(margin)) }
   }
@@ -188,7 +209,7 @@ fn Search.entries(self, period: Span) -> List<Entry> {
     listed.push(Entry {
       occurrence,
       clash_count: @clashes[at].count,
-      rivals: @clashes[at].named.map(other => rival_of(occurrence, @found[other])),
+      rivals: @clashes[at].named.map(other => @rival_of(occurrence, @found[other])),
       may_have_more: @reach.cuts_off(occurrence),
     })
   }
@@ -196,9 +217,8 @@ fn Search.entries(self, period: Span) -> List<Entry> {
   listed
 }
 
-fn rival_of(item: Occurrence, other: Occurrence) -> Rival {
-  Rival {
-    title: other.details.title,
-    shared: item.details.people.shared_with(other.details.people),
-  }
+fn Search.rival_of(self, item: Occurrence, other: Occurrence) -> Rival {
+  title = other.details.title
+  if @reach.person is not none { return Rival { title, shared: none } }
+  Rival { title, shared: item.details.people.shared_with(other.details.people) }
 }

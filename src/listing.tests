@@ -6,7 +6,7 @@ import ./wording { clash_text }
 fn clash_on(date: Str, events: [Str], enough: Int = enough_outside) -> Text? {
   calendar = Calendar.parse(ics(events), Frozen.of(berlin()))
   day = Span.of_dates(berlin(), date_of(date), date_of(date))
-  listed = entries(calendar, day, enough)
+  listed = entries(calendar, day, enough: enough)
   expect listed.all(entry => entry.occurrence.span.is_in(day))
   clash_text(listed.first_where(entry => entry.occurrence.details.title == "A") else panic("no A"))
 }

@@ -8,6 +8,7 @@ import zone { Zone }
 import ./agenda
 import ./calendar { Calendar }
 import ./explain { AskedDate }
+import ./people { address_of }
 
 // Shows what an iCalendar file really holds.
 type Command =
@@ -19,6 +20,7 @@ data ListOptions {
   month: YearMonth?,  // list this month, as in 2027-02
   from: Date?,        // list from this date, as in 2027-02-08
   to: Date?,          // list up to and including this date
+  person: Text?,      // list only what this person attends, as in ann@example.com
   zone_name: Text?,   // show times in this zone, as in Europe/Berlin, and not the machine's
 }
   where (from is none) == (to is none), "--from and --to go together",
@@ -34,7 +36,11 @@ Command is cli.Cli
 ExplainOptions is cli.Cli { event as "--event TEXT", zone_name as "--zone ZONE" }
 
 ListOptions is cli.Cli {
-  month as "--month MONTH", from as "--from DATE", to as "--to DATE", zone_name as "--zone ZONE"
+  month as "--month MONTH",
+  from as "--from DATE",
+  to as "--to DATE",
+  person as "--person ADDRESS",
+  zone_name as "--zone ZONE"
 }
 
 table Exit    | code: u8 {
@@ -69,6 +75,16 @@ fn read_calendar(file: cli.FileOrDash, viewer: Zone) -> Calendar {
   }
 }
 
+// An address that's in no event is refused, since a typo would look like a free month.
+fn chosen_person(given: Text?, file: cli.FileOrDash, calendar: Calendar) -> Text? {
+  address = address_of(try given)
+  if not calendar.addresses.has(address) {
+    fail Failure { message: "{file.text()}: no event names \"{address}\"" }
+  }
+
+  address
+}
+
 fn complain(message: Str) { Log.line("agenda: {system.unquoted_line(message)}") }
 
 // Prints the answer, and then what it leaves out.
@@ -92,7 +108,8 @@ fn run(command: Command) -> Exit {
       viewer = viewer_zone(options.zone_name)
       (from, to) = options.dates(today: viewer.to_local(Clock.now()).date)
       calendar = read_calendar(file, viewer)
-      print_answer(agenda.render(calendar, from, to), file, calendar)
+      person = chosen_person(options.person, file, calendar)
+      print_answer(agenda.render(calendar, from, to, person), file, calendar)
     }
     :explain(file, date, options) => {
       calendar = read_calendar(file, viewer_zone(options.zone_name))

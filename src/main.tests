@@ -109,7 +109,7 @@ test "a clash just outside the period is marked, in the agenda and in an explana
 }
 
 test "the period is next month unless it's given" {
-  options = ListOptions { month: none, from: none, to: none, zone_name: none }
+  options = ListOptions { month: none, from: none, to: none, person: none, zone_name: none }
   expect options.dates(date_of("20270131")) == (date_of("20270201"), date_of("20270228"))
   expect options.dates(date_of("20271201")) == (date_of("20280101"), date_of("20280131"))
 }
@@ -159,6 +159,8 @@ test "bad input ends with 2, and prints no agenda" with scenarios {
     ("explain team.ics 2027-02-32", "must be a date"),
     ("list team.ics --zone Mars", "unknown time zone Mars"),
     ("TZ=Mars/Olympus list team.ics", "Mars/Olympus"),
+    ("list team.ics --person ann", "no event names \"ann\""),
+    ("list team.ics --person mailto:", "no event names \"\""),
     ("list team.ics --month 2027-13", "--month"),
     ("list team.ics --from 2027-02-01", "--from and --to go together"),
     ("list team.ics --from 2027-02-02 --to 2027-02-01", "--from is after --to"),
@@ -490,5 +492,93 @@ test "outside the period too, a clash needs somebody in both" with scenarios {
   with_tool(() => {
     expect run_command("explain - 2027-03-31 --zone Europe/Berlin", night_work())
       == CommandResult { stdout }
+  })
+}
+
+fn anns_month() -> Text {
+  ics([
+    "UID:s | SUMMARY:Standup | DTSTART;{in_berlin}:20270301T090000 | DURATION:PT30M"
+      + " | RRULE:FREQ=WEEKLY;COUNT=4 | ORGANIZER:{bob} | ATTENDEE:{ann}",
+    "UID:s | RECURRENCE-ID;{in_berlin}:20270308T090000 | DTSTART;{in_berlin}:20270308T090000"
+      + " | ORGANIZER:{bob} | ATTENDEE;PARTSTAT=DECLINED:{ann}",
+    "UID:s | RECURRENCE-ID;{in_berlin}:20270315T090000 | DTSTART;{in_berlin}:20270316T090000",
+    "UID:s | RECURRENCE-ID;{in_berlin}:20270322T090000 | DTSTART;{in_berlin}:20270322T090000"
+      + " | ORGANIZER:{bob} | ATTENDEE:{cy}",
+    "UID:l | SUMMARY:Leave | DTSTART;VALUE=DATE:20270301 | DTEND;VALUE=DATE:20270309"
+      + " | TRANSP:OPAQUE | ORGANIZER:{bob}",
+    "UID:h | SUMMARY:All hands | DTSTART;{in_berlin}:20270308T091500 | DURATION:PT1H",
+    "UID:r | SUMMARY:Review | DTSTART;{in_berlin}:20270316T091500 | DURATION:PT1H"
+      + " | ORGANIZER:{ann} | ATTENDEE:{cy}",
+  ])
+}
+
+test "a person's agenda has what they attend, and their own clashes" with scenarios {
+  stdout = """
+    Agenda for 2027-03-01 to 2027-03-31 (Europe/Berlin), for ann@example.com
+
+    Mon 2027-03-01
+      09:00-09:30  Standup
+
+    Mon 2027-03-08
+      09:15-10:15  All hands
+
+    Tue 2027-03-16
+    ! 09:00-09:30  Standup (moved from Mon 2027-03-15 09:00)
+                     clashes with Review
+    ! 09:15-10:15  Review
+                     clashes with Standup
+
+    4 events, of which 2 clash (!).
+
+    """
+  with_tool(() => {
+    expect run_command("{list_march} --person Ann@Example.com", anns_month())
+      == CommandResult { stdout }
+  })
+}
+
+test "a person may be named only in an entry that's left out" with scenarios {
+  input = ics([
+    "UID:p | SUMMARY:Patrol | DTSTART;{in_berlin}:20270301T090000 | DURATION:PT10M"
+      + " | RRULE:FREQ=HOURLY | ATTENDEE:mailto:dee@example.com",
+    "UID:h | SUMMARY:All hands | DTSTART;{in_berlin}:20270308T091500 | DURATION:PT1H",
+    "UID:r | SUMMARY:Review | DTSTART;{in_berlin}:20270308T090000 | DURATION:PT1H"
+      + " | ORGANIZER:{ann}",
+  ])
+  stdout = """
+    Agenda for 2027-03-01 to 2027-03-31 (Europe/Berlin), for dee@example.com
+
+    Mon 2027-03-08
+      09:15-10:15  All hands
+
+    1 event.
+    This agenda may be incomplete: 1 entry couldn't be read.
+
+    """
+  stderr = "agenda: -:7: left out \"Patrol\": RRULE: FREQ=HOURLY is invalid or not supported\n"
+  with_tool(() => {
+    expect run_command("{list_march} --person mailto:dee@example.com", input)
+      == CommandResult { exit_code: 1, stdout, stderr }
+  })
+}
+
+test "or only in a canceled event, a losing version, or one that they declined" with scenarios {
+  event = "UID:a | DTSTART:20270301T090000"
+  input = each(
+    ics(["{event} | STATUS:CANCELLED | ATTENDEE:ann"]),
+    ics(["{event} | ATTENDEE;x:mailto:ann", "{event} | SEQUENCE:1 | ATTENDEE:bob"]),
+    ics(["{event} | ATTENDEE;PARTSTAT=DECLINED:ann"]),
+  )
+  stdout = "Agenda for 2027-03-01 to 2027-03-31 (Europe/Berlin), for ann\n\n0 events.\n"
+  with_tool(() => {
+    expect run_command("{list_march} --person ann", input) == CommandResult { stdout }
+  })
+}
+
+test "a mistyped address doesn't look like a free month" with scenarios {
+  stderr = "agenda: -: no event names \"anne@example.com\"\n"
+  with_tool(() => {
+    expect run_command("{list_march} --person anne@example.com", night_work())
+      == CommandResult { exit_code: 2, stderr }
   })
 }

@@ -67,7 +67,13 @@ pub fn People.includes(self, address: Str) -> Bool {
   }
 }
 
-pub spec fn People.meets(self, other: People) -> Bool {
+pub fn People.names(self, address: Str) -> Bool {
+  self is :named(answers) and answers.value.has(address)
+}
+
+// Whether somebody attends both. If there's a person, it has to be them.
+pub spec fn People.meets(self, other: People, person: Text?) -> Bool {
+  if person is some(address) { return @includes(address) and other.includes(address) }
   any address: Text { @includes(address) and other.includes(address) }
 }
 
@@ -91,14 +97,19 @@ pub fn People.shared_with(self, other: People) -> Shared? {
 // that name one person who does. They let a search skip the events that share nobody with another.
 pub type Roster = anybody | everybody | person(Text)
 
-// The rosters that an event with these people is on.
-pub fn People.rosters(self) -> List<Roster> {
+// The rosters that an event with these people is on. One person's agenda needs only one.
+pub fn People.rosters(self, person: Text?) -> List<Roster> {
+  if person is some(address) {
+    return if @includes(address) { [:anybody] } else { [] }
+  }
+
   :named(answers) = self else return [:anybody, :everybody]
   own_rosters(answers.value, along_with: :anybody)
 }
 
 // The rosters that have, between them, just the events that share somebody with these people.
-pub fn People.rival_rosters(self) -> List<Roster> {
+pub fn People.rival_rosters(self, person: Text?) -> List<Roster> {
+  if person is not none { return @rosters(person) }
   :named(answers) = self else return [:anybody]
   own_rosters(answers.value, along_with: :everybody)
 }

@@ -46,10 +46,14 @@ pub fn remarks(meeting: Meeting, viewer: PlainZone) -> Text {
 }
 
 // `all` is every meeting in the calendar, so the answer can't depend on a period.
-pub fn clash_text(meeting: Meeting, all: [Meeting]) -> Text? {
+pub fn clash_text(meeting: Meeting, all: [Meeting], person: Text? = none) -> Text? {
   others = all.filter_map(it => {
     if not (meeting.is_busy and it.is_busy and it.span.overlaps(meeting.span)) or it == meeting {
       return none
+    }
+
+    if person is not none {
+      return if meeting.is_for(person) and it.is_for(person) { "{it.title}" } else { none }
     }
 
     both = addresses.filter(who => attends(meeting.mentions, who) and attends(it.mentions, who))
@@ -63,15 +67,16 @@ pub fn clash_text(meeting: Meeting, all: [Meeting]) -> Text? {
     + if others.size > 3 { " and {others.size - 3} more" } else { "" }
 }
 
-pub fn agenda(plain: PlainCalendar, from: Date, to: Date) -> Text {
+pub fn agenda(plain: PlainCalendar, from: Date, to: Date, person: Text?) -> Text {
   all = plain.meetings()
-  listed = all.filter(it => it.span.is_in(plain.viewer.dates(from, to)))
-  var text = "Agenda for {from} to {to} ({plain.viewer.name})\n", clashing = 0
+  listed = all.filter(it => it.span.is_in(plain.viewer.dates(from, to)) and it.is_for(person))
+  whose = person.map(address => ", for {address}") else ""
+  var text = "Agenda for {from} to {to} ({plain.viewer.name}){whose}\n", clashing = 0
   for group in listed.chunks_by(it => plain.viewer.date_text(it.span.start)) {
     text.add("\n{plain.viewer.date_text(group[0].span.start)}\n")
     for it in group {
       line = "{hours_text(it, plain.viewer).pad_end(11)}  {it.title}{remarks(it, plain.viewer)}"
-      if clash_text(it, all) is some(clash) {
+      if clash_text(it, all, person) is some(clash) {
         clashing += 1
         text.add("! {line}\n                 {clash}\n")
       } else {

@@ -2,7 +2,7 @@
 // program.
 import random { Rng }
 import time { Date }
-import ./plain_people { Mention, draw_mentions }
+import ./plain_people { Mention, attends, draw_mentions }
 import ./plain_rules { PlainRule, date_at, day, hour, midnight_of, minute, one_of, written }
 
 // Series start and are asked about between these dates, which have a short month and clock changes.
@@ -201,6 +201,8 @@ pub data Meeting {
   is_canceled: Bool = false,
   mentions: List<Mention> = [],
 }
+
+pub fn Meeting.is_for(self, person: Text?) -> Bool { attends(@mentions, person else return true) }
 
 pub data PlainSeries {
   title: Text,

@@ -6,7 +6,7 @@ import ./series { Occurrence, Series }
 import ./times { Length, Span }
 
 // `near` is the span for a roster that hasn't been widened.
-pub data Reach { near: Span, widened: Map<Roster, Span> = Map() }
+pub data Reach { person: Text?, near: Span, widened: Map<Roster, Span> = Map() }
 
 fn Reach.of_roster(self, roster: Roster) -> Span { @widened.get(roster) else @near }
 
@@ -14,12 +14,13 @@ fn Reach.of_roster(self, roster: Roster) -> Span { @widened.get(roster) else @ne
 pub fn Reach.cuts_off(self, item: Occurrence) -> Bool {
   blocks_time(item)
     and not @near.covers(item.span)
-    and item.details.people.rival_rosters().any(roster => not @of_roster(roster).covers(item.span))
+    and item.details.people.rival_rosters(@person)
+      .any(roster => not @of_roster(roster).covers(item.span))
 }
 
 // Takes in as much of the occurrence as is within the limit, for all that could clash with it.
 pub fn Reach.widen(edit self, item: Occurrence, limit: Span) {
-  for roster in item.details.people.rival_rosters() {
+  for roster in item.details.people.rival_rosters(@person) {
     @widened[roster] = @of_roster(roster).joined(item.span.within(limit))
   }
 }
@@ -43,7 +44,7 @@ pub fn Reach.of_series(self, series: Series, period: Span) -> Span {
 
 fn Reach.of_people(self, people: People, period: Span) -> Span {
   var span = period
-  for roster in people.rosters() { span = span.joined(@of_roster(roster)) }
+  for roster in people.rosters(@person) { span = span.joined(@of_roster(roster)) }
   span
 }
 

@@ -13,6 +13,11 @@ pub fn add_line(edit output: Text, line: Str) {
 
 pub fn zone_name(home: Zone) -> Str { home.name() else "local time" }
 
+// The end of a heading.
+pub fn for_person(person: Text?) -> Text {
+  if person is some(address) { ", for {address}" } else { "" }
+}
+
 pub fn date_text(date: Date) -> Text { zone.format("%a %F", date.start_of_day()) }
 
 pub fn clock_text(viewer: Zone, moment: Moment) -> Text {
