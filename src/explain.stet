@@ -9,7 +9,9 @@ import ./listing
 import ./pattern { Mismatch, Pattern, month_size }
 import ./series { Occurrence, Series }
 import ./times { Span, instant }
-import ./wording { add_line, clash_text, date_text, hours_text, remarks, start_text, zone_name }
+import ./wording {
+  add_line, clash_text, date_text, for_person, hours_text, remarks, start_text, zone_name,
+}
 
 // A date as someone may ask about it, which includes February 31.
 pub data AskedDate { month: YearMonth, day: time.Day }
@@ -31,18 +33,19 @@ pub AskedDate is FromText {
   }
 }
 
-pub fn answer(calendar: Calendar, asked: AskedDate, wanted: Text?) -> Text {
+pub fn answer(calendar: Calendar, asked: AskedDate, wanted: Text?, person: Text? = none) -> Text {
   date = Date.of(asked.month.year, asked.month.month, asked.day)
     else return "Nothing falls on {asked}. {short_month_text(asked.month)}.\n"
-  render(calendar, date, wanted)
+  render(calendar, date, wanted, person)
 }
 
 // Covers every repeating event, any other that touches the date, and all that were left out. With
-// `wanted`, it covers just the events with that in their title, or with that UID.
-fn render(calendar: Calendar, date: Date, wanted: Text?) -> Text {
+// `wanted`, it covers just the events with that in their title, or with that UID. A `person` only
+// changes what's said of the occurrences on the full agenda.
+fn render(calendar: Calendar, date: Date, wanted: Text?, person: Text? = none) -> Text {
   viewer = calendar.viewer.value
   day = Span.of_dates(viewer, date, date)
-  listed = listed_by_series(calendar, day)
+  listed = listed_by_series(calendar, day, person)
 
   // What's on the agenda comes first, then what was taken off it, the rest, and what's unknown.
   var sections = List<(Int, Text)>()
@@ -68,7 +71,7 @@ fn render(calendar: Calendar, date: Date, wanted: Text?) -> Text {
 
   sections.sort_by(section => section.0)
   var output = ""
-  add_line(edit output, "{date_text(date)} ({zone_name(viewer)})")
+  add_line(edit output, "{date_text(date)} ({zone_name(viewer)}){for_person(person)}")
   for (_, section) in sections { output.add(section) }
   if sections.is_empty() {
     output.add("\n")
@@ -94,20 +97,37 @@ fn section_text(title: Str, file_line: Int, lines: [Text]) -> Text {
 }
 
 // Describes the day's agenda, grouped by the line of each series.
-fn listed_by_series(calendar: Calendar, day: Span) -> Map<Int, List<Text>> {
+fn listed_by_series(calendar: Calendar, day: Span, person: Text?) -> Map<Int, List<Text>> {
   viewer = calendar.viewer.value
   var listed = Map<Int, List<Text>>()
-  for entry in listing.entries(calendar, day) {
+  for entry in listing.entries(calendar, day, person) {
     occurrence = entry.occurrence
-    var text = "On the agenda: {hours_text(viewer, occurrence)}"
-    start = occurrence.span.start
-    if start < day.start { text.add(" since {date_text(viewer.to_local(start).date)}") }
-    text.add(remarks(viewer, occurrence))
-    if clash_text(entry) is some(clash) { text.add(". It {clash}") }
+    text = if person is some(address) and not occurrence.details.people.includes(address) {
+      unattended_text(viewer, occurrence, address)
+    } else {
+      listed_text(viewer, entry, day)
+    }
+
     listed.get_or_insert(occurrence.series_line, []).push("{text}.")
   }
 
   listed
+}
+
+fn listed_text(viewer: Zone, entry: listing.Entry, day: Span) -> Text {
+  occurrence = entry.occurrence
+  var text = "On the agenda: {hours_text(viewer, occurrence)}"
+  start = occurrence.span.start
+  if start < day.start { text.add(" since {date_text(viewer.to_local(start).date)}") }
+  text.add(remarks(viewer, occurrence))
+  if clash_text(entry) is some(clash) { text.add(". It {clash}") }
+  text
+}
+
+fn unattended_text(viewer: Zone, occurrence: Occurrence, address: Str) -> Text {
+  details = occurrence.details
+  verb = if details.people.names(address) { "declined" } else { "isn't invited to" }
+  "Missing: {address} {verb} {start_text(viewer, occurrence.span.start, details.is_all_day)}"
 }
 
 fn is_named(series: Series, words: Str) -> Bool {

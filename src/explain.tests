@@ -1,6 +1,7 @@
 import random
 import ./plain_agendas
 import ./plain_calendars { PlainCalendar, earliest, latest }
+import ./plain_people { addresses }
 import ./plain_reasons { Question }
 import ./plain_rules { one_of }
 import ./samples { berlin, date_of, ics }
@@ -93,6 +94,9 @@ fn section_of(text: Str, title: Str) -> List<Text>? {
   section.lines()[1..].map(line => "{line.trim()}")
 }
 
+// All but the heading and what the sections say.
+fn outline(text: Str) -> List<Str> { text.lines()[1..].filter(line => not line.starts_with(" ")) }
+
 fn check_lines(question: Question, lines: [Text], listed: [Text]) {
   expect lines.first_items(listed.size) == listed
   reasons = lines[listed.size..].map(line => {
@@ -121,7 +125,9 @@ test "a drawn calendar's explanations agree with the plain model, and each reaso
   (calendar, all) = (plain_agendas.parse(plain), plain.meetings())
   for date in earliest.through(latest) {
     wanted = if rng.chance(0.3) { rng.choice(plain.series)?.title } else { none }
-    text = render(calendar, date, wanted)
+    person: Text? = if rng.chance(0.5) { one_of(edit rng, addresses) } else { none }
+    text = render(calendar, date, wanted, person)
+    expect outline(text) == outline(render(calendar, date, wanted))
     expect text.contains("may be incomplete") == not plain.unreadable.is_empty()
     for series in plain.series {
       question = Question { series, viewer: plain.viewer, date }
@@ -133,7 +139,7 @@ test "a drawn calendar's explanations agree with the plain model, and each reaso
           wanted == series.title
         }
 
-      if section is some(lines) { check_lines(question, lines, question.listed(all)) }
+      if section is some(lines) { check_lines(question, lines, question.listed(all, person)) }
     }
   }
 }

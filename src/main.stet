@@ -29,11 +29,15 @@ data ListOptions {
 
 data ExplainOptions {
   event: Text?,      // explain only events with this in their title, or with this UID
+  person: Text?,     // explain this person's agenda, as in ann@example.com
   zone_name: Text?,  // show times in this zone, as in Europe/Berlin, and not the machine's
 }
 
 Command is cli.Cli
-ExplainOptions is cli.Cli { event as "--event TEXT", zone_name as "--zone ZONE" }
+
+ExplainOptions is cli.Cli {
+  event as "--event TEXT", person as "--person ADDRESS", zone_name as "--zone ZONE"
+}
 
 ListOptions is cli.Cli {
   month as "--month MONTH",
@@ -113,7 +117,8 @@ fn run(command: Command) -> Exit {
     }
     :explain(file, date, options) => {
       calendar = read_calendar(file, viewer_zone(options.zone_name))
-      print_answer(explain.answer(calendar, date, options.event), file, calendar)
+      person = chosen_person(options.person, file, calendar)
+      print_answer(explain.answer(calendar, date, options.event, person), file, calendar)
     }
   }
 }

@@ -577,8 +577,31 @@ test "or only in a canceled event, a losing version, or one that they declined" 
 
 test "a mistyped address doesn't look like a free month" with scenarios {
   stderr = "agenda: -: no event names \"anne@example.com\"\n"
+  command = each(list_march, "explain - 2027-03-31", "explain - 2027-02-31")
   with_tool(() => {
-    expect run_command("{list_march} --person anne@example.com", night_work())
+    expect run_command("{command} --person anne@example.com", night_work())
       == CommandResult { exit_code: 2, stderr }
+  })
+}
+
+test "a person's explanation says what they declined, or aren't invited to" with scenarios {
+  stdout = """
+    Mon 2027-03-08 (Europe/Berlin), for ann@example.com
+
+    Standup (line 2)
+      Missing: ann@example.com declined Mon 2027-03-08 09:00.
+
+    Leave (line 30)
+      Missing: ann@example.com isn't invited to Mon 2027-03-01.
+
+    All hands (line 38)
+      On the agenda: 09:15-10:15.
+
+    """
+  with_tool(() => {
+    expect run_command(
+      "explain - 2027-03-08 --zone Europe/Berlin --person ann@example.com",
+      anns_month(),
+    ) == CommandResult { stdout }
   })
 }

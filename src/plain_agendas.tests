@@ -46,7 +46,7 @@ pub fn remarks(meeting: Meeting, viewer: PlainZone) -> Text {
 }
 
 // `all` is every meeting in the calendar, so the answer can't depend on a period.
-pub fn clash_text(meeting: Meeting, all: [Meeting], person: Text? = none) -> Text? {
+pub fn clash_text(meeting: Meeting, all: [Meeting], person: Text?) -> Text? {
   others = all.filter_map(it => {
     if not (meeting.is_busy and it.is_busy and it.span.overlaps(meeting.span)) or it == meeting {
       return none

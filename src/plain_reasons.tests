@@ -2,6 +2,7 @@
 import time { Date }
 import ./plain_agendas { clash_text, hours_text, remarks }
 import ./plain_calendars { Meeting, PlainSeries, PlainSpan, PlainZone, Repeat }
+import ./plain_people { declined }
 import ./plain_rules { DatePart, PlainRule, date_at, day, midnight_of, written }
 
 pub data Question { series: read PlainSeries, viewer: read PlainZone, date: Date }
@@ -23,12 +24,18 @@ pub fn Question.is_touched(self) -> Bool {
 }
 
 // The lines for what's on the date. `all` is every meeting in the calendar.
-pub fn Question.listed(self, all: [Meeting]) -> List<Text> {
+pub fn Question.listed(self, all: [Meeting], person: Text?) -> List<Text> {
   all.filter(it => it.title.starts_with(@series.title) and it.span.is_in(@span())).map(it => {
+    if person is some(address) and not it.is_for(person) {
+      start = @viewer.start_text(it.span.start, it.is_all_day)
+      if declined(it.mentions, address) { return "Missing: {address} declined {start}." }
+      return "Missing: {address} isn't invited to {start}."
+    }
+
     var line = "On the agenda: {hours_text(it, @viewer)}"
     if it.span.start < @span().start { line.add(" since {@viewer.date_text(it.span.start)}") }
     line.add(remarks(it, @viewer))
-    if clash_text(it, all) is some(clash) { "{line}. It {clash}." } else { "{line}." }
+    if clash_text(it, all, person) is some(clash) { "{line}. It {clash}." } else { "{line}." }
   })
 }
 
