@@ -175,6 +175,7 @@ fn is_edit(event: Component) -> Bool { not event.all("RECURRENCE-ID").is_empty()
 // Returns the versions of one entry that aren't known to have been replaced by a later one.
 fn latest(versions: [Entry]) -> List<Entry> {
   for version in versions { version.event.check_undamaged(name => used_names.has(name)) }
+  if versions.size == 1 { return copy versions }  // Ranking would copy all its lines again.
 
   highest = with_highest(versions, sequence) else return copy versions
   with_highest(highest, modified_at) else highest

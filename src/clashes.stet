@@ -131,7 +131,8 @@ fn Sweep.first_clashes(edit self, agenda: [Occurrence], at: Int) -> List<Int> {
 
   others.sort()
   others.dedup()
-  others.first_items(most_named)
+  others.truncate(most_named)
+  others
 }
 
 // The positions of a roster's first few members that end after some time, and the index of the next
