@@ -143,8 +143,9 @@ fn search_around(calendar: Calendar, period: Span, person: Text?, enough: Int) -
 
   var margin = 24h  // That's enough for most periods, so they're searched just once.
   var reach = Reach { person, near: period.with_margin(margin) }
+  var expansions = Map<Int, Expansion>()
   loop {
-    found = gather_in_order(calendar, period, reach)
+    found = gather_in_order(calendar, period, reach, edit expansions)
     var unsettled = List<Int>()
     for at, item in found {
       if item.span.is_in(period) and reach.cuts_off(item) { unsettled.push(at) }
@@ -163,20 +164,34 @@ fn search_around(calendar: Calendar, period: Span, person: Text?, enough: Int) -
   }
 }
 
-fn gather_in_order(calendar: Calendar, period: Span, reach: Reach) -> List<Occurrence> {
+// A series' occurrences in a span. They're kept by the series' position, since widening the search
+// for one person leaves most series' spans as they were.
+data Expansion { span: Span, occurrences: List<Occurrence> }
+
+fn gather_in_order(
+  calendar: Calendar,
+  period: Span,
+  reach: Reach,
+  edit expansions: Map<Int, Expansion>,
+) -> List<Occurrence> {
   claim is_permutation(
     result,
     calendar.series.flat_map(series => series.occurrences(reach.of_series(series, period))),
   )
 
-  var found = gather(calendar.series, period, reach)
+  var found = gather(calendar.series, period, reach, edit expansions)
   found.sort_by(
     item => (item.span.start, not item.details.is_all_day, item.span.end, item.details.title[..])
   )
   found
 }
 
-fn gather(all: [Series], period: Span, reach: Reach) -> List<Occurrence> {
+fn gather(
+  all: [Series],
+  period: Span,
+  reach: Reach,
+  edit expansions: Map<Int, Expansion>,
+) -> List<Occurrence> {
   claim every series in all { has_what_is_due(result, series, period) }
   claim result == all.flat_map(series => series.occurrences(reach.of_series(series, period)))
   claim if all.all_distinct(series => series.line) { result.all_distinct(item => identity(item)) }
@@ -187,10 +202,27 @@ fn gather(all: [Series], period: Span, reach: Reach) -> List<Occurrence> {
       any done in 0..at { all[done].line == item.series_line }
     }
 
-    found.append(series.occurrences(reach.of_series(series, period)))
+    found.append(expand(all, at, reach.of_series(series, period), edit expansions))
   }
 
   found
+}
+
+fn expand(
+  all: [Series],
+  at: Int,
+  span: Span,
+  edit expansions: Map<Int, Expansion>,
+) -> List<Occurrence> {
+  if expansions.get(at) is some(kept) and kept.span == span { return kept.occurrences }
+  occurrences = all[at].occurrences(span)
+
+  // A series that's everyone's is widened for anybody's event, so a copy would seldom be used.
+  if all[at].master?.details.people is some(:named(_)) {
+    expansions[at] = Expansion { span, occurrences }
+  }
+
+  occurrences
 }
 
 fn Search.entries(self, period: Span) -> List<Entry> {

@@ -1,26 +1,28 @@
 #!/usr/bin/env python3
 """Runs both commands on calendars that are far larger, or far odder, than a team's."""
 import os
+import random
 import subprocess
 import time
 from datetime import date, timedelta
 
 
-def check(name, events, summary, period=("--month", "2027-02"), day="2027-02-01", seconds=60):
+def check(name, events, summary, period=("--month", "2027-02"), day="2027-02-01", seconds=60,
+          explain_seconds=None, options=()):
     body = "".join(f"BEGIN:VEVENT\n{event}\nEND:VEVENT\n" for event in events)
 
-    def run(*arguments):
+    def run(limit, *arguments):
         began = time.monotonic()
         output = subprocess.check_output(
-            [os.environ["PROGRAM"], *arguments, "--zone", "Europe/Berlin"],
-            input=f"BEGIN:VCALENDAR\n{body}END:VCALENDAR\n", text=True, timeout=seconds,
+            [os.environ["PROGRAM"], *arguments, *options, "--zone", "Europe/Berlin"],
+            input=f"BEGIN:VCALENDAR\n{body}END:VCALENDAR\n", text=True, timeout=limit,
         )
         print(f"{name}: {arguments[0]} took {time.monotonic() - began:.2f} s")
         return output
 
-    last_line = run("list", "-", *period).splitlines()[-1]
+    last_line = run(seconds, "list", "-", *period).splitlines()[-1]
     assert last_line == summary, f"{name}: {last_line}"
-    assert "On the agenda" in run("explain", "-", day), name
+    assert "On the agenda" in run(explain_seconds or seconds, "explain", "-", day), name
 
 
 def day_after(first, days):
@@ -76,3 +78,40 @@ never = f"{endless};BYMONTH=2;BYMONTHDAY=30"
 check("a huge count", [endless, never], "31 events.", ("--month", "9999-12"), "9999-12-31")
 
 check("deep nesting", ["DTSTART:20270201" + "\nBEGIN:A" * 200_000 + "\nEND:A" * 200_000], "1 event.")
+
+
+def guests(names):
+    return "".join(f"\nATTENDEE;CN=Guest {name}:mailto:{name}@example.com" for name in names)
+
+
+rng = random.Random(1)
+fives = [guests(rng.sample(range(300), 5)) for _ in range(30_000)]
+all_clash = "30,000 events, of which 30,000 clash (!)."
+
+# Each pair of meetings has one time and the same people, so that the answer is known.
+month = [
+    f"DTSTART:202702{1 + n % 28:02}T{8 + n // 28 % 10:02}0000\nDURATION:PT1H{fives[n]}"
+    for n in range(15_000)
+] * 2
+check("a month of 300 people", month, all_clash, seconds=10)
+
+at_nine = "DTSTART:20270201T090000\nDURATION:PT1H"
+with_ann = [at_nine + guests(["ann"]) + five for five in fives]
+check("all at once, sharing one", with_ann, all_clash, seconds=10)
+check("all at once, for that one", with_ann, all_clash, seconds=10, options=("--person", "ann@example.com"))
+
+apart = [at_nine + guests(range(5 * n, 5 * n + 5)) for n in range(30_000)]
+check("all at once, sharing none", apart, "30,000 events.", seconds=10)
+check("and one with them all", [*apart[1:], at_nine + guests(range(150_000))], all_clash, seconds=10)
+
+replies = [f"UID:a\n{at_nine}{guests([n])}" for n in range(30_000)]
+check("a tied version from each guest", replies, "1 event.", seconds=10)
+
+# Explaining these counted series takes as long as it does above, where they name nobody.
+others = [event + guests([n % 70]) for n, event in enumerate(weekly)]
+endless_two = [ages + guests(["ann"]), ages + guests([0])]
+check("two people's endless events", endless_two + others, "20,002 events, of which 20,001 clash (!).",
+      seconds=10, explain_seconds=60)
+
+typo = "DTSTART:00260925T150000Z\nDTEND:20260925T160000Z\nRRULE:FREQ=WEEKLY;COUNT=100019"
+check("a mistyped year, with guests", [typo + guests(range(12))], "100,000 events, of which 100,000 clash (!).")
