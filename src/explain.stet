@@ -126,7 +126,7 @@ fn listed_text(viewer: Zone, entry: listing.Entry, day: Span) -> Text {
 
 fn unattended_text(viewer: Zone, occurrence: Occurrence, address: Str) -> Text {
   details = occurrence.details
-  verb = if details.people.names(address) { "declined" } else { "isn't invited to" }
+  verb = if details.people.has_declined(address) { "declined" } else { "isn't invited to" }
   "Missing: {address} {verb} {start_text(viewer, occurrence.span.start, details.is_all_day)}"
 }
 

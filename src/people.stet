@@ -1,16 +1,15 @@
 // Who attends an event, as its ORGANIZER and ATTENDEE lines say.
 import ./ical { Component }
 
-// An event that names nobody is everyone's. Any other has an answer for each address that it names,
-// and its occurrences share those.
-pub type People = everyone | named(Frozen<Map<Text, Answer>>)
+// An event that names nobody is everyone's. Any other's occurrences share one copy of its guests.
+pub type People = everyone | named(Frozen<Guests>)
 
-// What a line says of somebody. Of several lines, the one with the most weight counts.
-pub table Answer | weight: Int {
-  organizes      | 0
-  declined       | 1
-  invited        | 2
-}
+// `attending` is in byte order. Somebody who declines in one line may still attend by another.
+pub type Guests { attending: List<Text>, declining: List<Text> }
+  claim @attending.all_distinct(address => address)
+
+// What one line says of somebody.
+pub type Answer = organizes | declined | invited
 
 const mailto = "mailto:"
 
@@ -51,24 +50,29 @@ fn answer_in(line_name: Str, status: Str?) -> Answer? {
 pub fn People.of(mentioned: [(Text, Answer)]) -> People? {
   if mentioned.is_empty() { return none }
 
-  var answers = Map<Text, Answer>()
+  var declining = Set<Text>(), attending = List<Text>()
   for (address, answer) in mentioned {
-    edit known = answers.get_or_insert(address, answer)
-    if answer.weight > known.weight { known = answer }
+    if answer == :declined { declining.add(address) }
   }
 
-  :named(Frozen.of(answers))
+  for (address, answer) in mentioned {
+    if answer == :invited or not declining.has(address) { attending.push(address) }
+  }
+
+  attending.sort()
+  attending.dedup()
+  :named(Frozen.of(Guests { attending, declining: declining.keys() }))
 }
 
 pub fn People.includes(self, address: Str) -> Bool {
   match self {
     :everyone => true
-    :named(answers) => answers.value.get(address) is some(answer) and answer != :declined
+    :named(guests) => guests.attending.has(address)
   }
 }
 
-pub fn People.names(self, address: Str) -> Bool {
-  self is :named(answers) and answers.value.has(address)
+pub fn People.has_declined(self, address: Str) -> Bool {
+  self is :named(guests) and guests.declining.has(address) and not @includes(address)
 }
 
 // Whether somebody attends both. If there's a person, it has to be them.
@@ -84,13 +88,15 @@ pub data Shared { first: Text, others: Int }
 pub fn People.shared_with(self, other: People) -> Shared? {
   :named(ours) = self else return none
   :named(theirs) = other else return none
-  fewer = if ours.value.size <= theirs.value.size { ours } else { theirs }
-  var both = List<Str>()
-  for address, _ in fewer.value {
-    if other.includes(address) and @includes(address) { both.push(address) }
-  }
+  if ours.attending.size > theirs.attending.size { return other.shared_with(self) }
 
-  Shared { first: try both.min(), others: both.size - 1 }
+  is_theirs = ours.attending.map(address => theirs.has(address))
+  Shared { first: ours.attending[try is_theirs.find(true)], others: is_theirs.count(it => it) - 1 }
+}
+
+fn Guests.has(self, address: Str) -> Bool {
+  @attending.get(@attending.partition_point(other => other < address)) is some(found)
+    and found == address
 }
 
 // A kind of event, by who attends: those that anybody does, those that are everyone's, or those
@@ -103,24 +109,20 @@ pub fn People.rosters(self, person: Text?) -> List<Roster> {
     return if @includes(address) { [:anybody] } else { [] }
   }
 
-  :named(answers) = self else return [:anybody, :everybody]
-  own_rosters(answers.value, along_with: :anybody)
+  :named(guests) = self else return [:anybody, :everybody]
+  guests.rosters(along_with: :anybody)
 }
 
 // The rosters that have, between them, just the events that share somebody with these people.
 pub fn People.rival_rosters(self, person: Text?) -> List<Roster> {
   if person is not none { return @rosters(person) }
-  :named(answers) = self else return [:anybody]
-  own_rosters(answers.value, along_with: :everybody)
+  :named(guests) = self else return [:anybody]
+  guests.rosters(along_with: :everybody)
 }
 
 // There are none at all if nobody attends.
-fn own_rosters(answers: Map<Text, Answer>, along_with: Roster) -> List<Roster> {
-  var found = List<Roster>()
-  for address, answer in answers {
-    if answer != :declined { found.push(:person(address)) }
-  }
-
+fn Guests.rosters(self, along_with: Roster) -> List<Roster> {
+  var found = @attending.map(address => Roster.person(address))
   if not found.is_empty() { found.push(along_with) }
   found
 }
