@@ -1,6 +1,6 @@
 // Finds the occurrences that overlap, and that somebody attends both of. Where there's a `person`,
 // that has to be them.
-import ./people { Roster }
+import ./people { Roster, rosters_find_who_meets }
 import ./series { Occurrence }
 import ./tally { Tally }
 
@@ -31,12 +31,21 @@ pub spec fn is_founded(agenda: [Occurrence], at: Int, clashes: Clashes, person: 
   }
 }
 
-// Returns the clashes of each occurrence. They have to be in order of their starts.
-pub fn find(agenda: [Occurrence], person: Text?) -> List<Clashes> {
-  proved require every a in 0..agenda.size {
+pub spec fn is_in_order(agenda: [Occurrence]) -> Bool {
+  every a in 0..agenda.size {
     every b in a..agenda.size { agenda[a].span.start <= agenda[b].span.start }
   }
+}
 
+pub spec fn are_positions(positions: [Int], size: Int) -> Bool {
+  every b in 0..positions.size {
+    0 <= positions[b] < size and every a in 0..b { positions[a] < positions[b] }
+  }
+}
+
+// Returns the clashes of each occurrence. They have to be in order of their starts.
+pub fn find(agenda: [Occurrence], person: Text?) -> List<Clashes> {
+  proved require is_in_order(agenda)
   claim result.size == agenda.size
 
   // Every clash is marked, on both sides.
@@ -52,6 +61,15 @@ pub fn find(agenda: [Occurrence], person: Text?) -> List<Clashes> {
   var sweep = Sweep { person, members: members_by_roster(agenda, person) }, found = List<Clashes>()
   counts = count_clashes(agenda, sweep.members, person)
   for at in 0..agenda.size {
+    invariant sweep.person == person and sweep.is_ready_for(agenda, at)
+    invariant found.size == at
+    invariant every a in 0..at { is_founded(agenda, a, found[a], person) }
+    invariant every a in 0..at {
+      every b in 0..agenda.size {
+        if a != b and clash(agenda[a], agenda[b], person) { found[a].count > 0 }
+      }
+    }
+
     found.push(Clashes { count: counts[at], named: sweep.first_clashes(agenda, at) })
   }
 
@@ -60,25 +78,83 @@ pub fn find(agenda: [Occurrence], person: Text?) -> List<Clashes> {
 
 // Returns those of these positions whose occurrences have no clash. They have to be in order too.
 pub fn clear_among(agenda: [Occurrence], positions: [Int], person: Text?) -> List<Int> {
+  proved require is_in_order(agenda), are_positions(positions, agenda.size)
+  claim every at in positions {
+    result.has(at)
+      or any other in 0..agenda.size { other != at and clash(agenda[at], agenda[other], person) }
+  }
+
   var sweep = Sweep { person, members: members_by_roster(agenda, person) }, clear = List<Int>()
-  for at in positions {
+  for done, at in positions {
+    invariant sweep.person == person
+      and sweep.is_ready_for(agenda, if done == 0 { 0 } else { positions[done - 1] })
+
     if sweep.first_clashes(agenda, at).is_empty() { clear.push(at) }
   }
 
   clear
 }
 
+spec fn is_member(item: Occurrence, roster: Roster, person: Text?) -> Bool {
+  blocks_time(item) and item.details.people.is_on(roster, person)
+}
+
+spec fn members_of(members: Map<Roster, List<Int>>, roster: Roster) -> [Int] {
+  members.get(roster) else []
+}
+
+// Whether each roster has just its members among the first `size` occurrences, in order.
+spec fn lists_members(
+  members: Map<Roster, List<Int>>,
+  agenda: [Occurrence],
+  size: Int,
+  person: Text?,
+) -> Bool {
+  size <= agenda.size and every roster: Roster {
+    are_positions(members_of(members, roster), size) and every at in 0..size {
+      members_of(members, roster).has(at) == is_member(agenda[at], roster, person)
+    }
+  }
+}
+
 // Lists the positions of the occurrences on each roster, leaving out those that can't clash.
 fn members_by_roster(agenda: [Occurrence], person: Text?) -> Map<Roster, List<Int>> {
+  claim lists_members(result, agenda, agenda.size, person)
+
   var members = Map<Roster, List<Int>>()
   for at, occurrence in agenda {
+    invariant lists_members(members, agenda, at, person)
+
     if not blocks_time(occurrence) { continue }
-    for roster in occurrence.details.people.rosters(person) {
-      members.get_or_insert(roster, []).push(at)
-    }
+    enroll(edit members, occurrence.details.people.rosters(person), at)
   }
 
   members
+}
+
+fn enroll(edit members: Map<Roster, List<Int>>, rosters: [Roster], at: Int) {
+  proved require rosters.all_distinct(roster => roster)
+  claim every roster: Roster {
+    members_of(members, roster)
+      == if rosters.has(roster) {
+        members_of(old members, roster) + [at]
+      } else {
+        members_of(old members, roster)
+      }
+  }
+
+  for done, next in rosters {
+    invariant every roster: Roster {
+      members_of(members, roster)
+        == if rosters[..done].has(roster) {
+          members_of(old members, roster) + [at]
+        } else {
+          members_of(old members, roster)
+        }
+    }
+
+    members.get_or_insert(next, []).push(at)
+  }
 }
 
 fn count_clashes(
@@ -113,25 +189,60 @@ type Sweep {
   progress: Map<Roster, Unended> = Map(),
 }
 
+// Whether it has dropped nothing that could clash with an occurrence from this position on.
+spec fn Sweep.is_ready_for(self, agenda: [Occurrence], from: Int) -> Bool {
+  lists_members(@members, agenda, agenda.size, @person) and every roster, unended in @progress {
+    @members.get(roster) is some(members) and unended.is_behind(agenda, members, from)
+  }
+}
+
 // Returns the positions of the first few that an occurrence clashes with. Each of those is among
 // the first few on some roster.
 fn Sweep.first_clashes(edit self, agenda: [Occurrence], at: Int) -> List<Int> {
+  proved require is_in_order(agenda), 0 <= at < agenda.size, @is_ready_for(agenda, at)
+  claim @person == old @person and @is_ready_for(agenda, at)
+  claim every other in result {
+    other != at and 0 <= other < agenda.size and clash(agenda[at], agenda[other], @person)
+  }
+
+  claim every other in 0..agenda.size {
+    if other != at and clash(agenda[at], agenda[other], @person) { result.size > 0 }
+  }
+
   occurrence = agenda[at]
   if not blocks_time(occurrence) { return [] }
 
   var others = List<Int>()
-  for roster in occurrence.details.people.rival_rosters(@person) {
-    members = @members.get(roster) else continue
-    edit unended = @progress.get_or_insert(roster, Unended {})
-    unended.advance(agenda, members, occurrence.span.start)
-    for other in unended.first {
-      if other != at and agenda[other].span.start < occurrence.span.end { others.push(other) }
-    }
+  rosters = occurrence.details.people.rival_rosters(@person)
+  prove every other in agenda {
+    occurrence.details.people.meets(other.details.people, @person)
+      == any roster in rosters { other.details.people.is_on(roster, @person) }
+  } by {
+    rosters_find_who_meets(occurrence.details.people, other.details.people, @person)
   }
 
+  for done, roster in rosters {
+    invariant @person == old @person and @is_ready_for(agenda, at)
+    invariant every other in others {
+      other != at and 0 <= other < agenda.size and clash(occurrence, agenda[other], @person)
+    }
+
+    invariant others.size > 0 or every earlier in rosters[..done] {
+      every other in members_of(@members, earlier) {
+        other == at or not overlap(occurrence, agenda[other])
+      }
+    }
+
+    members = @members.get(roster) else continue
+    edit unended = @progress.get_or_insert(roster, Unended {})
+    unended.add_overlaps(agenda, members, at, edit others)
+  }
+
+  spec candidates = others
   others.sort()
   others.dedup()
   others.truncate(most_named)
+  prove every other in others { candidates.has(other) }
   others
 }
 
@@ -140,7 +251,69 @@ fn Sweep.first_clashes(edit self, agenda: [Occurrence], at: Int) -> List<Int> {
 type Unended { first: List<Int> = [], next: Int = 0 }
 
 // Starts only get later, so what's dropped for having ended can't clash with what's to come.
-fn Unended.advance(edit self, agenda: [Occurrence], members: [Int], time: Moment) {
+spec fn Unended.is_behind(self, agenda: [Occurrence], members: [Int], from: Int) -> Bool {
+  0 <= @next <= members.size
+    and are_positions(members, agenda.size)
+    and are_positions(@first, agenda.size)
+    and every at in @first {
+      any index in 0..@next { members[index] == at }
+    }
+    and every index in 0..@next {
+      @first.has(members[index]) or every later in max(from, 0)..agenda.size {
+        agenda[members[index]].span.end <= agenda[later].span.start
+      }
+    }
+}
+
+// Adds the first few members that overlap the occurrence at this position.
+fn Unended.add_overlaps(
+  edit self,
+  agenda: [Occurrence],
+  members: [Int],
+  at: Int,
+  edit others: List<Int>,
+) {
+  proved require is_in_order(agenda), 0 <= at < agenda.size, @is_behind(agenda, members, at)
+  proved require blocks_time(agenda[at]), every other in members { blocks_time(agenda[other]) }
+  claim @is_behind(agenda, members, at) and others.size >= old others.size
+  claim every other in others {
+    (old others).has(other)
+      or (other != at and members.has(other) and overlap(agenda[at], agenda[other]))
+  }
+
+  claim every other in members {
+    if other != at and overlap(agenda[at], agenda[other]) { others.size > 0 }
+  }
+
+  @advance(agenda, members, at)
+  prove every index in 0..members.size {
+    if members[index] != at and overlap(agenda[at], agenda[members[index]]) {
+      any other in @first {
+        other != at and agenda[other].span.start < agenda[at].span.end
+      }
+    }
+  } by {
+    // One that hasn't been looked at yet starts no earlier than those that are kept.
+    prove if index < @next { @first.has(members[index]) }
+    prove if index >= @next { @first[0] < @first[1] < members[index] }
+  }
+
+  for done, other in @first {
+    invariant others.size > 0 or every earlier in @first[..done] {
+      earlier == at or agenda[earlier].span.start >= agenda[at].span.end
+    }
+
+    if other != at and agenda[other].span.start < agenda[at].span.end { others.push(other) }
+  }
+}
+
+fn Unended.advance(edit self, agenda: [Occurrence], members: [Int], to: Int) {
+  proved require is_in_order(agenda), 0 <= to < agenda.size, @is_behind(agenda, members, to)
+  claim @is_behind(agenda, members, to)
+  claim every at in @first { agenda[at].span.end > agenda[to].span.start }
+  claim @first.size > most_named or @next == members.size
+
+  time = agenda[to].span.start
   @first.retain(at => agenda[at].span.end > time)
   while @first.size <= most_named and @next < members.size {
     if agenda[members[@next]].span.end > time { @first.push(members[@next]) }

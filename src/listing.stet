@@ -1,7 +1,7 @@
 // Finds what a calendar holds in a period, and what each of those occurrences clashes with. One
 // that crosses an end of the period may clash outside it, so the search goes on past the ends.
 import ./calendar { Calendar }
-import ./clashes { Clashes, clash, is_founded }
+import ./clashes { Clashes, clash, is_founded, is_in_order }
 import ./people { Shared }
 import ./reach { Reach }
 import ./series { Occurrence, Series }
@@ -83,12 +83,42 @@ pub fn entries(
 
 // Lists a person's agenda, or the full one if there's no person.
 pub fn attended_entries(calendar: Calendar, period: Span, person: Text?) -> List<Entry> {
+  claim every entry in result {
+    is_for(entry.occurrence, person)
+      and entry.occurrence.span.is_in(period)
+      and any series in calendar.series { series.holds(entry.occurrence) }
+  }
+
+  // What's due is only left out if the person doesn't attend it.
+  claim every series in calendar.series {
+    every original: Moment {
+      if series.is_due(original, period) {
+        any item: Occurrence {
+          is_listing_of(item, series, original)
+            and (not is_for(item, person) or any entry in result { entry.occurrence == item })
+        }
+      }
+    }
+  }
+
+  claim if calendar.series.all_distinct(series => series.line) {
+    result.all_distinct(entry => identity(entry.occurrence))
+  }
+
+  // Each keeps its clashes.
+  claim result
+    == entries(calendar, period, person).filter(entry => is_for(entry.occurrence, person))
+
   var listed = entries(calendar, period, person)
   if person is some(address) {
     listed.retain(entry => entry.occurrence.details.people.includes(address))
   }
 
   listed
+}
+
+spec fn is_for(item: Occurrence, person: Text?) -> Bool {
+  if person is some(address) { item.details.people.includes(address) } else { true }
 }
 
 spec fn is_listing_of(item: Occurrence, series: Series, original: Moment) -> Bool {
@@ -105,16 +135,16 @@ type Search { reach: Reach, found: List<Occurrence>, clashes: List<Clashes> }
     }
   }
 
-// Whether the search has all that's due in the period, nothing that isn't in the calendar, and
+// Whether a search has all that's due in the period, nothing that isn't in the calendar, and
 // nothing twice.
-spec fn Search.is_faithful(self, calendar: Calendar, period: Span) -> Bool {
-  every item in @found {
+spec fn is_faithful(found: [Occurrence], calendar: Calendar, period: Span) -> Bool {
+  every item in found {
     any series in calendar.series { series.holds(item) }
   }
     and (if calendar.series.all_distinct(series => series.line) {
-      @found.all_distinct(item => identity(item))
+      found.all_distinct(item => identity(item))
     })
-    and every series in calendar.series { has_what_is_due(@found, series, period) }
+    and every series in calendar.series { has_what_is_due(found, series, period) }
 }
 
 spec fn has_what_is_due(found: [Occurrence], series: Series, period: Span) -> Bool {
@@ -128,7 +158,7 @@ spec fn has_what_is_due(found: [Occurrence], series: Series, period: Span) -> Bo
 }
 
 fn search_around(calendar: Calendar, period: Span, person: Text?, enough: Int) -> Search {
-  claim result.reach.person == person and result.is_faithful(calendar, period)
+  claim result.reach.person == person and is_faithful(result.found, calendar, period)
 
   // It has all that's within its reach, which covers each listed event that hasn't clashed.
   claim every series in calendar.series {
@@ -142,19 +172,13 @@ fn search_around(calendar: Calendar, period: Span, person: Text?, enough: Int) -
   }
 
   var margin = 24h  // That's enough for most periods, so they're searched just once.
-  var reach = Reach { person, near: period.with_margin(margin) }
+  var reach = Reach.new(person, near: period.with_margin(margin))
   var expansions = Map<Int, Expansion>()
   loop {
+    invariant reach.person == person and are_true(expansions, calendar.series)
+
     found = gather_in_order(calendar, period, reach, edit expansions)
-    var unsettled = List<Int>()
-    for at, item in found {
-      if item.span.is_in(period) and reach.cuts_off(item) { unsettled.push(at) }
-    }
-
-    if not unsettled.is_empty() and found.count(item => not item.span.is_in(period)) >= enough {
-      unsettled = clashes.clear_among(found, unsettled, person)
-    }
-
+    unsettled = unsettled_among(found, period, reach, enough)
     if unsettled.is_empty() {
       return Search { reach, clashes: clashes.find(found, person), found }
     }
@@ -164,9 +188,49 @@ fn search_around(calendar: Calendar, period: Span, person: Text?, enough: Int) -
   }
 }
 
+// Returns the positions of the listed occurrences that the search has to be widened for.
+fn unsettled_among(found: [Occurrence], period: Span, reach: Reach, enough: Int) -> List<Int> {
+  proved require is_in_order(found)
+  claim every at, item in found {
+    if item.span.is_in(period) and reach.cuts_off(item) and not result.has(at) {
+      any other in 0..found.size { other != at and clash(item, found[other], reach.person) }
+    }
+  }
+
+  var cut_off = List<Int>()
+  for at, item in found {
+    invariant clashes.are_positions(cut_off, at)
+    invariant every done in 0..at {
+      if found[done].span.is_in(period) and reach.cuts_off(found[done]) { cut_off.has(done) }
+    }
+
+    if item.span.is_in(period) and reach.cuts_off(item) { cut_off.push(at) }
+  }
+
+  if cut_off.is_empty() or found.count(item => not item.span.is_in(period)) < enough {
+    return cut_off
+  }
+
+  clashes.clear_among(found, cut_off, reach.person)
+}
+
 // A series' occurrences in a span. They're kept by the series' position, since widening the search
 // for one person leaves most series' spans as they were.
 data Expansion { span: Span, occurrences: List<Occurrence> }
+
+spec fn is_expansion(items: [Occurrence], series: Series, span: Span) -> Bool {
+  has_what_is_due(items, series, span) and every item in items {
+    series.holds(item) and items.count(other => other.original == item.original) == 1
+  }
+}
+
+spec fn are_true(expansions: Map<Int, Expansion>, all: [Series]) -> Bool {
+  every at, kept in expansions {
+    0 <= at < all.size
+      and kept.occurrences == all[at].occurrences(kept.span)
+      and is_expansion(kept.occurrences, all[at], kept.span)
+  }
+}
 
 fn gather_in_order(
   calendar: Calendar,
@@ -174,6 +238,9 @@ fn gather_in_order(
   reach: Reach,
   edit expansions: Map<Int, Expansion>,
 ) -> List<Occurrence> {
+  proved require are_true(expansions, calendar.series)
+  claim are_true(expansions, calendar.series) and is_in_order(result)
+  claim is_faithful(result, calendar, period)
   claim is_permutation(
     result,
     calendar.series.flat_map(series => series.occurrences(reach.of_series(series, period))),
@@ -192,6 +259,12 @@ fn gather(
   reach: Reach,
   edit expansions: Map<Int, Expansion>,
 ) -> List<Occurrence> {
+  proved require are_true(expansions, all)
+  claim are_true(expansions, all)
+  claim every item in result {
+    any series in all { series.holds(item) }
+  }
+
   claim every series in all { has_what_is_due(result, series, period) }
   claim result == all.flat_map(series => series.occurrences(reach.of_series(series, period)))
   claim if all.all_distinct(series => series.line) { result.all_distinct(item => identity(item)) }
@@ -214,6 +287,10 @@ fn expand(
   span: Span,
   edit expansions: Map<Int, Expansion>,
 ) -> List<Occurrence> {
+  proved require 0 <= at < all.size, are_true(expansions, all)
+  claim are_true(expansions, all) and result == all[at].occurrences(span)
+  claim is_expansion(result, all[at], span)
+
   if expansions.get(at) is some(kept) and kept.span == span { return kept.occurrences }
   occurrences = all[at].occurrences(span)
 

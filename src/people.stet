@@ -48,14 +48,35 @@ fn answer_in(line_name: Str, status: Str?) -> Answer? {
 
 // Returns none if nobody is named.
 pub fn People.of(mentioned: [(Text, Answer)]) -> People? {
+  claim (result is none) == mentioned.is_empty()
+
+  // Whoever is named attends, unless they have an ATTENDEE line, and all of those decline.
+  claim if result is some(people) {
+    every address: Text {
+      people.includes(address)
+        == (mentioned.has((address, :invited))
+          or (mentioned.has((address, :organizes)) and not mentioned.has((address, :declined))))
+    }
+  }
+
   if mentioned.is_empty() { return none }
 
   var declining = Set<Text>(), attending = List<Text>()
-  for (address, answer) in mentioned {
+  for at, (address, answer) in mentioned {
+    invariant every other: Text {
+      declining.has(other) == mentioned[..at].has((other, :declined))
+    }
+
     if answer == :declined { declining.add(address) }
   }
 
-  for (address, answer) in mentioned {
+  for at, (address, answer) in mentioned {
+    invariant every other: Text {
+      attending.has(other)
+        == (mentioned[..at].has((other, :invited))
+          or (mentioned[..at].has((other, :organizes)) and not declining.has(other)))
+    }
+
     if answer == :invited or not declining.has(address) { attending.push(address) }
   }
 
@@ -103,8 +124,32 @@ fn Guests.has(self, address: Str) -> Bool {
 // that name one person who does. They let a search skip the events that share nobody with another.
 pub type Roster = anybody | everybody | person(Text)
 
+pub spec fn People.is_on(self, roster: Roster, person: Text?) -> Bool {
+  if person is some(address) { return roster == :anybody and @includes(address) }
+  match roster {
+    :anybody => any address: Text { @includes(address) }
+    :everybody => self is :everyone
+    :person(address) => self is :named(_) and @includes(address)
+  }
+}
+
+pub spec fn People.looks_at(self, roster: Roster, person: Text?) -> Bool {
+  if person is not none or self is :everyone {
+    return roster == :anybody and @is_on(roster, person)
+  }
+
+  match roster {
+    :anybody => false
+    :everybody => @is_on(:anybody, person)
+    :person(_) => @is_on(roster, person)
+  }
+}
+
 // The rosters that an event with these people is on. One person's agenda needs only one.
 pub fn People.rosters(self, person: Text?) -> List<Roster> {
+  claim every roster: Roster { result.has(roster) == @is_on(roster, person) }
+  claim result.all_distinct(roster => roster)
+
   if person is some(address) {
     return if @includes(address) { [:anybody] } else { [] }
   }
@@ -115,9 +160,28 @@ pub fn People.rosters(self, person: Text?) -> List<Roster> {
 
 // The rosters that have, between them, just the events that share somebody with these people.
 pub fn People.rival_rosters(self, person: Text?) -> List<Roster> {
+  claim every roster: Roster { result.has(roster) == @looks_at(roster, person) }
+
   if person is not none { return @rosters(person) }
   :named(guests) = self else return [:anybody]
   guests.rosters(along_with: :everybody)
+}
+
+pub proof fn rosters_find_who_meets(a: People, b: People, person: Text?) {
+  claim a.meets(b, person)
+    == any roster: Roster { a.looks_at(roster, person) and b.is_on(roster, person) }
+
+  prove every address: Text {
+    if person is none and a.includes(address) and b.includes(address) {
+      (a.looks_at(:anybody, person) and b.is_on(:anybody, person))
+        or (a.looks_at(:everybody, person) and b.is_on(:everybody, person))
+        or (a.looks_at(:person(address), person) and b.is_on(:person(address), person))
+    }
+  }
+
+  prove if person is not none and a.meets(b, person) {
+    a.looks_at(:anybody, person) and b.is_on(:anybody, person)
+  }
 }
 
 // There are none at all if nobody attends.
