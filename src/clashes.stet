@@ -62,8 +62,6 @@ pub fn find(agenda: [Occurrence], person: Text?) -> List<Clashes> {
   counts = count_clashes(agenda, sweep.members, person)
   for at in 0..agenda.size {
     invariant sweep.person == person and sweep.is_ready_for(agenda, at)
-    invariant found.size == at
-    invariant every a in 0..at { is_founded(agenda, a, found[a], person) }
     invariant every a in 0..at {
       every b in 0..agenda.size {
         if a != b and clash(agenda[a], agenda[b], person) { found[a].count > 0 }
@@ -123,8 +121,6 @@ fn members_by_roster(agenda: [Occurrence], person: Text?) -> Map<Roster, List<In
 
   var members = Map<Roster, List<Int>>()
   for at, occurrence in agenda {
-    invariant lists_members(members, agenda, at, person)
-
     if not blocks_time(occurrence) { continue }
     enroll(edit members, occurrence.details.people.rosters(person), at)
   }
@@ -293,8 +289,9 @@ fn Unended.add_overlaps(
       }
     }
   } by {
-    // One that hasn't been looked at yet starts no earlier than those that are kept.
     prove if index < @next { @first.has(members[index]) }
+
+    // One that hasn't been looked at yet starts no earlier than those that are kept.
     prove if index >= @next { @first[0] < @first[1] < members[index] }
   }
 

@@ -175,8 +175,6 @@ fn search_around(calendar: Calendar, period: Span, person: Text?, enough: Int) -
   var reach = Reach.new(person, near: period.with_margin(margin))
   var expansions = Map<Int, Expansion>()
   loop {
-    invariant reach.person == person and are_true(expansions, calendar.series)
-
     found = gather_in_order(calendar, period, reach, edit expansions)
     unsettled = unsettled_among(found, period, reach, enough)
     if unsettled.is_empty() {
@@ -200,9 +198,6 @@ fn unsettled_among(found: [Occurrence], period: Span, reach: Reach, enough: Int)
   var cut_off = List<Int>()
   for at, item in found {
     invariant clashes.are_positions(cut_off, at)
-    invariant every done in 0..at {
-      if found[done].span.is_in(period) and reach.cuts_off(found[done]) { cut_off.has(done) }
-    }
 
     if item.span.is_in(period) and reach.cuts_off(item) { cut_off.push(at) }
   }
@@ -271,10 +266,6 @@ fn gather(
 
   var found = List<Occurrence>()
   for at, series in all {
-    invariant every item in found {
-      any done in 0..at { all[done].line == item.series_line }
-    }
-
     found.append(expand(all, at, reach.of_series(series, period), edit expansions))
   }
 
