@@ -2,7 +2,7 @@
 
 Shows what an iCalendar export really holds. It expands daily, weekly, monthly and yearly rules in
 each event's local time, removes excluded dates, substitutes edited occurrences and marks clashes.
-It can also explain any one date.
+It can also show one person's agenda, and explain any one date.
 
 Build it with `stet build -o tmp/agenda`.
 
@@ -35,14 +35,20 @@ Build it with `stet build -o tmp/agenda`.
 - `list` covers next month, unless you give `--month`, or `--from` and `--to` (both included).
 - `explain` covers every repeating event, and any other that touches the date. `--event` chooses
   events by part of their title, or by UID. Those that were left out come last, as "Unknown".
+- Two events that overlap clash if somebody attends both: an organizer, a guest or an invited room
+  that hasn't declined. `clashes with Review [ann@example.com +2]` says that Ann and two others do.
+  An event that names nobody is everyone's, and its clashes have no brackets.
+- With `--person ann@example.com`, `list` shows just what Ann attends, and just her own clashes.
+  `explain` says which occurrences she declined, or isn't invited to.
 - An event is marked if it clashes at any time, even with one that's outside the period.
 - Times are shown in the machine's zone, unless you give `--zone`. The file `-` is standard input.
 
 It exits with 0 for a complete answer, clashes or not, 1 if some events couldn't be read, 2 for a bad
-command line or file, and 3 if output was lost. Each event that's left out is named on standard
-error, with its line and the reason. That includes those that use what isn't supported: a frequency
-below a day, EXRULE, RSCALE and RANGE=THISANDFUTURE. Badly written parameters are ignored on a line
-that the agenda doesn't use, such as a guest's. NOTES.md has the finer rules.
+command line or file, or a `--person` that no event names, and 3 if output was lost. Each event
+that's left out is named on standard error, with its line and the reason. That includes those that
+use what isn't supported: a frequency below a day, EXRULE, RSCALE and RANGE=THISANDFUTURE. Badly
+written parameters lose no event if they're on a guest's or an organizer's line, or one that the
+agenda doesn't use. NOTES.md has the finer rules.
 
 ## Limits
 
@@ -54,6 +60,13 @@ that the agenda doesn't use, such as a guest's. NOTES.md has the finer rules.
   replaces, or excludes it. The edit is listed, with the remark "may be outdated". That's a guess
   too: some exporters write both an exclusion and an edit for a move. An edit whose series' main
   entry isn't in the file is never marked.
+- In a malformed ORGANIZER or ATTENDEE line, the address is taken to be whatever follows the last
+  `mailto:`, and the line never counts as declining. That's a guess. With no `mailto:`, it names
+  nobody.
+- Groups and aliases aren't resolved. A mailing list is one person, and somebody with two addresses
+  is two, so a real clash can be missed, and so can a meeting with `--person`.
+- Someone's leave is everyone's if it names nobody. It's on each person's agenda, and if it's busy,
+  it clashes with their meetings.
 - An invitation's METHOD is ignored, so a cancellation only counts if it says STATUS:CANCELLED, and
   a counter-proposal counts as a version of its event.
 - A zone that one calendar defines twice uses its last definition.
@@ -96,19 +109,30 @@ splitting a file into its lines and entries is proved never to crash.
 - **Local times.** One that exists becomes the first instant at which its zone's clocks show it (in
   the years 1 to 9998), and each occurrence starts at the instant for its own local time. What
   becomes of a time that the clocks skip is only tested.
-- **Clashes.** Two busy events on the agenda that share some time are both marked, and one that's
-  marked really shares time with another busy one. Those that are picked to be named really do.
-  A busy event that's found clear had its whole length searched, even outside the period.
+- **Who attends.** Somebody who is named attends, unless they have an ATTENDEE line and all of those
+  decline. Nobody else does, if anybody is named. What each line says, and which versions' or series'
+  lines an occurrence gets, is only tested.
+- **Clashes.** Two busy events on the agenda that share some time and an attendee are both marked,
+  and one that's marked really shares both with another busy one. Those that are picked to be named
+  really do. With `--person`, the attendee has to be that person. A busy event that's found clear had
+  its whole length searched, even outside the period, in every series that could clash with it.
+  - That the number of clashes agrees with how many are named is checked on every call. A mistake
+    in that number would be a crash, and not a wrong mark.
+- **A person's agenda** has each occurrence in the period that they attend, once, and no other. The
+  full agenda has each occurrence whoever attends. That `explain --person` agrees is only tested.
 
 ## What's only tested
 
 Besides what's named above: reading the file and its time zones, choosing among versions of an
 event, which malformed lines are ignored, reporting what's left out, the end of an event that lasts
-some days, the titles and the number in "clashes with", the explanations, and all printing.
+some days, the titles, addresses and numbers in "clashes with", the explanations, refusing an
+unknown address, and all printing.
 
 - Plain models, which share no code with the program, draw rules with every BY part, and calendars
   of several series in seven zones. Those have all-day and long events, RDATEs, every kind of
-  exception, older versions and unreadable entries. Each agenda has to be the model's, word for
-  word, and each reason in an explanation has to be one that the model finds true.
+  exception, older and tied versions, guests and unreadable entries. Each agenda, whether it's the
+  full one or a person's, has to be the model's, word for word, and each reason in an explanation
+  has to be one that the model finds true.
 - A script compares agendas with ones from Python's dateutil, and skips itself if that's missing.
-- Other tests try damaged files, and calendars with over 100,000 events.
+- Other tests try damaged files, calendars with over 100,000 events, and 30,000 meetings with guests
+  at one hour.
