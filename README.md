@@ -116,8 +116,8 @@ splitting a file into its lines and entries is proved never to crash.
   and one that's marked really shares both with another busy one. Those that are picked to be named
   really do. With `--person`, the attendee has to be that person. A busy event that's found clear had
   its whole length searched, even outside the period, in every series that could clash with it.
-  - That the number of clashes agrees with how many are named is checked on every call. A mistake
-    in that number would be a crash, and not a wrong mark.
+  - That the number of clashes agrees with how many are named, up to three, is checked on every
+    call. Beyond that, the number is only tested.
 - **A person's agenda** has each occurrence in the period that they attend, once, and no other. The
   full agenda has each occurrence whoever attends. That `explain --person` agrees is only tested.
 
