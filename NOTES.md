@@ -1,7 +1,9 @@
 # Notes
 
 ## Open questions
-None.
+- Should `list --event` hide a chosen event's clashes with events that aren't chosen? Its ticket says
+  that the agenda is "about the chosen events alone", and none of its cases has such a clash. They're
+  shown, since hiding them would break rules 5 and 6, and make a double-booked meeting look free.
 
 ## Rules that must always hold
 1. A moved meeting appears once, at its new time, wherever its original date lies.
@@ -11,18 +13,29 @@ None.
    months.
 4. A 09:00 meeting stays at 09:00 in its own time zone when the clocks change.
 5. Busy occurrences that overlap clash exactly when somebody attends both (with `--person`, that
-   person), whatever period is asked for. No others clash.
+   person), whatever period or events are asked for. No others clash.
 6. The explanation of a date agrees with the agenda for that date.
 7. No event is left out silently. If one can't be read, I'm told which and why.
 8. The parameters of an unused line, an ORGANIZER or an ATTENDEE, however written, never lose an
    event.
-9. `explain` never says that nothing matches when a left-out event does.
+9. Neither command says that nothing matches when a left-out event does.
 10. An edit says that it may be outdated exactly when its series is in the file and lacks or excludes
     the occurrence that it replaces.
 11. A person's agenda has every occurrence of the full agenda that they attend, once, and no other,
     and `explain --person` agrees with it.
 12. Without `--person`, who attends never changes which occurrences are listed. In a calendar that
     names nobody, all busy occurrences that overlap clash, and no address is printed.
+13. `list --event` has every occurrence of the chosen events that the same `list` has without the
+    option, once, and no other.
+14. The same text chooses the same events in `list` and in `explain`.
+
+## Choosing events
+- `--event` ignores spaces around its text when it looks in titles. A UID has to be exact, in case
+  too. An empty text chooses every event.
+- A canceled series or edit still matches, and so does one that the `--person` doesn't attend.
+- With `--event`, every left-out entry is still reported, chosen or not, and the exit is then 1. If
+  only a left-out one matches, `list` closes with `0 events.`, and the warning that it may be
+  incomplete.
 
 ## Who attends
 - An event names people in its own ORGANIZER and ATTENDEE lines, and not in an alarm's. A room that's
