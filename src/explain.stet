@@ -1,10 +1,10 @@
 // Says in words what each series does on one date.
 import time { Date, YearMonth }
-import unicode
 import zone { Zone }
 import ./absences { Absence }
 import ./agenda
-import ./calendar { Calendar, Unreadable }
+import ./calendar { Calendar }
+import ./choice { is_left_out_named, is_named }
 import ./listing
 import ./pattern { Mismatch, Pattern, month_size }
 import ./series { Occurrence, Series }
@@ -128,20 +128,6 @@ fn unattended_text(viewer: Zone, occurrence: Occurrence, address: Str) -> Text {
   details = occurrence.details
   verb = if details.people.has_declined(address) { "declined" } else { "isn't invited to" }
   "Missing: {address} {verb} {start_text(viewer, occurrence.span.start, details.is_all_day)}"
-}
-
-fn is_named(series: Series, words: Str) -> Bool {
-  key = unicode.name_key(words)
-  series.uid == words
-    or unicode.name_key(series.details().title).contains(key)
-    or series.edits.any((_, change) => unicode.name_key(change.details.title).contains(key))
-}
-
-fn is_left_out_named(entry: Unreadable, words: Str) -> Bool {
-  key = unicode.name_key(words)
-  entry.uid == words
-    or unicode.name_key(entry.title).contains(key)
-    or entry.titles.any(title => unicode.name_key(title).contains(key))
 }
 
 fn touches(series: Series, day: Span) -> Bool {
