@@ -10,12 +10,19 @@ import ./wording { add_line, clash_text, date_text, for_person, hours_text, rema
 const hours_width = "09:00-09:30".size
 
 // Each occurrence is listed once, under the date that it starts on, even if that's before `from`.
-pub fn render(calendar: Calendar, from: Date, to: Date, person: Text? = none) -> Text {
+pub fn render(
+  calendar: Calendar,
+  from: Date,
+  to: Date,
+  person: Text? = none,
+  wanted: Text? = none,
+) -> Text {
   viewer = calendar.viewer.value
-  entries = listing.attended_entries(calendar, Span.of_dates(viewer, from, to), person)
+  entries = listing.chosen_entries(calendar, Span.of_dates(viewer, from, to), person, wanted)
 
   var output = "", heading: Date? = none
-  add_line(edit output, "Agenda for {from} to {to} ({zone_name(viewer)}){for_person(person)}")
+  scope = "{matching(wanted)}{for_person(person)}"
+  add_line(edit output, "Agenda for {from} to {to} ({zone_name(viewer)}){scope}")
   for entry in entries {
     occurrence = entry.occurrence
     date = viewer.to_local(occurrence.span.start).date
@@ -45,6 +52,10 @@ pub fn caveat(calendar: Calendar) -> Text? {
   if calendar.unreadable.is_empty() { return none }
   count = calendar.unreadable.size.with_noun("entry", "entries")
   "This agenda may be incomplete: {count} couldn't be read."
+}
+
+fn matching(wanted: Text?) -> Text {
+  if wanted is some(words) { ", matching \"{words}\"" } else { "" }
 }
 
 fn describe(viewer: Zone, occurrence: Occurrence) -> Text {

@@ -1,6 +1,7 @@
 // Finds what a calendar holds in a period, and what each of those occurrences clashes with. One
 // that crosses an end of the period may clash outside it, so the search goes on past the ends.
 import ./calendar { Calendar }
+import ./choice { is_named }
 import ./clashes { Clashes, clash, is_founded, is_in_order }
 import ./people { Shared }
 import ./reach { Reach }
@@ -112,6 +113,27 @@ pub fn attended_entries(calendar: Calendar, period: Span, person: Text?) -> List
   var listed = entries(calendar, period, person)
   if person is some(address) {
     listed.retain(entry => entry.occurrence.details.people.includes(address))
+  }
+
+  listed
+}
+
+// Lists just the `wanted` events' part of that agenda, or all of it if that's none. They're picked
+// out after the search for clashes, since a meeting is no less double-booked for being asked about.
+pub fn chosen_entries(
+  calendar: Calendar,
+  period: Span,
+  person: Text?,
+  wanted: Text?,
+) -> List<Entry> {
+  var listed = attended_entries(calendar, period, person)
+  if wanted is some(words) {
+    var chosen_lines = Set<Int>()
+    for series in calendar.series {
+      if is_named(series, words) { chosen_lines.add(series.line) }
+    }
+
+    listed.retain(entry => chosen_lines.has(entry.occurrence.series_line))
   }
 
   listed

@@ -20,6 +20,7 @@ data ListOptions {
   month: YearMonth?,  // list this month, as in 2027-02
   from: Date?,        // list from this date, as in 2027-02-08
   to: Date?,          // list up to and including this date
+  event: Text?,       // list only events with this in their title, or with this UID
   person: Text?,      // list only what this person attends, as in ann@example.com
   zone_name: Text?,   // show times in this zone, as in Europe/Berlin, and not the machine's
 }
@@ -43,6 +44,7 @@ ListOptions is cli.Cli {
   month as "--month MONTH",
   from as "--from DATE",
   to as "--to DATE",
+  event as "--event TEXT",
   person as "--person ADDRESS",
   zone_name as "--zone ZONE"
 }
@@ -113,7 +115,7 @@ fn run(command: Command) -> Exit {
       (from, to) = options.dates(today: viewer.to_local(Clock.now()).date)
       calendar = read_calendar(file, viewer)
       person = chosen_person(options.person, file, calendar)
-      print_answer(agenda.render(calendar, from, to, person), file, calendar)
+      print_answer(agenda.render(calendar, from, to, person, options.event), file, calendar)
     }
     :explain(file, date, options) => {
       calendar = read_calendar(file, viewer_zone(options.zone_name))

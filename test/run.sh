@@ -26,6 +26,10 @@ expect_exit 0 env TZ=JST-9 "$PROGRAM" list in.ics
 expect_text out '18:00        Sync'
 expect_text out '1 event'
 
+expect_exit 0 "$PROGRAM" list in.ics --event ' SYNC '
+expect_text out ', matching " SYNC "'
+expect_text out '1 event'
+
 expect_exit 0 "$PROGRAM" list - --month 2027-02 --zone America/New_York < in.ics
 expect_text out '04:00        Sync'
 
@@ -38,3 +42,6 @@ fi
 
 expect_exit 0 "$PROGRAM" --help
 expect_text out usage
+
+expect_exit 0 "$PROGRAM" list --help
+expect_text out '--event TEXT'
