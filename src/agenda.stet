@@ -2,10 +2,13 @@
 import time { Date }
 import zone { Zone }
 import ./calendar { Calendar }
-import ./listing
+import ./choice { names_any }
+import ./listing { Entry }
 import ./series { Occurrence }
 import ./times { Span }
-import ./wording { add_line, clash_text, date_text, for_person, hours_text, remarks, zone_name }
+import ./wording {
+  add_line, clash_text, date_text, for_person, hours_text, no_match_text, remarks, zone_name,
+}
 
 const hours_width = "09:00-09:30".size
 
@@ -36,13 +39,13 @@ pub fn render(
     }
   }
 
-  clashing = entries.count(entry => entry.clash_count > 0)
-  output.add("\n{entries.size.with_noun("event", "events")}")
-  if clashing > 0 {
-    output.add(", of which {clashing.with_noun("clashes", "clash")} (!)")
+  output.add("\n")
+  if wanted is some(words) and not names_any(calendar, words) {
+    add_line(edit output, no_match_text(words))
+  } else {
+    add_line(edit output, count_text(entries))
   }
 
-  output.add(".\n")
   if caveat(calendar) is some(text) { add_line(edit output, text) }
   output
 }
@@ -56,6 +59,13 @@ pub fn caveat(calendar: Calendar) -> Text? {
 
 fn matching(wanted: Text?) -> Text {
   if wanted is some(words) { ", matching \"{words}\"" } else { "" }
+}
+
+fn count_text(entries: [Entry]) -> Text {
+  events = entries.size.with_noun("event", "events")
+  clashing = entries.count(entry => entry.clash_count > 0)
+  if clashing == 0 { return "{events}." }
+  "{events}, of which {clashing.with_noun("clashes", "clash")} (!)."
 }
 
 fn describe(viewer: Zone, occurrence: Occurrence) -> Text {

@@ -137,6 +137,14 @@ test "a series' edits are quick to read and to list, however it's planned and th
   expect text.count(" 09:00)\n") == 5000 and text.ends_with("\n5,000 events.\n")
 }
 
+test "the words are repeated as they were given, but for control characters" {
+  calendar = Calendar.parse(ics([]), Frozen.of(berlin()))
+  (words, shown) = each((" Café ", " Café "), ("", ""), ("a\n\u{1b}[31m", "a\u{fffd}\u{fffd}[31m"))
+  expect render(calendar, date_at(0), date_at(0), wanted: words)
+    == "Agenda for 2027-01-28 to 2027-01-28 (Europe/Berlin), matching \"{shown}\"\n\n"
+      + "No event matches \"{shown}\".\n"
+}
+
 const team: [u8] = embed "../examples/team.ics"
 
 test "a damaged file is refused or listed, without a crash or a hang" (

@@ -10,7 +10,8 @@ import ./pattern { Mismatch, Pattern, month_size }
 import ./series { Occurrence, Series }
 import ./times { Span, instant }
 import ./wording {
-  add_line, clash_text, date_text, for_person, hours_text, remarks, start_text, zone_name,
+  add_line, clash_text, date_text, for_person, hours_text, no_match_text, remarks, start_text,
+  zone_name,
 }
 
 // A date as someone may ask about it, which includes February 31.
@@ -78,7 +79,7 @@ fn render(calendar: Calendar, date: Date, wanted: Text?, person: Text? = none) -
     add_line(
       edit output,
       if wanted is some(words) {
-        "No event matches \"{words}\"."
+        no_match_text(words)
       } else {
         "Nothing is on this date, and no event repeats."
       },

@@ -770,3 +770,25 @@ test "a chosen event may have nothing to list" with scenarios {
     expect run_command("{list_march} --event training", input) == CommandResult { stdout }
   })
 }
+
+test "a mistyped title doesn't look like a free month, and isn't an error" with scenarios {
+  input = with_standup(["{meeting("t", "Training", "0201T1400")} | RRULE:FREQ=WEEKLY"])
+  stdout = "{march_heading}, matching \"trianing\"\n\nNo event matches \"trianing\".\n"
+  with_tool(() => {
+    expect run_command("{list_march} --event trianing", input) == CommandResult { stdout }
+  })
+}
+
+test "what's left out is reported whatever is chosen, and isn't said not to match" with scenarios {
+  (words, body) = each(
+    ("audit", "Wed 2027-02-10\n  09:00-10:00  Audit\n\n1 event.\n"),
+    ("fire", "0 events.\n"),
+    ("retro", "No event matches \"retro\".\n"),
+  )
+  stdout = "Agenda for 2027-02-01 to 2027-02-28 (Europe/Berlin), matching \"{words}\"\n\n"
+    + "{body}{one_unread}"
+  with_tool(() => {
+    expect run_command("{list_february} --event {words}", drill_and_audit())
+      == CommandResult { exit_code: 1, stdout, stderr: drill_left_out }
+  })
+}

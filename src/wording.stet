@@ -18,6 +18,8 @@ pub fn for_person(person: Text?) -> Text {
   if person is some(address) { ", for {address}" } else { "" }
 }
 
+pub fn no_match_text(words: Str) -> Text { "No event matches \"{words}\"." }
+
 pub fn date_text(date: Date) -> Text { zone.format("%a %F", date.start_of_day()) }
 
 pub fn clock_text(viewer: Zone, moment: Moment) -> Text {
