@@ -70,8 +70,8 @@ fn Plan.build(self) -> (Calendar, List<Int>) {
   (Calendar.parse(ics(entries.map(entry => entry[..])), Frozen.of(berlin())), days.sorted())
 }
 
-fn explanation(calendar: Calendar, date: Date) -> Text {
-  explain.answer(calendar, AskedDate { month: date.year_month(), day: date.day }, none)
+fn explanation(calendar: Calendar, date: Date, wanted: Text? = none) -> Text {
+  explain.answer(calendar, AskedDate { month: date.year_month(), day: date.day }, wanted)
 }
 
 test "the agenda for any period matches a plain model" (plan: Plan, a: Day, b: Day) {
@@ -104,6 +104,42 @@ test "a drawn calendar's agenda is the plain model's, word for word" (seed: u64)
 
     person = one_of(edit rng, addresses)
     expect render(calendar, from, to, person) == plain_agendas.agenda(plain, from, to, person)
+  }
+}
+
+// These find series, edits, older versions, everything or nothing in a drawn calendar.
+const drawn_words: List<Text> = ["A", "b", " c ", "d0", "0", "1", "2", "z", "", "nothing"]
+
+test "so is its agenda for some chosen events, with all their clashes" (seed: u64) {
+  var rng = random.new(seed)
+  plain = PlainCalendar.draw(edit rng, spoil_chance: 0.2)
+  calendar = plain_agendas.parse(plain)
+  for words in drawn_words {
+    from = one_of(edit rng, earliest.through(latest))
+    to = one_of(edit rng, from.through(latest))
+    person: Text? = if rng.chance(0.5) { one_of(edit rng, addresses) } else { none }
+    expect render(calendar, from, to, person, words)
+      == plain_agendas.agenda(plain, from, to, person, words)
+  }
+}
+
+test "the same words choose the same events in the agenda and in an explanation" (seed: u64) {
+  var rng = random.new(seed)
+  calendar = plain_agendas.parse(PlainCalendar.draw(edit rng, spoil_chance: 0.2))
+  date = one_of(edit rng, earliest.through(latest))
+  period = Span.of_dates(calendar.viewer.value, earliest, latest)
+  all = listing.entries(calendar, period)
+  for words in drawn_words {
+    explained = explanation(calendar, date, words)
+
+    // A version that lost its UID may have a section with the series' line, but not with its title.
+    lines = calendar.series
+      .filter(series => explained.contains("\n{series.details().title} (line {series.line})\n"))
+      .map(series => series.line)
+    expect listing.chosen_entries(calendar, period, none, words)
+      == all.filter(entry => lines.has(entry.occurrence.series_line))
+    expect render(calendar, date, date, wanted: words).contains("No event matches")
+      == explained.contains("No event matches")
   }
 }
 

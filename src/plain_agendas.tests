@@ -67,11 +67,26 @@ pub fn clash_text(meeting: Meeting, all: [Meeting], person: Text?) -> Text? {
     + if others.size > 3 { " and {others.size - 3} more" } else { "" }
 }
 
-pub fn agenda(plain: PlainCalendar, from: Date, to: Date, person: Text?) -> Text {
+// The drawn titles are all in capitals.
+fn is_chosen(uid: Str, titles: [Text], wanted: Text?) -> Bool {
+  words = wanted else return true
+  uid == words or titles.any(title => title.contains(words.trim().upper_ascii()))
+}
+
+pub fn agenda(
+  plain: PlainCalendar,
+  from: Date,
+  to: Date,
+  person: Text?,
+  wanted: Text? = none,
+) -> Text {
   all = plain.meetings()
-  listed = all.filter(it => it.span.is_in(plain.viewer.dates(from, to)) and it.is_for(person))
+  chosen = plain.series.filter(it => is_chosen(it.title, it.titles(), wanted))
+  listed = PlainCalendar { viewer: plain.viewer, series: chosen }.meetings()
+    .filter(it => it.span.is_in(plain.viewer.dates(from, to)) and it.is_for(person))
+  which = wanted.map(words => ", matching \"{words}\"") else ""
   whose = person.map(address => ", for {address}") else ""
-  var text = "Agenda for {from} to {to} ({plain.viewer.name}){whose}\n", clashing = 0
+  var text = "Agenda for {from} to {to} ({plain.viewer.name}){which}{whose}\n", clashing = 0
   for group in listed.chunks_by(it => plain.viewer.date_text(it.span.start)) {
     text.add("\n{plain.viewer.date_text(group[0].span.start)}\n")
     for it in group {
@@ -85,7 +100,14 @@ pub fn agenda(plain: PlainCalendar, from: Date, to: Date, person: Text?) -> Text
     }
   }
 
-  text.add("\n{listed.size.with_noun("event", "events")}")
+  is_found =
+    not chosen.is_empty() or plain.unreadable.any(it => is_chosen(it.uid, it.titles, wanted))
+  if wanted is some(words) and not is_found {
+    text.add("\nNo event matches \"{words}\"")
+  } else {
+    text.add("\n{listed.size.with_noun("event", "events")}")
+  }
+
   if clashing > 0 {
     text.add(", of which {clashing.with_noun("clashes", "clash")} (!)")
   }

@@ -355,6 +355,8 @@ fn PlainSeries.draw_ties(edit self, edit rng: Rng, entries: [Text]) -> List<Text
   copies
 }
 
+pub fn PlainSeries.titles(self) -> List<Text> { [copy @title] + @edits.map(it => it.title) }
+
 pub fn PlainSeries.is_edited(self, start: Int) -> Bool { @edits.any(it => it.original == start) }
 
 // Lists all that really happens.
@@ -435,7 +437,7 @@ fn PlainCalendar.draw_series(edit self, edit rng: Rng, title: Str, spoil_chance:
   if not is_spoiled { entries.append(series.draw_ties(edit rng, entries)) }
 
   has_winner = not entries[master_at].ends_with("oops")
-  var titles = [copy series.title] + series.edits.map(it => it.title)
+  var titles = series.titles()
   while rng.chance(0.3) {
     (older, entry) = OlderVersion.draw(edit rng, series, "Z{entries.size}", @viewer)
     entries.push(entry)
