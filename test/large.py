@@ -40,6 +40,10 @@ weekly = [
     for n in range(5000)
 ]
 check("a long history", history + weekly, "20,000 events, of which 20,000 clash (!).")
+check("one series in it", history + weekly, "4 events, of which 4 clash (!).", options=("--event", "w0"),
+      day="2027-02-05")
+check("all the rest of it", history + weekly, "476 events, of which 476 clash (!).", options=("--event", "old"),
+      period=("--month", "2010-02"), day="2010-02-01")
 
 ages = "DTSTART:20000101T000000Z\nDTEND:99991231T000000Z"
 check("an endless event in a full calendar", [ages, *weekly], "20,001 events, of which 20,001 clash (!).")
@@ -53,6 +57,9 @@ days = [day_after(date(1950, 1, 1), n) for n in range(50_000)]
 edits = [f"UID:a\nRECURRENCE-ID:{day}T090000\nDTSTART:{day}T100000" for day in days]
 daily = "UID:a\nDTSTART:19500101T090000\nRRULE:FREQ=DAILY"
 check("every day moved", [f"{daily}\nEXDATE:{','.join(days)}", *edits], "28 events.")
+
+last_renamed = [*edits[:-1], f"{edits[-1]}\nSUMMARY:Farewell"]
+check("chosen by its last edit", [daily, *last_renamed], "28 events.", seconds=10, options=("--event", "farewell"))
 
 counted = "UID:a\nDTSTART:20000101T090000\nRRULE:FREQ=DAILY;COUNT=20000"
 days = [day_after(date(2000, 1, 1), n) for n in range(20_000)]
