@@ -17,6 +17,21 @@ pub fn is_left_out_named(entry: Unreadable, words: Str) -> Bool {
     or entry.titles.any(title => unicode.name_key(title).contains(key))
 }
 
+// The series that the words choose, each known by its line.
+pub fn named_lines(calendar: Calendar, words: Str) -> Set<Int> {
+  claim every line: Int {
+    result.has(line)
+      == any series in calendar.series { series.line == line and is_named(series, words) }
+  }
+
+  var lines = Set<Int>()
+  for series in calendar.series {
+    if is_named(series, words) { lines.add(series.line) }
+  }
+
+  lines
+}
+
 // Whether the words choose anything, on any date. An event that was left out counts too.
 pub fn names_any(calendar: Calendar, words: Str) -> Bool {
   calendar.series.any(series => is_named(series, words))

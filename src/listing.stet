@@ -1,7 +1,7 @@
 // Finds what a calendar holds in a period, and what each of those occurrences clashes with. One
 // that crosses an end of the period may clash outside it, so the search goes on past the ends.
 import ./calendar { Calendar }
-import ./choice { is_named }
+import ./choice { is_named, named_lines }
 import ./clashes { Clashes, clash, is_founded, is_in_order }
 import ./people { Shared }
 import ./reach { Reach }
@@ -126,17 +126,45 @@ pub fn chosen_entries(
   person: Text?,
   wanted: Text?,
 ) -> List<Entry> {
+  // It has just the chosen ones, in the same order, and each keeps its clashes.
+  claim result == attended_entries(calendar, period, person)
+    .filter(entry => is_chosen(entry.occurrence, calendar, wanted))
+
+  // No other event's occurrence slips in.
+  claim every entry in result {
+    if wanted is some(words) and calendar.series.all_distinct(series => series.line) {
+      any series in calendar.series { series.holds(entry.occurrence) and is_named(series, words) }
+    }
+  }
+
+  // No date of a chosen event goes missing, unless the person doesn't attend it.
+  claim every series in calendar.series {
+    every original: Moment {
+      if wanted is some(words) and is_named(series, words) and series.is_due(original, period) {
+        any item: Occurrence {
+          is_listing_of(item, series, original)
+            and (not is_for(item, person) or any entry in result { entry.occurrence == item })
+        }
+      }
+    }
+  }
+
+  claim if calendar.series.all_distinct(series => series.line) {
+    result.all_distinct(entry => identity(entry.occurrence))
+  }
+
   var listed = attended_entries(calendar, period, person)
   if wanted is some(words) {
-    var chosen_lines = Set<Int>()
-    for series in calendar.series {
-      if is_named(series, words) { chosen_lines.add(series.line) }
-    }
-
-    listed.retain(entry => chosen_lines.has(entry.occurrence.series_line))
+    lines = named_lines(calendar, words)
+    listed.retain(entry => lines.has(entry.occurrence.series_line))
   }
 
   listed
+}
+
+spec fn is_chosen(item: Occurrence, calendar: Calendar, wanted: Text?) -> Bool {
+  words = wanted else return true
+  any series in calendar.series { series.line == item.series_line and is_named(series, words) }
 }
 
 spec fn is_for(item: Occurrence, person: Text?) -> Bool {
