@@ -2,7 +2,7 @@
 
 Shows what an iCalendar export really holds. It expands daily, weekly, monthly and yearly rules in
 each event's local time, removes excluded dates, substitutes edited occurrences and marks clashes.
-It can also show one person's agenda, and explain any one date.
+It can also show one person's agenda or one event's dates, and explain any one date.
 
 Build it with `stet build -o tmp/agenda`.
 
@@ -26,6 +26,21 @@ Build it with `stet build -o tmp/agenda`.
 
     5 events, of which 2 clash (!).
 
+    $ tmp/agenda list examples/team.ics --from 2027-02-01 --to 2027-03-31 --event demo --zone Europe/Berlin
+    Agenda for 2027-02-01 to 2027-03-31 (Europe/Berlin), matching "demo"
+
+    Mon 2027-02-01
+    ! 09:30-10:30  Sprint demo (moved from Fri 2027-01-29 15:00)
+                     clashes with Training
+
+    Fri 2027-02-26
+      15:00-16:00  Sprint demo @ Room 4
+
+    Fri 2027-03-26
+      15:00-16:00  Sprint demo @ Room 4
+
+    3 events, of which 1 clashes (!).
+
     $ tmp/agenda explain examples/team.ics 2027-02-22 --event training --zone Europe/Berlin
     Mon 2027-02-22 (Europe/Berlin)
 
@@ -33,14 +48,19 @@ Build it with `stet build -o tmp/agenda`.
       Missing: its count of 4 ran out on Mon 2027-02-15 09:00. Excluded dates still use up the count.
 
 - `list` covers next month, unless you give `--month`, or `--from` and `--to` (both included).
-- `explain` covers every repeating event, and any other that touches the date. `--event` chooses
-  events by part of their title, or by UID. Those that were left out come last, as "Unknown".
+- `explain` covers every repeating event, and any other that touches the date. Those that were left
+  out come last, as "Unknown".
+- In both commands, `--event TEXT` chooses events by part of their title, in any case, or by their
+  whole UID. A series is chosen whole, if its own title or any edit's has the text. `list` then shows
+  and counts just their occurrences, or with `--person`, those of them that the person attends. If
+  no event matches, on any date, both say `No event matches "TEXT".`, which isn't an error.
 - Two events that overlap clash if somebody attends both: an organizer, a guest or an invited room
   that hasn't declined. `clashes with Review [ann@example.com +2]` says that Ann and two others do.
   An event that names nobody is everyone's, and its clashes have no brackets.
 - With `--person ann@example.com`, `list` shows just what Ann attends, and just her own clashes.
   `explain` says which occurrences she declined, or isn't invited to.
-- An event is marked if it clashes at any time, even with one that's outside the period.
+- An event is marked if it clashes at any time, even with one that's outside the period, or that
+  `--event` didn't choose.
 - Times are shown in the machine's zone, unless you give `--zone`. The file `-` is standard input.
 
 It exits with 0 for a complete answer, clashes or not, 1 if some events couldn't be read, 2 for a bad
@@ -120,6 +140,10 @@ splitting a file into its lines and entries is proved never to crash.
     call. Beyond that, the number is only tested.
 - **A person's agenda** has each occurrence in the period that they attend, once, and no other. The
   full agenda has each occurrence whoever attends. That `explain --person` agrees is only tested.
+- **Chosen events.** `list --event` has each occurrence of the chosen series that the same `list` has
+  without it, once, in the same order and with the same clashes, and no other. That assumes that no
+  two series begin on one line of the file. Which series a text chooses, that `explain` chooses the
+  same, and when they say that nothing matches, are only tested.
 
 ## What's only tested
 
@@ -131,8 +155,8 @@ unknown address, and all printing.
 - Plain models, which share no code with the program, draw rules with every BY part, and calendars
   of several series in seven zones. Those have all-day and long events, RDATEs, every kind of
   exception, older and tied versions, guests and unreadable entries. Each agenda, whether it's the
-  full one or a person's, has to be the model's, word for word, and each reason in an explanation
-  has to be one that the model finds true.
+  full one, a person's or some chosen events', has to be the model's, word for word, and each reason
+  in an explanation has to be one that the model finds true.
 - A script compares agendas with ones from Python's dateutil, and skips itself if that's missing.
 - Other tests try damaged files, calendars with over 100,000 events, and 30,000 meetings with guests
   at one hour.
