@@ -96,54 +96,57 @@ agenda doesn't use. NOTES.md has the finer rules.
 ## What's proved
 
 The proofs begin once the file has been read into series, and end before anything is printed. They
-cover the calls that return, so they don't rule out a crash or a hang. The one exception is that
-splitting a file into its lines and entries is proved never to crash.
+don't rule out a crash or a hang, except that splitting a file into its lines and entries is proved
+never to crash. They assume that each zone is less than a day off UTC, which is tested for the
+built-in ones, and that no two series begin on one line of the file.
+
+They also take the period as two instants. Working those out from the dates that you ask for is only
+tested, so a mistake there could lose the first or last day's events from any agenda below.
 
 - **Rules.** A rule is expanded to every start that it gives, once each and in order, and to no
-  other. That includes its times of day and BYSETPOS.
+  other. Which dates it gives is proved for just two kinds of rule:
   - A daily, weekly, monthly or yearly rule with no BY parts gives just the dates that are a whole
     number of intervals after its first, so the 31st skips shorter months.
   - "The last Friday of every month", or any other weekday, accepts exactly those dates.
-  - For any other rule, which dates its BY parts and its interval accept is only tested, and so is
-    where its weeks, months and years begin for BYSETPOS.
+  - For any other, even "every Monday and Wednesday", which dates fit is only tested. It's proved
+    that BYSETPOS picks rightly among them, but not where its weeks, months and years begin.
 - **Ends.** COUNT cuts off just the starts that come after that many, counting the first, and UNTIL
   those that come after it. Neither looks at exceptions, so an excluded date still uses up the count.
 - **Periods.** A series' planned times for a period are distinct, in order and in the period. Each
-  is its first start, an RDATE or a start of one of its rules, and none of those is missed.
-  - That none is missed assumes a zone that's less than a day off UTC. It's tested that every zone
-    in the database is.
-  - If two have the same start, one stands for both. That it's the RDATE is only tested.
+  is its first start, an RDATE or a start of one of its rules, and none of those is missed. If two
+  have the same start, one stands for both. That it's the RDATE is only tested.
 - **Exceptions.** No occurrence of a series is listed twice.
   - A moved one appears at its new time, if that's in the period, wherever its original date lies.
     Otherwise it doesn't appear.
   - Nothing canceled appears. An excluded occurrence doesn't either, unless it was also edited, and
     no other is added to make up for it.
   - Every other planned occurrence appears.
-  - An edit is marked as perhaps outdated just when its series' main entry is there, and either
-    excludes the start that it replaces, or doesn't plan it. Nothing else is marked. That no edit is
-    marked needlessly also assumes a zone that's less than a day off UTC.
+  - An edit is marked "may be outdated" just when its series' main entry is there, and either
+    excludes the start that it replaces, or doesn't plan it. Nothing else is marked.
   - Which occurrence an edit or an exclusion names is only tested. A mistake there would leave a
     meeting at its old time too, or mark an edit wrongly.
 - **The agenda** has each series' occurrences that are in the period, even those that began earlier,
   once each, and nothing else. Their order is only tested.
-- **Local times.** One that exists becomes the first instant at which its zone's clocks show it (in
-  the years 1 to 9998), and each occurrence starts at the instant for its own local time. What
-  becomes of a time that the clocks skip is only tested.
+- **Local times.** An occurrence starts when its zone's clocks first show its local time (in the
+  years 1 to 9998). What becomes of a time that the clocks skip is only tested. So is the time that's
+  printed, which can be an hour off without `--zone`, if the machine's zone files and the built-in
+  ones disagree (see REVIEWS.md).
 - **Who attends.** Somebody who is named attends, unless they have an ATTENDEE line and all of those
-  decline. Nobody else does, if anybody is named. What each line says, and which versions' or series'
-  lines an occurrence gets, is only tested.
-- **Clashes.** Two busy events on the agenda that share some time and an attendee are both marked,
-  and one that's marked really shares both with another busy one. Those that are picked to be named
-  really do. With `--person`, the attendee has to be that person. A busy event that's found clear had
-  its whole length searched, even outside the period, in every series that could clash with it.
+  decline. Nobody else does, if anybody is named. It's only tested whom a line names and whether it
+  declines, which entries' lines count for an occurrence, and that an event that names nobody is
+  everyone's. A mistake there would hide a clash, or a meeting from a person's agenda.
+- **Clashes.** Two busy events on the agenda that share some time and an attendee are both marked.
+  With `--person`, the attendee has to be that person.
+  - A marked event really clashes with something, and with each that is picked to be named.
+  - A busy event is only left unmarked once its whole length has been searched, even outside the
+    period.
   - That the number of clashes agrees with how many are named, up to three, is checked on every
     call. Beyond that, the number is only tested.
 - **A person's agenda** has each occurrence in the period that they attend, once, and no other. The
   full agenda has each occurrence whoever attends. That `explain --person` agrees is only tested.
-- **Chosen events.** `list --event` has each occurrence of the chosen series that the same `list` has
-  without it, once, in the same order and with the same clashes, and no other. That assumes that no
-  two series begin on one line of the file. Which series a text chooses, that `explain` chooses the
-  same, and when they say that nothing matches, are only tested.
+- **Chosen events.** `list --event` has just the chosen series' part of the same `list` without it:
+  each occurrence once, in the same order and with the same clashes. Which series a text chooses,
+  that `explain` chooses the same, and when they say that nothing matches, are only tested.
 
 ## What's only tested
 
