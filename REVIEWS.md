@@ -99,3 +99,102 @@ each, with exit 0 and no warning unless that's said.
 - **`explain` can mislead about edits.** It says that "the series doesn't begin until" February 8,
   though that occurrence was moved to the 1st. Asked about the 8th, where an occurrence was moved to
   the 10th and then canceled, it names only the 10th.
+
+## 2027-01-07, at 5723bdf
+
+The code is as it was for the review above, so I looked elsewhere, and repeat none of its findings.
+
+**What I tried,** all on the built program:
+- The histories of 387 zones, each written as a VTIMEZONE under a private name, with 170,022 times
+  around their clock changes. All agreed with Python's zoneinfo.
+- 20,000 files with stray bytes, emoji, quotes and huge numbers put in. None crashed or hung.
+- Edits with no main entry, lost BEGINs and ENDs, cancellations and replies, odd TZIDs, odd command
+  lines, and the wording of `explain`.
+- 10,000 edits to a series, 50,000 versions, 10,000 guests, 5,000 series with large counts, 140 zones
+  and a 115 MB attachment. Each took under 10 s.
+
+Inputs and the command are written as above.
+
+### Bugs, worst first
+
+**1. `explain` puts the wrong meeting on the agenda,** for somebody who was invited to just some
+occurrences of a series, so that the file has no main entry.
+
+    UID:a | RECURRENCE-ID:20270201T090000 | SUMMARY:Interview Alice | DTSTART:20270201T090000 | DURATION:PT1H
+    UID:a | RECURRENCE-ID:20270208T090000 | SUMMARY:Interview Bob | DTSTART:20270208T090000 | DURATION:PT1H
+
+    agenda explain FILE 2027-02-08 --zone Europe/Berlin
+
+- Right: "Interview Bob", which is what `list` has on that date, by rule 6 of NOTES.md.
+- It did: `Interview Alice (line 2)` and `On the agenda: 09:00-10:00 (edited).`, with exit 0. Bob isn't
+  mentioned, even with `--event bob`. If the first entry is canceled, and titled "Canceled: Review",
+  the live one is explained under that title.
+
+**2. A series vanishes silently if it runs together with a cancellation that has no DTSTART.** This is
+one VEVENT, which has lost the END:VEVENT and BEGIN:VEVENT before its second UID:
+
+    UID:a | SUMMARY:Standup | DTSTART:20270201T090000 | DURATION:PT1H | RRULE:FREQ=WEEKLY | UID:a | RECURRENCE-ID:20270208T090000 | STATUS:CANCELLED
+
+- Right: exit 2. NOTES.md says that a file is refused whole where an event has lost its own BEGIN and
+  END, and rule 7 that no event is left out silently. With those two lines, it lists three standups.
+- It did: `0 events.`, with exit 0 and no warning. If the cancellation runs on from another event,
+  that event vanishes, and the canceled standup is listed. It's listed too if the cancellation's lines
+  are outside any VEVENT.
+
+**3. A badly written parameter on a zone's unused line loses the zone's events.** Add
+`TZNAME;X-A=b;c:CET` to the STANDARD part of Outlook's usual VTIMEZONE, with:
+
+    UID:a | SUMMARY:S | DTSTART;TZID=W. Europe Standard Time:20270201T090000
+
+- Right: `1 event.` TZNAME is never used, and by rule 8 and README.md, the parameters of an unused
+  line never lose an event.
+- It did: `0 events.`, and `left out "S": expected NAME:VALUE`, with exit 1.
+
+**4. Joined exports take a minute if they call one zone by two names.** Two calendars in one file,
+each with the same 10,000 of these, with UIDs from 0 up. The second has `W. Europe Standard Time`, and
+Outlook's VTIMEZONE, for Europe/Berlin.
+
+    UID:0 | SUMMARY:S0 | DTSTART;TZID=Europe/Berlin:20260105T090000 | DURATION:PT1H | RRULE:FREQ=WEEKLY;COUNT=10
+
+- Right: `0 events.` in about 0.2 s, as when both say Europe/Berlin. Every series ended in 2026.
+- It did: the right answer in 65 s. With 2,000 series it took 13 s, or 16 s with Europe/Amsterdam.
+
+**5. `explain` gives another event's line, where two share a UID.**
+
+    UID:a | SUMMARY:Old | DTSTART:20270201T090000
+    UID:a | SUMMARY:New | SEQUENCE:1 | DTSTART:20270202T090000
+
+    agenda explain FILE 2027-02-02 --zone Europe/Berlin
+
+- Right: `New (line 7)`, since line 2 begins the entry that's reported as left out.
+- It did: both `New (line 2)` and `Old (line 2)`. It's minor, since the times are right.
+
+### For the owner to decide
+
+I saw each of these, with exit 0 and no warning unless that's said.
+
+- **A cancellation can miss, and `list` doesn't say so.** With `RECURRENCE-ID:20270208T000000` and
+  STATUS:CANCELLED, that day's 09:00 meeting stays, and nothing "may be outdated". `explain` says both
+  that it's on the agenda, and that the occurrence at 00:00 was canceled.
+- **An entry with both a RECURRENCE-ID and an RRULE** is listed once, and the rest of its series is
+  lost. `explain` then says that "no event repeats".
+- **SEQUENCE isn't compared between a series and its edits.** A canceled edit at 0 still removes a date
+  from a series that was sent again at 5. A series canceled at 1 hides a confirmed edit at 5.
+- **A cancellation or a reply with no DTSTART,** which RFC 5546 allows, leaves its meeting out as two
+  unreadable entries, with exit 1. So a guest's bare acceptance takes the meeting off the agenda, and a
+  canceled one is explained as "Unknown".
+- **Some clashes aren't real.** If a shared calendar's own address is the ORGANIZER of two meetings,
+  they clash, though they share no guest. PARTSTAT=DELEGATED and ROLE=NON-PARTICIPANT both attend.
+- **STATUS:TENTATIVE isn't shown,** so such a meeting looks confirmed.
+- **A clock change can alter a meeting's end.** A weekly 22:00 to 06:00 shift ends at 07:00 on the
+  night that the clocks go forward. A daily 02:30 to 03:45 that begins that night lasts 15 minutes on
+  later days too. Both follow RFC 5545's exact lengths.
+- **An edit's DTSTART with no zone is the reader's, but its RECURRENCE-ID is the series'.** With 09:00
+  in both, a New York meeting is "moved" six hours in a Berlin agenda. NOTES.md gives only the first.
+- **`TZID=EST` with no VTIMEZONE has no summer time,** so a July meeting is an hour off New York's.
+- **A description whose line breaks weren't escaped** is read as properties. A line of it that says
+  `Status: cancelled` removes the series.
+- **`explain` never shows an edit's own title.** A standup that became "Retro" for a day is explained
+  as "Standup".
+- **Joining files with `cat` fails if the first has no final line break.** The whole is refused with
+  "expected END:VCALENDAR", and exit 2.
