@@ -1,5 +1,5 @@
 // These tests run the real main on a simulated machine.
-import server/scenarios { CommandResult, run_command, start_command }
+import server/scenarios { CommandResult, run_command, start_command, write_file }
 import ./samples { date_of, ics }
 
 const team: [u8] = embed "../examples/team.ics"
@@ -790,5 +790,23 @@ test "what's left out is reported whatever is chosen, and isn't said not to matc
   with_tool(() => {
     expect run_command("{list_february} --event {words}", drill_and_audit())
       == CommandResult { exit_code: 1, stdout, stderr: drill_left_out }
+  })
+}
+
+// Gives the machine a zone file with this name, which has the rules of the zone `like`.
+fn install_zone(name: Str, like: Str) {
+  write_file("/usr/share/zoneinfo/{name}", tzdata.tzif(like) else panic("it's in the database"))
+}
+
+test "a meeting keeps its hour in the machine's zone, even if the machine's rules are old"
+    with scenarios {
+  input = ics([
+    "UID:s | SUMMARY:Standup | DTSTART;TZID=America/Vancouver:20270301T090000 | DURATION:PT1H"
+      + " | RRULE:FREQ=WEEKLY;COUNT=3",
+  ])
+  with_tool(() => {
+    install_zone("America/Vancouver", like: "America/Los_Angeles")  // They agreed until 2026.
+    stdout = run_command("TZ=America/Vancouver list - --month 2027-03", input).stdout
+    expect stdout.contains("(America/Vancouver)\n") and stdout.count("09:00-10:00  Standup") == 3
   })
 }
