@@ -1,5 +1,7 @@
 // These tests run the real main on a simulated machine.
+import random
 import server/scenarios { CommandResult, run_command, start_command, write_file }
+import ./plain_rules { one_of }
 import ./samples { date_of, ics }
 
 const team: [u8] = embed "../examples/team.ics"
@@ -808,5 +810,35 @@ test "a meeting keeps its hour in the machine's zone, even if the machine's rule
     install_zone("America/Vancouver", like: "America/Los_Angeles")  // They agreed until 2026.
     stdout = run_command("TZ=America/Vancouver list - --month 2027-03", input).stdout
     expect stdout.contains("(America/Vancouver)\n") and stdout.count("09:00-10:00  Standup") == 3
+  })
+}
+
+test "a heading with a built-in zone means the same answer, whatever the machine's rules for it" (
+  seed: u64,
+) with scenarios {
+  var rng = random.new(seed)
+  names = tzdata.names()
+  (name, like) = (one_of(edit rng, names), one_of(edit rng, names))
+  setting = one_of(edit rng, ["", ":", "/usr/share/zoneinfo/"].map(prefix => "TZ={prefix}{name}"))
+  with_tool(() => {
+    install_zone(name, like)
+    for command in [
+      "list team.ics",
+      "list team.ics --month 2027-02",
+      "explain team.ics 2027-02-01",
+    ] {
+      ran = run_command("{setting} {command}")
+      expect ran.stdout.contains(" ({name})\n") and ran == run_command("{command} --zone {name}")
+    }
+  })
+}
+
+test "any other zone of the machine's has the machine's rules" with scenarios {
+  (setting, heading) = each(("Office/Tokyo", "(Office/Tokyo)"), ("JST-9", "(local time)"))
+  with_tool(() => {
+    install_zone("Office/Tokyo", like: "Asia/Tokyo")
+    tokyo = run_command("list team.ics --month 2027-02 --zone Asia/Tokyo").stdout
+    expect run_command("TZ={setting} list team.ics --month 2027-02")
+      == CommandResult { stdout: tokyo.replace("(Asia/Tokyo)", heading) }
   })
 }
