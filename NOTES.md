@@ -28,6 +28,7 @@
 13. `list --event` has every occurrence of the chosen events that the same `list` has without the
     option, once, and no other.
 14. The same text chooses the same events in `list` and in `explain`.
+15. Two agendas of one file, under the same heading with a named zone, are the same.
 
 ## Choosing events
 - `--event` ignores spaces around its text when it looks in titles. A UID has to be exact, in case

@@ -61,7 +61,10 @@ Build it with `stet build -o tmp/agenda`.
   `explain` says which occurrences she declined, or isn't invited to.
 - An event is marked if it clashes at any time, even with one that's outside the period, or that
   `--event` didn't choose.
-- Times are shown in the machine's zone, unless you give `--zone`. The file `-` is standard input.
+- Times are shown in the machine's zone, unless you give `--zone`. If the machine's zone has a name
+  that `--zone` accepts, the answer is the same as with that option, which uses a built-in tz
+  database. Any other has the machine's rules.
+- The file `-` is standard input.
 
 It exits with 0 for a complete answer, clashes or not, 1 if some events couldn't be read, 2 for a bad
 command line or file, or a `--person` that no event names, and 3 if output was lost. Each event
@@ -128,9 +131,8 @@ tested, so a mistake there could lose the first or last day's events from any ag
 - **The agenda** has each series' occurrences that are in the period, even those that began earlier,
   once each, and nothing else. Their order is only tested.
 - **Local times.** An occurrence starts when its zone's clocks first show its local time (in the
-  years 1 to 9998). What becomes of a time that the clocks skip is only tested. So is the time that's
-  printed, which can be an hour off without `--zone`, if the machine's zone files and the built-in
-  ones disagree (see REVIEWS.md).
+  years 1 to 9998). What becomes of a time that the clocks skip is only tested. So are the time that's
+  printed, and that the machine's zone gives the same answer as `--zone` with its name.
 - **Who attends.** Somebody who is named attends, unless they have an ATTENDEE line and all of those
   decline. Nobody else does, if anybody is named. It's only tested whom a line names and whether it
   declines, which entries' lines count for an occurrence, and that an event that names nobody is

@@ -64,7 +64,10 @@ fn viewer_zone(name: Text?) -> Zone {
   }
 
   local = zone.local(system.time_zone()) catch e { fail Failure { message: "{e}" } }
-  if system.time_zone_name() is some(known) { local.named(known) } else { local }
+  known = system.time_zone_name() else return local
+
+  // Events are read with the built-in rules, which the machine's may disagree with.
+  tzdata.load(known) else local.named(known)
 }
 
 fn ListOptions.dates(self, today: Date) -> (Date, Date) {

@@ -33,6 +33,14 @@ expect_text out '1 event'
 expect_exit 0 "$PROGRAM" list - --month 2027-02 --zone America/New_York < in.ics
 expect_text out '04:00        Sync'
 
+# The machine's own zone files may be older or newer than the built-in ones.
+if [ -f /usr/share/zoneinfo/America/Vancouver ]; then
+  expect_exit 0 "$PROGRAM" list in.ics --month 2027-03 --zone America/Vancouver
+  mv out with_option
+  expect_exit 0 env TZ=America/Vancouver "$PROGRAM" list in.ics --month 2027-03
+  cmp out with_option
+fi
+
 expect_exit 2 "$PROGRAM" list missing.ics
 expect_text err 'no such file or folder'
 
