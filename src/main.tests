@@ -842,3 +842,63 @@ test "any other zone of the machine's has the machine's rules" with scenarios {
       == CommandResult { stdout: tokyo.replace("(Asia/Tokyo)", heading) }
   })
 }
+
+const february_heading = "Agenda for 2027-02-01 to 2027-02-28 (Europe/Berlin)"
+
+test "a colon in a guest's parameters hides neither their meeting nor their clash" with scenarios {
+  input = ics([
+    "{meeting("a", "Budget", "0201T0900")} | ATTENDEE;CN=Sales: Ann:{ann}",
+    "{meeting("b", "Review", "0201T0900")} | ATTENDEE:{ann}",
+    "{meeting("c", "Hiring", "0202T0900")}"
+      + " | ORGANIZER;SENT-BY=mailto:desk@example.com:MAILTO:Ann@example.com",
+    "{meeting("d", "Lunch", "0203T1200")} | ATTENDEE;PARTSTAT=DECLINED;CN=Sales: Ann:{ann}",
+    "{meeting("e", "Demo", "0204T0900")} | ATTENDEE;CN=\"Sales: Ann\";PARTSTAT=DECLINED:{ann}",
+    "{meeting("f", "Audit", "0205T0900")} | ATTENDEE;SENT-BY=\"{ann}\":urn:uuid:17 | UID:f",
+  ]).replace("BEGIN:VCALENDAR", "BEGIN:VCALENDAR\nUID:team-calendar")
+  full = """
+    {february_heading}
+
+    Mon 2027-02-01
+    ! 09:00-10:00  Budget
+                     clashes with Review [ann@example.com]
+    ! 09:00-10:00  Review
+                     clashes with Budget [ann@example.com]
+
+    Tue 2027-02-02
+      09:00-10:00  Hiring
+
+    Wed 2027-02-03
+      12:00-13:00  Lunch
+
+    Thu 2027-02-04
+      09:00-10:00  Demo
+
+    Fri 2027-02-05
+      09:00-10:00  Audit
+
+    6 events, of which 2 clash (!).
+
+    """
+  anns = """
+    {february_heading}, for ann@example.com
+
+    Mon 2027-02-01
+    ! 09:00-10:00  Budget
+                     clashes with Review
+    ! 09:00-10:00  Review
+                     clashes with Budget
+
+    Tue 2027-02-02
+      09:00-10:00  Hiring
+
+    Wed 2027-02-03
+      12:00-13:00  Lunch
+
+    4 events, of which 2 clash (!).
+
+    """
+  (option, stdout) = each(("", full), (" --person ann@example.com", anns))
+  with_tool(() => {
+    expect run_command("{list_february}{option}", input) == CommandResult { stdout }
+  })
+}
