@@ -56,3 +56,35 @@ test "a line with no address names nobody, and nor does any other kind of line" 
   )
   expect attending(lines) == "names nobody"
 }
+
+// Lists every text of up to four of the pieces that a guest's parameters are made of.
+fn parameter_texts() -> List<Text> {
+  pieces = ["CN=a", ";", ":", "\"", "MailTo:bob", "PARTSTAT=DECLINED"]
+  var texts: List<Text> = [""]
+  for _ in 0..4 {
+    texts = [""] + texts.flat_map(text => pieces.map(piece => "{text}{piece}"))
+  }
+
+  texts
+}
+
+test "however its parameters are written, a line names just the address that ends it" {
+  name = each("ATTENDEE", "ORGANIZER")
+  for text in parameter_texts() {
+    found = mentions(ical.parse(ics(["{name};{text}:mailto:ann"]))[0].children[0])
+    expect found is [(address, _)] and address == "ann"
+  }
+}
+
+test "a line declines only if it's clear where its parameters end" {
+  (rest, expected) = each(
+    (`;CN="Sales: Ann":mailto:ann`, ""),
+    (`;SENT-BY="mailto:bob": MAILTO:ann`, ""),
+    (";CN=Sales: Ann:mailto:ann", "ann"),
+    (";SENT-BY=mailto:bob:MAILTO:ann", "ann"),
+    (":mailto:bob,mailto:ann", "ann"),
+    (":mailto:mailto:ann", "ann"),
+    (";CN=Sales: Ann:mailto:", "names nobody"),
+  )
+  expect attending("ATTENDEE;PARTSTAT=DECLINED{rest}") == expected
+}

@@ -5,6 +5,13 @@ import ./plain_rules { one_of }
 // These are in byte order.
 pub const addresses: List<Text> = ["ann.lee@x.org", "ann@x.org", "zoe@x.org", "émile@x.org"]
 
+const bad_parameters: List<Text> = [
+  ";CN=Doe; J",
+  `;CN="mailto:j`,
+  ";CN=Sales: J",
+  ";SENT-BY=mailto:zoe@x.org",
+]
+
 // What one line means.
 pub data Mention { address: Text, is_attendee: Bool, says_declined: Bool }
 
@@ -25,7 +32,7 @@ pub fn draw_mentions(edit rng: Rng) -> (List<Mention>, Text) {
       lines.add(one_of(edit rng, [";PARTSTAT=DECLINED", ";partstat=declined"]))
     }
 
-    if is_malformed { lines.add(one_of(edit rng, [";CN=Doe; J", `;CN="mailto:j`])) }
+    if is_malformed { lines.add(one_of(edit rng, bad_parameters)) }
     lines.add(
       if is_malformed or rng.chance(0.8) { one_of(edit rng, [":mailto:", ":MAILTO:"]) } else { ":" }
     )
