@@ -44,7 +44,8 @@
 - An address is the line's value, less one leading `mailto:` and any spaces around it. ASCII case is
   ignored in addresses, `mailto:` and PARTSTAT, and addresses are printed in lower case.
 - A malformed ORGANIZER or ATTENDEE line that begins with its name and `;` gives the address after its
-  last `mailto:`, and never says DECLINED. Any line that gives no address is ignored.
+  last `mailto:`, and never says DECLINED. So does one whose value has `mailto:` anywhere but at its
+  start. Any line that gives no address is ignored.
 - A named person attends unless they have an ATTENDEE line, and all of those say PARTSTAT=DECLINED.
   So an organizer can decline, but not in the ORGANIZER line. Of two PARTSTATs in a line, the first
   counts.

@@ -85,7 +85,8 @@ agenda doesn't use. NOTES.md has the finer rules.
   entry isn't in the file is never marked.
 - In a malformed ORGANIZER or ATTENDEE line, the address is taken to be whatever follows the last
   `mailto:`, and the line never counts as declining. That's a guess. With no `mailto:`, it names
-  nobody.
+  nobody. An unquoted colon, as in `CN=Sales: Ann`, makes a line malformed if a `mailto:` comes later
+  in its value. Otherwise all that follows the colon is taken for the address.
 - Groups and aliases aren't resolved. A mailing list is one person, and somebody with two addresses
   is two, so a real clash can be missed, and so can a meeting with `--person`.
 - Someone's leave is everyone's if it names nobody. It's on each person's agenda, and if it's busy,

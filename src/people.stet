@@ -20,20 +20,28 @@ pub fn mentions(event: Component) -> List<(Text, Answer)> {
   var found = List<(Text, Answer)>()
   for property in event.properties {
     answer = answer_in(property.name, property.parameter("PARTSTAT")) else continue
-    found.push((address_of(property.value), answer))
+    address = address_of(property.value)
+
+    // A mailto: that's still in it is malformed, as when a parameter has an unquoted colon.
+    found.push(guessed_mention(property.name, address) else (address, answer))
   }
 
-  // There's no telling where a malformed line's parameters end, so its address is a guess.
   for damaged in event.damaged_lines {
     name = damaged.name else continue
-    answer = answer_in(name, status: none) else continue
-    if damaged.text.lower_ascii().split_text(mailto).list() is [_, .., last] {
-      found.push((last.trim(), answer))
-    }
+    found.push(guessed_mention(name, damaged.text) else continue)
   }
 
   found.retain(((address, _)) => not address.is_empty())
   found
+}
+
+// There's no telling where a malformed line's parameters end, so it never declines, and its address
+// is taken to follow the last mailto: in the text. Returns none if there isn't one.
+fn guessed_mention(line_name: Str, text: Str) -> (Text, Answer)? {
+  answer = try answer_in(line_name, status: none)
+  lower = text.lower_ascii()
+  [_, .., last] = lower.split_text(mailto).list() else return none
+  (last.trim(), answer)
 }
 
 // Returns none for a line that isn't about people.
