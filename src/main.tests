@@ -2,7 +2,7 @@
 import random
 import server/scenarios { CommandResult, run_command, start_command, write_file }
 import ./plain_rules { one_of }
-import ./samples { date_of, ics }
+import ./samples { date_of, ics, sent_as }
 
 const team: [u8] = embed "../examples/team.ics"
 
@@ -900,5 +900,52 @@ test "a colon in a guest's parameters hides neither their meeting nor their clas
   (option, stdout) = each(("", full), (" --person ann@example.com", anns))
   with_tool(() => {
     expect run_command("{list_february}{option}", input) == CommandResult { stdout }
+  })
+}
+
+const both_invited = "DTSTAMP:20270104T090000Z | ORGANIZER:{ann} | ATTENDEE:{bob} | ATTENDEE:{cy}"
+
+fn bob_says(answer: Str) -> Text {
+  "DTSTAMP:20270105T090000Z | ORGANIZER:{ann} | ATTENDEE;PARTSTAT={answer}:{bob}"
+}
+
+test "one guest's reply doesn't take the meeting from the others" with scenarios {
+  input = sent_as("REQUEST", ["{meeting("a", "Budget", "0201T0900")} | {both_invited}"])
+    + sent_as("REPLY", ["{meeting("a", "Accepted: Budget", "0201T0900")} | {bob_says("ACCEPTED")}"])
+  stdout =
+    "{february_heading}, for cy@example.com\n\nMon 2027-02-01\n  09:00-10:00  Budget\n\n1 event.\n"
+  with_tool(() => {
+    expect run_command("{list_february} --person cy@example.com", input) == CommandResult { stdout }
+  })
+}
+
+test "a reply is only read if the file has nothing else of its event" with scenarios {
+  second = "RECURRENCE-ID;{in_berlin}:20270208T090000"
+  input = sent_as("reply", ["UID:s | SEQUENCE:1 | {bob_says("ACCEPTED")}"])
+    + ics(["{meeting("s", "Standup", "0201T0900")} | RRULE:FREQ=WEEKLY;COUNT=2 | {both_invited}"])
+    + sent_as("REPLY", [
+      "{meeting("s", "Declined: Standup", "0208T0900")} | {second} | {bob_says("DECLINED")}",
+    ])
+    + sent_as("REPLY", [
+      "{meeting("t", "Accepted: Training", "0210T1400")} | {bob_says("ACCEPTED")}",
+    ])
+  stdout = """
+    {february_heading}, for bob@example.com
+
+    Mon 2027-02-01
+      09:00-10:00  Standup
+
+    Mon 2027-02-08
+      09:00-10:00  Standup
+
+    Wed 2027-02-10
+      14:00-15:00  Accepted: Training
+
+    3 events.
+
+    """
+  with_tool(() => {
+    expect run_command("{list_february} --person bob@example.com", input)
+      == CommandResult { stdout }
   })
 }

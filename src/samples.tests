@@ -19,3 +19,8 @@ pub fn ics(events: [Str]) -> Text {
   body = events.map(event => "BEGIN:VEVENT | {event} | END:VEVENT | ").join("")
   "BEGIN:VCALENDAR | {body}END:VCALENDAR | ".replace(" | ", "\r\n")
 }
+
+// The same, with a METHOD line.
+pub fn sent_as(method: Str, events: [Str]) -> Text {
+  ics(events).replace("BEGIN:VCALENDAR", "BEGIN:VCALENDAR\r\nMETHOD:{method}")
+}
