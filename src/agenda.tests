@@ -5,6 +5,7 @@ import ./explain { AskedDate }
 import ./plain_agendas
 import ./plain_calendars { PlainCalendar, earliest, latest }
 import ./plain_people { addresses }
+import ./plain_replies { Mailbox }
 import ./plain_rules { one_of }
 import ./samples { berlin, date_of, ics }
 import ./ical
@@ -150,6 +151,27 @@ test "all that a drawn calendar loses is reported, under a title of its own" (se
   expect reports.size == plain.unreadable.size
   for left_out in plain.unreadable {
     expect reports.count(it => it.uid == left_out.uid and left_out.titles.has(it.title)) == 1
+  }
+}
+
+test "replies to a file's invitations change no answer, and any others are read" (seed: u64) {
+  var rng = random.new(seed)
+  plain = PlainCalendar.draw(edit rng, spoil_chance: 0.2)
+  mailbox = Mailbox.draw(edit rng, plain)
+  viewer = plain_agendas.parse(plain).viewer
+  (calendar, without) =
+    (Calendar.parse(mailbox.text, viewer), Calendar.parse(mailbox.plain, viewer))
+  expect calendar.unreadable == without.unreadable and calendar.addresses == without.addresses
+
+  expect render(calendar, earliest, latest) == plain_agendas.agenda(plain, earliest, latest, none)
+  for person in addresses {
+    expect render(calendar, earliest, latest, person)
+      == plain_agendas.agenda(plain, earliest, latest, person)
+  }
+
+  date = one_of(edit rng, earliest.through(latest))
+  for words in ["", "accepted"] {
+    expect explanation(calendar, date, words) == explanation(without, date, words)
   }
 }
 
