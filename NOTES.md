@@ -29,6 +29,8 @@
     option, once, and no other.
 14. The same text chooses the same events in `list` and in `explain`.
 15. Two agendas of one file, under the same heading with a named zone, are the same.
+16. Adding a reply to a file that has its invitation never changes which occurrences are listed, for
+    anybody.
 
 ## Choosing events
 - `--event` ignores spaces around its text when it looks in titles. A UID has to be exact, in case
@@ -96,7 +98,11 @@
 - "may be outdated" is an edit's last remark, in `list` and in `explain`'s "On the agenda" lines. The
   edit still clashes, and the exit is still 0.
 - Only STATUS:CANCELLED cancels, spelled with two Ls. Of two STATUS or TRANSP lines, the first counts.
-- An invitation's METHOD is ignored. A METHOD:CANCEL with no STATUS:CANCELLED cancels nothing, and a
+- A reply is an entry in a calendar that has METHOD:REPLY, in any case. If the file has an entry with
+  its UID that isn't a reply, even an edit or an unreadable one, the reply is passed over quietly,
+  readable or not. It gives no title to `--event`, and no address to `--person`. Otherwise it's read
+  like any entry.
+- Any other METHOD is ignored. A METHOD:CANCEL with no STATUS:CANCELLED cancels nothing, and a
   METHOD:COUNTER proposal counts as a version.
 - Entries with one UID, and the same RECURRENCE-ID or none, are versions of one entry.
 - Among versions of one entry, the highest SEQUENCE wins, and then the latest LAST-MODIFIED, or else

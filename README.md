@@ -91,8 +91,11 @@ agenda doesn't use. NOTES.md has the finer rules.
   is two, so a real clash can be missed, and so can a meeting with `--person`.
 - Someone's leave is everyone's if it names nobody. It's on each person's agenda, and if it's busy,
   it clashes with their meetings.
-- An invitation's METHOD is ignored, so a cancellation only counts if it says STATUS:CANCELLED, and
-  a counter-proposal counts as a version of its event.
+- A reply (METHOD:REPLY) is passed over if the file has an entry with its UID that isn't one. So a
+  decline that's only in such a reply doesn't count, and the guest still has the meeting and its
+  clashes. Nor does somebody attend who is only named there, such as a delegate.
+- Any other METHOD is ignored, so a cancellation only counts if it says STATUS:CANCELLED, and a
+  counter-proposal counts as a version of its event.
 - A zone that one calendar defines twice uses its last definition.
 - An all-day date that's written as a time in UTC, such as 23:00 on the day before, may be right
   only in the exporter's zone. That goes for an EXDATE, an edit and an UNTIL.
@@ -154,15 +157,15 @@ tested, so a mistake there could lose the first or last day's events from any ag
 ## What's only tested
 
 Besides what's named above: reading the file and its time zones, choosing among versions of an
-event, which malformed lines are ignored, reporting what's left out, the end of an event that lasts
-some days, the titles, addresses and numbers in "clashes with", the explanations, refusing an
-unknown address, and all printing.
+event, passing over replies, which malformed lines are ignored, reporting what's left out, the end
+of an event that lasts some days, the titles, addresses and numbers in "clashes with", the
+explanations, refusing an unknown address, and all printing.
 
 - Plain models, which share no code with the program, draw rules with every BY part, and calendars
   of several series in seven zones. Those have all-day and long events, RDATEs, every kind of
-  exception, older and tied versions, guests and unreadable entries. Each agenda, whether it's the
-  full one, a person's or some chosen events', has to be the model's, word for word, and each reason
-  in an explanation has to be one that the model finds true.
+  exception, older and tied versions, guests, replies and unreadable entries. Each agenda, whether
+  it's the full one, a person's or some chosen events', has to be the model's, word for word, and
+  each reason in an explanation has to be one that the model finds true.
 - A script compares agendas with ones from Python's dateutil, and skips itself if that's missing.
 - Other tests try damaged files, calendars with over 100,000 events, and 30,000 meetings with guests
   at one hour.

@@ -11,7 +11,7 @@ pub data Calendar {
   viewer: Frozen<Zone>,  // The zone that the agenda is shown in.
   series: List<Series> = [],
   unreadable: List<Unreadable> = [],
-  addresses: Set<Text> = Set(),  // All that any event names, whatever becomes of it.
+  addresses: Set<Text> = Set(),  // All that any event names, except a reply that's passed over.
 }
 
 // A series that's left out, or an event that lost its UID to another. All of a series goes, since
@@ -39,6 +39,7 @@ const used_names: [Str; 18] = [
 pub fn Calendar.parse(input: [u8], viewer: Frozen<Zone>) -> Calendar {
   var readers = List<EventReader>(), groups = Map<(Text, Int), List<Entry>>()
   var components = ical.parse(input), sources = Map<Text, Int>(), addresses = Set<Text>()
+  invited = keys_outside_replies(components)
   for component in take components {
     check_event_edges(component)
 
@@ -48,11 +49,12 @@ pub fn Calendar.parse(input: [u8], viewer: Frozen<Zone>) -> Calendar {
       readers.push(EventReader { zones: Zones.new(component), viewer })
     }
 
+    // A reply is one guest's partial copy of an event, so it's only read for want of any other.
+    is_reply = holds_replies(component)
     for event in take component.children {
-      if event.name == "VEVENT" {
-        for (address, _) in mentions(event) { addresses.add(address) }
-        groups.get_or_insert(series_key(event), []).push(Entry { event, source })
-      }
+      if event.name != "VEVENT" or (is_reply and invited.has(series_key(event))) { continue }
+      for (address, _) in mentions(event) { addresses.add(address) }
+      groups.get_or_insert(series_key(event), []).push(Entry { event, source })
     }
   }
 
@@ -95,6 +97,23 @@ fn check_event_edges(calendar: Component) {
 // Events with no UID are told apart by their lines.
 fn series_key(event: Component) -> (Text, Int) {
   if event.text_of("UID") is some(uid) { (uid, 0) } else { ("", event.line) }
+}
+
+fn holds_replies(calendar: Component) -> Bool {
+  calendar.all("METHOD").any(method => method.value.equals_no_case_ascii("REPLY"))
+}
+
+// The key of each series that has an entry which isn't a reply.
+fn keys_outside_replies(calendars: [Component]) -> Set<(Text, Int)> {
+  var keys = Set<(Text, Int)>()
+  for calendar in calendars {
+    if holds_replies(calendar) { continue }
+    for event in calendar.children {
+      if event.name == "VEVENT" { keys.add(series_key(event)) }
+    }
+  }
+
+  keys
 }
 
 // Finds the losing versions of a master that look like other events, and returns their titles by

@@ -1,5 +1,5 @@
 import tzdata
-import ./samples { berlin, ics, utc }
+import ./samples { berlin, ics, sent_as, utc }
 import ./times
 
 fn calendar_of(entries: [Str]) -> Calendar { Calendar.parse(ics(entries), Frozen.of(berlin())) }
@@ -418,4 +418,22 @@ test "versions that tie pool their people first, and losing ones add nobody" {
     == [expected, expected]
   expect calendar_of(["{weekly} | ATTENDEE:cy", "{moved} | {a}", "{moved} | {b}"]).attendance()
     == ["cy", expected]
+}
+
+test "a reply gives way to any other entry of its own event, and to nothing else" {
+  reply = sent_as("REPLY", [weekly])
+  (other, starts, left_out) = each(
+    (ics([moved]), "0209", 0),
+    (ics(["UID:a"]), "", 1),
+    (sent_as("REPLY", [moved]), "0201 0209", 0),
+    (ics([moved]).replace("VEVENT", "VTODO"), "0201 0208", 0),
+    (ics(["UID:A | DTSTART:20270301T090000Z"]), "0201 0208 0301", 0),
+  )
+  calendar = Calendar.parse(each(reply + other, other + reply), Frozen.of(berlin()))
+  expect calendar.starts() == starts and calendar.unreadable.size == left_out
+}
+
+test "a reply with no UID answers nothing, and is read" {
+  text = ics(["DTSTART:20270201T090000Z"]) + sent_as("REPLY", ["DTSTART:20270202T090000Z"])
+  expect Calendar.parse(text, Frozen.of(berlin())).starts() == "0201 0202"
 }
