@@ -949,3 +949,61 @@ test "a reply is only read if the file has nothing else of its event" with scena
       == CommandResult { stdout }
   })
 }
+
+fn interview(name: Str, planned: Str, start: Str) -> Text {
+  "{meeting("i", "Interview {name}", start)} | RECURRENCE-ID;{in_berlin}:2027{planned}00"
+}
+
+test "with no main entry, each edit is explained under its own title" with scenarios {
+  input = ics([
+    interview("Alice", planned: "0201T0900", start: "0201T0900"),
+    interview("Di", planned: "0208T1600", start: "0209T1600"),
+    interview("Bob", planned: "0208T0900", start: "0208T0900"),
+    interview("Cy", planned: "0208T1400", start: "0208T1400"),
+  ])
+  stdout = """
+    Mon 2027-02-08 (Europe/Berlin)
+
+    Interview Bob (line 16)
+      On the agenda: 09:00-10:00 (edited).
+
+    Interview Cy (line 23)
+      On the agenda: 14:00-15:00 (edited).
+
+    Interview Di (line 9)
+      Missing: it was moved to Tue 2027-02-09 16:00.
+
+    """
+  option = each("", " --event alice")
+  with_tool(() => {
+    expect run_command("explain - 2027-02-08 --zone Europe/Berlin{option}", input)
+      == CommandResult { stdout }
+  })
+}
+
+test "a series is explained under the line of its winning main entry" with scenarios {
+  input = ics([
+    meeting("1", "Fire drill", "0201T1100"),
+    "{meeting("1", "Audit", "0202T1100")} | SEQUENCE:1",
+    "{standup_edit("09T14", to: "09T15")} | DURATION:PT1H",
+    "{meeting("s", "Standup", "0202T1400")} | RRULE:FREQ=WEEKLY",
+  ])
+  stdout = """
+    Tue 2027-02-02 (Europe/Berlin)
+
+    Audit (line 8)
+      On the agenda: 11:00-12:00.
+
+    Standup (line 21)
+      On the agenda: 14:00-15:00.
+
+    Fire drill (line 2)
+      Unknown: it couldn't be read.
+
+    {one_unread}
+    """
+  with_tool(() => {
+    expect run_command("explain - 2027-02-02 --zone Europe/Berlin", input)
+      == CommandResult { exit_code: 1, stdout, stderr: drill_left_out }
+  })
+}
