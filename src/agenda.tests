@@ -133,9 +133,11 @@ test "the same words choose the same events in the agenda and in an explanation"
   for words in drawn_words {
     explained = explanation(calendar, date, words)
 
-    // A version that lost its UID may have a section with the series' line, but not with its title.
+    // Each of a drawn series' titles begins with its UID, and no other entry's does.
     lines = calendar.series
-      .filter(series => explained.contains("\n{series.details().title} (line {series.line})\n"))
+      .filter(
+        series => explained.lines().any(it => it.starts_with(series.uid) and it.contains(" (line "))
+      )
       .map(series => series.line)
     expect listing.chosen_entries(calendar, period, none, words)
       == all.filter(entry => lines.has(entry.occurrence.series_line))

@@ -2,7 +2,7 @@ import random
 import ./plain_agendas
 import ./plain_calendars { PlainCalendar, earliest, latest }
 import ./plain_people { addresses }
-import ./plain_reasons { Question }
+import ./plain_reasons { Question, sections_on }
 import ./plain_rules { one_of }
 import ./samples { berlin, date_of, ics }
 
@@ -88,10 +88,11 @@ test "a single event on another date is only explained if it's asked for" {
   expect explain([lunch], "20270201", "tea room").ends_with("No event matches \"tea room\".\n")
 }
 
-// Returns the lines under the series' title, or none if it isn't covered.
-fn section_of(text: Str, title: Str) -> List<Text>? {
-  section = try text.split_text("\n\n").first_where(part => part.starts_with("{title} (line "))
-  section.lines()[1..].map(line => "{line.trim()}")
+// Returns the lines of each readable event's section, of which the first is its heading.
+fn readable_sections(text: Str) -> List<List<Text>> {
+  text.split_text("\n\n")
+    .filter(part => part.contains(" (line ") and not part.contains("Unknown"))
+    .map(part => part.lines().map(line => "{line.trim()}"))
 }
 
 // All but the heading and what the sections say.
@@ -129,17 +130,13 @@ test "a drawn calendar's explanations agree with the plain model, and each reaso
     text = render(calendar, date, wanted, person)
     expect outline(text) == outline(render(calendar, date, wanted))
     expect text.contains("may be incomplete") == not plain.unreadable.is_empty()
-    for series in plain.series {
-      question = Question { series, viewer: plain.viewer, date }
-      section = section_of(text, series.title)
-      expect (section is not none)
-        == if wanted is none {
-          question.repeats() or question.is_touched()
-        } else {
-          wanted == series.title
-        }
 
-      if section is some(lines) { check_lines(question, lines, question.listed(all, person)) }
+    (sections, expected) = (readable_sections(text), sections_on(plain, date, wanted))
+    expect sections.map(lines => lines[0])
+      == expected.map(it => "{it.title} (line {plain.winning_line(it.title)})")
+    for at, section in expected {
+      question = Question { series: section.series, viewer: plain.viewer, date }
+      check_lines(question, sections[at][1..], question.listed(all, person))
     }
   }
 }

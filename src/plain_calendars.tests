@@ -210,6 +210,7 @@ pub data PlainSeries {
   first: Int,
   mentions: List<Mention>,
   repeats: List<Repeat> = [],
+  has_master: Bool = true,
   has_extras: Bool = false,
   is_canceled: Bool = false,
   planned: List<Meeting> = [],
@@ -299,8 +300,10 @@ fn PlainSeries.draw_exclusion(edit self, edit rng: Rng, wall: Int) -> Text {
 }
 
 // A start that has its date to itself may also be named by that, and so may the usual time of day
-// on a date that has none.
+// on a date that has none. But that takes a master.
 fn PlainSeries.draw_id(self, edit rng: Rng, wall: Int) -> Text {
+  if not @has_master { return @timing.stamp(wall) }
+
   whole = @timing.zone.dates(date_at(wall), date_at(wall))
   starts = @planned.map(meeting => meeting.original).filter(start => whole.has(start))
   is_meant =
@@ -366,10 +369,13 @@ pub fn PlainSeries.meetings(self) -> List<Meeting> {
   kept.filter(it => not @is_edited(it.original)).map(it => Meeting { ..it, mentions: @mentions })
     + @edits.filter(it => not it.is_canceled).map(it => Meeting {
       ..it,
-      may_be_outdated: not kept.any(other => other.original == it.original),
+      may_be_outdated: @has_master and not kept.any(other => other.original == it.original),
       mentions: if it.mentions.is_empty() { @mentions } else { it.mentions },
     })
 }
+
+// Every version that loses has this line, and no other does.
+const stale = " | DTSTAMP:20200101T000000Z"
 
 // A version of a series' master that loses to it. `start` is none if it can't be read.
 data OlderVersion { title: Text, start: Int?, is_canceled: Bool }
@@ -383,8 +389,7 @@ fn OlderVersion.draw(
 ) -> (OlderVersion, Text) {
   title = if rng.chance(0.3) { series.title[..] } else { other_title }
   var older = OlderVersion { title, start: none, is_canceled: rng.chance(0.2) }
-  var entry =
-    "UID:{series.title} | SUMMARY:{title} | DTSTAMP:20200101T000000Z{draw_mentions(edit rng).1}"
+  var entry = "UID:{series.title} | SUMMARY:{title}{stale}{draw_mentions(edit rng).1}"
   if rng.chance(0.2) {
     entry.add(one_of(edit rng, ["", " | DTSTART:soon", " | DTSTART;TZID=Mars:20210301T090000"]))
   } else {
@@ -416,6 +421,7 @@ pub fn PlainCalendar.draw(edit rng: Rng, spoil_chance: F64 = 0.05) -> PlainCalen
     calendar.draw_series(edit rng, title, spoil_chance)
   }
 
+  if rng.chance(0.5) { calendar.draw_single_occurrences(edit rng, "E") }
   rng.shuffle(edit calendar.entries)
   calendar
 }
@@ -451,6 +457,42 @@ fn PlainCalendar.draw_series(edit self, edit rng: Rng, title: Str, spoil_chance:
 
   if is_spoiled { @unreadable.push(LeftOut { uid: title, titles }) } else { @series.push(series) }
   @entries.append(entries)
+}
+
+// Draws a series with no master, whose edits often share a date, and may have older versions.
+fn PlainCalendar.draw_single_occurrences(edit self, edit rng: Rng, title: Str) {
+  timing = Timing.draw(edit rng, @viewer)
+  first = timing.draw_start(edit rng)
+  var series = PlainSeries { title, timing, first, mentions: [], has_master: false }
+  var entries = List<Text>()
+  for step in 0..rng.between(1, 6) {
+    wall = first + step * if timing.is_all_day { day } else { 5 * hour }
+    entry = series.draw_edit(edit rng, wall, @viewer)
+    entries.push("{entry} | SEQUENCE:1")
+    if rng.chance(0.4) {
+      own = "SUMMARY:{series.edits[step].title}"
+      @entries.push(entry.replace(own, own + one_of(edit rng, ["", "x"])) + stale)
+    }
+  }
+
+  @entries.append(series.draw_ties(edit rng, entries))
+  @entries.append(entries)
+  @series.push(series)
+}
+
+// The line of the file on which the first entry with this text begins, even if it was replaced.
+pub fn PlainCalendar.first_line(self, text: Str) -> Int {
+  @line_where(entry => entry.contains(text))
+}
+
+// The line of the first entry with this title that wasn't replaced.
+pub fn PlainCalendar.winning_line(self, title: Str) -> Int {
+  @line_where(entry => entry.contains("SUMMARY:{title} | ") and not entry.contains(stale))
+}
+
+fn PlainCalendar.line_where(self, is_meant: fn(Text) -> Bool) -> Int {
+  at = @entries.find_where(is_meant) else panic("the calendar has it")
+  2 + @entries[..at].sum(entry => entry.count(" | ") + 3)
 }
 
 // Lists every meeting, whatever the period, in the agenda's order.

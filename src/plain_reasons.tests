@@ -1,7 +1,7 @@
 // Works out plainly what may be said about a drawn series on a date.
 import time { Date }
 import ./plain_agendas { clash_text, hours_text, remarks }
-import ./plain_calendars { Meeting, PlainSeries, PlainSpan, PlainZone, Repeat }
+import ./plain_calendars { Meeting, PlainCalendar, PlainSeries, PlainSpan, PlainZone, Repeat }
 import ./plain_people { declined }
 import ./plain_rules { DatePart, PlainRule, date_at, day, midnight_of, written }
 
@@ -15,12 +15,47 @@ fn Question.when(self, instant: Int) -> Text {
 
 fn Question.first(self) -> Int { @series.timing.zone.instant(@series.first) }
 
-pub fn Question.repeats(self) -> Bool { @series.has_extras or not @series.repeats.is_empty() }
+fn Question.repeats(self) -> Bool { @series.has_extras or not @series.repeats.is_empty() }
 
 // Whether anything is on the date, or was meant to be.
-pub fn Question.is_touched(self) -> Bool {
+fn Question.is_touched(self) -> Bool {
   (@series.planned + @series.edits).any(it => it.span.is_in(@span()))
     or @series.edits.any(it => @span().has(it.original))
+}
+
+// A section is about a whole series, or one edit of a series that has no master.
+pub data PlainSection { title: Text, series: PlainSeries }
+
+// Lists the readable events' sections, in order. `wanted` is a series' UID.
+pub fn sections_on(plain: PlainCalendar, date: Date, wanted: Text?) -> List<PlainSection> {
+  var sections = List<PlainSection>()
+  for series in plain.series.sorted_by(it => plain.first_line("UID:{it.title} ")) {
+    if wanted is not none and wanted != series.title { continue }
+    question = Question { series, viewer: plain.viewer, date }
+    if series.has_master {
+      if wanted is not none or question.repeats() or question.is_touched() {
+        sections.push(PlainSection { title: series.title, series })
+      }
+    } else if question.is_touched() {
+      for it in series.edits.sorted_by(it => plain.winning_line(it.title)) {
+        single = PlainSeries { ..series, title: it.title, edits: [it] }
+        if Question { series: single, viewer: plain.viewer, date }.is_touched() {
+          sections.push(PlainSection { title: it.title, series: single })
+        }
+      }
+    } else if wanted is not none {
+      first = series.edits.min_by(it => plain.first_line("SUMMARY:{it.title}"))
+      sections.push(PlainSection { title: first?.title else panic("it has an edit"), series })
+    }
+  }
+
+  sections.sorted_by(it => Question { series: it.series, viewer: plain.viewer, date }.kind())
+}
+
+// What's on the date comes first, and then what was taken off it.
+fn Question.kind(self) -> Int {
+  if @series.meetings().any(it => it.span.is_in(@span())) { return 0 }
+  if @is_touched() { 1 } else { 2 }
 }
 
 // The lines for what's on the date. `all` is every meeting in the calendar.
@@ -69,6 +104,10 @@ pub fn Question.removals(self) -> List<Text> {
 // Where nothing was planned, several reasons may be true. This has a list of them for each reason
 // that has to be given, which is one for each rule.
 pub fn Question.true_reasons(self) -> List<List<Text>> {
+  if not @series.has_master {
+    return [["the file has only single occurrences of it, on other dates"]]
+  }
+
   first = @when(@first())
   if @series.has_extras and @series.repeats.is_empty() {
     return [["it repeats only on a list of dates, which doesn't have this one"]]
