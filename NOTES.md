@@ -31,6 +31,8 @@
 15. Two agendas of one file, under the same heading with a named zone, are the same.
 16. Adding a reply to a file that has its invitation never changes which occurrences are listed, for
     anybody.
+17. The title and line that head a readable event's explanation belong to an entry that counts, never
+    to a replaced one.
 
 ## Choosing events
 - `--event` ignores spaces around its text when it looks in titles. A UID has to be exact, in case
@@ -123,6 +125,12 @@
   UID, RECURRENCE-ID, SEQUENCE, LAST-MODIFIED, DTSTAMP, SUMMARY, LOCATION, STATUS, TRANSP, DTSTART,
   DTEND, DURATION, RRULE, RDATE, EXDATE and EXRULE.
 - Several calendars may be joined in one file. To-dos, journal entries and alarms are ignored.
+- `explain` heads a series' section with the title and line of its winning main entry, or of the first
+  of those that tie. With no main entry, each edit that's on the date, or was moved or canceled off it,
+  has its own section, headed by its winning version. If there's none, `--event` gives one section,
+  headed by the winning version of the edit that the file has first.
+- Sections for what's on the agenda come first, then for what was taken off it, and then the rest.
+  Within each kind, series go by their first entries in the file, and one series' sections by line.
 - `explain` gives each left-out entry a section, after all the others, in standard error's order and
   with its title and line. `--event` finds one by its UID, or by the title of any entry that was left
   out with it. It only says that nothing matches, or nothing repeats, if there's no section at all.

@@ -49,7 +49,8 @@ Build it with `stet build -o tmp/agenda`.
 
 - `list` covers next month, unless you give `--month`, or `--from` and `--to` (both included).
 - `explain` covers every repeating event, and any other that touches the date. Those that were left
-  out come last, as "Unknown".
+  out come last, as "Unknown". If the file has only single occurrences of a series, each that touches
+  the date is explained under its own title.
 - In both commands, `--event TEXT` chooses events by part of their title, in any case, or by their
   whole UID. A series is chosen whole, if its own title or any edit's has the text. `list` then shows
   and counts just their occurrences, or with `--person`, those of them that the person attends. If
@@ -105,7 +106,7 @@ agenda doesn't use. NOTES.md has the finer rules.
 The proofs begin once the file has been read into series, and end before anything is printed. They
 don't rule out a crash or a hang, except that splitting a file into its lines and entries is proved
 never to crash. They assume that each zone is less than a day off UTC, which is tested for the
-built-in ones, and that no two series begin on one line of the file.
+built-in ones, and that no two series are known by the same line of the file.
 
 They also take the period as two instants. Working those out from the dates that you ask for is only
 tested, so a mistake there could lose the first or last day's events from any agenda below.
@@ -164,8 +165,9 @@ explanations, refusing an unknown address, and all printing.
 - Plain models, which share no code with the program, draw rules with every BY part, and calendars
   of several series in seven zones. Those have all-day and long events, RDATEs, every kind of
   exception, older and tied versions, guests, replies and unreadable entries. Each agenda, whether
-  it's the full one, a person's or some chosen events', has to be the model's, word for word, and
-  each reason in an explanation has to be one that the model finds true.
+  it's the full one, a person's or some chosen events', has to be the model's, word for word. So
+  do the headings of an explanation's readable events, and each reason has to be one that the model
+  finds true.
 - A script compares agendas with ones from Python's dateutil, and skips itself if that's missing.
 - Other tests try damaged files, calendars with over 100,000 events, and 30,000 meetings with guests
   at one hour.

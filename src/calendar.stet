@@ -146,7 +146,7 @@ fn first_start(entry: Entry, edit readers: List<EventReader>) -> Moment? {
 }
 
 fn read_series(uid: Str, entries: [Entry], edit readers: List<EventReader>) -> Series {
-  var series = Series { uid, line: entries[0].event.line }
+  var series = Series { uid }
   masters = latest(entries.filter(entry => not is_edit(entry.event)))
   for entry in masters {
     version = readers[entry.source].read_master(entry.event)
@@ -181,6 +181,9 @@ fn read_series(uid: Str, entries: [Entry], edit readers: List<EventReader>) -> S
     change.details.people = pooled_people(newest) else usual_people
   }
 
+  series.line = masters.first()?.event.line
+    else series.edits.values().first()?.line
+    else panic("a series has at least one entry")
   series
 }
 

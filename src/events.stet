@@ -88,7 +88,7 @@ pub fn EventReader.read_edit(
   length = @read_length(event, start) else usual_length
   details = read_details(event, start, master?.details.title else untitled, is_usually_busy)
   span = length.from(start.home.value, start.wall)
-  (original.moment(), Edit { details, span, was_all_day: original.is_date })
+  (original.moment(), Edit { line: event.line, details, span, was_all_day: original.is_date })
 }
 
 pub fn EventReader.read_start(edit self, event: Component) -> ZonedTime {

@@ -7,7 +7,7 @@ import ./calendar { Calendar }
 import ./choice { is_left_out_named, is_named }
 import ./listing
 import ./pattern { Mismatch, Pattern, month_size }
-import ./series { Occurrence, Series }
+import ./series { Edit, Occurrence, Series }
 import ./times { Span, instant }
 import ./wording {
   add_line, clash_text, date_text, for_person, hours_text, no_match_text, remarks, start_text,
@@ -52,16 +52,16 @@ fn render(calendar: Calendar, date: Date, wanted: Text?, person: Text? = none) -
   var sections = List<(Int, Text)>()
   for series in calendar.series {
     if wanted is some(words) and not is_named(series, words) { continue }
-    var lines: List<Text> = copy listed.get(series.line) else []
-    reasons = absences.find(series, day)
-    rank = if not lines.is_empty() { 0 } else if touches(series, day) { 1 } else { 2 }
-    if rank == 2 and wanted is none and not repeats(series) { continue }
-
-    for reason in reasons {
-      lines.push("Missing: {absence_text(viewer, date, series, reason)}.")
+    on_agenda = listed.get(series.line) else Map()
+    singles = single_occurrences(series, day)
+    for (original, single) in singles {
+      lines: List<Text> = if on_agenda.get(original) is some(line) { [line] } else { [] }
+      sections.push(ranked_section(viewer, date, day, single, lines))
     }
 
-    sections.push((rank, section_text(series.details().title, series.line, lines)))
+    if singles.is_empty() and (wanted is not none or repeats(series) or touches(series, day)) {
+      sections.push(ranked_section(viewer, date, day, series, on_agenda.values()))
+    }
   }
 
   for entry in calendar.unreadable {
@@ -90,6 +90,38 @@ fn render(calendar: Calendar, date: Date, wanted: Text?, person: Text? = none) -
   output
 }
 
+// With no master, no title stands for the whole series. So each edit that touches the day is made a
+// series of its own. They're in the file's order, each with the start that it replaces.
+fn single_occurrences(series: Series, day: Span) -> List<(Moment, Series)> {
+  var singles = List<(Moment, Series)>()
+  if series.master is not none { return singles }
+
+  for original, change in series.edits {
+    if not edit_touches(original, change, day) { continue }
+    edits = Map.of_pairs([(original, change)])
+    singles.push((original, Series { uid: series.uid, line: change.line, edits }))
+  }
+
+  singles.sort_by(((_, single)) => single.line)
+  singles
+}
+
+// `lines` describe what the series has on the day's agenda.
+fn ranked_section(
+  viewer: Zone,
+  date: Date,
+  day: Span,
+  series: Series,
+  take lines: List<Text>,
+) -> (Int, Text) {
+  rank = if not lines.is_empty() { 0 } else if touches(series, day) { 1 } else { 2 }
+  for reason in absences.find(series, day) {
+    lines.push("Missing: {absence_text(viewer, date, series, reason)}.")
+  }
+
+  (rank, section_text(series.details().title, series.line, lines))
+}
+
 fn section_text(title: Str, file_line: Int, lines: [Text]) -> Text {
   var section = "\n"
   add_line(edit section, "{title} (line {file_line})")
@@ -97,10 +129,10 @@ fn section_text(title: Str, file_line: Int, lines: [Text]) -> Text {
   section
 }
 
-// Describes the day's agenda, grouped by the line of each series.
-fn listed_by_series(calendar: Calendar, day: Span, person: Text?) -> Map<Int, List<Text>> {
+// Describes the day's agenda in its order, by the line of each series and then the planned start.
+fn listed_by_series(calendar: Calendar, day: Span, person: Text?) -> Map<Int, Map<Moment, Text>> {
   viewer = calendar.viewer.value
-  var listed = Map<Int, List<Text>>()
+  var listed = Map<Int, Map<Moment, Text>>()
   for entry in listing.entries(calendar, day, person) {
     occurrence = entry.occurrence
     text = if person is some(address) and not occurrence.details.people.includes(address) {
@@ -109,7 +141,7 @@ fn listed_by_series(calendar: Calendar, day: Span, person: Text?) -> Map<Int, Li
       listed_text(viewer, entry, day)
     }
 
-    listed.get_or_insert(occurrence.series_line, []).push("{text}.")
+    listed.get_or_insert(occurrence.series_line, Map()).put(occurrence.original, "{text}.")
   }
 
   listed
@@ -133,7 +165,11 @@ fn unattended_text(viewer: Zone, occurrence: Occurrence, address: Str) -> Text {
 
 fn touches(series: Series, day: Span) -> Bool {
   not series.planned(day).is_empty()
-    or series.edits.any((original, change) => day.has(original) or change.span.is_in(day))
+    or series.edits.any((original, change) => edit_touches(original, change, day))
+}
+
+fn edit_touches(original: Moment, change: Edit, day: Span) -> Bool {
+  day.has(original) or change.span.is_in(day)
 }
 
 fn repeats(series: Series) -> Bool {

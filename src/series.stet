@@ -23,6 +23,7 @@ pub data Master {
 
 // An entry that replaces one occurrence, which it may move, change or cancel.
 pub data Edit {
+  line: Int = 0,  // Where its winning version begins in the file, or the first of those that tie.
   details: Details,
   span: Span,
   was_all_day: Bool = false,  // Whether the occurrence that it replaces was.
@@ -31,7 +32,7 @@ pub data Edit {
 // Everything with one UID. Someone who was invited to just one occurrence has no master.
 pub data Series {
   uid: Text,
-  line: Int = 0,  // Where its first entry begins in the file.
+  line: Int = 0,  // Where the entry begins that gives its `details()`. It identifies the series.
   master: Master? = none,
   edits: Map<Moment, Edit> = Map(),  // By the start that each one replaces.
 }

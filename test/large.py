@@ -61,6 +61,9 @@ check("every day moved", [f"{daily}\nEXDATE:{','.join(days)}", *edits], "28 even
 last_renamed = [*edits[:-1], f"{edits[-1]}\nSUMMARY:Farewell"]
 check("chosen by its last edit", [daily, *last_renamed], "28 events.", seconds=10, options=("--event", "farewell"))
 
+singles = [f"UID:a\nRECURRENCE-ID:{day}T090000\nDTSTART:20270201T100000" for day in days]
+check("no main entry, and all moved to one day", singles, "50,000 events.", seconds=10)
+
 counted = "UID:a\nDTSTART:20000101T090000\nRRULE:FREQ=DAILY;COUNT=20000"
 days = [day_after(date(2000, 1, 1), n) for n in range(20_000)]
 edits = [f"UID:a\nRECURRENCE-ID;VALUE=DATE:{day}\nDTSTART:{day}T100000" for day in days]
