@@ -1007,3 +1007,19 @@ test "a series is explained under the line of its winning main entry" with scena
       == CommandResult { exit_code: 1, stdout, stderr: drill_left_out }
   })
 }
+
+test "a cancellation that has lost its BEGIN or its END has the file refused" with scenarios {
+  weekly = "{meeting("s", "Standup", "0201T0900")} | RRULE:FREQ=WEEKLY"
+  canceled = "UID:s | RECURRENCE-ID;{in_berlin}:20270208T090000 | STATUS:CANCELLED"
+  (input, problem) = each(
+    (ics(["{weekly} | {canceled}"]), "8: UID: another event begins with no BEGIN:VEVENT"),
+    (
+      ics([weekly]).replace("END:VCALENDAR", "{canceled.replace(" | ", "\n")}\nEND:VCALENDAR"),
+      "10: RECURRENCE-ID: it isn't in a VEVENT",
+    ),
+  )
+  with_tool(() => {
+    expect run_command(list_february, input)
+      == CommandResult { exit_code: 2, stderr: "agenda: -:{problem}\n" }
+  })
+}
