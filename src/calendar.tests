@@ -115,6 +115,46 @@ test "whichever BEGIN and END lines are lost, each series is right, or reported"
   }
 }
 
+// Entries of each kind, for two events. Most of them have no DTSTART.
+fn entry_kinds() -> List<Text> {
+  ["a", "b"].flat_map(uid => {
+    id = "UID:{uid} | RECURRENCE-ID:20270208T090000Z"
+    kinds: List<Text> = [
+      "{weekly.replace("UID:a", "UID:{uid}")} | STATUS:CONFIRMED",
+      "{id} | DTSTART:20270209T090000Z",
+      "{id} | SUMMARY:Retro",
+      "{id} | STATUS:CANCELLED",
+      "SEQUENCE:1 | status:Cancelled | UID:{uid}",
+    ]
+    kinds
+  })
+}
+
+test "any two kinds of entry that run together have the file refused, at the second UID" {
+  for first in entry_kinds() {
+    for second in entry_kinds() {
+      lines = ics(["{first} | {second}"]).lines()
+      at = lines.find_last_where(line => line.starts_with("UID:")) else panic("each has one")
+      expect calendar_of(["{first} | {second}"]) fails Problem { line, .. } and line == at + 1
+    }
+  }
+}
+
+test "so does any kind of edit that's outside a VEVENT" {
+  stray = each(entry_kinds().filter(entry => entry.contains("RECURRENCE-ID")))
+  edge = each("BEGIN:VEVENT", "END:VCALENDAR")
+  text = ics([weekly]).replace(edge, "{stray.replace(" | ", "\n")}\n{edge}")
+  expect Calendar.parse(text, Frozen.of(berlin())) fails Problem { .. }
+}
+
+test "a UID may be repeated in a live main entry, but not contradicted" {
+  again = each("UID:a", "uid;X-A=b: a", "UID:a | UID:a", "BEGIN:VALARM | UID:b | END:VALARM")
+  expect calendar_of(["{weekly} | {again} | STATUS:CONFIRMED", moved]).starts() == "0201 0209"
+  expect calendar_of([
+    "{weekly} | {each("UID:b", "UID:A", "UID:", "UID:a | UID:b")}",
+  ]) fails Problem { line: 7, .. }
+}
+
 test "two copies of a series that only differ in how they're written are one series" {
   again = each("{weekly} | STATUS:CONFIRMED", weekly.replace("WEEKLY", "WEEKLY;INTERVAL=1"))
   expect calendar_of([weekly, again]).starts() == "0201 0208"
