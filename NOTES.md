@@ -120,6 +120,11 @@
     malformed line spoils any of the versions, none wins, and the series is reported just once.
 - If one entry of a series is unreadable, the whole series is left out and reported. A file that's cut
   short, whose BEGINs and ENDs don't match, or where an event has lost its own, is refused whole.
+  - An event has lost its own if a DTSTART, or else a RECURRENCE-ID, stands directly in a calendar.
+    That line is named. A calendar's own UID is ignored.
+  - It has too if a VEVENT, even a reply, has a second UID line, which is named, and either its UIDs
+    differ, or it has two DTSTARTs, a RECURRENCE-ID or STATUS:CANCELLED in any of its STATUS lines.
+    Any other repeated UID is ignored.
 - In an event, a malformed line does no harm if it begins with a well-formed name and `;`, and the
   agenda doesn't need that name. Any other makes its entry unreadable. The agenda needs BEGIN, END,
   UID, RECURRENCE-ID, SEQUENCE, LAST-MODIFIED, DTSTAMP, SUMMARY, LOCATION, STATUS, TRANSP, DTSTART,

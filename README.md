@@ -97,6 +97,9 @@ agenda doesn't use. NOTES.md has the finer rules.
   clashes. Nor does somebody attend who is only named there, such as a delegate.
 - Any other METHOD is ignored, so a cancellation only counts if it says STATUS:CANCELLED, and a
   counter-proposal counts as a version of its event.
+- A file is refused if an entry has lost its BEGIN:VEVENT and END:VEVENT, or two have run together.
+  But a whole series' cancellation with no DTSTART goes unnoticed outside a VEVENT, and the series
+  stays listed.
 - A zone that one calendar defines twice uses its last definition.
 - An all-day date that's written as a time in UTC, such as 23:00 on the day before, may be right
   only in the exporter's zone. That goes for an EXDATE, an edit and an UNTIL.

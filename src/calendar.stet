@@ -1,6 +1,6 @@
 // Gathers a file's events into series, and keeps a list of those that can't be read.
 import zone { Zone }
-import ./events { EventReader, StartsByDate, is_canceled, named_date, untitled }
+import ./events { EventReader, StartsByDate, is_canceled, named_date, says_canceled, untitled }
 import ./ical { Component, Problem }
 import ./people { People, mentions }
 import ./series { Edit, Series }
@@ -83,12 +83,20 @@ pub fn Calendar.parse(input: [u8], viewer: Frozen<Zone>) -> Calendar {
 // Fails if an event is outside any VEVENT, or two have run together. What's lost may be an edit to
 // any series, so it's the whole file that can't be trusted.
 fn check_event_edges(calendar: Component) {
-  if calendar.all("DTSTART").first() is some(stray) { fail stray.problem("it isn't in a VEVENT") }
+  for name in ["DTSTART", "RECURRENCE-ID"] {
+    if calendar.all(name).first() is some(stray) { fail stray.problem("it isn't in a VEVENT") }
+  }
 
   for event in calendar.children {
-    if event.name == "VEVENT"
-        and event.all("UID") is [_, second, ..]
-        and event.all("DTSTART").size > 1 {
+    if event.name != "VEVENT" { continue }
+    uids = event.all("UID")
+    [first, second, ..] = uids else continue
+
+    // One event may just repeat its UID. But an edit or a cancellation needs no DTSTART of its own.
+    if uids.any(uid => uid.one_line_text() != first.one_line_text())
+        or event.all("DTSTART").size > 1
+        or is_edit(event)
+        or event.all("STATUS").any(status => says_canceled(status.one_line_text())) {
       fail second.problem("another event begins with no BEGIN:VEVENT")
     }
   }

@@ -116,8 +116,10 @@ fn read_details(
 }
 
 pub fn is_canceled(event: Component) -> Bool {
-  event.text_of("STATUS") is some(status) and status.equals_no_case_ascii("CANCELLED")
+  event.text_of("STATUS") is some(status) and says_canceled(status)
 }
+
+pub fn says_canceled(status: Str) -> Bool { status.equals_no_case_ascii("CANCELLED") }
 
 fn read_pattern(property: Property, start: ZonedTime) -> Pattern {
   rule = read_rule(property)
