@@ -1,9 +1,11 @@
 # Notes
 
 ## Open questions
-- Should `list --event` hide a chosen event's clashes with events that aren't chosen? Its ticket says
-  that the agenda is "about the chosen events alone", and none of its cases has such a clash. They're
-  shown, since hiding them would break rules 5 and 6, and make a double-booked meeting look free.
+- Should `--person` accept an address that's only in a reply that's passed over, such as a delegate's?
+  It's refused as in no event. Otherwise adding the reply would list everyone's events for them, against
+  rule 16, and their agenda would lack the meeting that they accepted, with no warning.
+- Should two replies that have run together be passed over, if the file has their invitations? The
+  file is refused, as for any entries that have, though rule 16 could be read to forbid that.
 
 ## Rules that must always hold
 1. A moved meeting appears once, at its new time, wherever its original date lies.
