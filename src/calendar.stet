@@ -39,7 +39,7 @@ const used_names: [Str; 18] = [
 pub fn Calendar.parse(input: [u8], viewer: Frozen<Zone>) -> Calendar {
   var readers = List<EventReader>(), groups = Map<(Text, Int), List<Entry>>()
   var components = ical.parse(input), sources = Map<Text, Int>(), addresses = Set<Text>()
-  invited = keys_outside_replies(components)
+  invited = if components.any(holds_replies) { keys_outside_replies(components) } else { Set() }
   for component in take components {
     check_event_edges(component)
 

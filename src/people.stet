@@ -23,7 +23,8 @@ pub fn mentions(event: Component) -> List<(Text, Answer)> {
     address = address_of(property.value)
 
     // A mailto: that's still in it is malformed, as when a parameter has an unquoted colon.
-    found.push(guessed_mention(property.name, address) else (address, answer))
+    guess = if address.contains(mailto) { guessed_mention(property.name, address) } else { none }
+    found.push(guess else (address, answer))
   }
 
   for damaged in event.damaged_lines {

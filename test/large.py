@@ -8,8 +8,11 @@ from datetime import date, timedelta
 
 
 def check(name, events, summary, period=("--month", "2027-02"), day="2027-02-01", seconds=60,
-          explain_seconds=None, options=()):
+          explain_seconds=None, options=(), replies=()):
     body = "".join(f"BEGIN:VEVENT\n{event}\nEND:VEVENT\n" for event in events)
+    body += "".join(
+        f"END:VCALENDAR\nBEGIN:VCALENDAR\nMETHOD:REPLY\nBEGIN:VEVENT\n{reply}\nEND:VEVENT\n" for reply in replies
+    )
 
     def run(limit, *arguments):
         began = time.monotonic()
@@ -116,6 +119,10 @@ check("and one with them all", [*apart[1:], at_nine + guests(range(150_000))], a
 
 replies = [f"UID:a\n{at_nine}{guests([n])}" for n in range(30_000)]
 check("a tied version from each guest", replies, "1 event.", seconds=10)
+
+invitations = [f"UID:{n}\n{event}" for n, event in enumerate(apart)]
+check("a bare reply to each", invitations, "30,000 events.", seconds=10,
+      replies=[f"UID:{n}\nSEQUENCE:1{guests([0])}" for n in range(30_000)])
 
 # Explaining these counted series takes as long as it does above, where they name nobody.
 others = [event + guests([n % 70]) for n, event in enumerate(weekly)]
