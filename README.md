@@ -86,8 +86,8 @@ agenda doesn't use. NOTES.md has the finer rules.
   entry isn't in the file is never marked.
 - In a malformed ORGANIZER or ATTENDEE line, the address is taken to be whatever follows the last
   `mailto:`, and the line never counts as declining. That's a guess. With no `mailto:`, it names
-  nobody. An unquoted colon, as in `CN=Sales: Ann`, makes a line malformed if a `mailto:` comes later
-  in its value. Otherwise all that follows the colon is taken for the address.
+  nobody. An unquoted colon, as in `CN=Sales: Ann`, is only noticed if the address has its `mailto:`.
+  Otherwise all that follows the colon is taken for the address.
 - Groups and aliases aren't resolved. A mailing list is one person, and somebody with two addresses
   is two, so a real clash can be missed, and so can a meeting with `--person`.
 - Someone's leave is everyone's if it names nobody. It's on each person's agenda, and if it's busy,
@@ -97,9 +97,9 @@ agenda doesn't use. NOTES.md has the finer rules.
   clashes. Nor does somebody attend who is only named there, such as a delegate.
 - Any other METHOD is ignored, so a cancellation only counts if it says STATUS:CANCELLED, and a
   counter-proposal counts as a version of its event.
-- A file is refused if an entry has lost its BEGIN:VEVENT and END:VEVENT, or two have run together.
-  But a whole series' cancellation with no DTSTART goes unnoticed outside a VEVENT, and the series
-  stays listed.
+- A file is refused if its lines show that an entry has lost its BEGIN:VEVENT and END:VEVENT, or that
+  two have run together. That can be missed. A whole series' cancellation with no DTSTART goes
+  unnoticed outside a VEVENT, and the series stays listed.
 - A zone that one calendar defines twice uses its last definition.
 - An all-day date that's written as a time in UTC, such as 23:00 on the day before, may be right
   only in the exporter's zone. That goes for an EXDATE, an edit and an UNTIL.
