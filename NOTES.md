@@ -1,39 +1,29 @@
 # Notes
 
-## Open questions
-- Should `--person` accept an address that's only in a reply that's passed over, such as a delegate's?
-  It's refused as in no event. Otherwise adding the reply would list everyone's events for them, against
-  rule 16, and their agenda would lack the meeting that they accepted, with no warning.
-- Should two replies that have run together be passed over, if the file has their invitations? The
-  file is refused, as for any entries that have, though rule 16 could be read to forbid that.
-
 ## Rules that must always hold
 1. A moved meeting appears once, at its new time, wherever its original date lies.
-2. An excluded or canceled meeting never appears, and it still uses up its series' count. But one
-   that's both excluded and edited appears, marked "may be outdated".
+2. An excluded or canceled meeting still uses up its series' count, and never appears, unless it was
+   both excluded and edited. An edit is marked "may be outdated" exactly when its series' main entry
+   is in the file, and excludes or lacks the occurrence that it replaces.
 3. A series falls on every date that its rule gives, and no others. One on the 31st skips shorter
    months.
 4. A 09:00 meeting stays at 09:00 in its own time zone when the clocks change.
 5. Busy occurrences that overlap clash exactly when somebody attends both (with `--person`, that
    person), whatever period or events are asked for. No others clash.
-6. The explanation of a date agrees with the agenda for that date.
+6. The commands agree. The explanation of a date agrees with the agenda for that date, with or
+   without `--person`, and the same `--event` text chooses the same events in both.
 7. No event is left out silently. If one can't be read, I'm told which and why.
 8. The parameters of an unused line, an ORGANIZER or an ATTENDEE, however written, never lose an
-   event.
-9. Neither command says that nothing matches when a left-out event does.
-10. An edit says that it may be outdated exactly when its series is in the file and lacks or excludes
-    the occurrence that it replaces.
-11. A person's agenda has every occurrence of the full agenda that they attend, once, and no other,
-    and `explain --person` agrees with it.
-12. Without `--person`, who attends never changes which occurrences are listed. In a calendar that
-    names nobody, all busy occurrences that overlap clash, and no address is printed.
-13. `list --event` has every occurrence of the chosen events that the same `list` has without the
-    option, once, and no other.
-14. The same text chooses the same events in `list` and in `explain`.
-15. Two agendas of one file, under the same heading with a named zone, are the same.
-16. Adding a reply to a file that has its invitation never changes which occurrences are listed, for
-    anybody.
-17. The title and line that head a readable event's explanation belong to an entry that counts, never
+   event. A VTIMEZONE's lines are the exception: see [README.md's limits](README.md#limits).
+9. Neither command says that nothing matches when a left-out event does. A malformed SUMMARY line is
+   the exception: see [README.md's limits](README.md#limits).
+10. The full agenda has every occurrence, whoever attends. With `--person`, `--event` or both, `list`
+    has each of those that the person attends and the text chooses, once, and no other.
+11. Two agendas of one file, under the same heading with a named zone, are the same.
+12. Adding a reply to a file that has its invitation never changes which occurrences are listed, for
+    anybody. So `--person` refuses an address that's only in such a reply. But replies that have run
+    together have the file refused, as any entries do.
+13. The title and line that head a readable event's explanation belong to an entry that counts, never
     to a replaced one.
 
 ## Choosing events

@@ -100,6 +100,9 @@ agenda doesn't use. NOTES.md has the finer rules.
 - A file is refused if its lines show that an entry has lost its BEGIN:VEVENT and END:VEVENT, or that
   two have run together. That can be missed. A whole series' cancellation with no DTSTART goes
   unnoticed outside a VEVENT, and the series stays listed.
+- A badly written parameter in a VTIMEZONE's STANDARD or DAYLIGHT, even on TZNAME, leaves the zone's
+  events out, with a report.
+- `--event` can't find a left-out event by its title if the SUMMARY line is malformed.
 - A zone that one calendar defines twice uses its last definition.
 - An all-day date that's written as a time in UTC, such as 23:00 on the day before, may be right
   only in the exporter's zone. That goes for an EXDATE, an edit and an UNTIL.
