@@ -76,36 +76,76 @@ agenda doesn't use. NOTES.md has the finer rules.
 
 ## Limits
 
+These can give you an answer that you don't expect. There's no warning unless one is mentioned.
+
+**Edits and cancellations**
+- An EXDATE or a cancellation that names 00:00 misses that day's 09:00 meeting, which stays listed.
+- Only STATUS:CANCELLED, with two Ls, cancels. METHOD:CANCEL alone doesn't, and a counter-proposal
+  counts as a version of its event. A tentative meeting looks confirmed.
+- A whole series' cancellation with no DTSTART has the series reported as unreadable. So does an
+  unreadable edit, even if a later version has replaced it.
 - A file can't say whether two entries with one UID are versions of an event, or different events.
   The latest wins, and the other is reported as left out if it isn't canceled, and has both another
-  title and another first start. That's a guess: an event that was both renamed and moved is
-  reported, and a different one with the same title or start goes quietly.
-- Nor can it say whether an edit still stands, once its series doesn't plan the occurrence that it
-  replaces, or excludes it. The edit is listed, with the remark "may be outdated". That's a guess
-  too: some exporters write both an exclusion and an edit for a move. An edit whose series' main
-  entry isn't in the file is never marked.
-- In a malformed ORGANIZER or ATTENDEE line, the address is taken to be whatever follows the last
-  `mailto:`, and the line never counts as declining. That's a guess. With no `mailto:`, it names
-  nobody. An unquoted colon, as in `CN=Sales: Ann`, is only noticed if the address has its `mailto:`.
-  Otherwise all that follows the colon is taken for the address.
-- Groups and aliases aren't resolved. A mailing list is one person, and somebody with two addresses
-  is two, so a real clash can be missed, and so can a meeting with `--person`.
+  title and another first start. So an event that was both renamed and moved is reported, and a
+  different one with the same title or start goes quietly.
+- Nor can it say whether an edit still stands, once its series excludes or doesn't plan the
+  occurrence that it replaces. The edit is listed as "may be outdated", though some exporters write
+  both an exclusion and an edit for every move. With no main entry in the file, it's never marked.
+- SEQUENCE isn't compared between a series and its edits, so an old cancellation still removes its
+  date from a series that was sent again.
+- An edit doesn't get its series' LOCATION. Any RRULE, RDATE or EXDATE in it is ignored.
+
+**People**
+- An address is only the value of its line. An EMAIL parameter is ignored, a mailing list is one
+  person, and somebody with two addresses is two. So a clash or a person's meeting can be missed.
+- Guests who share a stand-in address are one person, and so is a shared calendar that organizes
+  meetings. Those who delegated, or are non-participants, still attend. So a clash may not be real.
+- An edit that names only its organizer takes that occurrence off each guest's agenda.
 - Someone's leave is everyone's if it names nobody. It's on each person's agenda, and if it's busy,
   it clashes with their meetings.
 - A reply (METHOD:REPLY) is passed over if the file has an entry with its UID that isn't one. So a
-  decline that's only in such a reply doesn't count, and the guest still has the meeting and its
-  clashes. Nor does somebody attend who is only named there, such as a delegate.
-- Any other METHOD is ignored, so a cancellation only counts if it says STATUS:CANCELLED, and a
-  counter-proposal counts as a version of its event.
-- A file is refused if its lines show that an entry has lost its BEGIN:VEVENT and END:VEVENT, or that
-  two have run together. That can be missed. A whole series' cancellation with no DTSTART goes
-  unnoticed outside a VEVENT, and the series stays listed.
+  decline that's only in such a reply doesn't count, and a delegate who is only named there doesn't
+  attend.
+- A malformed ORGANIZER or ATTENDEE line never counts as declining. Its address is taken to follow
+  its last `mailto:`, and with none it names nobody. An unquoted colon, as in `CN=Sales: Ann`, is only
+  noticed if the address has its `mailto:`. Otherwise all that follows it is taken for the address.
+
+**Time zones**
+- X-WR-TIMEZONE is ignored, so a time with no zone is in the agenda's zone. That goes for an edit's
+  DTSTART too, even if its series has another zone.
+- The built-in tz database wins over a file's own definition of a name such as Europe/Berlin, and
+  nothing says how old it is. `TZID=EST` with no VTIMEZONE has no summer time.
+- A zone that one calendar defines twice uses its last definition.
 - A badly written parameter in a VTIMEZONE's STANDARD or DAYLIGHT, even on TZNAME, leaves the zone's
   events out, with a report.
-- `--event` can't find a left-out event by its title if the SUMMARY line is malformed.
-- A zone that one calendar defines twice uses its last definition.
 - An all-day date that's written as a time in UTC, such as 23:00 on the day before, may be right
   only in the exporter's zone. That goes for an EXDATE, an edit and an UNTIL.
+- A timed series keeps its first occurrence's exact length, so a 22:00 to 06:00 shift ends at 07:00
+  on the night that the clocks go forward.
+
+**Damaged and joined files**
+- A file is refused if its lines show that an entry has lost its BEGIN:VEVENT and END:VEVENT, or that
+  two have run together. But a whole series' cancellation with no DTSTART goes unnoticed outside a
+  VEVENT, and the series stays listed.
+- An edit whose UID line is malformed is reported alone, and its meeting stays at the old time.
+- A description whose line breaks weren't escaped is read as properties, so a line of it that says
+  `Status: cancelled` removes the series.
+- Joined files are refused if the first has no final line break. An event with no UID that's in both
+  is listed twice, and clashes with itself.
+
+**Choosing and explaining**
+- `--event` can't find a left-out event by its title if the SUMMARY line is malformed.
+- `--event` can miss a title that only looks the same, such as one with a no-break space, and it
+  finds untitled events by any part of "(no title)". A second `--event` replaces the first.
+- `explain` gives a series' title, and not an edit's own. It may say that a series "doesn't begin
+  until" a date whose occurrence was moved earlier, and it names an occurrence that was moved and
+  then canceled only by its new time.
+
+**Speed**
+- Three kinds of file can take minutes: a busy event that runs to 9999 among canceled or free daily
+  series, joined invitations whose VTIMEZONEs differ at all, and joined exports that call one zone by
+  two names. The first two can take gigabytes too.
+- `--event` doesn't make a long period quicker, since every series is still expanded.
 
 ## What's proved
 
