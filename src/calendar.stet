@@ -1,11 +1,13 @@
 // Gathers a file's events into series, and keeps a list of those that can't be read.
 import zone { Zone }
-import ./events { EventReader, StartsByDate, is_canceled, named_date, says_canceled, untitled }
+import ./edges { check_event_edges }
+import ./entries { Entry, Readers, SeriesKey }
+import ./events { StartsByDate, is_canceled, is_edit, named_date, untitled }
 import ./ical { Component, Problem }
 import ./people { People, mentions }
-import ./series { Edit, Series }
+import ./replies { pass_over_replies }
+import ./series { Series }
 import ./times { Stamp }
-import ./zones { Zones }
 
 pub data Calendar {
   viewer: Frozen<Zone>,  // The zone that the agenda is shown in.
@@ -23,9 +25,6 @@ pub data Unreadable {
   problem: Problem,
 }
 
-// A VEVENT, and the index of the reader that has its VCALENDAR's zones.
-data Entry { event: Component, source: Int }
-
 // Every name that's read in a VEVENT, here or by an EventReader. A malformed line with any other
 // loses no event, so a property that comes into use has to be added. ORGANIZER and ATTENDEE aren't
 // here, since `mentions` makes what it can of those.
@@ -37,29 +36,21 @@ const used_names: [Str; 18] = [
 
 // Fails only if the file as a whole isn't iCalendar.
 pub fn Calendar.parse(input: [u8], viewer: Frozen<Zone>) -> Calendar {
-  var readers = List<EventReader>(), groups = Map<(Text, Int), List<Entry>>()
-  var components = ical.parse(input), sources = Map<Text, Int>(), addresses = Set<Text>()
-  invited = if components.any(holds_replies) { keys_outside_replies(components) } else { Set() }
+  var components = ical.parse(input)
+  for component in components { check_event_edges(component) }
+  pass_over_replies(edit components)
+
+  var calendar = Calendar { viewer }, readers = Readers.new(viewer)
+  var by_series = Map<SeriesKey, List<Entry>>()
   for component in take components {
-    check_event_edges(component)
-
-    // Joined invitations each repeat the same zones, which are slow to build, so they share them.
-    source = copy sources.get_or_insert(zones.definitions_text(component), readers.size)
-    if source == readers.size {
-      readers.push(EventReader { zones: Zones.new(component), viewer })
-    }
-
-    // A reply is one guest's partial copy of an event, so it's only read for want of any other.
-    is_reply = holds_replies(component)
-    for event in take component.children {
-      if event.name != "VEVENT" or (is_reply and invited.has(series_key(event))) { continue }
-      for (address, _) in mentions(event) { addresses.add(address) }
-      groups.get_or_insert(series_key(event), []).push(Entry { event, source })
+    for entry in readers.take_entries(component) {
+      for (address, _) in mentions(entry.event) { calendar.addresses.add(address) }
+      by_series.get_or_insert(SeriesKey.of(entry.event), []).push(entry)
     }
   }
 
-  var calendar = Calendar { viewer, addresses }
-  for (uid, _), entries in groups {
+  for key, entries in by_series {
+    uid = key.uid_or_empty()
     displaced = displaced_titles(entries, edit readers)
     for line, title in displaced {
       problem = Problem { line, message: "it shares its UID with a later entry" }
@@ -80,53 +71,9 @@ pub fn Calendar.parse(input: [u8], viewer: Frozen<Zone>) -> Calendar {
   calendar
 }
 
-// Fails if an event is outside any VEVENT, or two have run together. What's lost may be an edit to
-// any series, so it's the whole file that can't be trusted.
-fn check_event_edges(calendar: Component) {
-  for name in ["DTSTART", "RECURRENCE-ID"] {
-    if calendar.all(name).first() is some(stray) { fail stray.problem("it isn't in a VEVENT") }
-  }
-
-  for event in calendar.children {
-    if event.name != "VEVENT" { continue }
-    uids = event.all("UID")
-    [first, second, ..] = uids else continue
-
-    // One event may just repeat its UID. But an edit or a cancellation needs no DTSTART of its own.
-    if uids.any(uid => uid.one_line_text() != first.one_line_text())
-        or event.all("DTSTART").size > 1
-        or is_edit(event)
-        or event.all("STATUS").any(status => says_canceled(status.one_line_text())) {
-      fail second.problem("another event begins with no BEGIN:VEVENT")
-    }
-  }
-}
-
-// Events with no UID are told apart by their lines.
-fn series_key(event: Component) -> (Text, Int) {
-  if event.text_of("UID") is some(uid) { (uid, 0) } else { ("", event.line) }
-}
-
-fn holds_replies(calendar: Component) -> Bool {
-  calendar.all("METHOD").any(method => method.value.equals_no_case_ascii("REPLY"))
-}
-
-// The key of each series that has an entry which isn't a reply.
-fn keys_outside_replies(calendars: [Component]) -> Set<(Text, Int)> {
-  var keys = Set<(Text, Int)>()
-  for calendar in calendars {
-    if holds_replies(calendar) { continue }
-    for event in calendar.children {
-      if event.name == "VEVENT" { keys.add(series_key(event)) }
-    }
-  }
-
-  keys
-}
-
 // Finds the losing versions of a master that look like other events, and returns their titles by
 // their lines. Some generators reuse a UID, and the file can't tell that from a revision.
-fn displaced_titles(entries: [Entry], edit readers: List<EventReader>) -> Map<Int, Text> {
+fn displaced_titles(entries: [Entry], edit readers: Readers) -> Map<Int, Text> {
   var displaced = Map<Int, Text>()
   if entries.count(entry => not is_edit(entry.event)) < 2 { return displaced }
 
@@ -149,15 +96,15 @@ fn displaced_titles(entries: [Entry], edit readers: List<EventReader>) -> Map<In
 fn title_of(event: Component) -> Text { event.text_of("SUMMARY") else untitled }
 
 // Returns none if it can't be read.
-fn first_start(entry: Entry, edit readers: List<EventReader>) -> Moment? {
-  readers[entry.source].read_start(entry.event).moment() catch _ { none }
+fn first_start(entry: Entry, edit readers: Readers) -> Moment? {
+  readers.of(entry).read_start(entry.event).moment() catch _ { none }
 }
 
-fn read_series(uid: Str, entries: [Entry], edit readers: List<EventReader>) -> Series {
+fn read_series(uid: Str, entries: [Entry], edit readers: Readers) -> Series {
   var series = Series { uid }
   masters = latest(entries.filter(entry => not is_edit(entry.event)))
   for entry in masters {
-    version = readers[entry.source].read_master(entry.event)
+    version = readers.of(entry).read_master(entry.event)
     series.master = match series.master {
       none => version
       some(known) => known.merged_with(version) else fail disagreement(masters[0], entry)
@@ -171,14 +118,14 @@ fn read_series(uid: Str, entries: [Entry], edit readers: List<EventReader>) -> S
   var versions = Map<Moment, List<Entry>>()
   for entry in entries {
     if not is_edit(entry.event) { continue }
-    (original, _) = readers[entry.source].read_edit(entry.event, series.master, by_date)
+    (original, _) = readers.of(entry).read_edit(entry.event, series.master, by_date)
     versions.get_or_insert(original, []).push(entry)
   }
 
   for original, choices in versions {
     newest = latest(choices)
     for entry in newest {
-      (_, version) = readers[entry.source].read_edit(entry.event, series.master, by_date)
+      (_, version) = readers.of(entry).read_edit(entry.event, series.master, by_date)
       series.edits[original] = match series.edits.get(original) {
         none => version
         some(known) => known.merged_with(version) else fail disagreement(newest[0], entry)
@@ -199,8 +146,6 @@ fn read_series(uid: Str, entries: [Entry], edit readers: List<EventReader>) -> S
 fn pooled_people(tied: [Entry]) -> People? {
   People.of(tied.flat_map(entry => mentions(entry.event)))
 }
-
-fn is_edit(event: Component) -> Bool { not event.all("RECURRENCE-ID").is_empty() }
 
 // Returns the versions of one entry that aren't known to have been replaced by a later one.
 fn latest(versions: [Entry]) -> List<Entry> {

@@ -115,6 +115,10 @@ fn read_details(
   }
 }
 
+pub fn is_edit(event: Component) -> Bool {
+  event.properties.any(property => property.name == "RECURRENCE-ID")
+}
+
 pub fn is_canceled(event: Component) -> Bool {
   event.text_of("STATUS") is some(status) and says_canceled(status)
 }
