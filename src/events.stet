@@ -3,6 +3,7 @@ import time { Date, TimeOfDay }
 import zone { LocalTime, Zone }
 import ./ical { Component, Property }
 import ./pattern { Pattern }
+import ./people { People }
 import ./rule { Rule }
 import ./schedule { Schedule }
 import ./series { Details, Edit, Master }
@@ -14,13 +15,16 @@ pub data EventReader { zones: Zones, viewer: Frozen<Zone> }
 
 pub const untitled: Str = "(no title)"
 
-pub fn EventReader.read_master(edit self, event: Component) -> Master {
+// `people` are those that the entry and its tied versions name, if they name anybody.
+pub fn EventReader.read_master(edit self, event: Component, people: People? = none) -> Master {
   if event.all("EXRULE").first() is some(property) { fail property.problem("it isn't supported") }
 
   start = @read_start(event)
   length = @read_length(event, start) else default_length(start)
+  is_usually_busy = not start.is_date
   var master = Master {
-    details: read_details(event, start, untitled, is_usually_busy: not start.is_date),
+    line: event.line,
+    details: read_details(event, start, untitled, is_usually_busy, people else :everyone),
     schedule: Schedule { home: start.home, first: start.wall, length },
   }
 
@@ -63,13 +67,15 @@ pub fn StartsByDate.new(master: Master?, dates: [Date]) -> StartsByDate {
   found
 }
 
-// Returns the start that the edit replaces, and the edit. If it doesn't give a title, a length or
-// whether it's busy, it has its master's. `by_date` has to have the edit's `named_date`, if any.
+// Returns the start that the edit replaces, and the edit. If it doesn't give a title, a length,
+// whether it's busy or any `people`, it has its master's. `by_date` has to have the edit's
+// `named_date`, if any.
 pub fn EventReader.read_edit(
   edit self,
   event: Component,
   master: Master?,
   by_date: StartsByDate,
+  people: People? = none,
 ) -> (Moment, Edit) {
   id = event.required("RECURRENCE-ID")
   if id.parameter("RANGE") is some(range) { fail id.problem("RANGE={range} isn't supported") }
@@ -86,7 +92,9 @@ pub fn EventReader.read_edit(
   }
 
   length = @read_length(event, start) else usual_length
-  details = read_details(event, start, master?.details.title else untitled, is_usually_busy)
+  attending = people else master?.details.people else People.everyone
+  details =
+    read_details(event, start, master?.details.title else untitled, is_usually_busy, attending)
   span = length.from(start.home.value, start.wall)
   (original.moment(), Edit { line: event.line, details, span, was_all_day: original.is_date })
 }
@@ -104,6 +112,7 @@ fn read_details(
   start: ZonedTime,
   usual_title: Str,
   is_usually_busy: Bool,
+  take people: People,
 ) -> Details {
   Details {
     title: event.text_of("SUMMARY") else usual_title,
@@ -112,6 +121,7 @@ fn read_details(
     is_busy: event.text_of("TRANSP").map(text => not text.equals_no_case_ascii("TRANSPARENT"))
       else is_usually_busy,
     is_canceled: is_canceled(event),
+    people,
   }
 }
 

@@ -15,6 +15,7 @@ pub data Details {
 
 // The entry that stands for a whole series. An event that happens once is one with no rule.
 pub data Master {
+  line: Int = 0,  // Where its winning version begins in the file, or the first of those that tie.
   details: Details,
   schedule: Schedule,
   excluded_starts: Set<Moment> = Set(),
@@ -23,7 +24,7 @@ pub data Master {
 
 // An entry that replaces one occurrence, which it may move, change or cancel.
 pub data Edit {
-  line: Int = 0,  // Where its winning version begins in the file, or the first of those that tie.
+  line: Int = 0,  // As for a master.
   details: Details,
   span: Span,
   was_all_day: Bool = false,  // Whether the occurrence that it replaces was.
@@ -32,10 +33,26 @@ pub data Edit {
 // Everything with one UID. Someone who was invited to just one occurrence has no master.
 pub data Series {
   uid: Text,
-  line: Int = 0,  // Where the entry begins that gives its `details()`. It identifies the series.
+  line: Int = 0,  // The line of its head, which identifies the series.
   master: Master? = none,
   edits: Map<Moment, Edit> = Map(),  // By the start that each one replaces.
 }
+
+pub fn Series.new(uid: Str, take master: Master?, take edits: Map<Moment, Edit>) -> Series {
+  line = copy head_of(master, edits).line
+  Series { uid, line, master, edits }
+}
+
+// The entry that stands for a whole series: its master, or else the edit that the file has first.
+data Head { line: Int, details: read Details }
+
+fn head_of(master: Master?, edits: Map<Moment, Edit>) -> Head {
+  if master is some(known) { return Head { line: known.line, details: known.details } }
+  first = edits.value_at(0)  // A series has at least one entry.
+  Head { line: first.line, details: first.details }
+}
+
+pub fn Series.details(self) -> read Details { head_of(@master, @edits).details }
 
 // A line of the agenda. `original` is the start that was planned, which identifies it in its
 // series.
@@ -52,28 +69,37 @@ pub data Occurrence {
 // What becomes of a planned start.
 pub type Fate = kept | excluded | replaced
 
+// A master or an edit, of which a file may have several copies.
+pub trait Version {
+  // Makes one of two copies, or returns none if they give different meetings.
+  merged_with(take self, other: Self) -> Self?
+}
+
 // Two people's copies of a meeting may differ in whether it's busy, and in how they name its place.
-// Returns none if they differ in more than that.
+// Returns none if they differ in more than that. Their people aren't compared: those were pooled
+// before either was read, and there may be as many as there are copies.
 fn Details.merged_with(self, other: Details) -> Details? {
-  if Details { ..other, location: @location, is_busy: @is_busy } != self { return none }
+  is_same =
+    @title == other.title and @is_all_day == other.is_all_day and @is_canceled == other.is_canceled
+  if not is_same { return none }
   Details { ..self, location: @location else other.location, is_busy: @is_busy or other.is_busy }
 }
 
-// Makes one master of two copies, or returns none if they give different meetings.
-pub fn Master.merged_with(self, other: Master) -> Master? {
-  is_same = @schedule.is_same_as(other.schedule)
-    and @excluded_starts == other.excluded_starts
-    and Set.of(@excluded_days) == Set.of(other.excluded_days)
-  if is_same {
+pub Master is Version {
+  fn merged_with(take self, other: Master) -> Master? {
+    is_same = @schedule.is_same_as(other.schedule)
+      and @excluded_starts == other.excluded_starts
+      and Set.of(@excluded_days) == Set.of(other.excluded_days)
+    if not is_same { return none }
     Master { ..self, details: try @details.merged_with(other.details) }
-  } else {
-    none
   }
 }
 
-pub fn Edit.merged_with(self, other: Edit) -> Edit? {
-  if @span != other.span { return none }
-  Edit { ..self, details: try @details.merged_with(other.details) }
+pub Edit is Version {
+  fn merged_with(take self, other: Edit) -> Edit? {
+    if @span != other.span { return none }
+    Edit { ..self, details: try @details.merged_with(other.details) }
+  }
 }
 
 pub fn Master.excludes(self, start: Moment) -> Bool {
@@ -83,12 +109,6 @@ pub fn Master.excludes(self, start: Moment) -> Bool {
 pub fn Series.fate(self, start: Moment) -> Fate {
   if @edits.has(start) { return :replaced }
   if @master is some(master) and master.excludes(start) { :excluded } else { :kept }
-}
-
-// The details that stand for the whole series.
-pub fn Series.details(self) -> Details {
-  if @master is some(master) { return master.details }
-  @edits.values().first()?.details else panic("a series has at least one entry")
 }
 
 // Canceling a master cancels its edits too.
