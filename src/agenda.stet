@@ -7,7 +7,8 @@ import ./listing { Entry }
 import ./series { Occurrence }
 import ./times { Span }
 import ./wording {
-  add_line, clash_text, date_text, for_person, hours_text, no_match_text, remarks, zone_name,
+  add_line, caveat, clash_text, date_text, for_person, hours_text, no_match_text, remarks,
+  zone_name,
 }
 
 const hours_width = "09:00-09:30".size
@@ -48,13 +49,6 @@ pub fn render(
 
   if caveat(calendar) is some(text) { add_line(edit output, text) }
   output
-}
-
-// The details go to standard error, but someone who is only sent the output should be warned too.
-pub fn caveat(calendar: Calendar) -> Text? {
-  if calendar.unreadable.is_empty() { return none }
-  count = calendar.unreadable.size.with_noun("entry", "entries")
-  "This agenda may be incomplete: {count} couldn't be read."
 }
 
 fn matching(wanted: Text?) -> Text {

@@ -1,17 +1,17 @@
 // Says in words what each series does on one date.
 import time { Date, YearMonth }
 import zone { Zone }
-import ./absences { Absence }
-import ./agenda
+import ./absence_wording { absence_text }
+import ./absences
 import ./calendar { Calendar }
 import ./choice { is_left_out_named, is_named }
 import ./listing
-import ./pattern { Mismatch, Pattern, month_size }
+import ./rule_wording { short_month_text }
 import ./series { Edit, Occurrence, Series }
-import ./times { Span, instant }
+import ./times { Span }
 import ./wording {
-  add_line, clash_text, date_text, for_person, hours_text, no_match_text, remarks, start_text,
-  zone_name,
+  add_line, caveat, clash_text, date_text, for_person, hours_text, no_match_text, remarks,
+  start_text, zone_name,
 }
 
 // A date as someone may ask about it, which includes February 31.
@@ -59,7 +59,7 @@ fn render(calendar: Calendar, date: Date, wanted: Text?, person: Text? = none) -
       sections.push(ranked_section(viewer, date, day, single, lines))
     }
 
-    if singles.is_empty() and (wanted is not none or repeats(series) or touches(series, day)) {
+    if singles.is_empty() and (wanted is not none or series.repeats() or touches(series, day)) {
       sections.push(ranked_section(viewer, date, day, series, on_agenda.values()))
     }
   }
@@ -86,7 +86,7 @@ fn render(calendar: Calendar, date: Date, wanted: Text?, person: Text? = none) -
     )
   }
 
-  if agenda.caveat(calendar) is some(caveat) { output.add("\n{caveat}\n") }
+  if caveat(calendar) is some(text) { output.add("\n{text}\n") }
   output
 }
 
@@ -170,126 +170,4 @@ fn touches(series: Series, day: Span) -> Bool {
 
 fn edit_touches(original: Moment, change: Edit, day: Span) -> Bool {
   day.has(original) or change.span.is_in(day)
-}
-
-fn repeats(series: Series) -> Bool {
-  schedule = series.master?.schedule else return false
-  not schedule.patterns.is_empty() or not schedule.extras.is_empty()
-}
-
-fn absence_text(viewer: Zone, asked: Date, series: Series, absence: Absence) -> Text {
-  is_all_day = series.details().is_all_day
-  match absence {
-    :series_canceled => if repeats(series) {
-      "the whole series was canceled"
-    } else {
-      "it was canceled"
-    }
-    :canceled(change) => "the occurrence on {start_text(viewer, change.span.start, change.details.is_all_day)} was canceled"
-    :moved(change) =>
-      "it was moved to {start_text(viewer, change.span.start, change.details.is_all_day)}"
-    :shortened(change) => "the occurrence on {start_text(viewer, change.span.start, change.details.is_all_day)} was shortened"
-    :excluded(start) => "{start_text(viewer, start, is_all_day)} is excluded from the series"
-    :not_repeating => listed_dates_text(viewer, series)
-    :not_begun(first) => "the series doesn't begin until {start_text(viewer, first, is_all_day)}"
-    :count_used(count, last) => "its count of {count} ran out on {start_text(viewer, last, is_all_day)}{count_reminder(series)}"
-    :past_until(limit) => "the series only runs until {start_text(viewer, limit, is_all_day)}"
-    :mismatch(pattern, date, mismatch) =>
-      own_date(date, asked) + mismatch_text(pattern, date, mismatch)
-    :not_picked(pattern, date) => {
-      picks = ordinals(pattern.rule.positions)
-      "{own_date(date, asked)}the rule keeps only the {picks} match in each {pattern.rule.frequency.unit}"
-    }
-    :other_day(start) => {
-      verb = if series.fate(start) == :kept { "falls on" } else { "was planned for" }
-      "in this time zone, it {verb} {start_text(viewer, start, is_all_day)}"
-    }
-  }
-}
-
-fn listed_dates_text(viewer: Zone, series: Series) -> Text {
-  master = series.master else return "the file has only single occurrences of it, on other dates"
-  if repeats(series) {
-    return "it repeats only on a list of dates, which doesn't have this one"
-  }
-
-  first = master.schedule.first_start()
-  when = start_text(viewer, first, master.details.is_all_day)
-  if series.edits.is_empty() and not master.excludes(first) {
-    "it happens only once, on {when}"
-  } else {
-    "it was planned only once, for {when}"
-  }
-}
-
-fn count_reminder(series: Series) -> Text {
-  master = series.master else panic("only a master has a count")
-  if master.excluded_starts.is_empty() and master.excluded_days.is_empty() { return "" }
-  ". Excluded dates still use up the count"
-}
-
-fn own_date(date: Date, asked: Date) -> Text {
-  if date == asked { "" } else { "in its own time zone that would be {date_text(date)}, and " }
-}
-
-const weekday_names: [Str; 7] = [
-  "Monday", "Tuesday", "Wednesday", "Thursday", "Friday", "Saturday", "Sunday",
-]
-
-fn mismatch_text(pattern: Pattern, date: Date, mismatch: Mismatch) -> Text {
-  rule = pattern.rule
-  match mismatch {
-    :interval => {
-      unit = rule.frequency.unit
-      "it repeats every {rule.interval} {unit}s from {date_text(pattern.first.date)}, which skips this {unit}"
-    }
-    :month =>
-      "it only falls in {join_words(rule.months.map(month => "{time.month_names[month - 1]}"))}"
-    :week => "it only falls in the {ordinals(rule.weeks)} week of the year"
-    :year_day => "it only falls on the {ordinals(rule.year_days)} day of the year"
-    :month_day => {
-      usual = "it only falls on the {ordinals(rule.month_days)} day of the month"
-      is_short = rule.month_days.any(day => day.abs() > month_size(date))
-      if is_short { "{usual}. {short_month_text(date.year_month())}" } else { usual }
-    }
-    :weekday | :nth_weekday => {
-      scope = if pattern.numbers_weekdays_by_year() { "year" } else { "month" }
-      days = rule.weekdays.map(day => {
-        name = weekday_names[day.weekday - 1]
-        if day.nth is some(nth) { "the {ordinal(nth)} {name} of the {scope}" } else { "{name}s" }
-      })
-
-      "it only falls on {join_words(days)}"
-    }
-  }
-}
-
-fn short_month_text(month: YearMonth) -> Text {
-  name = "{time.month_names[month.month - 1]} {month.year}"
-  "{name} has only {month.last_day().day} days, and a date that doesn't exist is skipped, not moved"
-}
-
-// Negative positions count from the end.
-fn ordinal(position: Int) -> Text {
-  if position == -1 { return "last" }
-
-  n = position.abs()
-  suffix = match (n / 10 % 10, n % 10) {
-    (1, _) => "th"
-    (_, 1) => "st"
-    (_, 2) => "nd"
-    (_, 3) => "rd"
-    else => "th"
-  }
-
-  if position < 0 { "{n}{suffix}-to-last" } else { "{n}{suffix}" }
-}
-
-fn ordinals(positions: [Int]) -> Text {
-  join_words(positions.sorted_by(position => (position < 0, position)).map(ordinal))
-}
-
-fn join_words(words: [Text]) -> Text {
-  if words.size < 2 { return words.join("") }
-  "{words[..words.size - 1].join(", ")} and {words[words.size - 1]}"
 }

@@ -114,6 +114,11 @@ pub fn Series.fate(self, start: Moment) -> Fate {
 // Canceling a master cancels its edits too.
 pub fn Series.is_canceled(self) -> Bool { @master is some(master) and master.details.is_canceled }
 
+pub fn Series.repeats(self) -> Bool {
+  @master is some(master)
+    and not (master.schedule.patterns.is_empty() and master.schedule.extras.is_empty())
+}
+
 pub fn Series.planned(self, period: Span) -> List<Span> {
   if @master is some(master) { master.schedule.spans(period) } else { [] }
 }

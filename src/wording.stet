@@ -2,6 +2,7 @@
 import printf
 import time { Date }
 import zone { Zone }
+import ./calendar { Calendar }
 import ./listing { Entry, Rival }
 import ./series { Occurrence }
 import ./times { Span }
@@ -19,6 +20,13 @@ pub fn for_person(person: Text?) -> Text {
 }
 
 pub fn no_match_text(words: Str) -> Text { "No event matches \"{words}\"." }
+
+// The details go to standard error, but someone who is only sent the output should be warned too.
+pub fn caveat(calendar: Calendar) -> Text? {
+  if calendar.unreadable.is_empty() { return none }
+  count = calendar.unreadable.size.with_noun("entry", "entries")
+  "This agenda may be incomplete: {count} couldn't be read."
+}
 
 pub fn date_text(date: Date) -> Text { zone.format("%a %F", date.start_of_day()) }
 
