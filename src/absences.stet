@@ -44,15 +44,22 @@ fn removals(series: Series, day: Span) -> List<Absence> {
 
   for original, change in series.edits {
     was_here = day.has(original) or planned.has(original)
-    is_here = change.span.is_in(day)
-    if change.details.is_canceled {
-      if was_here or is_here { found.push(:canceled(change)) }
-    } else if was_here and not is_here {
-      found.push(if change.span.start == original { :shortened(change) } else { :moved(change) })
-    }
+    if removal_by(change, original, day, was_here) is some(absence) { found.push(absence) }
   }
 
   found
+}
+
+// Says how an edit takes its occurrence off the day, or returns none if it doesn't. `was_here` is
+// whether the occurrence that it replaces was on that day.
+pub fn removal_by(change: Edit, original: Moment, day: Span, was_here: Bool) -> Absence? {
+  is_here = change.span.is_in(day)
+  if change.details.is_canceled {
+    return if was_here or is_here { :canceled(change) } else { none }
+  }
+
+  if is_here or not was_here { return none }
+  if change.span.start == original { :shortened(change) } else { :moved(change) }
 }
 
 fn why_unplanned(schedule: Schedule, pattern: Pattern, day: Span) -> Absence {

@@ -2,8 +2,8 @@
 import time { Date, YearMonth }
 import zone { Zone }
 import ./absence_wording { absence_text }
-import ./absences
-import ./calendar { Calendar }
+import ./absences { Absence }
+import ./calendar { Calendar, Unreadable }
 import ./choice { is_left_out_named, is_named }
 import ./listing
 import ./rule_wording { short_month_text }
@@ -44,36 +44,14 @@ pub fn answer(calendar: Calendar, asked: AskedDate, wanted: Text?, person: Text?
 // `wanted`, it covers just the events with that in their title, or with that UID. A `person` only
 // changes what's said of the occurrences on the full agenda.
 fn render(calendar: Calendar, date: Date, wanted: Text?, person: Text? = none) -> Text {
-  viewer = calendar.viewer.value
-  day = Span.of_dates(viewer, date, date)
-  listed = listed_by_series(calendar, day, person)
+  day = Day.new(calendar, date, person)
+  var sections = subjects(calendar, day.span, wanted)
+    .map(subject => Section { kind: day.kind_of(subject), text: day.text_about(subject) })
+  sections.sort_by(section => Int(section.kind))
 
-  // What's on the agenda comes first, then what was taken off it, the rest, and what's unknown.
-  var sections = List<(Int, Text)>()
-  for series in calendar.series {
-    if wanted is some(words) and not is_named(series, words) { continue }
-    on_agenda = listed.get(series.line) else Map()
-    singles = single_occurrences(series, day)
-    for (original, single) in singles {
-      lines: List<Text> = if on_agenda.get(original) is some(line) { [line] } else { [] }
-      sections.push(ranked_section(viewer, date, day, single, lines))
-    }
-
-    if singles.is_empty() and (wanted is not none or series.repeats() or touches(series, day)) {
-      sections.push(ranked_section(viewer, date, day, series, on_agenda.values()))
-    }
-  }
-
-  for entry in calendar.unreadable {
-    if wanted is some(words) and not is_left_out_named(entry, words) { continue }
-    lines: List<Text> = ["Unknown: it couldn't be read."]
-    sections.push((3, section_text(entry.title, entry.problem.line, lines)))
-  }
-
-  sections.sort_by(section => section.0)
   var output = ""
-  add_line(edit output, "{date_text(date)} ({zone_name(viewer)}){for_person(person)}")
-  for (_, section) in sections { output.add(section) }
+  add_line(edit output, "{date_text(date)} ({zone_name(day.viewer)}){for_person(person)}")
+  for section in sections { output.add(section.text) }
   if sections.is_empty() {
     output.add("\n")
     add_line(
@@ -90,36 +68,122 @@ fn render(calendar: Calendar, date: Date, wanted: Text?, person: Text? = none) -
   output
 }
 
-// With no master, no title stands for the whole series. So each edit that touches the day is made a
-// series of its own. They're in the file's order, each with the start that it replaces.
-fn single_occurrences(series: Series, day: Span) -> List<(Moment, Series)> {
-  var singles = List<(Moment, Series)>()
-  if series.master is not none { return singles }
+data Section { kind: SectionKind, text: Text }
 
-  for original, change in series.edits {
-    if not edit_touches(original, change, day) { continue }
-    edits = Map.of_pairs([(original, change)])
-    singles.push((original, Series { uid: series.uid, line: change.line, edits }))
+// Sections are printed in this order.
+type SectionKind = on_agenda | taken_off | not_planned | unknown
+
+// What a section is about.
+type Subject =
+  | whole(read Series)
+  | single(read Series, original: Moment)  // Its edit of that start.
+  | left_out(read Unreadable)
+
+fn subjects(calendar: Calendar, day: Span, wanted: Text?) -> List<Subject> {
+  var found = List<Subject>()
+  for series in calendar.series {
+    if wanted is some(words) and not is_named(series, words) { continue }
+
+    // With no master, no title stands for the whole series, so its edits speak for themselves.
+    if series.master is none and touches(series, day) {
+      for original in edits_touching(series, day) { found.push(:single(series, original)) }
+    } else if wanted is not none or series.repeats() or touches(series, day) {
+      found.push(:whole(series))
+    }
   }
 
-  singles.sort_by(((_, single)) => single.line)
-  singles
+  for entry in calendar.unreadable {
+    if wanted is some(words) and not is_left_out_named(entry, words) { continue }
+    found.push(:left_out(entry))
+  }
+
+  found
 }
 
-// `lines` describe what the series has on the day's agenda.
-fn ranked_section(
-  viewer: Zone,
-  date: Date,
-  day: Span,
-  series: Series,
-  take lines: List<Text>,
-) -> (Int, Text) {
-  rank = if not lines.is_empty() { 0 } else if touches(series, day) { 1 } else { 2 }
-  for reason in absences.find(series, day) {
-    lines.push("Missing: {absence_text(viewer, date, series, reason)}.")
+// Whether anything of the series is on the day, or was meant to be.
+fn touches(series: Series, day: Span) -> Bool {
+  not series.planned(day).is_empty()
+    or series.edits.any((original, change) => edit_touches(original, change, day))
+}
+
+// Returns the starts that those edits replace, in the order of the edits' lines.
+fn edits_touching(series: Series, day: Span) -> List<Moment> {
+  series.edits
+    .filter_map((original, change) => if edit_touches(original, change, day) {
+      (change.line, original)
+    } else {
+      none
+    })
+    .sorted()
+    .map(((_, original)) => original)
+}
+
+fn edit_touches(original: Moment, change: Edit, day: Span) -> Bool {
+  day.has(original) or change.span.is_in(day)
+}
+
+// The day that's asked about. `listed` describes its agenda in order, by the line of each series
+// and then the planned start.
+type Day { viewer: read Zone, date: Date, span: Span, listed: Map<Int, Map<Moment, Text>> }
+
+fn Day.new(calendar: Calendar, date: Date, person: Text?) -> Day {
+  viewer = calendar.viewer.value
+  span = Span.of_dates(viewer, date, date)
+  var listed = Map<Int, Map<Moment, Text>>()
+  for entry in listing.entries(calendar, span, person) {
+    occurrence = entry.occurrence
+    text = if person is some(address) and not occurrence.details.people.includes(address) {
+      unattended_text(viewer, occurrence, address)
+    } else {
+      listed_text(viewer, entry, span)
+    }
+
+    listed.get_or_insert(occurrence.series_line, Map()).put(occurrence.original, "{text}.")
   }
 
-  (rank, section_text(series.details().title, series.line, lines))
+  Day { viewer, date, span, listed }
+}
+
+fn Day.listed_line(self, series: Series, original: Moment) -> Str? {
+  (try @listed.get(series.line)).get(original)
+}
+
+fn Day.kind_of(self, subject: Subject) -> SectionKind {
+  match subject {
+    :whole(series) if @listed.has(series.line) => :on_agenda
+    :whole(series) if touches(series, @span) => :taken_off
+    :whole(_) => :not_planned
+    :single(series, original) if @listed_line(series, original) is not none => :on_agenda
+    :single(_, _) => :taken_off
+    :left_out(_) => :unknown
+  }
+}
+
+fn Day.text_about(self, subject: Subject) -> Text {
+  match subject {
+    :whole(series) => {
+      listed = @listed.get(series.line)?.values() else []
+      missing = absences.find(series, @span).map(absence => @missing_line(series, absence))
+      section_text(series.details().title, series.line, listed + missing)
+    }
+    :single(series, original) => {
+      change = series.edits[original]
+      removal = absences.removal_by(change, original, @span, was_here: @span.has(original))
+      line: Text = match removal {
+        some(absence) => @missing_line(series, absence)
+        none =>
+          @listed_line(series, original) else panic("it touches the day, and wasn't taken off")
+      }
+
+      section_text(change.details.title, change.line, [line])
+    }
+    :left_out(entry) =>
+      section_text(entry.title, entry.problem.line, ["Unknown: it couldn't be read."])
+  }
+}
+
+fn Day.missing_line(self, series: Series, absence: Absence) -> Text {
+  "Missing: {absence_text(@viewer, @date, series, absence)}."
 }
 
 fn section_text(title: Str, file_line: Int, lines: [Text]) -> Text {
@@ -127,24 +191,6 @@ fn section_text(title: Str, file_line: Int, lines: [Text]) -> Text {
   add_line(edit section, "{title} (line {file_line})")
   for line in lines { add_line(edit section, "  {line}") }
   section
-}
-
-// Describes the day's agenda in its order, by the line of each series and then the planned start.
-fn listed_by_series(calendar: Calendar, day: Span, person: Text?) -> Map<Int, Map<Moment, Text>> {
-  viewer = calendar.viewer.value
-  var listed = Map<Int, Map<Moment, Text>>()
-  for entry in listing.entries(calendar, day, person) {
-    occurrence = entry.occurrence
-    text = if person is some(address) and not occurrence.details.people.includes(address) {
-      unattended_text(viewer, occurrence, address)
-    } else {
-      listed_text(viewer, entry, day)
-    }
-
-    listed.get_or_insert(occurrence.series_line, Map()).put(occurrence.original, "{text}.")
-  }
-
-  listed
 }
 
 fn listed_text(viewer: Zone, entry: listing.Entry, day: Span) -> Text {
@@ -161,13 +207,4 @@ fn unattended_text(viewer: Zone, occurrence: Occurrence, address: Str) -> Text {
   details = occurrence.details
   verb = if details.people.has_declined(address) { "declined" } else { "isn't invited to" }
   "Missing: {address} {verb} {start_text(viewer, occurrence.span.start, details.is_all_day)}"
-}
-
-fn touches(series: Series, day: Span) -> Bool {
-  not series.planned(day).is_empty()
-    or series.edits.any((original, change) => edit_touches(original, change, day))
-}
-
-fn edit_touches(original: Moment, change: Edit, day: Span) -> Bool {
-  day.has(original) or change.span.is_in(day)
 }
