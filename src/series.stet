@@ -211,6 +211,24 @@ pub spec fn Series.is_due(self, original: Moment, period: Span) -> Bool {
     }
 }
 
+// Whether this is the series' occurrence for that planned start.
+pub spec fn is_listing_of(item: Occurrence, series: Series, original: Moment) -> Bool {
+  item.series_line == series.line and item.original == original and series.holds(item)
+}
+
+// What tells one occurrence in a calendar from any other.
+pub spec fn identity(item: Occurrence) -> (Int, Moment) { (item.series_line, item.original) }
+
+pub spec fn has_what_is_due(found: [Occurrence], series: Series, period: Span) -> Bool {
+  every original: Moment {
+    if series.is_due(original, period) {
+      any item in found {
+        is_listing_of(item, series, original) and item.span.is_in(period)
+      }
+    }
+  }
+}
+
 fn Series.apply_exceptions(
   self,
   planned: [Span],
