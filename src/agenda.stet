@@ -2,7 +2,7 @@
 import time { Date }
 import zone { Zone }
 import ./calendar { Calendar }
-import ./choice { names_any }
+import ./choice { Selection }
 import ./listing { Entry }
 import ./series { Occurrence }
 import ./times { Span }
@@ -18,14 +18,13 @@ pub fn render(
   calendar: Calendar,
   from: Date,
   to: Date,
-  person: Text? = none,
-  wanted: Text? = none,
+  selection: Selection = Selection {},
 ) -> Text {
   viewer = calendar.viewer.value
-  entries = listing.chosen_entries(calendar, Span.of_dates(viewer, from, to), person, wanted)
+  entries = listing.chosen_entries(calendar, Span.of_dates(viewer, from, to), selection)
 
   var output = "", heading: Date? = none
-  scope = "{matching(wanted)}{for_person(person)}"
+  scope = "{matching(selection)}{for_person(selection)}"
   add_line(edit output, "Agenda for {from} to {to} ({zone_name(viewer)}){scope}")
   for entry in entries {
     occurrence = entry.occurrence
@@ -41,7 +40,7 @@ pub fn render(
   }
 
   output.add("\n")
-  if wanted is some(words) and not names_any(calendar, words) {
+  if selection.words is some(words) and not selection.chooses_any(calendar) {
     add_line(edit output, no_match_text(words))
   } else {
     add_line(edit output, count_text(entries))
@@ -51,8 +50,8 @@ pub fn render(
   output
 }
 
-fn matching(wanted: Text?) -> Text {
-  if wanted is some(words) { ", matching \"{words}\"" } else { "" }
+fn matching(selection: Selection) -> Text {
+  if selection.words is some(words) { ", matching \"{words}\"" } else { "" }
 }
 
 fn count_text(entries: [Entry]) -> Text {

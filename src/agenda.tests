@@ -71,8 +71,12 @@ fn Plan.build(self) -> (Calendar, List<Int>) {
   (Calendar.parse(ics(entries.map(entry => entry[..])), Frozen.of(berlin())), days.sorted())
 }
 
-fn explanation(calendar: Calendar, date: Date, wanted: Text? = none) -> Text {
-  explain.answer(calendar, AskedDate { month: date.year_month(), day: date.day }, wanted)
+fn explanation(calendar: Calendar, date: Date, words: Text? = none) -> Text {
+  explain.answer(
+    calendar,
+    AskedDate { month: date.year_month(), day: date.day },
+    Selection { words },
+  )
 }
 
 test "the agenda for any period matches a plain model" (plan: Plan, a: Day, b: Day) {
@@ -104,7 +108,8 @@ test "a drawn calendar's agenda is the plain model's, word for word" (seed: u64)
     expect render(calendar, from, to) == plain_agendas.agenda(plain, from, to, none)
 
     person = one_of(edit rng, addresses)
-    expect render(calendar, from, to, person) == plain_agendas.agenda(plain, from, to, person)
+    expect render(calendar, from, to, Selection { person })
+      == plain_agendas.agenda(plain, from, to, person)
   }
 }
 
@@ -119,7 +124,7 @@ test "so is its agenda for some chosen events, with all their clashes" (seed: u6
     from = one_of(edit rng, earliest.through(latest))
     to = one_of(edit rng, from.through(latest))
     person: Text? = if rng.chance(0.5) { one_of(edit rng, addresses) } else { none }
-    expect render(calendar, from, to, person, words)
+    expect render(calendar, from, to, Selection { words, person })
       == plain_agendas.agenda(plain, from, to, person, words)
   }
 }
@@ -139,9 +144,9 @@ test "the same words choose the same events in the agenda and in an explanation"
         series => explained.lines().any(it => it.starts_with(series.uid) and it.contains(" (line "))
       )
       .map(series => series.line)
-    expect listing.chosen_entries(calendar, period, none, words)
+    expect listing.chosen_entries(calendar, period, Selection { words })
       == all.filter(entry => lines.has(entry.occurrence.series_line))
-    expect render(calendar, date, date, wanted: words).contains("No event matches")
+    expect render(calendar, date, date, Selection { words }).contains("No event matches")
       == explained.contains("No event matches")
   }
 }
@@ -152,7 +157,7 @@ test "all that a drawn calendar loses is reported, under a title of its own" (se
   reports = plain_agendas.parse(plain).unreadable
   expect reports.size == plain.unreadable.size
   for left_out in plain.unreadable {
-    expect reports.count(it => it.uid == left_out.uid and left_out.titles.has(it.title)) == 1
+    expect reports.count(it => it.uid == left_out.uid and left_out.titles.has(it.title())) == 1
   }
 }
 
@@ -167,7 +172,7 @@ test "replies to a file's invitations change no answer, and any others are read"
 
   expect render(calendar, earliest, latest) == plain_agendas.agenda(plain, earliest, latest, none)
   for person in addresses {
-    expect render(calendar, earliest, latest, person)
+    expect render(calendar, earliest, latest, Selection { person })
       == plain_agendas.agenda(plain, earliest, latest, person)
   }
 
@@ -200,7 +205,7 @@ test "a series' edits are quick to read and to list, however it's planned and th
 test "the words are repeated as they were given, but for control characters" {
   calendar = Calendar.parse(ics([]), Frozen.of(berlin()))
   (words, shown) = each((" Café ", " Café "), ("", ""), ("a\n\u{1b}[31m", "a\u{fffd}\u{fffd}[31m"))
-  expect render(calendar, date_at(0), date_at(0), wanted: words)
+  expect render(calendar, date_at(0), date_at(0), Selection { words })
     == "Agenda for 2027-01-28 to 2027-01-28 (Europe/Berlin), matching \"{shown}\"\n\n"
       + "No event matches \"{shown}\".\n"
 }

@@ -19,12 +19,13 @@ pub data Calendar {
 
 // A series that's left out, or an event that lost its UID to another. All of a series goes, since
 // without one of its edits, the rest would show a meeting at a time that it has moved from.
-pub data Unreadable {
-  uid: Text,
-  title: Text,
-  titles: List<Text> = [],  // All that a series' entries give, of which `title` is the first.
-  problem: Problem,
-}
+pub data Unreadable { uid: Text, titles: Titles, problem: Problem }
+
+// Those of all the entries that are left out together, in the file's order.
+pub type Titles = List<Text> where it.size > 0
+
+// The title that it's reported under.
+pub fn Unreadable.title(self) -> Str { @titles[0] }
 
 // Fails only if the file as a whole isn't iCalendar.
 pub fn Calendar.parse(input: [u8], viewer: Frozen<Zone>) -> Calendar {
@@ -53,14 +54,14 @@ fn Calendar.add_series(edit self, uid: Str, entries: [Entry], edit readers: Read
   displaced = displaced_titles(entries, edit readers)
   for line, title in displaced {
     problem = Problem { line, message: "it shares its UID with a later entry" }
-    @unreadable.push(Unreadable { uid, title, problem })
+    @unreadable.push(Unreadable { uid, titles: [title], problem })
   }
 
   series = read_series(uid, entries, edit readers) catch problem {
     own = entries.filter(entry => not displaced.has(entry.event.line))
-    titles = own.filter_map(entry => entry.event.text_of("SUMMARY"))
-    title = titles.first() else untitled
-    @unreadable.push(Unreadable { uid, title, titles, problem })
+    var titles = own.filter_map(entry => entry.event.text_of("SUMMARY"))
+    if titles.is_empty() { titles.push(untitled) }
+    @unreadable.push(Unreadable { uid, titles, problem })
     return
   }
 

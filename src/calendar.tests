@@ -40,7 +40,7 @@ test "a series with a bad entry is reported and left out, and the others stay" {
   bad = each("{moved} | DTEND:soon", "{moved} | oops", "UID:a | DTSTART:20270601T090000Z")
   calendar = calendar_of([weekly, bad, "UID:b | DTSTART:20270301T090000Z"])
   expect calendar.starts() == "0301"
-  expect calendar.unreadable.map(left_out => left_out.title) == ["Sync"]
+  expect calendar.unreadable.map(left_out => left_out.title()) == ["Sync"]
 }
 
 test "two meetings at one time that share a UID aren't silently merged" {
@@ -357,7 +357,7 @@ test "a loser is quiet if it's like any of the versions that tie for latest" {
     ("C | DTSTART:20270203", "C A"),
   )
   calendar = calendar_of([tied[0], tied[1], "UID:a | SUMMARY:{loser}"])
-  expect calendar.unreadable.map(left_out => left_out.title).join(" ") == titles
+  expect calendar.unreadable.map(left_out => left_out.title()).join(" ") == titles
 }
 
 test "an older version of an edit goes quietly, whatever its title and start" {

@@ -1,39 +1,42 @@
-// Which events `--event` chooses: those with its words in a title, or with them as their UID.
+// What the user has asked to see, and which events `--event` chooses.
 import unicode
 import ./calendar { Calendar, Unreadable }
 import ./series { Series }
 
-pub fn is_named(series: Series, words: Str) -> Bool {
-  key = unicode.name_key(words)
-  series.uid == words
-    or unicode.name_key(series.details().title).contains(key)
-    or series.edits.any((_, change) => unicode.name_key(change.details.title).contains(key))
+// `words` are the text of `--event`, and `person` is the address of `--person`. With neither, it
+// selects everything.
+pub data Selection { words: Text? = none, person: Text? = none }
+
+pub fn Selection.chooses(self, series: Series) -> Bool {
+  matches(@words else return true, series.uid, series.titles())
 }
 
-pub fn is_left_out_named(entry: Unreadable, words: Str) -> Bool {
-  key = unicode.name_key(words)
-  entry.uid == words
-    or unicode.name_key(entry.title).contains(key)
-    or entry.titles.any(title => unicode.name_key(title).contains(key))
+pub fn Selection.chooses_left_out(self, entry: Unreadable) -> Bool {
+  matches(@words else return true, entry.uid, entry.titles.map(title => title[..]))
 }
 
-// The series that the words choose, each known by its line.
-pub fn named_lines(calendar: Calendar, words: Str) -> Set<Int> {
+// Words choose an event if they're its whole UID, or part of any of its titles.
+fn matches(words: Str, uid: Str, titles: [Str]) -> Bool {
+  key = unicode.name_key(words)
+  uid == words or titles.any(title => unicode.name_key(title).contains(key))
+}
+
+// The series that are chosen, each known by its line.
+pub fn Selection.chosen_lines(self, calendar: Calendar) -> Set<Int> {
   claim every line: Int {
-    result.has(line)
-      == any series in calendar.series { series.line == line and is_named(series, words) }
+    result.has(line) == any series in calendar.series { series.line == line and @chooses(series) }
   }
 
   var lines = Set<Int>()
   for series in calendar.series {
-    if is_named(series, words) { lines.add(series.line) }
+    if @chooses(series) { lines.add(series.line) }
   }
 
   lines
 }
 
-// Whether the words choose anything, on any date. An event that was left out counts too.
-pub fn names_any(calendar: Calendar, words: Str) -> Bool {
-  calendar.series.any(series => is_named(series, words))
-    or calendar.unreadable.any(entry => is_left_out_named(entry, words))
+// Whether anything is chosen, on any date. An event that was left out counts too.
+pub fn Selection.chooses_any(self, calendar: Calendar) -> Bool {
+  calendar.series.any(series => @chooses(series))
+    or calendar.unreadable.any(entry => @chooses_left_out(entry))
 }

@@ -4,7 +4,7 @@ import zone { Zone }
 import ./absence_wording { absence_text }
 import ./absences { Absence }
 import ./calendar { Calendar, Unreadable }
-import ./choice { is_left_out_named, is_named }
+import ./choice { Selection }
 import ./listing
 import ./rule_wording { short_month_text }
 import ./series { Edit, Occurrence, Series }
@@ -34,29 +34,28 @@ pub AskedDate is FromText {
   }
 }
 
-pub fn answer(calendar: Calendar, asked: AskedDate, wanted: Text?, person: Text? = none) -> Text {
+pub fn answer(calendar: Calendar, asked: AskedDate, selection: Selection = Selection {}) -> Text {
   date = Date.of(asked.month.year, asked.month.month, asked.day)
     else return "Nothing falls on {asked}. {short_month_text(asked.month)}.\n"
-  render(calendar, date, wanted, person)
+  render(calendar, date, selection)
 }
 
-// Covers every repeating event, any other that touches the date, and all that were left out. With
-// `wanted`, it covers just the events with that in their title, or with that UID. A `person` only
-// changes what's said of the occurrences on the full agenda.
-fn render(calendar: Calendar, date: Date, wanted: Text?, person: Text? = none) -> Text {
-  day = Day.new(calendar, date, person)
-  var sections = subjects(calendar, day.span, wanted)
+// The selection's person doesn't change which sections there are, but only what's said of the
+// occurrences on the full agenda.
+fn render(calendar: Calendar, date: Date, selection: Selection = Selection {}) -> Text {
+  day = Day.new(calendar, date, selection.person)
+  var sections = subjects(calendar, day.span, selection)
     .map(subject => Section { kind: day.kind_of(subject), text: day.text_about(subject) })
   sections.sort_by(section => Int(section.kind))
 
   var output = ""
-  add_line(edit output, "{date_text(date)} ({zone_name(day.viewer)}){for_person(person)}")
+  add_line(edit output, "{date_text(date)} ({zone_name(day.viewer)}){for_person(selection)}")
   for section in sections { output.add(section.text) }
   if sections.is_empty() {
     output.add("\n")
     add_line(
       edit output,
-      if wanted is some(words) {
+      if selection.words is some(words) {
         no_match_text(words)
       } else {
         "Nothing is on this date, and no event repeats."
@@ -79,22 +78,23 @@ type Subject =
   | single(read Series, original: Moment)  // Its edit of that start.
   | left_out(read Unreadable)
 
-fn subjects(calendar: Calendar, day: Span, wanted: Text?) -> List<Subject> {
+// Lists every repeating event, any other that touches the day, and all that were left out. With
+// words, it lists the events that those choose instead, on any date.
+fn subjects(calendar: Calendar, day: Span, selection: Selection) -> List<Subject> {
   var found = List<Subject>()
   for series in calendar.series {
-    if wanted is some(words) and not is_named(series, words) { continue }
+    if not selection.chooses(series) { continue }
 
     // With no master, no title stands for the whole series, so its edits speak for themselves.
     if series.master is none and touches(series, day) {
       for original in edits_touching(series, day) { found.push(:single(series, original)) }
-    } else if wanted is not none or series.repeats() or touches(series, day) {
+    } else if selection.words is not none or series.repeats() or touches(series, day) {
       found.push(:whole(series))
     }
   }
 
   for entry in calendar.unreadable {
-    if wanted is some(words) and not is_left_out_named(entry, words) { continue }
-    found.push(:left_out(entry))
+    if selection.chooses_left_out(entry) { found.push(:left_out(entry)) }
   }
 
   found
@@ -178,7 +178,7 @@ fn Day.text_about(self, subject: Subject) -> Text {
       section_text(change.details.title, change.line, [line])
     }
     :left_out(entry) =>
-      section_text(entry.title, entry.problem.line, ["Unknown: it couldn't be read."])
+      section_text(entry.title(), entry.problem.line, ["Unknown: it couldn't be read."])
   }
 }
 

@@ -6,8 +6,8 @@ import ./plain_reasons { Question, sections_on }
 import ./plain_rules { one_of }
 import ./samples { berlin, date_of, ics }
 
-fn explain(entries: [Str], date: Str, wanted: Text? = none) -> Text {
-  render(Calendar.parse(ics(entries), Frozen.of(berlin())), date_of(date), wanted)
+fn explain(entries: [Str], date: Str, words: Text? = none) -> Text {
+  render(Calendar.parse(ics(entries), Frozen.of(berlin())), date_of(date), Selection { words })
 }
 
 // Returns the last line about the event whose UID is "a".
@@ -127,8 +127,8 @@ test "a drawn calendar's explanations agree with the plain model, and each reaso
   for date in earliest.through(latest) {
     wanted = if rng.chance(0.3) { rng.choice(plain.series)?.title } else { none }
     person: Text? = if rng.chance(0.5) { one_of(edit rng, addresses) } else { none }
-    text = render(calendar, date, wanted, person)
-    expect outline(text) == outline(render(calendar, date, wanted))
+    text = render(calendar, date, Selection { words: wanted, person })
+    expect outline(text) == outline(render(calendar, date, Selection { words: wanted }))
     expect text.contains("may be incomplete") == not plain.unreadable.is_empty()
 
     (sections, expected) = (readable_sections(text), sections_on(plain, date, wanted))
@@ -166,7 +166,7 @@ test "each left-out entry that's asked for has a section, last, and none is deni
     // The reports give the order and the headings, and the model says which of them match.
     unknown = calendar.unreadable.filter_map(report => {
       left_out = plain.unreadable.first_where(
-        it => it.uid == report.uid and it.titles.has(report.title)
+        it => it.uid == report.uid and it.titles.has(report.title())
       ) else panic("the model has it")
       if wanted is some(words)
           and left_out.uid != words
@@ -174,10 +174,10 @@ test "each left-out entry that's asked for has a section, last, and none is deni
         return none
       }
 
-      "{report.title} (line {report.problem.line})\n  Unknown: it couldn't be read."
+      "{report.title()} (line {report.problem.line})\n  Unknown: it couldn't be read."
     })
 
-    text = render(calendar, date, wanted)
+    text = render(calendar, date, Selection { words: wanted })
     sections = text.split_text("\n\n").filter(part => part.contains(" (line "))
     expect sections.last_items(unknown.size).map(part => "{part}") == unknown
     expect text.count("Unknown") == unknown.size

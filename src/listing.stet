@@ -1,6 +1,6 @@
 // The rows of an agenda: what a calendar holds in a period, and what each of those clashes with.
 import ./calendar { Calendar }
-import ./choice { is_named, named_lines }
+import ./choice { Selection }
 import ./clashes { clash }
 import ./people { Shared }
 import ./search { Search, enough_outside, search_around }
@@ -113,32 +113,28 @@ pub fn attended_entries(calendar: Calendar, period: Span, person: Text?) -> List
   listed
 }
 
-// Lists just the `wanted` events' part of that agenda, or all of it if that's none. They're picked
+// Lists just the chosen events' part of that agenda. They're picked
 // out after the search for clashes, since a meeting is no less double-booked for being asked about.
-pub fn chosen_entries(
-  calendar: Calendar,
-  period: Span,
-  person: Text?,
-  wanted: Text?,
-) -> List<Entry> {
+pub fn chosen_entries(calendar: Calendar, period: Span, selection: Selection) -> List<Entry> {
   // It has just the chosen ones, in the same order, and each keeps its clashes.
-  claim result == attended_entries(calendar, period, person)
-    .filter(entry => is_chosen(entry.occurrence, calendar, wanted))
+  claim result == attended_entries(calendar, period, selection.person)
+    .filter(entry => is_chosen(entry.occurrence, calendar, selection))
 
   // No other event's occurrence slips in.
   claim every entry in result {
-    if wanted is some(words) and calendar.series.all_distinct(series => series.line) {
-      any series in calendar.series { series.holds(entry.occurrence) and is_named(series, words) }
+    if calendar.series.all_distinct(series => series.line) {
+      any series in calendar.series { series.holds(entry.occurrence) and selection.chooses(series) }
     }
   }
 
   // No date of a chosen event goes missing, unless the person doesn't attend it.
   claim every series in calendar.series {
     every original: Moment {
-      if wanted is some(words) and is_named(series, words) and series.is_due(original, period) {
+      if selection.chooses(series) and series.is_due(original, period) {
         any item: Occurrence {
           is_listing_of(item, series, original)
-            and (not is_for(item, person) or any entry in result { entry.occurrence == item })
+            and (not is_for(item, selection.person)
+              or any entry in result { entry.occurrence == item })
         }
       }
     }
@@ -148,18 +144,20 @@ pub fn chosen_entries(
     result.all_distinct(entry => identity(entry.occurrence))
   }
 
-  var listed = attended_entries(calendar, period, person)
-  if wanted is some(words) {
-    lines = named_lines(calendar, words)
+  var listed = attended_entries(calendar, period, selection.person)
+  if selection.words is not none {
+    lines = selection.chosen_lines(calendar)
     listed.retain(entry => lines.has(entry.occurrence.series_line))
   }
 
   listed
 }
 
-spec fn is_chosen(item: Occurrence, calendar: Calendar, wanted: Text?) -> Bool {
-  words = wanted else return true
-  any series in calendar.series { series.line == item.series_line and is_named(series, words) }
+spec fn is_chosen(item: Occurrence, calendar: Calendar, selection: Selection) -> Bool {
+  if selection.words is none { return true }
+  any series in calendar.series {
+    series.line == item.series_line and selection.chooses(series)
+  }
 }
 
 spec fn is_for(item: Occurrence, person: Text?) -> Bool {

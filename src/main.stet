@@ -7,6 +7,7 @@ import tzdata
 import zone { Zone }
 import ./agenda
 import ./calendar { Calendar }
+import ./choice { Selection }
 import ./explain { AskedDate }
 import ./people { address_of }
 
@@ -85,7 +86,7 @@ fn read_calendar(file: cli.FileOrDash, viewer: Zone) -> Calendar {
 }
 
 // An address that's in no event is refused, since a typo would look like a free month.
-fn chosen_person(given: Text?, file: cli.FileOrDash, calendar: Calendar) -> Text? {
+fn known_person(given: Text?, file: cli.FileOrDash, calendar: Calendar) -> Text? {
   address = address_of(try given)
   if not calendar.addresses.has(address) {
     fail Failure { message: "{file.text()}: no event names \"{address}\"" }
@@ -104,7 +105,7 @@ fn print_answer(output: Str, file: cli.FileOrDash, calendar: Calendar) -> Exit {
 
   for entry in calendar.unreadable {
     complain(
-      "{file.text()}:{entry.problem.line}: left out \"{entry.title}\": {entry.problem.message}"
+      "{file.text()}:{entry.problem.line}: left out \"{entry.title()}\": {entry.problem.message}"
     )
   }
 
@@ -117,13 +118,15 @@ fn run(command: Command) -> Exit {
       viewer = viewer_zone(options.zone_name)
       (from, to) = options.dates(today: viewer.to_local(Clock.now()).date)
       calendar = read_calendar(file, viewer)
-      person = chosen_person(options.person, file, calendar)
-      print_answer(agenda.render(calendar, from, to, person, options.event), file, calendar)
+      person = known_person(options.person, file, calendar)
+      selection = Selection { words: options.event, person }
+      print_answer(agenda.render(calendar, from, to, selection), file, calendar)
     }
     :explain(file, date, options) => {
       calendar = read_calendar(file, viewer_zone(options.zone_name))
-      person = chosen_person(options.person, file, calendar)
-      print_answer(explain.answer(calendar, date, options.event, person), file, calendar)
+      person = known_person(options.person, file, calendar)
+      selection = Selection { words: options.event, person }
+      print_answer(explain.answer(calendar, date, selection), file, calendar)
     }
   }
 }

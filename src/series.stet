@@ -114,6 +114,14 @@ pub fn Series.fate(self, start: Moment) -> Fate {
 // Canceling a master cancels its edits too.
 pub fn Series.is_canceled(self) -> Bool { @master is some(master) and master.details.is_canceled }
 
+// The master's title, and each edit's.
+pub fn Series.titles(self) -> List<Str> {
+  var titles = List<Str>()
+  if @master is some(master) { titles.push(master.details.title) }
+  for _, change in @edits { titles.push(change.details.title) }
+  titles
+}
+
 pub fn Series.repeats(self) -> Bool {
   @master is some(master)
     and not (master.schedule.patterns.is_empty() and master.schedule.extras.is_empty())

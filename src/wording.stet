@@ -3,6 +3,7 @@ import printf
 import time { Date }
 import zone { Zone }
 import ./calendar { Calendar }
+import ./choice { Selection }
 import ./listing { Entry, Rival }
 import ./series { Occurrence }
 import ./times { Span }
@@ -15,8 +16,8 @@ pub fn add_line(edit output: Text, line: Str) {
 pub fn zone_name(home: Zone) -> Str { home.name() else "local time" }
 
 // The end of a heading.
-pub fn for_person(person: Text?) -> Text {
-  if person is some(address) { ", for {address}" } else { "" }
+pub fn for_person(selection: Selection) -> Text {
+  if selection.person is some(address) { ", for {address}" } else { "" }
 }
 
 pub fn no_match_text(words: Str) -> Text { "No event matches \"{words}\"." }
