@@ -3,7 +3,7 @@ import time { Date }
 import zone { Zone }
 import ./calendar { Calendar }
 import ./choice { Selection }
-import ./listing { Entry }
+import ./listing { Row }
 import ./series { Occurrence }
 import ./times { Span }
 import ./wording {
@@ -21,17 +21,17 @@ pub fn render(
   selection: Selection = Selection {},
 ) -> Text {
   viewer = calendar.viewer.value
-  entries = listing.chosen_entries(calendar, Span.of_dates(viewer, from, to), selection)
+  rows = listing.selected_rows(calendar, Span.of_dates(viewer, from, to), selection)
 
   var output = "", heading: Date? = none
   scope = "{matching(selection)}{for_person(selection)}"
   add_line(edit output, "Agenda for {from} to {to} ({zone_name(viewer)}){scope}")
-  for entry in entries {
-    occurrence = entry.occurrence
+  for row in rows {
+    occurrence = row.occurrence
     date = viewer.to_local(occurrence.span.start).date
     if heading != date { output.add("\n{date_text(date)}\n") }
     heading = date
-    if clash_text(entry) is some(clash) {
+    if clash_text(row) is some(clash) {
       add_line(edit output, "! {describe(viewer, occurrence)}")
       add_line(edit output, "  {" ".repeat(hours_width)}    {clash}")
     } else {
@@ -43,7 +43,7 @@ pub fn render(
   if selection.words is some(words) and not selection.chooses_any(calendar) {
     add_line(edit output, no_match_text(words))
   } else {
-    add_line(edit output, count_text(entries))
+    add_line(edit output, count_text(rows))
   }
 
   if caveat(calendar) is some(text) { add_line(edit output, text) }
@@ -54,9 +54,9 @@ fn matching(selection: Selection) -> Text {
   if selection.words is some(words) { ", matching \"{words}\"" } else { "" }
 }
 
-fn count_text(entries: [Entry]) -> Text {
-  events = entries.size.with_noun("event", "events")
-  clashing = entries.count(entry => entry.clash_count > 0)
+fn count_text(rows: [Row]) -> Text {
+  events = rows.size.with_noun("event", "events")
+  clashing = rows.count(row => row.clash_count > 0)
   if clashing == 0 { return "{events}." }
   "{events}, of which {clashing.with_noun("clashes", "clash")} (!)."
 }

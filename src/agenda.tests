@@ -83,8 +83,8 @@ test "the agenda for any period matches a plain model" (plan: Plan, a: Day, b: D
   (calendar, days) = plan.build()
   (from, to) = (min(a, b), max(a, b))
   viewer = calendar.viewer.value
-  found = listing.entries(calendar, Span.of_dates(viewer, date_at(from), date_at(to)))
-  expect found.map(entry => viewer.format("%F %H:%M", entry.occurrence.span.start))
+  found = listing.all_rows(calendar, Span.of_dates(viewer, date_at(from), date_at(to)))
+  expect found.map(row => viewer.format("%F %H:%M", row.occurrence.span.start))
     == days.filter(day => from <= day <= to).map(day => "{date_at(day)} 09:00")
 }
 
@@ -134,7 +134,7 @@ test "the same words choose the same events in the agenda and in an explanation"
   calendar = plain_agendas.parse(PlainCalendar.draw(edit rng, spoil_chance: 0.2))
   date = one_of(edit rng, earliest.through(latest))
   period = Span.of_dates(calendar.viewer.value, earliest, latest)
-  all = listing.entries(calendar, period)
+  all = listing.all_rows(calendar, period)
   for words in drawn_words {
     explained = explanation(calendar, date, words)
 
@@ -144,8 +144,8 @@ test "the same words choose the same events in the agenda and in an explanation"
         series => explained.lines().any(it => it.starts_with(series.uid) and it.contains(" (line "))
       )
       .map(series => series.line)
-    expect listing.chosen_entries(calendar, period, Selection { words })
-      == all.filter(entry => lines.has(entry.occurrence.series_line))
+    expect listing.selected_rows(calendar, period, Selection { words })
+      == all.filter(row => lines.has(row.occurrence.series_line))
     expect render(calendar, date, date, Selection { words }).contains("No event matches")
       == explained.contains("No event matches")
   }

@@ -1,11 +1,16 @@
 // What the user has asked to see, and which events `--event` chooses.
 import unicode
 import ./calendar { Calendar, Unreadable }
-import ./series { Series }
+import ./series { Occurrence, Series }
 
 // `words` are the text of `--event`, and `person` is the address of `--person`. With neither, it
 // selects everything.
 pub data Selection { words: Text? = none, person: Text? = none }
+
+// Whether the person attends, if there is one.
+pub fn Selection.is_attended(self, occurrence: Occurrence) -> Bool {
+  occurrence.details.people.includes(@person else return true)
+}
 
 pub fn Selection.chooses(self, series: Series) -> Bool {
   matches(@words else return true, series.uid, series.titles())

@@ -5,7 +5,7 @@ import ./absence_wording { absence_text }
 import ./absences { Absence }
 import ./calendar { Calendar, Unreadable }
 import ./choice { Selection }
-import ./listing
+import ./listing { Row }
 import ./rule_wording { short_month_text }
 import ./series { Edit, Occurrence, Series }
 import ./times { Span }
@@ -130,12 +130,12 @@ fn Day.new(calendar: Calendar, date: Date, person: Text?) -> Day {
   viewer = calendar.viewer.value
   span = Span.of_dates(viewer, date, date)
   var listed = Map<Int, Map<Moment, Text>>()
-  for entry in listing.entries(calendar, span, person) {
-    occurrence = entry.occurrence
+  for row in listing.all_rows(calendar, span, clashes_of: person) {
+    occurrence = row.occurrence
     text = if person is some(address) and not occurrence.details.people.includes(address) {
       unattended_text(viewer, occurrence, address)
     } else {
-      listed_text(viewer, entry, span)
+      listed_text(viewer, row, span)
     }
 
     listed.get_or_insert(occurrence.series_line, Map()).put(occurrence.original, "{text}.")
@@ -193,13 +193,13 @@ fn section_text(title: Str, file_line: Int, lines: [Text]) -> Text {
   section
 }
 
-fn listed_text(viewer: Zone, entry: listing.Entry, day: Span) -> Text {
-  occurrence = entry.occurrence
+fn listed_text(viewer: Zone, row: Row, day: Span) -> Text {
+  occurrence = row.occurrence
   var text = "On the agenda: {hours_text(viewer, occurrence)}"
   start = occurrence.span.start
   if start < day.start { text.add(" since {date_text(viewer.to_local(start).date)}") }
   text.add(remarks(viewer, occurrence))
-  if clash_text(entry) is some(clash) { text.add(". It {clash}") }
+  if clash_text(row) is some(clash) { text.add(". It {clash}") }
   text
 }
 

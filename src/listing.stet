@@ -8,123 +8,86 @@ import ./series { Occurrence, identity, is_listing_of }
 import ./times { Span }
 
 // An occurrence that's on the agenda.
-pub data Entry {
+pub data Row {
   occurrence: Occurrence,
   clash_count: Int,
   rivals: List<Rival>,  // The first few.
   may_have_more: Bool,  // Whether the search gave up before the occurrence's start or end.
 }
 
-// What an entry clashes with, and who is in both if that's to be shown.
+// What a row clashes with, and who is in both if that's to be shown.
 pub data Rival { title: Text, shared: Shared? }
 
-// Lists the period's occurrences, in the agenda's order. With a person, it still has them all, but
-// only those that the person attends can clash.
-pub fn entries(
+// Lists everybody's occurrences in the period, in the agenda's order. If `clashes_of` is somebody's
+// address, only that person's clashes count.
+pub fn all_rows(
   calendar: Calendar,
   period: Span,
-  person: Text? = none,
+  clashes_of: Text? = none,
   enough: Int = enough_outside,
-) -> List<Entry> {
-  claim every entry in result {
-    entry.occurrence.span.is_in(period)
-      and any series in calendar.series { series.holds(entry.occurrence) }
-  }
+) -> List<Row> {
+  // Nothing is made up, or listed twice.
+  claim are_real_and_distinct(result, calendar, period)
 
+  // Nothing that's due goes missing.
   claim every series in calendar.series {
     every original: Moment {
       if series.is_due(original, period) {
-        any entry in result { is_listing_of(entry.occurrence, series, original) }
+        any row in result { is_listing_of(row.occurrence, series, original) }
       }
     }
   }
 
-  // Nothing is listed twice. A series is known by its line.
-  claim if calendar.series.all_distinct(series => series.line) {
-    result.all_distinct(entry => identity(entry.occurrence))
-  }
-
-  // Two that clash are both marked, and one that's marked clashes with something in the calendar.
+  // Two that clash are both marked.
   claim every a in 0..result.size {
     every b in 0..result.size {
-      if a != b and clash(result[a].occurrence, result[b].occurrence, person) {
+      if a != b and clash(result[a].occurrence, result[b].occurrence, clashes_of) {
         result[a].clash_count > 0
       }
     }
   }
 
-  claim every entry in result {
-    if entry.clash_count > 0 and calendar.series.all_distinct(series => series.line) {
+  // One that's marked clashes with something in the calendar.
+  claim every row in result {
+    if row.clash_count > 0 and calendar.series.all_distinct(series => series.line) {
       any other: Occurrence {
-        identity(other) != identity(entry.occurrence)
-          and clash(entry.occurrence, other, person)
+        identity(other) != identity(row.occurrence)
+          and clash(row.occurrence, other, clashes_of)
           and any series in calendar.series { series.holds(other) }
       }
     }
   }
 
   // Nothing is shown as clear until the whole of it has been searched.
-  claim every entry in result { entry.clash_count > 0 or not entry.may_have_more }
+  claim every row in result { row.clash_count > 0 or not row.may_have_more }
 
-  search = search_around(calendar, period, person, enough)
+  search = search_around(calendar, period, clashes_of, enough)
   prove every at in 0..search.found.size {
     if search.clashes[at].count > 0 and calendar.series.all_distinct(series => series.line) {
       identity(search.found[search.clashes[at].named[0]]) != identity(search.found[at])
-        and clash(search.found[at], search.found[search.clashes[at].named[0]], person)
+        and clash(search.found[at], search.found[search.clashes[at].named[0]], clashes_of)
     }
   }
 
-  entries_in(search, period)
+  rows_in(search, period)
 }
 
-// Lists a person's agenda, or the full one if there's no person.
-pub fn attended_entries(calendar: Calendar, period: Span, person: Text?) -> List<Entry> {
-  claim every entry in result {
-    is_for(entry.occurrence, person)
-      and entry.occurrence.span.is_in(period)
-      and any series in calendar.series { series.holds(entry.occurrence) }
-  }
+// Lists the occurrences of the chosen events that the person attends. They're picked out after the
+// search for clashes, since a meeting is no less double-booked for being asked about.
+pub fn selected_rows(calendar: Calendar, period: Span, selection: Selection) -> List<Row> {
+  // It's just that part of the whole, in the same order, and each row keeps its clashes.
+  claim result == all_rows(calendar, period, selection.person).filter(row => {
+    is_for(row.occurrence, selection.person) and is_chosen(row.occurrence, calendar, selection)
+  })
 
-  // What's due is only left out if the person doesn't attend it.
-  claim every series in calendar.series {
-    every original: Moment {
-      if series.is_due(original, period) {
-        any item: Occurrence {
-          is_listing_of(item, series, original)
-            and (not is_for(item, person) or any entry in result { entry.occurrence == item })
-        }
+  claim are_real_and_distinct(result, calendar, period)
+
+  // Nobody else's meeting slips in, and nor does another event's.
+  claim every row in result {
+    is_for(row.occurrence, selection.person)
+      and if calendar.series.all_distinct(series => series.line) {
+        any series in calendar.series { series.holds(row.occurrence) and selection.chooses(series) }
       }
-    }
-  }
-
-  claim if calendar.series.all_distinct(series => series.line) {
-    result.all_distinct(entry => identity(entry.occurrence))
-  }
-
-  // Each keeps its clashes.
-  claim result
-    == entries(calendar, period, person).filter(entry => is_for(entry.occurrence, person))
-
-  var listed = entries(calendar, period, person)
-  if person is some(address) {
-    listed.retain(entry => entry.occurrence.details.people.includes(address))
-  }
-
-  listed
-}
-
-// Lists just the chosen events' part of that agenda. They're picked
-// out after the search for clashes, since a meeting is no less double-booked for being asked about.
-pub fn chosen_entries(calendar: Calendar, period: Span, selection: Selection) -> List<Entry> {
-  // It has just the chosen ones, in the same order, and each keeps its clashes.
-  claim result == attended_entries(calendar, period, selection.person)
-    .filter(entry => is_chosen(entry.occurrence, calendar, selection))
-
-  // No other event's occurrence slips in.
-  claim every entry in result {
-    if calendar.series.all_distinct(series => series.line) {
-      any series in calendar.series { series.holds(entry.occurrence) and selection.chooses(series) }
-    }
   }
 
   // No date of a chosen event goes missing, unless the person doesn't attend it.
@@ -133,24 +96,30 @@ pub fn chosen_entries(calendar: Calendar, period: Span, selection: Selection) ->
       if selection.chooses(series) and series.is_due(original, period) {
         any item: Occurrence {
           is_listing_of(item, series, original)
-            and (not is_for(item, selection.person)
-              or any entry in result { entry.occurrence == item })
+            and (not is_for(item, selection.person) or any row in result { row.occurrence == item })
         }
       }
     }
   }
 
-  claim if calendar.series.all_distinct(series => series.line) {
-    result.all_distinct(entry => identity(entry.occurrence))
-  }
+  var rows = all_rows(calendar, period, clashes_of: selection.person)
+  lines = selection.chosen_lines(calendar)
+  rows.retain(
+    row => selection.is_attended(row.occurrence) and lines.has(row.occurrence.series_line)
+  )
+  rows
+}
 
-  var listed = attended_entries(calendar, period, selection.person)
-  if selection.words is not none {
-    lines = selection.chosen_lines(calendar)
-    listed.retain(entry => lines.has(entry.occurrence.series_line))
+// Whether each row is one of the calendar's occurrences in the period, and none is there twice. A
+// series is known by its line.
+spec fn are_real_and_distinct(rows: [Row], calendar: Calendar, period: Span) -> Bool {
+  every row in rows {
+    row.occurrence.span.is_in(period)
+      and any series in calendar.series { series.holds(row.occurrence) }
   }
-
-  listed
+    and if calendar.series.all_distinct(series => series.line) {
+      rows.all_distinct(row => identity(row.occurrence))
+    }
 }
 
 spec fn is_chosen(item: Occurrence, calendar: Calendar, selection: Selection) -> Bool {
@@ -164,21 +133,20 @@ spec fn is_for(item: Occurrence, person: Text?) -> Bool {
   if person is some(address) { item.details.people.includes(address) } else { true }
 }
 
-fn entries_in(search: Search, period: Span) -> List<Entry> {
-  claim result.map(entry => entry.occurrence)
-    == search.found.filter(item => item.span.is_in(period))
-  claim every entry in result {
+fn rows_in(search: Search, period: Span) -> List<Row> {
+  claim result.map(row => row.occurrence) == search.found.filter(item => item.span.is_in(period))
+  claim every row in result {
     any at in 0..search.found.size {
-      entry.occurrence == search.found[at]
-        and entry.clash_count == search.clashes[at].count
-        and entry.may_have_more == search.reach.cuts_off(search.found[at])
+      row.occurrence == search.found[at]
+        and row.clash_count == search.clashes[at].count
+        and row.may_have_more == search.reach.cuts_off(search.found[at])
     }
   }
 
-  var listed = List<Entry>()
+  var rows = List<Row>()
   for at, occurrence in search.found {
     if not occurrence.span.is_in(period) { continue }
-    listed.push(Entry {
+    rows.push(Row {
       occurrence,
       clash_count: search.clashes[at].count,
       rivals: search.clashes[at].named.map(
@@ -188,7 +156,7 @@ fn entries_in(search: Search, period: Span) -> List<Entry> {
     })
   }
 
-  listed
+  rows
 }
 
 fn rival_of(search: Search, item: Occurrence, other: Occurrence) -> Rival {

@@ -6,9 +6,9 @@ import ./wording { clash_text }
 fn clash_on(date: Str, events: [Str], enough: Int = enough_outside) -> Text? {
   calendar = Calendar.parse(ics(events), Frozen.of(berlin()))
   day = Span.of_dates(berlin(), date_of(date), date_of(date))
-  listed = entries(calendar, day, enough: enough)
-  expect listed.all(entry => entry.occurrence.span.is_in(day))
-  clash_text(listed.first_where(entry => entry.occurrence.details.title == "A") else panic("no A"))
+  listed = all_rows(calendar, day, enough: enough)
+  expect listed.all(row => row.occurrence.span.is_in(day))
+  clash_text(listed.first_where(row => row.occurrence.details.title == "A") else panic("no A"))
 }
 
 const all_year = "SUMMARY:A | DTSTART:20270101T120000 | DTEND:20271231T120000"

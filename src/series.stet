@@ -54,8 +54,7 @@ fn head_of(master: Master?, edits: Map<Moment, Edit>) -> Head {
 
 pub fn Series.details(self) -> read Details { head_of(@master, @edits).details }
 
-// A line of the agenda. `original` is the start that was planned, which identifies it in its
-// series.
+// One meeting of a series. `original` is the start that was planned, which identifies it there.
 pub data Occurrence {
   series_line: Int,
   details: Details,

@@ -4,7 +4,7 @@ import time { Date }
 import zone { Zone }
 import ./calendar { Calendar }
 import ./choice { Selection }
-import ./listing { Entry, Rival }
+import ./listing { Row, Rival }
 import ./series { Occurrence }
 import ./times { Span }
 
@@ -78,12 +78,12 @@ pub fn remarks(viewer: Zone, occurrence: Occurrence) -> Text {
   if notes.is_empty() { "" } else { " ({notes.join("; ")})" }
 }
 
-pub fn clash_text(entry: Entry) -> Text? {
-  if entry.clash_count == 0 { return none }
+pub fn clash_text(row: Row) -> Text? {
+  if row.clash_count == 0 { return none }
 
-  opening = if entry.may_have_more { "clashes with at least" } else { "clashes with" }
-  text = "{opening} {entry.rivals.map(rival_text).join(", ")}"
-  unnamed = entry.clash_count - entry.rivals.size
+  opening = if row.may_have_more { "clashes with at least" } else { "clashes with" }
+  text = "{opening} {row.rivals.map(rival_text).join(", ")}"
+  unnamed = row.clash_count - row.rivals.size
   if unnamed == 0 { text } else { "{text} and {unnamed} more" }
 }
 
