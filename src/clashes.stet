@@ -4,12 +4,13 @@ import ./people { Roster, rosters_find_who_meets }
 import ./series { Occurrence }
 import ./tally { Tally }
 
-// Naming every clash would make a crowded agenda grow with the square of its events.
-const most_named = 3
+// Showing every clash would make a crowded agenda grow with the square of its events.
+const most_shown = 3
 
-// How many others an occurrence clashes with, and the positions of the first few.
-pub data Clashes { count: Int = 0, named: List<Int> = [] }
-  where named.size == min(count, most_named)
+// How many others an occurrence clashes with, and the positions of the first few, which the
+// agenda shows.
+pub data Clashes { count: Int = 0, shown: List<Int> = [] }
+  where shown.size == min(count, most_shown)
 
 pub fn blocks_time(occurrence: Occurrence) -> Bool {
   occurrence.details.is_busy and occurrence.span.has_length()
@@ -26,7 +27,7 @@ pub spec fn clash(a: Occurrence, b: Occurrence, person: Text?) -> Bool {
 }
 
 pub spec fn is_founded(agenda: [Occurrence], at: Int, clashes: Clashes, person: Text?) -> Bool {
-  clashes.named.size == min(clashes.count, most_named) and every other in clashes.named {
+  clashes.shown.size == min(clashes.count, most_shown) and every other in clashes.shown {
     other != at and 0 <= other < agenda.size and clash(agenda[at], agenda[other], person)
   }
 }
@@ -55,7 +56,7 @@ pub fn find(agenda: [Occurrence], person: Text?) -> List<Clashes> {
     }
   }
 
-  // Nothing else is, and each one that's named really clashes.
+  // Nothing else is, and each one that's shown really clashes.
   claim every a in 0..agenda.size { is_founded(agenda, a, result[a], person) }
 
   var sweep = Sweep { person, members: members_by_roster(agenda, person) }, found = List<Clashes>()
@@ -68,7 +69,7 @@ pub fn find(agenda: [Occurrence], person: Text?) -> List<Clashes> {
       }
     }
 
-    found.push(Clashes { count: counts[at], named: sweep.first_clashes(agenda, at) })
+    found.push(Clashes { count: counts[at], shown: sweep.first_clashes(agenda, at) })
   }
 
   found
@@ -237,13 +238,13 @@ fn Sweep.first_clashes(edit self, agenda: [Occurrence], at: Int) -> List<Int> {
   spec candidates = others
   others.sort()
   others.dedup()
-  others.truncate(most_named)
+  others.truncate(most_shown)
   prove every other in others { candidates.has(other) }
   others
 }
 
 // The positions of a roster's first few members that end after some time, and the index of the next
-// member to look at. It keeps one more than are named, since none clashes with itself.
+// member to look at. It keeps one more than are shown, since none clashes with itself.
 type Unended { first: List<Int> = [], next: Int = 0 }
 
 // Starts only get later, so what's dropped for having ended can't clash with what's to come.
@@ -308,11 +309,11 @@ fn Unended.advance(edit self, agenda: [Occurrence], members: [Int], to: Int) {
   proved require is_in_order(agenda), 0 <= to < agenda.size, @is_behind(agenda, members, to)
   claim @is_behind(agenda, members, to)
   claim every at in @first { agenda[at].span.end > agenda[to].span.start }
-  claim @first.size > most_named or @next == members.size
+  claim @first.size > most_shown or @next == members.size
 
   time = agenda[to].span.start
   @first.retain(at => agenda[at].span.end > time)
-  while @first.size <= most_named and @next < members.size {
+  while @first.size <= most_shown and @next < members.size {
     if agenda[members[@next]].span.end > time { @first.push(members[@next]) }
     @next += 1
   }

@@ -51,7 +51,7 @@ test "bookings clash exactly when they hold the same hour of somebody's" (
       if other_at != at and booking.double_books(other, person) { others.push(other_at) }
     }
 
-    expect found[at] == Clashes { count: others.size, named: others.first_items(3) }
+    expect found[at] == Clashes { count: others.size, shown: others.first_items(3) }
   }
 }
 

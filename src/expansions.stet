@@ -34,7 +34,7 @@ pub fn Expansions.expand(edit self, all: [Series], at: Int, span: Span) -> List<
   occurrences = all[at].occurrences(span)
 
   // A series that's everyone's is widened for anybody's event, so a copy would seldom be used.
-  if all[at].master?.details.people is some(:named(_)) {
+  if all[at].master?.details.people is some(:only(_)) {
     @kept[at] = Expansion { span, occurrences }
   }
 

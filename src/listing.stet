@@ -64,8 +64,8 @@ pub fn all_rows(
   search = search_around(calendar, period, clashes_of, enough)
   prove every at in 0..search.found.size {
     if search.clashes[at].count > 0 and calendar.series.all_distinct(series => series.line) {
-      identity(search.found[search.clashes[at].named[0]]) != identity(search.found[at])
-        and clash(search.found[at], search.found[search.clashes[at].named[0]], clashes_of)
+      identity(search.found[search.clashes[at].shown[0]]) != identity(search.found[at])
+        and clash(search.found[at], search.found[search.clashes[at].shown[0]], clashes_of)
     }
   }
 
@@ -149,7 +149,7 @@ fn rows_in(search: Search, period: Span) -> List<Row> {
     rows.push(Row {
       occurrence,
       clash_count: search.clashes[at].count,
-      rivals: search.clashes[at].named.map(
+      rivals: search.clashes[at].shown.map(
         other => rival_of(search, occurrence, search.found[other])
       ),
       may_have_more: search.reach.cuts_off(occurrence),

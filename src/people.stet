@@ -2,7 +2,7 @@
 import ./ical { Component }
 
 // An event that names nobody is everyone's. Any other's occurrences share one copy of its guests.
-pub type People = everyone | named(Frozen<Guests>)
+pub type People = everyone | only(Frozen<Guests>)
 
 // `attending` is in byte order. Somebody who declines in one line may still attend by another.
 pub type Guests { attending: List<Text>, declining: List<Text> }
@@ -91,18 +91,18 @@ pub fn People.of(mentioned: [(Text, Answer)]) -> People? {
 
   attending.sort()
   attending.dedup()
-  :named(Frozen.of(Guests { attending, declining: declining.keys() }))
+  :only(Frozen.of(Guests { attending, declining: declining.keys() }))
 }
 
 pub fn People.includes(self, address: Str) -> Bool {
   match self {
     :everyone => true
-    :named(guests) => guests.attending.has(address)
+    :only(guests) => guests.attending.has(address)
   }
 }
 
 pub fn People.has_declined(self, address: Str) -> Bool {
-  self is :named(guests) and guests.declining.has(address) and not @includes(address)
+  self is :only(guests) and guests.declining.has(address) and not @includes(address)
 }
 
 // Whether somebody attends both. If there's a person, it has to be them.
@@ -116,8 +116,8 @@ pub data Shared { first: Text, others: Int }
 
 // Returns none if either event is everyone's, or nobody attends both.
 pub fn People.shared_with(self, other: People) -> Shared? {
-  :named(ours) = self else return none
-  :named(theirs) = other else return none
+  :only(ours) = self else return none
+  :only(theirs) = other else return none
   if ours.attending.size > theirs.attending.size { return other.shared_with(self) }
 
   is_theirs = ours.attending.map(address => theirs.has(address))
@@ -129,73 +129,79 @@ fn Guests.has(self, address: Str) -> Bool {
     and found == address
 }
 
-// A kind of event, by who attends: those that anybody does, those that are everyone's, or those
-// that name one person who does. They let a search skip the events that share nobody with another.
-pub type Roster = anybody | everybody | person(Text)
+// A kind of event, by who attends. Rosters let a search skip the events that share nobody with
+// another. One person's agenda uses only `attended`, for what that person attends.
+pub type Roster =
+  | attended     // Every event, unless all its guests have declined.
+  | guestless    // Those that name nobody, and so are everyone's.
+  | guest(Text)  // Those that name this person, who attends.
 
 pub spec fn People.is_on(self, roster: Roster, person: Text?) -> Bool {
-  if person is some(address) { return roster == :anybody and @includes(address) }
+  if person is some(address) { return roster == :attended and @includes(address) }
   match roster {
-    :anybody => any address: Text { @includes(address) }
-    :everybody => self is :everyone
-    :person(address) => self is :named(_) and @includes(address)
+    :attended => any address: Text { @includes(address) }
+    :guestless => self is :everyone
+    :guest(address) => self is :only(_) and @includes(address)
   }
 }
 
-pub spec fn People.looks_at(self, roster: Roster, person: Text?) -> Bool {
+// Whether an event with these people has to look for its clashes on this roster. One that's
+// everyone's may clash with anything that's attended. One with guests may only clash with those
+// guests' events, and with guestless ones. `rosters_find_who_meets` proves that that's enough.
+pub spec fn People.has_rivals_on(self, roster: Roster, person: Text?) -> Bool {
   if person is not none or self is :everyone {
-    return roster == :anybody and @is_on(roster, person)
+    return roster == :attended and @is_on(roster, person)
   }
 
   match roster {
-    :anybody => false
-    :everybody => @is_on(:anybody, person)
-    :person(_) => @is_on(roster, person)
+    :attended => false
+    :guestless => @is_on(:attended, person)
+    :guest(_) => @is_on(roster, person)
   }
 }
 
-// The rosters that an event with these people is on. One person's agenda needs only one.
+// The rosters that an event with these people is on.
 pub fn People.rosters(self, person: Text?) -> List<Roster> {
   claim every roster: Roster { result.has(roster) == @is_on(roster, person) }
   claim result.all_distinct(roster => roster)
 
   if person is some(address) {
-    return if @includes(address) { [:anybody] } else { [] }
+    return if @includes(address) { [:attended] } else { [] }
   }
 
-  :named(guests) = self else return [:anybody, :everybody]
-  guests.rosters(along_with: :anybody)
+  :only(guests) = self else return [:attended, :guestless]
+  guests.rosters(along_with: :attended)
 }
 
 // The rosters that have, between them, just the events that share somebody with these people.
 pub fn People.rival_rosters(self, person: Text?) -> List<Roster> {
-  claim every roster: Roster { result.has(roster) == @looks_at(roster, person) }
+  claim every roster: Roster { result.has(roster) == @has_rivals_on(roster, person) }
 
   if person is not none { return @rosters(person) }
-  :named(guests) = self else return [:anybody]
-  guests.rosters(along_with: :everybody)
+  :only(guests) = self else return [:attended]
+  guests.rosters(along_with: :guestless)
 }
 
 pub proof fn rosters_find_who_meets(a: People, b: People, person: Text?) {
   claim a.meets(b, person)
-    == any roster: Roster { a.looks_at(roster, person) and b.is_on(roster, person) }
+    == any roster: Roster { a.has_rivals_on(roster, person) and b.is_on(roster, person) }
 
   prove every address: Text {
     if person is none and a.includes(address) and b.includes(address) {
-      (a.looks_at(:anybody, person) and b.is_on(:anybody, person))
-        or (a.looks_at(:everybody, person) and b.is_on(:everybody, person))
-        or (a.looks_at(:person(address), person) and b.is_on(:person(address), person))
+      (a.has_rivals_on(:attended, person) and b.is_on(:attended, person))
+        or (a.has_rivals_on(:guestless, person) and b.is_on(:guestless, person))
+        or (a.has_rivals_on(:guest(address), person) and b.is_on(:guest(address), person))
     }
   }
 
   prove if person is not none and a.meets(b, person) {
-    a.looks_at(:anybody, person) and b.is_on(:anybody, person)
+    a.has_rivals_on(:attended, person) and b.is_on(:attended, person)
   }
 }
 
 // There are none at all if nobody attends.
 fn Guests.rosters(self, along_with: Roster) -> List<Roster> {
-  var found = @attending.map(address => Roster.person(address))
+  var found = @attending.map(address => Roster.guest(address))
   if not found.is_empty() { found.push(along_with) }
   found
 }

@@ -83,8 +83,8 @@ pub fn clash_text(row: Row) -> Text? {
 
   opening = if row.may_have_more { "clashes with at least" } else { "clashes with" }
   text = "{opening} {row.rivals.map(rival_text).join(", ")}"
-  unnamed = row.clash_count - row.rivals.size
-  if unnamed == 0 { text } else { "{text} and {unnamed} more" }
+  not_shown = row.clash_count - row.rivals.size
+  if not_shown == 0 { text } else { "{text} and {not_shown} more" }
 }
 
 fn rival_text(rival: Rival) -> Text {
