@@ -65,6 +65,13 @@ test "joined files may give one name to different zones" {
   expect Calendar.parse(joined, Frozen.of(berlin())).starts() == "0205 0214 0225"
 }
 
+test "a damaged copy of a zone loses only its own calendar's events, whichever comes first" {
+  sound = invitation("+0100", "20270205")
+  damaged = invitation("+0100", "20270215").replace("END:STANDARD", "oops\nEND:STANDARD")
+  calendar = Calendar.parse(each(sound + damaged, damaged + sound), Frozen.of(berlin()))
+  expect calendar.starts() == "0205" and calendar.unreadable.size == 1
+}
+
 test "an event whose BEGIN and END are both damaged isn't left out silently" {
   text = ics([weekly]).replace(":VEVENT", " VEVENT")
   expect Calendar.parse(text, Frozen.of(berlin())) fails Problem { line: 5, .. }

@@ -16,7 +16,7 @@ pub fn Readers.new(viewer: Frozen<Zone>) -> Readers { Readers { viewer } }
 // Takes the entries out of a VCALENDAR, and keeps its zones.
 pub fn Readers.take_entries(edit self, take calendar: Component) -> List<Entry> {
   // Joined invitations each repeat the same zones, which are slow to build, so they share a reader.
-  key = zones.definitions_text(calendar)
+  key = zones.fingerprint_of_zones(calendar)
   reader = @by_zones.position(key) else @by_zones.position_or_insert(key, EventReader {
     zones: Zones.new(calendar),
     viewer: @viewer,

@@ -32,20 +32,22 @@ pub fn Zones.new(calendar: Component) -> Zones {
   Zones { definitions, utc: Frozen.of(Zone.new_utc()) }
 }
 
-// Returns the same text for two VCALENDARs only if they define the same zones.
-pub fn definitions_text(calendar: Component) -> Text {
+// Returns the same text for two VCALENDARs only if they define the same zones, so that they can
+// share one `Zones`.
+pub fn fingerprint_of_zones(calendar: Component) -> Text {
   calendar.children
-    .map(child => if child.name == "VTIMEZONE" { definition_text(child) } else { "" })
+    .map(child => if child.name == "VTIMEZONE" { fingerprint(child) } else { "" })
     .join("")
 }
 
-fn definition_text(definition: Component) -> Text {
-  own_text(definition) + definition.children.map(own_text).join("")
-}
-
-fn own_text(component: Component) -> Text {
+// Spells out a VTIMEZONE with its STANDARDs and DAYLIGHTs, wherever in the file it stands.
+fn fingerprint(component: Component) -> Text {
+  // A malformed line isn't among the properties, but it can make a zone unreadable. Without this, a
+  // damaged copy and a sound one would look alike, and both would be read as the first of them.
+  is_sound = component.damaged_lines.is_empty()
   lines = component.properties.map(property => "{property.name}:{property.value}\n")
-  "BEGIN:{component.name}:{component.damaged_lines.is_empty()}\n{lines.join("")}"
+  parts = component.children.map(fingerprint)
+  "BEGIN:{component.name}:{is_sound}\n{lines.join("")}{parts.join("")}"
 }
 
 // Reads `text`, which is one of the property's values. If it names no zone, it's in `floating`.
@@ -78,8 +80,9 @@ fn Zones.find(edit self, name: Str) -> Frozen<Zone>? {
       fail problem
     }
 
-    // Files may give one TZID to different zones, so only the whole definition can name one.
-    found = defined.named(definition_text(definition))
+    // This name is never printed. `clocks_agree` takes zones with one name to be the same, and
+    // files may give one TZID to different zones, so only the whole definition can name one.
+    found = defined.named(fingerprint(definition))
   }
 
   home = Frozen.of(try found)
