@@ -1,8 +1,7 @@
-import ./calendar { Calendar }
-import ./samples { berlin, date_of, ics, utc }
+import ./samples { berlin, calendar_of, date_of, utc }
 
 fn why(entries: [Str], date: Str) -> List<Absence> {
-  series = Calendar.parse(ics(entries), Frozen.of(berlin())).series[0]
+  series = calendar_of(entries).series[0]
   find(series, Span.of_dates(berlin(), date_of(date), date_of(date)))
 }
 

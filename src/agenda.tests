@@ -7,7 +7,7 @@ import ./plain_calendars { PlainCalendar, earliest, latest }
 import ./plain_people { addresses }
 import ./plain_replies { Mailbox }
 import ./plain_rules { one_of }
-import ./samples { berlin, date_of, ics }
+import ./samples { calendar_of, date_of, ics, parse_for_berlin }
 import ./ical
 
 // Days are counted from January 28, 2027, so that series start near a month's end, and cross a
@@ -68,7 +68,7 @@ fn Plan.build(self) -> (Calendar, List<Int>) {
   }
 
   entries.push(master)
-  (Calendar.parse(ics(entries.map(entry => entry[..])), Frozen.of(berlin())), days.sorted())
+  (calendar_of(entries.map(entry => entry[..])), days.sorted())
 }
 
 fn explanation(calendar: Calendar, date: Date, words: Text? = none) -> Text {
@@ -196,14 +196,14 @@ test "a series' edits are quick to read and to list, however it's planned and th
   entries = ["UID:a | DTSTART:20270128T090000 | {plan}"] + edits
   input = ics(entries.map(entry => entry[..]))
   text = tasks.isolated(limits: tasks.Limits { cpu: :total(1s) }, () => {
-    render(Calendar.parse(input, Frozen.of(berlin())), date_at(0), date_at(4999))
+    render(parse_for_berlin(input), date_at(0), date_at(4999))
   })
 
   expect text.count(" 09:00)\n") == 5000 and text.ends_with("\n5,000 events.\n")
 }
 
 test "the words are repeated as they were given, but for control characters" {
-  calendar = Calendar.parse(ics([]), Frozen.of(berlin()))
+  calendar = calendar_of([])
   (words, shown) = each((" Café ", " Café "), ("", ""), ("a\n\u{1b}[31m", "a\u{fffd}\u{fffd}[31m"))
   expect render(calendar, date_at(0), date_at(0), Selection { words })
     == "Agenda for 2027-01-28 to 2027-01-28 (Europe/Berlin), matching \"{shown}\"\n\n"
@@ -219,14 +219,13 @@ test "a damaged file is refused or listed, without a crash or a hang" (
   var input = copy team
   input[Int(position) % input.size] = new_byte
   _ = tasks.isolated(limits: tasks.Limits { cpu: :total(5s), memory: 1 << 28 }, () => {
-    calendar = Calendar.parse(input, Frozen.of(berlin())) catch _ { return 0 }
+    calendar = parse_for_berlin(input) catch _ { return 0 }
     render(calendar, date_at(0), date_at(last_day)).size + explanation(calendar, date_at(4)).size
   })
 }
 
 test "a file that's cut short anywhere is refused" {
-  viewer = Frozen.of(berlin())
   for size in 0..team.trim_end().size {
-    expect Calendar.parse(team[..size], viewer) fails ical.Problem { .. }
+    expect parse_for_berlin(team[..size]) fails ical.Problem { .. }
   }
 }

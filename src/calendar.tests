@@ -1,15 +1,10 @@
 import tzdata
-import ./samples { berlin, ics, sent_as, utc }
+import ./samples { calendar_of, ics, parameter_texts, parse_for_berlin, sent_as, utc, year_2027 }
 import ./times
-
-fn calendar_of(entries: [Str]) -> Calendar { Calendar.parse(ics(entries), Frozen.of(berlin())) }
 
 fn Calendar.starts(self) -> Text {
   @series
-    .flat_map(series => series.occurrences(times.Span {
-      start: utc("20270101"),
-      end: utc("20280101"),
-    }))
+    .flat_map(series => series.occurrences(year_2027()))
     .map(found => zone.format("%m%d", found.span.start))
     .sorted()
     .join(" ")
@@ -62,19 +57,19 @@ test "joined files may give one name to different zones" {
   joined = invitation("+0100", "20270205")
     + invitation("+0900", "20270215")
     + invitation("+0100", "20270225")
-  expect Calendar.parse(joined, Frozen.of(berlin())).starts() == "0205 0214 0225"
+  expect parse_for_berlin(joined).starts() == "0205 0214 0225"
 }
 
 test "a damaged copy of a zone loses only its own calendar's events, whichever comes first" {
   sound = invitation("+0100", "20270205")
   damaged = invitation("+0100", "20270215").replace("END:STANDARD", "oops\nEND:STANDARD")
-  calendar = Calendar.parse(each(sound + damaged, damaged + sound), Frozen.of(berlin()))
+  calendar = parse_for_berlin(each(sound + damaged, damaged + sound))
   expect calendar.starts() == "0205" and calendar.unreadable.size == 1
 }
 
 test "an event whose BEGIN and END are both damaged isn't left out silently" {
   text = ics([weekly]).replace(":VEVENT", " VEVENT")
-  expect Calendar.parse(text, Frozen.of(berlin())) fails Problem { line: 5, .. }
+  expect parse_for_berlin(text) fails Problem { line: 5, .. }
 }
 
 fn observance(name: Str, start: Str, from: Str, to: Str) -> Text {
@@ -82,10 +77,9 @@ fn observance(name: Str, start: Str, from: Str, to: Str) -> Text {
 }
 
 fn Calendar.year_of(self, uid: Str) -> List<times.Span> {
-  year = times.Span { start: utc("20270101"), end: utc("20280101") }
   @series
     .filter(series => series.uid == uid)
-    .flat_map(series => series.occurrences(year))
+    .flat_map(series => series.occurrences(year_2027()))
     .map(found => found.span)
 }
 
@@ -96,8 +90,7 @@ test "whichever BEGIN and END lines are lost, each series is right, or reported"
     + "END:VTIMEZONE\n"
   summer = "UID:b | DTSTART;TZID=Custom:20270701T090000"
   text = ics([weekly, moved, summer]).replace("END:VCALENDAR", "{definition}END:VCALENDAR")
-  viewer = Frozen.of(berlin())
-  whole = Calendar.parse(text, viewer)
+  whole = parse_for_berlin(text)
 
   edges = text.count("BEGIN:") + text.count("END:")
   is_garbled = each(false, true)
@@ -114,7 +107,7 @@ test "whichever BEGIN and END lines are lost, each series is right, or reported"
       if is_edge { bits /= 2 }
     }
 
-    calendar = Calendar.parse(damaged, viewer) catch _ { continue }
+    calendar = parse_for_berlin(damaged) catch _ { continue }
     for uid in ["a", "b"] {
       expect calendar.unreadable.any(left_out => left_out.uid == uid)
         or calendar.year_of(uid) == whole.year_of(uid)
@@ -151,7 +144,7 @@ test "so does any kind of edit that's outside a VEVENT" {
   stray = each(entry_kinds().filter(entry => entry.contains("RECURRENCE-ID")))
   edge = each("BEGIN:VEVENT", "END:VCALENDAR")
   text = ics([weekly]).replace(edge, "{stray.replace(" | ", "\n")}\n{edge}")
-  expect Calendar.parse(text, Frozen.of(berlin())) fails Problem { .. }
+  expect parse_for_berlin(text) fails Problem { .. }
 }
 
 test "a UID may be repeated in a live main entry, but not contradicted" {
@@ -169,8 +162,7 @@ test "two copies of a series that only differ in how they're written are one ser
 
 test "two copies that are written alike, but in different zones, aren't silently merged" {
   joined = invitation("+0100", "20270205") + invitation("+0900", "20270205")
-  calendar =
-    Calendar.parse(joined.replace("BEGIN:VEVENT", "BEGIN:VEVENT\nUID:a"), Frozen.of(berlin()))
+  calendar = parse_for_berlin(joined.replace("BEGIN:VEVENT", "BEGIN:VEVENT\nUID:a"))
   expect calendar.unreadable.size == 1
 }
 
@@ -311,8 +303,7 @@ test "Müller's and Möller's events are both listed, in a Latin-1 file" {
     "UID:M?ller | DTSTART:20270201T090000Z | DTSTAMP:20260101T000000Z",
     "UID:M?ller | DTSTART:20270202T090000Z | DTSTAMP:20260101T000001Z",
   ])
-  expect Calendar.parse(with_bytes(text, [[0xFC], [0xF6]]), Frozen.of(berlin())).starts()
-    == "0201 0202"
+  expect parse_for_berlin(with_bytes(text, [[0xFC], [0xF6]])).starts() == "0201 0202"
 }
 
 test "UIDs and zones' names are told apart by any byte that isn't ASCII" (first: u8, second: u8) {
@@ -326,7 +317,7 @@ test "UIDs and zones' names are told apart by any byte that isn't ASCII" (first:
   text = ics(["UID:? | DTSTART;TZID=?:20270205T030000", "UID:? | DTSTART;TZID=?:20270215T030000"])
     .replace("END:VCALENDAR", "{definitions.join("")}END:VCALENDAR")
   input = with_bytes(text, [[a], [a], [b], [b], [a], [b]])
-  expect Calendar.parse(input, Frozen.of(berlin())).starts() == "0205 0214"
+  expect parse_for_berlin(input).starts() == "0205 0214"
 }
 
 test "a moved occurrence that's named by its date appears once, whatever its time of day" {
@@ -383,19 +374,9 @@ const needed_names: List<Text> = [
   "EXRULE", "exdate",
 ]
 
-// Lists every text of up to four of the pieces that parameters are made of.
-fn parameter_texts() -> List<Text> {
-  var texts: List<Text> = [""]
-  for _ in 0..4 {
-    texts = [""] + texts.flat_map(text => ["a", "=", ";", ":", "\""].map(piece => "{text}{piece}"))
-  }
-
-  texts
-}
-
 test "an unused line's parameters, however written, never lose an event" {
   name = each(unused_names)
-  for text in parameter_texts() {
+  for text in parameter_texts(["a", "=", ";", ":", "\""]) {
     calendar = calendar_of(["{name};{text} | {weekly}", "{moved} | {name};{text}"])
     expect calendar.unreadable.is_empty() and calendar.starts() == "0201 0209"
   }
@@ -403,7 +384,7 @@ test "an unused line's parameters, however written, never lose an event" {
 
 test "nor do any other bytes in them" (bytes: List<u8>) {
   input = with_bytes(ics(["{weekly} | ATTENDEE;?"]), [bytes.filter(byte => byte != '\n')])
-  expect Calendar.parse(input, Frozen.of(berlin())).starts() == "0201 0208"
+  expect parse_for_berlin(input).starts() == "0201 0208"
 }
 
 test "any other malformed line still leaves its series out, even after one that's ignored" {
@@ -422,7 +403,7 @@ test "any other malformed line still leaves its series out, even after one that'
 
 test "in a time zone, any malformed line still makes its events unreadable" {
   text = invitation("+0100", "20270205").replace("END:STANDARD", "TZNAME;x\nEND:STANDARD")
-  expect Calendar.parse(text, Frozen.of(berlin())).unreadable.size == 1
+  expect parse_for_berlin(text).unreadable.size == 1
 }
 
 test "an edit may name a date that ends before it begins, in a zone that jumps by over a day" {
@@ -431,12 +412,12 @@ test "an edit may name a date that ends before it begins, in a zone that jumps b
     "UID:a | DTSTART;TZID=Odd:20270201T090000 | RDATE:20270208T120000Z",
     "UID:a | RECURRENCE-ID:20270208 | DTSTART:20270301T090000Z",
   ]).replace("END:VCALENDAR", "BEGIN:VTIMEZONE\nTZID:Odd\n{jump}END:VTIMEZONE\nEND:VCALENDAR")
-  expect Calendar.parse(text, Frozen.of(berlin())).starts() == "0202 0208 0301"
+  expect parse_for_berlin(text).starts() == "0202 0208 0301"
 }
 
 // Says which of three people attend each of the first series' occurrences, in order.
 fn Calendar.attendance(self) -> List<Text> {
-  @series[0].occurrences(times.Span { start: utc("20270101"), end: utc("20280101") })
+  @series[0].occurrences(year_2027())
     .sorted_by(found => found.span.start)
     .map(found => ["ann", "bob", "cy"].filter(it => found.details.people.includes(it)).join(" "))
 }
@@ -476,11 +457,11 @@ test "a reply gives way to any other entry of its own event, and to nothing else
     (ics([moved]).replace("VEVENT", "VTODO"), "0201 0208", 0),
     (ics(["UID:A | DTSTART:20270301T090000Z"]), "0201 0208 0301", 0),
   )
-  calendar = Calendar.parse(each(reply + other, other + reply), Frozen.of(berlin()))
+  calendar = parse_for_berlin(each(reply + other, other + reply))
   expect calendar.starts() == starts and calendar.unreadable.size == left_out
 }
 
 test "a reply with no UID answers nothing, and is read" {
   text = ics(["DTSTART:20270201T090000Z"]) + sent_as("REPLY", ["DTSTART:20270202T090000Z"])
-  expect Calendar.parse(text, Frozen.of(berlin())).starts() == "0201 0202"
+  expect parse_for_berlin(text).starts() == "0201 0202"
 }

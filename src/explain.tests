@@ -4,10 +4,10 @@ import ./plain_calendars { PlainCalendar, earliest, latest }
 import ./plain_people { addresses }
 import ./plain_reasons { Question, sections_on }
 import ./plain_rules { one_of }
-import ./samples { berlin, date_of, ics }
+import ./samples { calendar_of, date_of }
 
 fn explain(entries: [Str], date: Str, words: Text? = none) -> Text {
-  render(Calendar.parse(ics(entries), Frozen.of(berlin())), date_of(date), Selection { words })
+  render(calendar_of(entries), date_of(date), Selection { words })
 }
 
 // Returns the last line about the event whose UID is "a".

@@ -1,10 +1,10 @@
 import tasks
-import ./samples { berlin, date_of, ics }
+import ./samples { berlin, calendar_of, date_of }
 import ./wording { clash_text }
 
 // Says what the event "A" clashes with, in the agenda for one date.
 fn clash_on(date: Str, events: [Str], enough: Int = enough_outside) -> Text? {
-  calendar = Calendar.parse(ics(events), Frozen.of(berlin()))
+  calendar = calendar_of(events)
   day = Span.of_dates(berlin(), date_of(date), date_of(date))
   listed = all_rows(calendar, day, enough: enough)
   expect listed.all(row => row.occurrence.span.is_in(day))

@@ -1,4 +1,4 @@
-import ./samples { ics }
+import ./samples { ics, parameter_texts }
 
 // Says which of "ann" and "bob" attend an event with these lines.
 fn attending(lines: Str) -> Text {
@@ -57,20 +57,10 @@ test "a line with no address names nobody, and nor does any other kind of line" 
   expect attending(lines) == "names nobody"
 }
 
-// Lists every text of up to four of the pieces that a guest's parameters are made of.
-fn parameter_texts() -> List<Text> {
-  pieces = ["CN=a", ";", ":", "\"", "MailTo:bob", "PARTSTAT=DECLINED"]
-  var texts: List<Text> = [""]
-  for _ in 0..4 {
-    texts = [""] + texts.flat_map(text => pieces.map(piece => "{text}{piece}"))
-  }
-
-  texts
-}
-
 test "however its parameters are written, a line names just the address that ends it" {
   name = each("ATTENDEE", "ORGANIZER")
-  for text in parameter_texts() {
+  pieces: [Str] = ["CN=a", ";", ":", "\"", "MailTo:bob", "PARTSTAT=DECLINED"]
+  for text in parameter_texts(pieces) {
     found = mentions(ical.parse(ics(["{name};{text}:mailto:ann"]))[0].children[0])
     expect found is [(address, _)] and address == "ann"
   }

@@ -117,8 +117,8 @@ apart = [at_nine + guests(range(5 * n, 5 * n + 5)) for n in range(30_000)]
 check("all at once, sharing none", apart, "30,000 events.", seconds=10)
 check("and one with them all", [*apart[1:], at_nine + guests(range(150_000))], all_clash, seconds=10)
 
-replies = [f"UID:a\n{at_nine}{guests([n])}" for n in range(30_000)]
-check("a tied version from each guest", replies, "1 event.", seconds=10)
+tied_versions = [f"UID:a\n{at_nine}{guests([n])}" for n in range(30_000)]
+check("a tied version from each guest", tied_versions, "1 event.", seconds=10)
 
 invitations = [f"UID:{n}\n{event}" for n, event in enumerate(apart)]
 check("a bare reply to each", invitations, "30,000 events.", seconds=10,
