@@ -1,18 +1,19 @@
 // These tests run the real main on a simulated machine.
 import random
 import server/scenarios { CommandResult, run_command, start_command, write_file }
+import ./commands/meetings {
+  ann, at, bob, cy, drill_and_audit, drill_left_out, interview, meeting, night_work, standup,
+  standup_edit,
+}
+import ./commands/tool {
+  explain_on, february_heading, list_february, list_march, march_heading, one_unread, with_tool,
+}
 import ./plain_rules { one_of }
 import ./samples { date_of, ics, sent_as }
 
-const team: [u8] = embed "../examples/team.ics"
-
-fn with_tool(scene: fn()) {
-  scenarios.run(main, autostart: false, files: [("team.ics", team)], scene)
-}
-
 test "a month's agenda" with scenarios {
   stdout = """
-    Agenda for 2027-02-01 to 2027-02-28 (Europe/Berlin)
+    {february_heading}
 
     Mon 2027-02-01
     ! 09:00-10:00  Training
@@ -142,8 +143,7 @@ test "an unreadable event is reported, and the rest are listed" with scenarios {
       09:00:05     (no title)
 
     1 event.
-    This agenda may be incomplete: 1 entry couldn't be read.
-
+    {one_unread}
     """
   stderr = "agenda: -:5: left out \"Ping\": RRULE: FREQ=HOURLY is invalid or not supported\n"
   with_tool(() => {
@@ -190,32 +190,15 @@ test "a reader that goes away ends the tool with 141" with scenarios {
   })
 }
 
-const in_berlin = "TZID=Europe/Berlin"
-
-fn drill_and_audit() -> Text {
-  ics([
-    "UID:1 | DTSTAMP:20270101T100000Z | SUMMARY:Fire drill"
-      + " | DTSTART;{in_berlin}:20270203T110000 | DURATION:PT1H",
-    "UID:1 | DTSTAMP:20270101T100001Z | SUMMARY:Audit"
-      + " | DTSTART;{in_berlin}:20270210T090000 | DURATION:PT1H",
-  ])
-}
-
-const list_february = "list - --month 2027-02 --zone Europe/Berlin"
-
-const drill_left_out =
-  "agenda: -:2: left out \"Fire drill\": it shares its UID with a later entry\n"
-
 test "an event that loses to another with its UID is reported" with scenarios {
   stdout = """
-    Agenda for 2027-02-01 to 2027-02-28 (Europe/Berlin)
+    {february_heading}
 
     Wed 2027-02-10
       09:00-10:00  Audit
 
     1 event.
-    This agenda may be incomplete: 1 entry couldn't be read.
-
+    {one_unread}
     """
   with_tool(() => {
     expect run_command(list_february, drill_and_audit())
@@ -226,16 +209,15 @@ test "an event that loses to another with its UID is reported" with scenarios {
 test "an older version goes quietly if it has the same title or start, or was canceled"
     with scenarios {
   input = ics([
-    "UID:1 | SEQUENCE:0 | SUMMARY:Audit | DTSTART;{in_berlin}:20270203T090000 | DURATION:PT1H",
-    "UID:1 | SEQUENCE:1 | SUMMARY:Audit | DTSTART;{in_berlin}:20270210T090000 | DURATION:PT1H",
+    "{meeting("1", "Audit", "0203T0900")} | SEQUENCE:0",
+    "{meeting("1", "Audit", "0210T0900")} | SEQUENCE:1",
     "UID:2 | SEQUENCE:0 | SUMMARY:Lunch | DTSTART:20270211T110000Z | DURATION:PT1H",
-    "UID:2 | SEQUENCE:1 | SUMMARY:Team lunch | DTSTART;{in_berlin}:20270211T120000 | DURATION:PT1H",
-    "UID:3 | SEQUENCE:0 | STATUS:CANCELLED | SUMMARY:Party"
-      + " | DTSTART;{in_berlin}:20270205T180000 | DURATION:PT2H",
-    "UID:3 | SEQUENCE:1 | SUMMARY:Dinner | DTSTART;{in_berlin}:20270212T190000 | DURATION:PT2H",
+    "{meeting("2", "Team lunch", "0211T1200")} | SEQUENCE:1",
+    "{meeting("3", "Party", "0205T1800", "PT2H")} | SEQUENCE:0 | STATUS:CANCELLED",
+    "{meeting("3", "Dinner", "0212T1900", "PT2H")} | SEQUENCE:1",
   ])
   stdout = """
-    Agenda for 2027-02-01 to 2027-02-28 (Europe/Berlin)
+    {february_heading}
 
     Wed 2027-02-10
       09:00-10:00  Audit
@@ -254,17 +236,12 @@ test "an older version goes quietly if it has the same title or start, or was ca
   })
 }
 
-fn standup(hour: Str, more: Str) -> Text {
-  "UID:s | SUMMARY:Standup | DTSTART;{in_berlin}:20270201T{hour}0000 | DURATION:PT30M"
-    + " | RRULE:FREQ=WEEKLY;COUNT=3 | {more}"
-}
-
 test "a guest's badly written name doesn't drop a series" with scenarios {
   guests =
     `ATTENDEE;CN=Doe; John:mailto:john@example.com | ORGANIZER;CN="Ann:mailto:ann@example.com`
-  input = ics([standup("09", "{guests} | EXDATE;{in_berlin}:20270208T090000")])
+  input = ics(["{standup("0201T0900")} | {guests} | EXDATE{at("0208T0900")}"])
   stdout = """
-    Agenda for 2027-02-01 to 2027-02-28 (Europe/Berlin)
+    {february_heading}
 
     Mon 2027-02-01
       09:00-09:30  Standup
@@ -280,12 +257,10 @@ test "a guest's badly written name doesn't drop a series" with scenarios {
   })
 }
 
-const one_unread = "This agenda may be incomplete: 1 entry couldn't be read.\n"
-
 test "an unreadable event is explained as unknown, unless another is asked for" with scenarios {
   input = ics([
-    standup("09", "EXDATE;TZID:20270208T090000"),
-    "UID:r | SUMMARY:Review | DTSTART;{in_berlin}:20270208T150000 | DURATION:PT1H",
+    "{standup("0201T0900")} | EXDATE;TZID:20270208T090000",
+    meeting("r", "Review", "0208T1500"),
   ])
   unknown = "Standup (line 8)\n  Unknown: it couldn't be read.\n"
   (option, sections) = each(
@@ -296,7 +271,7 @@ test "an unreadable event is explained as unknown, unless another is asked for" 
   stdout = "Mon 2027-02-08 (Europe/Berlin)\n\n{sections}\n{one_unread}"
   stderr = "agenda: -:8: left out \"Standup\": expected NAME:VALUE\n"
   with_tool(() => {
-    expect run_command("explain - 2027-02-08 --zone Europe/Berlin{option}", input)
+    expect run_command("{explain_on("2027-02-08")}{option}", input)
       == CommandResult { exit_code: 1, stdout, stderr }
   })
 }
@@ -305,27 +280,22 @@ test "so is an event that lost to another with its UID" with scenarios {
   stdout = "Wed 2027-02-03 (Europe/Berlin)\n\n"
     + "Fire drill (line 2)\n  Unknown: it couldn't be read.\n\n{one_unread}"
   with_tool(() => {
-    expect run_command("explain - 2027-02-03 --event fire --zone Europe/Berlin", drill_and_audit())
+    expect run_command("{explain_on("2027-02-03")} --event fire", drill_and_audit())
       == CommandResult { exit_code: 1, stdout, stderr: drill_left_out }
   })
 }
 
-fn standup_edit(from: Str, to: Str) -> Text {
-  "UID:s | RECURRENCE-ID;{in_berlin}:202702{from}0000 | DTSTART;{in_berlin}:202702{to}0000"
-}
-
 test "an edit whose occurrence is gone says that it may be outdated" with scenarios {
   input = ics([
-    standup("10", "EXDATE;{in_berlin}:20270215T100000"),
-    standup_edit("01T10", to: "02T10"),
-    standup_edit("08T09", to: "09T14"),
-    standup_edit("15T10", to: "16T10"),
-    standup_edit("22T10", to: "22T10"),
-    "UID:g | SUMMARY:Guest talk | RECURRENCE-ID;{in_berlin}:20270209T130000"
-      + " | DTSTART;{in_berlin}:20270209T140000 | DURATION:PT1H",
+    "{standup("0201T1000")} | EXDATE{at("0215T1000")}",
+    standup_edit("0201T1000", to: "0202T1000"),
+    standup_edit("0208T0900", to: "0209T1400"),
+    standup_edit("0215T1000", to: "0216T1000"),
+    standup_edit("0222T1000", to: "0222T1000"),
+    "{meeting("g", "Guest talk", "0209T1400")} | RECURRENCE-ID{at("0209T1300")}",
   ])
   listed = """
-    Agenda for 2027-02-01 to 2027-02-28 (Europe/Berlin)
+    {february_heading}
 
     Tue 2027-02-02
       10:00-10:30  Standup (moved from Mon 2027-02-01 10:00)
@@ -357,33 +327,27 @@ test "an edit whose occurrence is gone says that it may be outdated" with scenar
     """
   with_tool(() => {
     expect run_command(list_february, input) == CommandResult { stdout: listed }
-    expect run_command("explain - 2027-02-22 --event standup --zone Europe/Berlin", input)
+    expect run_command("{explain_on("2027-02-22")} --event standup", input)
       == CommandResult { stdout: explained }
   })
 }
 
-const list_march = "list - --month 2027-03 --zone Europe/Berlin"
-const ann = "mailto:ann@example.com"
-const bob = "mailto:bob@example.com"
-const cy = "mailto:cy@example.com"
-
 test "a clash needs somebody in both, and says who" with scenarios {
   input = ics([
-    "UID:a | SUMMARY:Planning | DTSTART;{in_berlin}:20270301T090000 | DURATION:PT1H"
-      + " | ORGANIZER:{bob} | ATTENDEE:{ann} | ATTENDEE:{cy} | LOCATION:Online",
-    "UID:b | SUMMARY:Interview | DTSTART;{in_berlin}:20270301T090000 | DURATION:PT45M"
-      + " | ORGANIZER:mailto:dee@example.com | ATTENDEE;CUTYPE=ROOM:mailto:room1@example.com"
+    "{meeting("a", "Planning", "0301T0900")} | ORGANIZER:{bob} | ATTENDEE:{ann} | ATTENDEE:{cy}"
       + " | LOCATION:Online",
-    "UID:c | SUMMARY:Review | DTSTART;{in_berlin}:20270301T093000 | DURATION:PT1H"
-      + " | ORGANIZER:MAILTO:Bob@Example.com | ATTENDEE;CN=\"Lee, Ann\";PARTSTAT=TENTATIVE:{ann}"
+    "{meeting("b", "Interview", "0301T0900", "PT45M")} | ORGANIZER:mailto:dee@example.com"
+      + " | ATTENDEE;CUTYPE=ROOM:mailto:room1@example.com | LOCATION:Online",
+    "{meeting("c", "Review", "0301T0930")} | ORGANIZER:MAILTO:Bob@Example.com"
+      + " | ATTENDEE;CN=\"Lee, Ann\";PARTSTAT=TENTATIVE:{ann}"
       + " | ATTENDEE;CUTYPE=ROOM:mailto:room1@example.com",
-    "UID:d | SUMMARY:All hands | DTSTART;{in_berlin}:20270301T101500 | DURATION:PT30M",
-    "UID:e | SUMMARY:Support | DTSTART;{in_berlin}:20270301T090000 | DURATION:PT30M"
-      + " | ATTENDEE:mailto:eli@example.com | LOCATION:Online | BEGIN:VALARM | ACTION:EMAIL"
-      + " | TRIGGER:-PT5M | ATTENDEE:{ann} | END:VALARM",
+    meeting("d", "All hands", "0301T1015", "PT30M"),
+    "{meeting("e", "Support", "0301T0900", "PT30M")} | ATTENDEE:mailto:eli@example.com"
+      + " | LOCATION:Online | BEGIN:VALARM | ACTION:EMAIL | TRIGGER:-PT5M | ATTENDEE:{ann}"
+      + " | END:VALARM",
   ])
   stdout = """
-    Agenda for 2027-03-01 to 2027-03-31 (Europe/Berlin)
+    {march_heading}
 
     Mon 2027-03-01
       09:00-09:30  Support @ Online
@@ -406,24 +370,21 @@ test "a clash needs somebody in both, and says who" with scenarios {
 
 test "those who declined, or are only in a losing version, make no clash" with scenarios {
   input = ics([
-    "UID:a | SUMMARY:Budget | DTSTART;{in_berlin}:20270302T090000 | DURATION:PT1H"
-      + " | ORGANIZER:{ann} | ATTENDEE;PARTSTAT=DECLINED:{ann} | ATTENDEE:{bob}",
-    "UID:b | SUMMARY:Dentist | DTSTART;{in_berlin}:20270302T093000 | DURATION:PT1H"
-      + " | ORGANIZER:{ann}",
-    "UID:c | SUMMARY:Retro | DTSTART;{in_berlin}:20270303T090000 | DURATION:PT1H"
-      + " | ATTENDEE;PARTSTAT=DECLINED:{ann} | ATTENDEE;PARTSTAT=declined:{bob}",
-    "UID:d | SUMMARY:Fire drill | DTSTART;{in_berlin}:20270303T093000 | DURATION:PT1H",
-    "UID:e | SUMMARY:Audit | DTSTART;{in_berlin}:20270304T090000 | DURATION:PT1H | SEQUENCE:0"
+    "{meeting("a", "Budget", "0302T0900")} | ORGANIZER:{ann} | ATTENDEE;PARTSTAT=DECLINED:{ann}"
       + " | ATTENDEE:{bob}",
-    "UID:e | SUMMARY:Audit | DTSTART;{in_berlin}:20270304T090000 | DURATION:PT1H | SEQUENCE:1"
-      + " | ATTENDEE;PARTSTAT=DECLINED:{cy}",
-    "UID:e | SUMMARY:Audit | DTSTART;{in_berlin}:20270304T090000 | DURATION:PT1H | SEQUENCE:1"
-      + " | ATTENDEE:{cy} | ATTENDEE;PARTSTAT=DECLINED;CN=Doe; John:mailto:john@example.com",
-    "UID:f | SUMMARY:Demo | DTSTART;{in_berlin}:20270304T093000 | DURATION:PT1H"
-      + " | ATTENDEE:{bob} | ATTENDEE:{cy} | ATTENDEE:mailto:john@example.com | ATTENDEE;x",
+    "{meeting("b", "Dentist", "0302T0930")} | ORGANIZER:{ann}",
+    "{meeting("c", "Retro", "0303T0900")} | ATTENDEE;PARTSTAT=DECLINED:{ann}"
+      + " | ATTENDEE;PARTSTAT=declined:{bob}",
+    meeting("d", "Fire drill", "0303T0930"),
+    "{meeting("e", "Audit", "0304T0900")} | SEQUENCE:0 | ATTENDEE:{bob}",
+    "{meeting("e", "Audit", "0304T0900")} | SEQUENCE:1 | ATTENDEE;PARTSTAT=DECLINED:{cy}",
+    "{meeting("e", "Audit", "0304T0900")} | SEQUENCE:1 | ATTENDEE:{cy}"
+      + " | ATTENDEE;PARTSTAT=DECLINED;CN=Doe; John:mailto:john@example.com",
+    "{meeting("f", "Demo", "0304T0930")} | ATTENDEE:{bob} | ATTENDEE:{cy}"
+      + " | ATTENDEE:mailto:john@example.com | ATTENDEE;x",
   ])
   stdout = """
-    Agenda for 2027-03-01 to 2027-03-31 (Europe/Berlin)
+    {march_heading}
 
     Tue 2027-03-02
       09:00-10:00  Budget
@@ -449,15 +410,13 @@ test "those who declined, or are only in a losing version, make no clash" with s
 
 test "only real clashes are named and counted" with scenarios {
   input = ics([
-    "UID:w | SUMMARY:Workshop | DTSTART;{in_berlin}:20270305T090000 | DURATION:PT8H"
-      + " | ATTENDEE:{ann} | ATTENDEE:{bob}",
-    "UID:0 | SUMMARY:Support | DTSTART;{in_berlin}:20270305T090000 | DURATION:PT30M"
-      + " | ATTENDEE:{cy}",
-    "UID:1 | SUMMARY:Call | DTSTART;{in_berlin}:20270305T100000 | DURATION:PT30M"
-      + " | RRULE:FREQ=DAILY;BYHOUR=10,11,12,13;COUNT=4 | ATTENDEE:{bob} | ATTENDEE:{ann}",
+    "{meeting("w", "Workshop", "0305T0900", "PT8H")} | ATTENDEE:{ann} | ATTENDEE:{bob}",
+    "{meeting("0", "Support", "0305T0900", "PT30M")} | ATTENDEE:{cy}",
+    "{meeting("1", "Call", "0305T1000", "PT30M")} | RRULE:FREQ=DAILY;BYHOUR=10,11,12,13;COUNT=4"
+      + " | ATTENDEE:{bob} | ATTENDEE:{ann}",
   ])
   stdout = """
-    Agenda for 2027-03-01 to 2027-03-31 (Europe/Berlin)
+    {march_heading}
 
     Fri 2027-03-05
       09:00-09:30  Support
@@ -480,17 +439,6 @@ test "only real clashes are named and counted" with scenarios {
   })
 }
 
-fn night_work() -> Text {
-  ics([
-    "UID:n | SUMMARY:Night deploy | DTSTART;{in_berlin}:20270331T230000 | DURATION:PT3H"
-      + " | ORGANIZER:{ann} | ATTENDEE:{bob}",
-    "UID:b | SUMMARY:Backup | DTSTART;{in_berlin}:20270401T003000 | DURATION:PT1H"
-      + " | ORGANIZER:{cy}",
-    "UID:m | SUMMARY:Migration | DTSTART;{in_berlin}:20270401T010000 | DURATION:PT1H"
-      + " | ORGANIZER:{bob}",
-  ])
-}
-
 test "outside the period too, a clash needs somebody in both" with scenarios {
   stdout = """
     Wed 2027-03-31 (Europe/Berlin)
@@ -500,31 +448,27 @@ test "outside the period too, a clash needs somebody in both" with scenarios {
 
     """
   with_tool(() => {
-    expect run_command("explain - 2027-03-31 --zone Europe/Berlin", night_work())
-      == CommandResult { stdout }
+    expect run_command(explain_on("2027-03-31"), night_work()) == CommandResult { stdout }
   })
 }
 
 fn anns_month() -> Text {
   ics([
-    "UID:s | SUMMARY:Standup | DTSTART;{in_berlin}:20270301T090000 | DURATION:PT30M"
-      + " | RRULE:FREQ=WEEKLY;COUNT=4 | ORGANIZER:{bob} | ATTENDEE:{ann}",
-    "UID:s | RECURRENCE-ID;{in_berlin}:20270308T090000 | DTSTART;{in_berlin}:20270308T090000"
-      + " | ORGANIZER:{bob} | ATTENDEE;PARTSTAT=DECLINED:{ann}",
-    "UID:s | RECURRENCE-ID;{in_berlin}:20270315T090000 | DTSTART;{in_berlin}:20270316T090000",
-    "UID:s | RECURRENCE-ID;{in_berlin}:20270322T090000 | DTSTART;{in_berlin}:20270322T090000"
-      + " | ORGANIZER:{bob} | ATTENDEE:{cy}",
+    "{standup("0301T0900", count: 4)} | ORGANIZER:{bob} | ATTENDEE:{ann}",
+    "{standup_edit("0308T0900", to: "0308T0900")} | ORGANIZER:{bob}"
+      + " | ATTENDEE;PARTSTAT=DECLINED:{ann}",
+    standup_edit("0315T0900", to: "0316T0900"),
+    "{standup_edit("0322T0900", to: "0322T0900")} | ORGANIZER:{bob} | ATTENDEE:{cy}",
     "UID:l | SUMMARY:Leave | DTSTART;VALUE=DATE:20270301 | DTEND;VALUE=DATE:20270309"
       + " | TRANSP:OPAQUE | ORGANIZER:{bob}",
-    "UID:h | SUMMARY:All hands | DTSTART;{in_berlin}:20270308T091500 | DURATION:PT1H",
-    "UID:r | SUMMARY:Review | DTSTART;{in_berlin}:20270316T091500 | DURATION:PT1H"
-      + " | ORGANIZER:{ann} | ATTENDEE:{cy}",
+    meeting("h", "All hands", "0308T0915"),
+    "{meeting("r", "Review", "0316T0915")} | ORGANIZER:{ann} | ATTENDEE:{cy}",
   ])
 }
 
 test "a person's agenda has what they attend, and their own clashes" with scenarios {
   stdout = """
-    Agenda for 2027-03-01 to 2027-03-31 (Europe/Berlin), for ann@example.com
+    {march_heading}, for ann@example.com
 
     Mon 2027-03-01
       09:00-09:30  Standup
@@ -549,21 +493,19 @@ test "a person's agenda has what they attend, and their own clashes" with scenar
 
 test "a person may be named only in an entry that's left out" with scenarios {
   input = ics([
-    "UID:p | SUMMARY:Patrol | DTSTART;{in_berlin}:20270301T090000 | DURATION:PT10M"
-      + " | RRULE:FREQ=HOURLY | ATTENDEE:mailto:dee@example.com",
-    "UID:h | SUMMARY:All hands | DTSTART;{in_berlin}:20270308T091500 | DURATION:PT1H",
-    "UID:r | SUMMARY:Review | DTSTART;{in_berlin}:20270308T090000 | DURATION:PT1H"
-      + " | ORGANIZER:{ann}",
+    "{meeting("p", "Patrol", "0301T0900", "PT10M")} | RRULE:FREQ=HOURLY"
+      + " | ATTENDEE:mailto:dee@example.com",
+    meeting("h", "All hands", "0308T0915"),
+    "{meeting("r", "Review", "0308T0900")} | ORGANIZER:{ann}",
   ])
   stdout = """
-    Agenda for 2027-03-01 to 2027-03-31 (Europe/Berlin), for dee@example.com
+    {march_heading}, for dee@example.com
 
     Mon 2027-03-08
       09:15-10:15  All hands
 
     1 event.
-    This agenda may be incomplete: 1 entry couldn't be read.
-
+    {one_unread}
     """
   stderr = "agenda: -:7: left out \"Patrol\": RRULE: FREQ=HOURLY is invalid or not supported\n"
   with_tool(() => {
@@ -579,7 +521,7 @@ test "or only in a canceled event, a losing version, or one that they declined" 
     ics(["{event} | ATTENDEE;x:mailto:ann", "{event} | SEQUENCE:1 | ATTENDEE:bob"]),
     ics(["{event} | ATTENDEE;PARTSTAT=DECLINED:ann"]),
   )
-  stdout = "Agenda for 2027-03-01 to 2027-03-31 (Europe/Berlin), for ann\n\n0 events.\n"
+  stdout = "{march_heading}, for ann\n\n0 events.\n"
   with_tool(() => {
     expect run_command("{list_march} --person ann", input) == CommandResult { stdout }
   })
@@ -615,15 +557,9 @@ test "a person's explanation says what they declined, or aren't invited to" with
 
     """
   with_tool(() => {
-    expect run_command(
-      "explain - 2027-03-08 --zone Europe/Berlin --person ann@example.com",
-      anns_month(),
-    ) == CommandResult { stdout }
+    expect run_command("{explain_on("2027-03-08")} --person ann@example.com", anns_month())
+      == CommandResult { stdout }
   })
-}
-
-fn meeting(uid: Str, title: Str, start: Str) -> Text {
-  "UID:{uid} | SUMMARY:{title} | DTSTART;{in_berlin}:2027{start}00 | DURATION:PT1H"
 }
 
 // A calendar with these events, and a standup that's never asked for.
@@ -632,13 +568,11 @@ fn with_standup(events: [Str]) -> Text {
   ics([weekdays[..]] + events)
 }
 
-const march_heading = "Agenda for 2027-03-01 to 2027-03-31 (Europe/Berlin)"
-
 test "a series is chosen whole, by part of its title in any case" with scenarios {
   input = with_standup([
     "{meeting("p", "Sprint planning", "0222T1400")} | RRULE:FREQ=WEEKLY;COUNT=5"
-      + " | EXDATE;{in_berlin}:20270308T140000 | LOCATION:Room 2",
-    "{meeting("p", "Kickoff", "0303T1100")} | RECURRENCE-ID;{in_berlin}:20270222T140000",
+      + " | EXDATE{at("0308T1400")} | LOCATION:Room 2",
+    "{meeting("p", "Kickoff", "0303T1100")} | RECURRENCE-ID{at("0222T1400")}",
   ])
   stdout = """
     {march_heading}, matching "PLAN"
@@ -686,7 +620,7 @@ test "or by its whole UID" with scenarios {
 test "or by the title of an edit, even outside the period" with scenarios {
   input = with_standup([
     "{meeting("d", "Demo", "0226T1500")} | RRULE:FREQ=MONTHLY;BYDAY=-1FR",
-    "{meeting("d", "Demo and retro", "0430T1500")} | RECURRENCE-ID;{in_berlin}:20270430T150000",
+    "{meeting("d", "Demo and retro", "0430T1500")} | RECURRENCE-ID{at("0430T1500")}",
   ])
   stdout =
     "{march_heading}, matching \"retro\"\n\nFri 2027-03-26\n  15:00-16:00  Demo\n\n1 event.\n"
@@ -736,16 +670,16 @@ test "and with those that aren't chosen, which are named but not listed or count
     """
   with_tool(() => {
     expect run_command("{list_march} --event lunch", input) == CommandResult { stdout }
-    expect run_command("explain - 2027-03-10 --event lunch --zone Europe/Berlin", input).stdout
+    expect run_command("{explain_on("2027-03-10")} --event lunch", input).stdout
       .ends_with("12:30-13:30. It clashes with Design review.\n")
   })
 }
 
 test "with a person too, an occurrence has to be chosen and attended" with scenarios {
   designs: List<Text> = [
-    "{meeting("a", "Design review", "0302T1300")} | RRULE:FREQ=WEEKLY;COUNT=2"
-      + " | ATTENDEE:{ann} | ATTENDEE:{bob}",
-    "{meeting("a", "Design review", "0309T1300")} | RECURRENCE-ID;{in_berlin}:20270309T130000"
+    "{meeting("a", "Design review", "0302T1300")} | RRULE:FREQ=WEEKLY;COUNT=2 | ATTENDEE:{ann}"
+      + " | ATTENDEE:{bob}",
+    "{meeting("a", "Design review", "0309T1300")} | RECURRENCE-ID{at("0309T1300")}"
       + " | ATTENDEE;PARTSTAT=DECLINED:{ann} | ATTENDEE:{bob}",
   ]
   code = "{meeting("b", "Code review", "0304T1300")} | ATTENDEE:{bob}"
@@ -787,8 +721,7 @@ test "what's left out is reported whatever is chosen, and isn't said not to matc
     ("fire", "0 events.\n"),
     ("retro", "No event matches \"retro\".\n"),
   )
-  stdout = "Agenda for 2027-02-01 to 2027-02-28 (Europe/Berlin), matching \"{words}\"\n\n"
-    + "{body}{one_unread}"
+  stdout = "{february_heading}, matching \"{words}\"\n\n{body}{one_unread}"
   with_tool(() => {
     expect run_command("{list_february} --event {words}", drill_and_audit())
       == CommandResult { exit_code: 1, stdout, stderr: drill_left_out }
@@ -842,8 +775,6 @@ test "any other zone of the machine's has the machine's rules" with scenarios {
       == CommandResult { stdout: tokyo.replace("(Asia/Tokyo)", heading) }
   })
 }
-
-const february_heading = "Agenda for 2027-02-01 to 2027-02-28 (Europe/Berlin)"
 
 test "a colon in a guest's parameters hides neither their meeting nor their clash" with scenarios {
   input = ics([
@@ -920,7 +851,7 @@ test "one guest's reply doesn't take the meeting from the others" with scenarios
 }
 
 test "a reply is only read if the file has nothing else of its event" with scenarios {
-  second = "RECURRENCE-ID;{in_berlin}:20270208T090000"
+  second = "RECURRENCE-ID{at("0208T0900")}"
   input = sent_as("reply", ["UID:s | SEQUENCE:1 | {bob_says("ACCEPTED")}"])
     + ics(["{meeting("s", "Standup", "0201T0900")} | RRULE:FREQ=WEEKLY;COUNT=2 | {both_invited}"])
     + sent_as("REPLY", [
@@ -950,10 +881,6 @@ test "a reply is only read if the file has nothing else of its event" with scena
   })
 }
 
-fn interview(name: Str, planned: Str, start: Str) -> Text {
-  "{meeting("i", "Interview {name}", start)} | RECURRENCE-ID;{in_berlin}:2027{planned}00"
-}
-
 test "with no main entry, each edit is explained under its own title" with scenarios {
   input = ics([
     interview("Alice", planned: "0201T0900", start: "0201T0900"),
@@ -976,8 +903,7 @@ test "with no main entry, each edit is explained under its own title" with scena
     """
   option = each("", " --event alice")
   with_tool(() => {
-    expect run_command("explain - 2027-02-08 --zone Europe/Berlin{option}", input)
-      == CommandResult { stdout }
+    expect run_command("{explain_on("2027-02-08")}{option}", input) == CommandResult { stdout }
   })
 }
 
@@ -985,7 +911,7 @@ test "a series is explained under the line of its winning main entry" with scena
   input = ics([
     meeting("1", "Fire drill", "0201T1100"),
     "{meeting("1", "Audit", "0202T1100")} | SEQUENCE:1",
-    "{standup_edit("09T14", to: "09T15")} | DURATION:PT1H",
+    "{standup_edit("0209T1400", to: "0209T1500")} | DURATION:PT1H",
     "{meeting("s", "Standup", "0202T1400")} | RRULE:FREQ=WEEKLY",
   ])
   stdout = """
@@ -1003,14 +929,14 @@ test "a series is explained under the line of its winning main entry" with scena
     {one_unread}
     """
   with_tool(() => {
-    expect run_command("explain - 2027-02-02 --zone Europe/Berlin", input)
+    expect run_command(explain_on("2027-02-02"), input)
       == CommandResult { exit_code: 1, stdout, stderr: drill_left_out }
   })
 }
 
 test "a cancellation that has lost its BEGIN or its END has the file refused" with scenarios {
   weekly = "{meeting("s", "Standup", "0201T0900")} | RRULE:FREQ=WEEKLY"
-  canceled = "UID:s | RECURRENCE-ID;{in_berlin}:20270208T090000 | STATUS:CANCELLED"
+  canceled = "UID:s | RECURRENCE-ID{at("0208T0900")} | STATUS:CANCELLED"
   (input, problem) = each(
     (ics(["{weekly} | {canceled}"]), "8: UID: another event begins with no BEGIN:VEVENT"),
     (
