@@ -8,7 +8,7 @@ fn why(entries: [Str], date: Str) -> List<Absence> {
 const mondays = "UID:a | DTSTART:20270201T090000Z | RRULE:FREQ=WEEKLY;COUNT=3"
 const second_monday = "UID:a | RECURRENCE-ID:20270208T090000Z"
 
-test "before, during and after a series" {
+test "a date before, between or after a series' occurrences has its own reason" {
   expect why([mondays], "20270125") is [:not_begun(_)]
   expect why([mondays], "20270208").is_empty()
   expect why([mondays], "20270209") is [:mismatch(_, _, :weekday)]
@@ -17,7 +17,7 @@ test "before, during and after a series" {
     is [:past_until(_)]
 }
 
-test "each kind of exception" {
+test "each kind of exception has its own reason" {
   expect why(["{mondays} | EXDATE:20270208"], "20270208") == [:excluded(utc("20270208T090000"))]
   expect why([mondays, "{second_monday} | STATUS:CANCELLED"], "20270208") is [:canceled(_)]
   expect why([mondays, "{second_monday} | DTSTART:20270301T090000Z"], "20270208") is [:moved(_)]
@@ -29,7 +29,7 @@ test "an excluded occurrence explains each day that it would have covered" {
   expect why(["{mondays} | DURATION:P2D | EXDATE:20270208"], "20270210") is [:excluded(_)]
 }
 
-test "an event with no rule" {
+test "an event with no rule is missing because it doesn't repeat" {
   expect why([each("DTSTART:20270201", second_monday)], "20270202") is [:not_repeating]
 }
 
@@ -45,7 +45,7 @@ test "a rule is judged by the date in its own zone" {
     and date == date_of("20270207")
 }
 
-test "that date goes by the rule's time of day, and not by the first start's" {
+test "the date in a rule's own zone goes by its time of day, and not by the first start's" {
   evenings = "DTSTART;TZID=America/New_York:20270201T090000 | RRULE:FREQ=WEEKLY;BYHOUR=20"
   expect why([evenings], "20270210") is [:mismatch(_, date, :weekday)]
     and date == date_of("20270209")

@@ -116,7 +116,9 @@ test "a drawn calendar's agenda is the plain model's, word for word" (seed: u64)
 // These find series, edits, older versions, everything or nothing in a drawn calendar.
 const drawn_words: List<Text> = ["A", "b", " c ", "d0", "0", "1", "2", "z", "", "nothing"]
 
-test "so is its agenda for some chosen events, with all their clashes" (seed: u64) {
+test "a drawn calendar's agenda for chosen events is the plain model's, with all their clashes" (
+  seed: u64,
+) {
   var rng = random.new(seed)
   plain = PlainCalendar.draw(edit rng, spoil_chance: 0.2)
   calendar = plain_agendas.parse(plain)
@@ -202,7 +204,7 @@ test "a series' edits are quick to read and to list, however it's planned and th
   expect text.count(" 09:00)\n") == 5000 and text.ends_with("\n5,000 events.\n")
 }
 
-test "the words are repeated as they were given, but for control characters" {
+test "--event's words are repeated as they were given, but for control characters" {
   calendar = calendar_of([])
   (words, shown) = each((" Café ", " Café "), ("", ""), ("a\n\u{1b}[31m", "a\u{fffd}\u{fffd}[31m"))
   expect render(calendar, date_at(0), date_at(0), Selection { words })

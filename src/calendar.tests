@@ -140,7 +140,7 @@ test "any two kinds of entry that run together have the file refused, at the sec
   }
 }
 
-test "so does any kind of edit that's outside a VEVENT" {
+test "any kind of edit that's outside a VEVENT has the file refused" {
   stray = each(entry_kinds().filter(entry => entry.contains("RECURRENCE-ID")))
   edge = each("BEGIN:VEVENT", "END:VCALENDAR")
   text = ics([weekly]).replace(edge, "{stray.replace(" | ", "\n")}\n{edge}")
@@ -346,7 +346,7 @@ test "an all-day series ends on the date that its UNTIL gives, on either side of
   expect Calendar.parse(text, Frozen.of(viewer)).year_of("a").size == 3
 }
 
-test "a loser is quiet if it's like any of the versions that tie for latest" {
+test "a losing version goes quietly if it's like any of those that tie for latest" {
   tied =
     ["A | DTSTART:20270201", "B | DTSTART:20270202"].map(it => "UID:a | SEQUENCE:1 | SUMMARY:{it}")
   (loser, titles) = each(
@@ -382,12 +382,12 @@ test "an unused line's parameters, however written, never lose an event" {
   }
 }
 
-test "nor do any other bytes in them" (bytes: List<u8>) {
+test "no bytes in a guest's parameters lose the event" (bytes: List<u8>) {
   input = with_bytes(ics(["{weekly} | ATTENDEE;?"]), [bytes.filter(byte => byte != '\n')])
   expect parse_for_berlin(input).starts() == "0201 0208"
 }
 
-test "any other malformed line still leaves its series out, even after one that's ignored" {
+test "a malformed line that may be needed leaves its series out, even after one that's ignored" {
   others: List<Text> = ["ATTENDEE", "Doe, John;x:y", ";x:y", "\"ATTENDEE\";x:y", "ATTENDEE ;x:y"]
   bad = each(needed_names.map(name => "{name};TZID:20270208T090000") + others)
   for entries in [
@@ -401,7 +401,7 @@ test "any other malformed line still leaves its series out, even after one that'
   }
 }
 
-test "in a time zone, any malformed line still makes its events unreadable" {
+test "in a time zone, any malformed line makes its events unreadable" {
   text = invitation("+0100", "20270205").replace("END:STANDARD", "TZNAME;x\nEND:STANDARD")
   expect parse_for_berlin(text).unreadable.size == 1
 }

@@ -18,7 +18,7 @@ fn edit_of(lines: Str, master: Master?) -> (Moment, Edit) {
 const in_new_york = "DTSTART;TZID=America/New_York:20270201T200000"
 const all_day = "DTSTART;VALUE=DATE:20270201"
 
-test "an event's length" {
+test "an event's length comes from its DTEND or DURATION, or else its kind" {
   (lines, length) = each(
     ("{in_new_york}", Length {}),
     ("{in_new_york} | DTEND:20270202T023000Z", Length { exact: 90m }),
@@ -35,7 +35,7 @@ test "an event keeps its length if the clocks skip its start" {
   expect master_of("DTSTART:20270328T023000 | DTEND:20270328T030000").schedule.length.exact == 30m
 }
 
-test "each way to write an excluded date" {
+test "a date is excluded, however its EXDATE is written" {
   exdate = each(
     ";TZID=America/New_York:20270208T200000",
     ":20270209T010000Z",

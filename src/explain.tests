@@ -39,7 +39,7 @@ test "each part of a rule is put in words" {
   expect verdict(["{start} | RRULE:FREQ={rule}"], "20270210") == "Missing: {reason}."
 }
 
-test "events with no rule, and canceled ones" {
+test "an event with no rule, or a canceled one, is explained as that" {
   expect verdict([start], "20270210") == "Missing: it happens only once, on Mon 2027-02-01 09:00."
   expect verdict(["{start} | RDATE:20270301"], "20270210").contains("only on a list of dates")
   expect verdict(["{start} | STATUS:CANCELLED"], "20270201") == "Missing: it was canceled."

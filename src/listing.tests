@@ -61,7 +61,7 @@ test "a mistyped year, which makes each of a series' occurrences last for ages, 
   expect text is some(clash) and clash.starts_with("clashes with at least A, A, A and ")
 }
 
-test "so is a mistyped year in a series' start, which puts all of them on the agenda" {
+test "a mistyped year in a series' start, which puts all its occurrences on the agenda, is cheap" {
   typo = "SUMMARY:A | DTSTART:00260925T150000Z | DTEND:20260925T160000Z | RRULE:FREQ=WEEKLY"
   text =
     tasks.isolated(limits: tasks.Limits { cpu: :total(5s) }, () => clash_on("20270201", [typo]))
@@ -86,14 +86,14 @@ test "one person's endless event doesn't have other people's series expanded to 
   expect quick_clash([anns_ages, bobs_daily, other]) is none
 }
 
-test "nor does one that's an edit of such a series, or that nobody attends" {
+test "an endless edit, or an endless event that nobody attends, has no series expanded to its end" {
   expect quick_clash(["{anns_ages} | UID:b | RECURRENCE-ID:20270101T150000", bobs_daily]) is none
 
   declined = anns_ages.replace("ATTENDEE", "ATTENDEE;PARTSTAT=DECLINED")
   expect quick_clash([declined, bobs_daily.trim_suffix(" | ATTENDEE:bob")]) is none
 }
 
-test "its one real clash is still found, years away and among other people's meetings" {
+test "an endless event's one real clash is found, years away and among other people's meetings" {
   far = each(
     "DTSTART:20400601T150000 | DURATION:PT1H",
     "DTSTART:20400601T150000 | DURATION:PT1H | ATTENDEE:ann",

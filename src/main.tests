@@ -11,7 +11,7 @@ import ./commands/tool {
 import ./plain_rules { one_of }
 import ./samples { date_of, ics, sent_as }
 
-test "a month's agenda" with scenarios {
+test "list prints a month's agenda, however its dates are given" with scenarios {
   stdout = """
     {february_heading}
 
@@ -39,7 +39,7 @@ test "a month's agenda" with scenarios {
   })
 }
 
-test "a date's explanation" with scenarios {
+test "explain says why each series is missing from a date" with scenarios {
   stdout = """
     Mon 2027-02-08 (Europe/Berlin)
 
@@ -276,7 +276,7 @@ test "an unreadable event is explained as unknown, unless another is asked for" 
   })
 }
 
-test "so is an event that lost to another with its UID" with scenarios {
+test "an event that lost to another with its UID is explained as unknown" with scenarios {
   stdout = "Wed 2027-02-03 (Europe/Berlin)\n\n"
     + "Fire drill (line 2)\n  Unknown: it couldn't be read.\n\n{one_unread}"
   with_tool(() => {
@@ -514,7 +514,7 @@ test "a person may be named only in an entry that's left out" with scenarios {
   })
 }
 
-test "or only in a canceled event, a losing version, or one that they declined" with scenarios {
+test "a person may be named only in a canceled, replaced or declined event" with scenarios {
   event = "UID:a | DTSTART:20270301T090000"
   input = each(
     ics(["{event} | STATUS:CANCELLED | ATTENDEE:ann"]),
@@ -597,7 +597,7 @@ test "a series is chosen whole, by part of its title in any case" with scenarios
   })
 }
 
-test "or by its whole UID" with scenarios {
+test "a series is chosen by its whole UID, and not by part of it" with scenarios {
   input = with_standup([
     "{meeting("inv-1", "Invoices", "0131T1600")} | RRULE:FREQ=MONTHLY",
     meeting("inv-12", "Payroll", "0325T1600"),
@@ -617,7 +617,7 @@ test "or by its whole UID" with scenarios {
   })
 }
 
-test "or by the title of an edit, even outside the period" with scenarios {
+test "a series is chosen by the title of an edit, even outside the period" with scenarios {
   input = with_standup([
     "{meeting("d", "Demo", "0226T1500")} | RRULE:FREQ=MONTHLY;BYDAY=-1FR",
     "{meeting("d", "Demo and retro", "0430T1500")} | RECURRENCE-ID{at("0430T1500")}",
@@ -656,7 +656,8 @@ test "chosen events clash with each other" with scenarios {
   })
 }
 
-test "and with those that aren't chosen, which are named but not listed or counted" with scenarios {
+test "a chosen event clashes with others, which are named but not listed or counted"
+    with scenarios {
   input = reviews_and_lunch("0310T1230")
   stdout = """
     {march_heading}, matching "lunch"
@@ -675,7 +676,7 @@ test "and with those that aren't chosen, which are named but not listed or count
   })
 }
 
-test "with a person too, an occurrence has to be chosen and attended" with scenarios {
+test "with --event and --person, an occurrence has to be chosen and attended" with scenarios {
   designs: List<Text> = [
     "{meeting("a", "Design review", "0302T1300")} | RRULE:FREQ=WEEKLY;COUNT=2 | ATTENDEE:{ann}"
       + " | ATTENDEE:{bob}",
@@ -766,7 +767,7 @@ test "a heading with a built-in zone means the same answer, whatever the machine
   })
 }
 
-test "any other zone of the machine's has the machine's rules" with scenarios {
+test "a zone of the machine's that isn't built in has the machine's rules" with scenarios {
   (setting, heading) = each(("Office/Tokyo", "(Office/Tokyo)"), ("JST-9", "(local time)"))
   with_tool(() => {
     install_zone("Office/Tokyo", like: "Asia/Tokyo")

@@ -6,7 +6,7 @@ fn attending(lines: Str) -> Text {
   ["ann", "bob"].filter(address => people.includes(address)).join(" ")
 }
 
-test "each way to name somebody" {
+test "a line names its address, however that's written" {
   line = each(
     "ORGANIZER:mailto:ann",
     "attendee:MAILTO:Ann",

@@ -1,4 +1,4 @@
-test "each part is read" {
+test "each part of a rule is read" {
   expect Rule.parse("freq=monthly;interval=2;count=5;byday=-1fr,MO,+2TU;wkst=SU;X-A=1;") == Rule {
     frequency: :monthly,
     interval: 2,

@@ -1,6 +1,6 @@
 import ./samples { berlin, utc, wall_of }
 
-test "the three forms of a stamp" {
+test "a stamp is read as a date, a local time or a time in UTC" {
   date = Date { year: 2027, month: 1, day: 31 }
   wall = LocalTime { date, time: TimeOfDay { hour: 9, minute: 5, second: 7, ms: 0 } }
   expect Stamp.parse("20270131") == :date(date)
@@ -9,7 +9,7 @@ test "the three forms of a stamp" {
   expect Stamp.parse(each("", "20270230", "2027-01-31", "20270131T", "20270131T240000")) is none
 }
 
-test "durations" {
+test "a DURATION is read, unless it's malformed, negative or too long" {
   expect Length.parse("P2W") == Length { days: 14 }
   expect Length.parse("+P1DT1H30M5S") == Length { days: 1, exact: 5405s }
   expect Length.parse("PT0S") == Length {}

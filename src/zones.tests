@@ -56,7 +56,7 @@ test "a zone's rule may end, and have extra dates" {
   expect zones.moment("Z", "20280701T120000") == utc("20280701T100000")
 }
 
-test "offsets" {
+test "an offset from UTC is read, unless it's malformed or a whole day" {
   expect parse_offset("-0330")?.seconds == -12_600
   expect parse_offset("+010005")?.seconds == 3605
   expect parse_offset(each("", "0100", "+1", "+2400")) is none
