@@ -111,3 +111,89 @@ test "a clash just outside the period is marked, in the agenda and in an explana
       .ends_with("23:00-02:00 (ends Thu 2027-04-01). It clashes with Backup.\n")
   })
 }
+
+test "short months, excluded and extra dates and a skipped hour are all followed" with scenarios {
+  input = ics([
+    "{meeting("a", "Invoices", "0131T1600")} | RRULE:FREQ=MONTHLY;COUNT=2",
+    "{meeting("b", "Demo\\, then\n  drinks", "0129T1500")} | RRULE:FREQ=MONTHLY;BYDAY=-1FR;COUNT=3"
+      + " | EXDATE{at("0226T1500")} | RDATE;VALUE=PERIOD;TZID=Europe/Berlin:20270415T100000/PT2H",
+    "{meeting("c", "Backup", "0321T0230", "PT15M")} | RRULE:FREQ=WEEKLY;UNTIL=20270404T003000Z",
+  ])
+  stdout = """
+    Agenda for 2027-02-01 to 2027-04-30 (Europe/Berlin)
+
+    Sun 2027-03-21
+      02:30-02:45  Backup
+
+    Fri 2027-03-26
+      15:00-16:00  Demo, then drinks
+
+    Sun 2027-03-28
+      03:30-03:45  Backup
+
+    Wed 2027-03-31
+      16:00-17:00  Invoices
+
+    Sun 2027-04-04
+      02:30-02:45  Backup
+
+    Thu 2027-04-15
+      10:00-12:00  Demo, then drinks
+
+    6 events.
+
+    """
+  with_tool(() => {
+    expect run_command("list - --from 2027-02-01 --to 2027-04-30 --zone Europe/Berlin", input)
+      == CommandResult { stdout }
+  })
+}
+
+const central_european = "BEGIN:STANDARD | DTSTART:16010101T030000 | TZOFFSETFROM:+0200"
+  + " | TZOFFSETTO:+0100 | RRULE:FREQ=YEARLY;BYDAY=-1SU;BYMONTH=10 | END:STANDARD"
+  + " | BEGIN:DAYLIGHT | DTSTART:16010101T020000 | TZOFFSETFROM:+0100"
+  + " | TZOFFSETTO:+0200 | RRULE:FREQ=YEARLY;BYDAY=-1SU;BYMONTH=3 | END:DAYLIGHT"
+
+const japanese = "BEGIN:STANDARD | DTSTART:19700101T000000 | TZOFFSETFROM:+0900"
+  + " | TZOFFSETTO:+0900 | END:STANDARD"
+
+// A VCALENDAR with one event, and a zone called Office that has these observances.
+fn from_office(observances: Str, event: Str) -> Text {
+  definition = "BEGIN:VTIMEZONE | TZID:Office | {observances} | END:VTIMEZONE"
+  ics([event]).replace("BEGIN:VEVENT", "{definition} | BEGIN:VEVENT".replace(" | ", "\r\n"))
+}
+
+test "each of several joined calendars is read with its own zones" with scenarios {
+  sync = "UID:a | SUMMARY:Berlin sync | DTSTART;TZID=Office:20270308T150000 | DURATION:PT1H"
+    + " | RRULE:FREQ=WEEKLY;COUNT=4"
+  call = "UID:b | SUMMARY:Tokyo call | DTSTART;TZID=Office:20270315T233000 | DURATION:PT1H"
+  moved = "UID:a | RECURRENCE-ID;TZID=Office:20270322T150000 | DTSTART;TZID=Office:20270323T150000"
+  input = from_office(central_european, sync)
+    + from_office(japanese, call)
+    + from_office(central_european, moved)
+  stdout = """
+    Agenda for 2027-03-01 to 2027-03-31 (America/New_York)
+
+    Mon 2027-03-08
+      09:00-10:00  Berlin sync
+
+    Mon 2027-03-15
+    ! 10:00-11:00  Berlin sync
+                     clashes with Tokyo call
+    ! 10:30-11:30  Tokyo call
+                     clashes with Berlin sync
+
+    Tue 2027-03-23
+      10:00-11:00  Berlin sync (moved from Mon 2027-03-22 10:00)
+
+    Mon 2027-03-29
+      09:00-10:00  Berlin sync
+
+    5 events, of which 2 clash (!).
+
+    """
+  with_tool(() => {
+    expect run_command("list - --month 2027-03 --zone America/New_York", input)
+      == CommandResult { stdout }
+  })
+}

@@ -172,3 +172,31 @@ test "what's left out is reported whatever is chosen, and isn't said not to matc
       == CommandResult { exit_code: 1, stdout, stderr: drill_left_out }
   })
 }
+
+test "a person's chosen event clashes with an edit of theirs, months outside the period"
+    with scenarios {
+  input = ics([
+    "UID:a | SUMMARY:Parental leave | DTSTART;VALUE=DATE:20270215 | DTEND;VALUE=DATE:20271001"
+      + " | TRANSP:OPAQUE | ATTENDEE:{ann}",
+    "UID:b | SUMMARY:Leave | DTSTART;VALUE=DATE:20270308 | TRANSP:OPAQUE | ATTENDEE:{bob}",
+    "{meeting("c", "Standup", "0104T0900")} | RRULE:FREQ=WEEKLY | ATTENDEE:{bob}"
+      + " | ATTENDEE;PARTSTAT=DECLINED:{ann}",
+    "{meeting("c", "Handover", "0927T0900")} | RECURRENCE-ID{at("0927T0900")} | ATTENDEE:{ann}"
+      + " | ATTENDEE:{bob}",
+    "{meeting("d", "Welcome back", "1001T0900")} | ATTENDEE:{ann}",
+  ])
+  stdout = """
+    {march_heading}, matching "leave", for ann@example.com
+
+    Mon 2027-02-15
+    ! all day      Parental leave (through Thu 2027-09-30)
+                     clashes with Handover
+
+    1 event, of which 1 clashes (!).
+
+    """
+  with_tool(() => {
+    expect run_command("{list_march} --event leave --person ann@example.com", input)
+      == CommandResult { stdout }
+  })
+}

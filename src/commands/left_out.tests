@@ -1,7 +1,7 @@
 // How what can't be read is reported, and when the whole file is refused.
 import server/scenarios { CommandResult, run_command }
 import ../samples { ics }
-import ./meetings { at, drill_and_audit, drill_left_out, meeting, standup }
+import ./meetings { ann, at, bob, cy, drill_and_audit, drill_left_out, meeting, standup }
 import ./tool { explain_on, february_heading, list_february, one_unread, with_tool }
 
 test "an unreadable event is reported, and the rest are listed" with scenarios {
@@ -110,5 +110,67 @@ test "a cancellation that has lost its BEGIN or its END has the file refused" wi
   with_tool(() => {
     expect run_command(list_february, input)
       == CommandResult { exit_code: 2, stderr: "agenda: -:{problem}\n" }
+  })
+}
+
+test "versions that tie are merged, or have their series left out if they disagree" with scenarios {
+  input = ics([
+    "{meeting("a", "Review", "0201T0900")} | RRULE:FREQ=WEEKLY;COUNT=2 | TRANSP:TRANSPARENT"
+      + " | ATTENDEE:{ann}",
+    "{meeting("a", "Review", "0201T0900")} | RRULE:FREQ=WEEKLY;COUNT=2 | LOCATION:Room 4"
+      + " | ATTENDEE:{bob}",
+    "{meeting("a", "Review", "0209T0900")} | RECURRENCE-ID{at("0208T0900")} | TRANSP:TRANSPARENT",
+    "{meeting("a", "Review", "0209T0900")} | RECURRENCE-ID{at("0208T0900")} | TRANSP:OPAQUE"
+      + " | LOCATION:Room 2",
+    "{meeting("b", "Budget", "0201T0930")} | ATTENDEE:{ann} | ATTENDEE:{bob} | ATTENDEE:{cy}",
+    "{meeting("c", "Hiring", "0209T0930")} | ATTENDEE:{bob}",
+    "{meeting("d", "Lunch", "0202T1200")} | RRULE:FREQ=WEEKLY;COUNT=2",
+    "{meeting("d", "Lunch", "0210T1200")} | RECURRENCE-ID{at("0209T1200")}",
+    "{meeting("d", "Lunch", "0211T1200")} | RECURRENCE-ID{at("0209T1200")}",
+  ])
+  stdout = """
+    {february_heading}
+
+    Mon 2027-02-01
+    ! 09:00-10:00  Review @ Room 4
+                     clashes with Budget [ann@example.com +1]
+    ! 09:30-10:30  Budget
+                     clashes with Review [ann@example.com +1]
+
+    Tue 2027-02-09
+    ! 09:00-10:00  Review @ Room 2 (moved from Mon 2027-02-08 09:00)
+                     clashes with Hiring [bob@example.com]
+    ! 09:30-10:30  Hiring
+                     clashes with Review [bob@example.com]
+
+    4 events, of which 4 clash (!).
+    {one_unread}
+    """
+  stderr = "agenda: -:67: left out \"Lunch\": this version differs from the one on line 60, "
+    + "and it isn't clear which is later\n"
+  with_tool(() => {
+    expect run_command(list_february, input) == CommandResult { exit_code: 1, stdout, stderr }
+  })
+}
+
+test "a left-out series is chosen by its edit's title, and explained under its own" with scenarios {
+  input = ics([
+    "{meeting("s", "Standup", "0201T0900")} | RRULE:FREQ=WEEKLY",
+    "{meeting("s", "Retro", "0208T1000")} | RECURRENCE-ID;RANGE=THISANDFUTURE{at("0208T0900")}",
+    meeting("r", "Review", "0208T1500"),
+  ])
+  stdout = """
+    Mon 2027-02-08 (Europe/Berlin)
+
+    Standup (line 14)
+      Unknown: it couldn't be read.
+
+    {one_unread}
+    """
+  stderr =
+    "agenda: -:14: left out \"Standup\": RECURRENCE-ID: RANGE=THISANDFUTURE isn't supported\n"
+  with_tool(() => {
+    expect run_command("{explain_on("2027-02-08")} --event retro", input)
+      == CommandResult { exit_code: 1, stdout, stderr }
   })
 }
