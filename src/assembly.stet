@@ -2,7 +2,7 @@
 import ./entries { Entry, Readers }
 import ./events { StartsByDate, is_edit, named_date }
 import ./series { Edit, Master, Series }
-import ./versions { latest, read_tied }
+import ./versions { latest, master_versions, read_tied }
 
 // Fails if any entry that matters can't be read.
 pub fn read_series(uid: Str, entries: [Entry], edit readers: Readers) -> Series {
@@ -11,7 +11,7 @@ pub fn read_series(uid: Str, entries: [Entry], edit readers: Readers) -> Series 
 }
 
 fn read_master(entries: [Entry], edit readers: Readers) -> Master? {
-  versions = entries.filter(entry => not is_edit(entry.event))
+  versions = master_versions(entries)
   if versions.is_empty() { return none }
   read_tied(latest(versions), (entry, people) => readers.of(entry).read_master(entry.event, people))
 }
@@ -22,7 +22,7 @@ fn read_edits(entries: [Entry], master: Master?, edit readers: Readers) -> Map<M
 
   // Only reading an edit shows which start it replaces, and so which others are versions of it.
   // All of it is read, since even a version that loses leaves the series out if it's unreadable.
-  var by_original = Map<Moment, List<Entry>>()
+  var by_original = Map<Moment, List<read Entry>>()
   for entry in entries {
     if not is_edit(entry.event) { continue }
     (original, _) = readers.of(entry).read_edit(entry.event, master, by_date)
@@ -31,7 +31,7 @@ fn read_edits(entries: [Entry], master: Master?, edit readers: Readers) -> Map<M
 
   // The winners are read again, because it's only now known whose people they pool.
   var edits = Map<Moment, Edit>()
-  for original, versions in by_original {
+  for original, versions in take by_original {
     edits[original] = read_tied(latest(versions), (entry, people) => {
       readers.of(entry).read_edit(entry.event, master, by_date, people).1
     })

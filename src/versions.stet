@@ -15,22 +15,33 @@ const used_names: [Str; 18] = [
   "EXRULE",
 ]
 
+// Picks out those of a series' entries that aren't edits.
+pub fn master_versions(entries: [Entry]) -> List<read Entry> {
+  var versions = List<read Entry>()
+  for entry in entries {
+    if not is_edit(entry.event) { versions.push(entry) }
+  }
+
+  versions
+}
+
 // Returns the versions of one entry that aren't known to have been replaced by a later one. It
 // fails if a malformed line spoils any of them.
-pub fn latest(versions: [Entry]) -> List<Entry> {
+pub fn latest(take versions: List<read Entry>) -> List<read Entry> {
   for version in versions { version.event.check_undamaged(name => used_names.has(name)) }
-  if versions.size == 1 { return copy versions }  // Ranking would copy all its lines again.
+  if versions.size == 1 { return versions }  // That's the usual case, and needs no ranks.
 
-  highest = with_highest(versions, sequence) else return copy versions
-  with_highest(highest, modified_at) else highest
+  top_sequence = highest(versions, sequence) else return versions
+  versions.retain(version => sequence(version.event) == top_sequence)
+  last_modified = highest(versions, modified_at) else return versions
+  versions.retain(version => modified_at(version.event) == last_modified)
+  versions
 }
 
 // Returns none if any version's rank can't be read, since that one may be the latest.
-fn with_highest(versions: [Entry], rank: fn(Component) -> Int?) -> List<Entry>? {
+fn highest(versions: [read Entry], rank: fn(Component) -> Int?) -> Int? {
   ranks = versions.filter_map(version => rank(version.event))
-  if ranks.size < versions.size { return none }
-  top = ranks.max()
-  versions.filter(version => rank(version.event) == top)
+  if ranks.size < versions.size { none } else { ranks.max() }
 }
 
 fn sequence(event: Component) -> Int? { (event.text_of("SEQUENCE") else "0").to_int() }
@@ -45,7 +56,7 @@ fn modified_at(event: Component) -> Int? {
 // Reads the versions that tie for latest as one, and fails if they disagree. `read_one` is given
 // all the people that they name between them, or none if they name nobody.
 pub fn read_tied<T: Version + Owned>(
-  tied: [Entry],
+  tied: [read Entry],
   read_one: fn(Entry, People?) -> T fails Problem,
 ) -> T {
   people = People.of(tied.flat_map(entry => mentions(entry.event)))
@@ -68,9 +79,9 @@ fn disagreement(first: Entry, other: Entry) -> Problem {
 // their lines. Some generators reuse a UID, and the file can't tell that from a revision.
 pub fn displaced_titles(entries: [Entry], edit readers: Readers) -> Map<Int, Text> {
   var displaced = Map<Int, Text>()
-  if entries.count(entry => not is_edit(entry.event)) < 2 { return displaced }
+  versions = master_versions(entries)
+  if versions.size < 2 { return displaced }
 
-  versions = entries.filter(entry => not is_edit(entry.event))
   winners = latest(versions) catch _ { return displaced }  // The whole series is reported.
 
   // Each winner has one of these titles, so only a loser can get past them.

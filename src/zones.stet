@@ -45,9 +45,10 @@ fn fingerprint(component: Component) -> Text {
   // A malformed line isn't among the properties, but it can make a zone unreadable. Without this, a
   // damaged copy and a sound one would look alike, and both would be read as the first of them.
   is_sound = component.damaged_lines.is_empty()
-  lines = component.properties.map(property => "{property.name}:{property.value}\n")
-  parts = component.children.map(fingerprint)
-  "BEGIN:{component.name}:{is_sound}\n{lines.join("")}{parts.join("")}"
+  var text = "BEGIN:{component.name}:{is_sound}\n"
+  for property in component.properties { text.add("{property.name}:{property.value}\n") }
+  for child in component.children { text.add(fingerprint(child)) }
+  text
 }
 
 // Reads `text`, which is one of the property's values. If it names no zone, it's in `floating`.
