@@ -35,22 +35,21 @@
   incomplete.
 
 ## Who attends
-- An event names people in its own ORGANIZER and ATTENDEE lines, and not in an alarm's. A room that's
-  invited is a person, but a LOCATION isn't.
+- An event names people in its own ORGANIZER and ATTENDEE lines, and not in an alarm's. A LOCATION
+  isn't a person.
 - An address is the line's value, less one leading `mailto:` and any spaces around it. ASCII case is
   ignored in addresses, `mailto:` and PARTSTAT, and addresses are printed in lower case.
-- A malformed ORGANIZER or ATTENDEE line that begins with its name and `;` gives the address after its
-  last `mailto:`, and never says DECLINED. So does one whose value has `mailto:` anywhere but at its
-  start. Any line that gives no address is ignored.
-- A named person attends unless they have an ATTENDEE line, and all of those say PARTSTAT=DECLINED.
-  So an organizer can decline, but not in the ORGANIZER line. Of two PARTSTATs in a line, the first
-  counts.
-- An event that names nobody is everyone's. One where all declined is listed, but clashes with nothing.
+- A malformed ORGANIZER or ATTENDEE line only names somebody if it begins with its name and `;`. A
+  line also counts as malformed if its value has `mailto:` anywhere but at its start. Any line that
+  gives no address is ignored.
+- Only PARTSTAT=DECLINED in an ATTENDEE line declines. So an organizer can decline, but not in the
+  ORGANIZER line. Of two PARTSTATs in a line, the first counts.
+- An event where all declined is listed, but clashes with nothing.
 - Versions that tie for latest pool their lines, and losing ones add nobody. An edit that then names
   nobody has its series' people and answers, or is everyone's if the main entry is missing. Any other
   edit has only its own.
-- A clash's title is followed by the first address, in byte order, that attends both, and how many
-  others do, as in `[ann@example.com +2]`. That's left off if either is everyone's, or with `--person`.
+- The address after a clash's title is the first, in byte order, that attends both. The brackets are
+  left off if either event is everyone's, or with `--person`.
 - `explain --person` has the sections of `explain`, in their order. For an occurrence that the person
   doesn't attend, "declined" or "isn't invited to", with its actual start, replaces "On the agenda".
 - With `--person`, every left-out entry is still reported. But if no event names the address, not even
@@ -58,19 +57,16 @@
   calendar that names nobody, and for a date that doesn't exist.
 
 ## Other rules
-- All-day events, and times that name no zone, are taken to be in the agenda's zone.
-- A zone such as Europe/Berlin comes from the built-in tz database. For a name that it lacks, or one
-  with no slash, the file's VTIMEZONE comes first. An event whose zone is in neither is unreadable.
-- If one calendar defines a zone twice, the last definition is used, with no warning.
-- A time that the clocks show twice means the first. An occurrence at a time that they skip still
-  happens, and counts: 02:30 becomes 03:30, as RFC 5545 3.3.5 reads such a time.
+- All-day events are taken to be in the agenda's zone.
+- For a zone's name that the built-in database lacks, or one with no slash, the file's VTIMEZONE comes
+  first. An event whose zone is in neither is unreadable.
+- An occurrence at a time that the clocks skip still happens, and counts: 02:30 becomes 03:30, as
+  RFC 5545 3.3.5 reads such a time.
 - An event's own start (DTSTART) is its first occurrence, and uses one of the count, even if its rule
   doesn't give it, or ends before it.
-- An event is listed if any of it is in the period. It's listed once, under the date that it starts
-  on, even if that's before the period.
-- An event's clashes are looked for over its whole length, so one that's named may be outside the
-  period, and not listed. At most three are named for each. Events that are back to back, have no
-  length or are free (TRANSP:TRANSPARENT) don't clash.
+- An event is listed under the date that it starts on, even if that's before the period.
+- At most three clashes are named for each event. Events that are back to back, have no length or are
+  free (TRANSP:TRANSPARENT) don't clash.
 - An all-day event only clashes if it says that it's busy (TRANSP:OPAQUE).
 - Once the search for clashes has met 1,000 occurrences outside the period, it may stop short for a
   long event that's known to clash. That one then "clashes with at least" those that were found.
@@ -87,25 +83,20 @@
   one at the series' first time of day, and without that, the series is unreadable.
 - An all-day event lasts at least one day. DTEND wins over DURATION.
 - An edit that gives no title, length or TRANSP has its series'. It's shown even if its series is
-  missing or never had that date, but not if the whole series is canceled. Any RRULE, RDATE or EXDATE
-  in it is ignored.
+  missing or never had that date, but not if the whole series is canceled.
 - "may be outdated" is an edit's last remark, in `list` and in `explain`'s "On the agenda" lines. The
   edit still clashes, and the exit is still 0.
-- Only STATUS:CANCELLED cancels, spelled with two Ls. Of two STATUS or TRANSP lines, the first counts.
-- A reply is an entry in a calendar that has METHOD:REPLY, in any case. If the file has an entry with
-  its UID that isn't a reply, even an edit or an unreadable one, the reply is passed over quietly,
-  readable or not. It gives no title to `--event`, and no address to `--person`. Otherwise it's read
-  like any entry.
-- Any other METHOD is ignored. A METHOD:CANCEL with no STATUS:CANCELLED cancels nothing, and a
-  METHOD:COUNTER proposal counts as a version.
+- Of two STATUS or TRANSP lines, the first counts.
+- A reply is an entry in a calendar that has METHOD:REPLY, in any case. Even an edit or an unreadable
+  entry with its UID has it passed over, quietly, whether or not it's readable itself. It then gives
+  no title to `--event`. A reply that isn't passed over is read like any entry.
 - Entries with one UID, and the same RECURRENCE-ID or none, are versions of one entry.
 - Among versions of one entry, the highest SEQUENCE wins, and then the latest LAST-MODIFIED, or else
   DTSTAMP. If the latest ones disagree on the title, times, rules or being canceled, the series is
   unreadable. Otherwise it's busy if any of them is, and has the first location that's given. A
   number or a stamp that can't be read leaves them tied.
-- A losing version with no RECURRENCE-ID is reported as left out, and counts as one unreadable entry,
-  if it isn't canceled, and both its title and its first start differ from the winner's. Other
-  losing versions go quietly.
+- A losing version of an edit goes quietly. One of a main entry that's reported, for having another
+  title and first start than the winner, counts as one unreadable entry.
   - Starts are compared as instants, and one that can't be read differs. If several versions tie for
     latest, it has to differ from each.
   - It's reported even if the winner's series is left out too, and comes before that. But if a
@@ -128,9 +119,9 @@
   headed by the winning version of the edit that the file has first.
 - Sections for what's on the agenda come first, then for what was taken off it, and then the rest.
   Within each kind, series go by their first entries in the file, and one series' sections by line.
-- `explain` gives each left-out entry a section, after all the others, in standard error's order and
-  with its title and line. `--event` finds one by its UID, or by the title of any entry that was left
-  out with it. It only says that nothing matches, or nothing repeats, if there's no section at all.
+- The "Unknown" sections are in standard error's order, with its titles and lines. `--event` finds one
+  by its UID, or by the title of any entry that was left out with it. `explain` only says that nothing
+  matches, or nothing repeats, if there's no section at all.
 - A reason that comes from a rule, such as "it only falls on Mondays", describes that rule alone,
   without the series' other rules, RDATEs and edits. Each rule gets one, though several may be true.
 - A byte that isn't UTF-8 is read as Latin-1. Control characters are printed as U+FFFD.

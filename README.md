@@ -1,10 +1,17 @@
 # agenda
 
-Shows what an iCalendar export really holds. It expands daily, weekly, monthly and yearly rules in
-each event's local time, removes excluded dates, substitutes edited occurrences and marks clashes.
-It can also show one person's agenda or one event's dates, and explain any one date.
+`agenda` tells you what an exported calendar (an iCalendar or .ics file) really holds. In such a
+file, one entry can stand for a whole series, such as the last Friday of every month, and others
+move or cancel single meetings of it. This command works all of that out, prints a plain agenda with
+its clashes marked, and can explain why a meeting is missing from a date.
 
-Build it with `stet build -o tmp/agenda`.
+## How to run it
+
+Build the program from the top of the project:
+
+    stet build -o tmp/agenda
+
+Then ask it to list a month. A `!` marks each event that clashes with another.
 
     $ tmp/agenda list examples/team.ics --month 2027-02 --zone Europe/Berlin
     Agenda for 2027-02-01 to 2027-02-28 (Europe/Berlin)
@@ -26,6 +33,8 @@ Build it with `stet build -o tmp/agenda`.
 
     5 events, of which 2 clash (!).
 
+To see just one event's dates, give part of its title.
+
     $ tmp/agenda list examples/team.ics --from 2027-02-01 --to 2027-03-31 --event demo --zone Europe/Berlin
     Agenda for 2027-02-01 to 2027-03-31 (Europe/Berlin), matching "demo"
 
@@ -41,38 +50,119 @@ Build it with `stet build -o tmp/agenda`.
 
     3 events, of which 1 clashes (!).
 
+If a meeting isn't where you expected it, ask about that date.
+
     $ tmp/agenda explain examples/team.ics 2027-02-22 --event training --zone Europe/Berlin
     Mon 2027-02-22 (Europe/Berlin)
 
     Training (line 19)
       Missing: its count of 4 ran out on Mon 2027-02-15 09:00. Excluded dates still use up the count.
 
-- `list` covers next month, unless you give `--month`, or `--from` and `--to` (both included).
-- `explain` covers every repeating event, and any other that touches the date. Those that were left
-  out come last, as "Unknown". If the file has only single occurrences of a series, each that touches
-  the date is explained under its own title.
-- In both commands, `--event TEXT` chooses events by part of their title, in any case, or by their
-  whole UID. A series is chosen whole, if its own title or any edit's has the text. `list` then shows
-  and counts just their occurrences, or with `--person`, those of them that the person attends. If
-  no event matches, on any date, both say `No event matches "TEXT".`, which isn't an error.
-- Two events that overlap clash if somebody attends both: an organizer, a guest or an invited room
-  that hasn't declined. `clashes with Review [ann@example.com +2]` says that Ann and two others do.
-  An event that names nobody is everyone's, and its clashes have no brackets.
-- With `--person ann@example.com`, `list` shows just what Ann attends, and just her own clashes.
-  `explain` says which occurrences she declined, or isn't invited to.
-- An event is marked if it clashes at any time, even with one that's outside the period, or that
-  `--event` didn't choose.
-- Times are shown in the machine's zone, unless you give `--zone`. If the machine's zone has a name
-  that `--zone` accepts, the answer is the same as with that option, which uses a built-in tz
-  database. Any other has the machine's rules.
+### Commands and options
+
+- `list FILE` covers next month, unless you give `--month`, or `--from` and `--to` (both included).
+- `explain FILE DATE` covers every repeating event, and any other that touches the date. Those that
+  couldn't be read come last, as "Unknown".
+- `--event TEXT` chooses events by part of their title, in any case, or by their whole UID. A series
+  is chosen whole, if its own title or any edit's has the text. `list` then shows and counts just
+  their occurrences. If no event matches, on any date, both commands say `No event matches "TEXT".`,
+  which isn't an error.
+- `--person ann@example.com` makes `list` show just what Ann attends, and just her own clashes. It
+  makes `explain` say which occurrences she declined, or isn't invited to.
+- `--zone Europe/Berlin` shows times in that zone, from a built-in tz database. Without it, times are
+  in the machine's zone. That uses the built-in rules too if they have its name, and otherwise the
+  machine's own.
 - The file `-` is standard input.
 
-It exits with 0 for a complete answer, clashes or not, 1 if some events couldn't be read, 2 for a bad
-command line or file, or a `--person` that no event names, and 3 if output was lost. Each event
-that's left out is named on standard error, with its line and the reason. That includes those that
-use what isn't supported: a frequency below a day, EXRULE, RSCALE and RANGE=THISANDFUTURE. Badly
-written parameters lose no event if they're on a guest's or an organizer's line, or one that the
-agenda doesn't use. NOTES.md has the finer rules.
+### Clashes
+
+Two events that overlap clash if somebody attends both: an organizer, a guest or an invited room that
+hasn't declined. `clashes with Review [ann@example.com +2]` says that Ann and two others do. An event
+that names nobody is everyone's, and its clashes have no brackets. An event is marked even if the
+other one is outside the period, or wasn't chosen by `--event`.
+
+### When something can't be read
+
+Each event that's left out is named on standard error, with its line and the reason. That includes
+those that use what isn't supported: a frequency below a day, EXRULE, RSCALE and RANGE=THISANDFUTURE.
+
+| Exit code | Meaning |
+|-|-|
+| 0 | The answer is complete, with or without clashes. |
+| 1 | Some events couldn't be read, and were left out. |
+| 2 | The command line or the file is bad, or no event names the `--person`. |
+| 3 | Some output was lost. |
+
+NOTES.md has the finer rules. There and below, an *occurrence* is one meeting of a series, the *main
+entry* gives the series' rules, and an *edit* is an entry that moves, changes or cancels one
+occurrence.
+
+## What's proved
+
+`stet prove` shows that these hold for every calendar, from when its file has been read into series
+until just before anything is printed.
+
+- **Repeat rules.** A rule is expanded to every start that it gives, once each and in order, and to
+  no other. BYSETPOS picks rightly among the starts that fit.
+- **Two common kinds of rule.** A daily, weekly, monthly or yearly rule with no BY parts gives just
+  the dates that are a whole number of intervals after its first, so the 31st skips shorter months.
+  "The last Friday of every month", or any other weekday, accepts exactly those dates.
+- **The end of a series.** COUNT cuts off just the starts that come after that many, counting the
+  first, and UNTIL cuts off those that come after it. An excluded date still uses up the count.
+- **Planned times.** A series' planned times for a period are its first start, its RDATEs and its
+  rules' starts. None is missed, and if two have the same start, one stands for both.
+- **Moves and cancellations.** A moved occurrence appears at its new time if that's in the period,
+  wherever its original date lies, and otherwise not at all. Nothing canceled appears. An excluded
+  occurrence doesn't either, unless it was also edited, and none is added to make up for it.
+- **"May be outdated".** An edit is marked that way just when its series' main entry is there, and
+  excludes or doesn't plan the start that it replaces. Nothing else is marked.
+- **The agenda.** It has every occurrence that's in the period, even one that began earlier, once
+  each and whoever attends. It has nothing else.
+- **Local times.** An occurrence starts when its zone's clocks first show its local time, in the
+  years 1 to 9998.
+- **Who attends.** If an event names anybody, just those people attend, apart from any who have an
+  ATTENDEE line and decline in all such lines.
+- **Clashes.** Two busy events on the agenda that share some time and an attendee are both marked.
+  With `--person`, the attendee has to be that person. A marked event really clashes with something,
+  and with each that's picked to be shown. A busy event is only left unmarked once its whole length
+  has been searched, even outside the period.
+- **`--person` and `--event`.** `list` has each occurrence of the chosen series that the person
+  attends, once, and no other. `--event` changes neither their order nor their clashes.
+
+It's also proved that splitting a file into its lines and entries never crashes, but no other crash
+or hang is ruled out. The proofs assume that each zone is less than a day off UTC, and that no two
+series are known by the same line of the file.
+
+## What's only tested
+
+A mistake in any of these could give a wrong answer, even though all of the above holds.
+
+- **Reading the file** is only tested. That covers its time zones, which version of an event wins,
+  which replies are passed over, which malformed lines are ignored, and what's reported as left out.
+- **Which dates fit any other rule** is only tested, even for "every Monday and Wednesday". So is
+  where a week, a month or a year begins for BYSETPOS.
+- **Which occurrence an edit or an exclusion names** is only tested. A mistake would leave a meeting
+  at its old time too, or mark an edit wrongly.
+- **The first and last instants of the period** that you ask for are only tested. A mistake could
+  lose the first or the last day's events.
+- **Some details of times** are only tested: a time that the clocks skip, the end of an event that
+  lasts some days, and that an RDATE's length wins over a rule's. So is that the built-in zones are
+  less than a day off UTC, and that the machine's zone gives the same answer as `--zone` with its name.
+- **Finding an event's people** is only tested: whom a line names, whether it declines, which entries'
+  lines count, and that an event that names nobody is everyone's. A mistake would hide a clash, or a
+  meeting from a person's agenda. Refusing an unknown address is only tested too.
+- **The titles, addresses and numbers in "clashes with"** are only tested. That the number agrees with
+  how many are shown, up to three, is also checked on every call.
+- **Which series a text chooses** is only tested, and so is when the commands say that none matches.
+- **All that `explain` says** is only tested, including that it agrees with `list`.
+- **The agenda's order, and all printing,** are only tested.
+
+`stet test --scripts` runs the tests. Most of these jobs are compared with plain models that share no
+code with the program, on drawn rules with every BY part and drawn calendars in seven zones. Each
+agenda has to be the model's, word for word, and each reason that `explain` gives has to be one that
+the model finds true. A script compares agendas with ones from Python's dateutil, and skips itself if
+that's missing. Other tests try damaged files, calendars with over 100,000 events, and 30,000 meetings
+with guests at one hour.
 
 ## Limits
 
@@ -142,78 +232,18 @@ These can give you an answer that you don't expect. There's no warning unless on
   then canceled only by its new time.
 
 **Speed**
-- Three kinds of file can take minutes: a busy event that runs to 9999 among canceled or free daily
-  series, joined invitations whose VTIMEZONEs differ at all, and joined exports that call one zone by
-  two names. The first two can take gigabytes too.
+- Three kinds of file are slow: a busy event that runs to 9999 among canceled or free daily series,
+  joined invitations whose VTIMEZONEs differ at all, and joined exports that call one zone by two
+  names. Each can take over a minute, and the first two can take gigabytes of memory.
 - `--event` doesn't make a long period quicker, since every series is still expanded.
 
-## What's proved
+## Finding your way in the code
 
-The proofs begin once the file has been read into series, and end before anything is printed. They
-don't rule out a crash or a hang, except that splitting a file into its lines and entries is proved
-never to crash. They assume that each zone is less than a day off UTC, which is tested for the
-built-in ones, and that no two series are known by the same line of the file.
+Each module in src/ begins by saying what it's for. These are the ones to start from.
 
-They also take the period as two instants. Working those out from the dates that you ask for is only
-tested, so a mistake there could lose the first or last day's events from any agenda below.
+- calendar.stet reads a file into series, and series.stet works out each one's occurrences.
+- listing.stet makes an agenda's rows, and has the claims about the agenda as a whole.
+- agenda.stet and explain.stet word the two commands' answers, and main.stet prints them.
 
-- **Rules.** A rule is expanded to every start that it gives, once each and in order, and to no
-  other. Which dates it gives is proved for just two kinds of rule:
-  - A daily, weekly, monthly or yearly rule with no BY parts gives just the dates that are a whole
-    number of intervals after its first, so the 31st skips shorter months.
-  - "The last Friday of every month", or any other weekday, accepts exactly those dates.
-  - For any other, even "every Monday and Wednesday", which dates fit is only tested. It's proved
-    that BYSETPOS picks rightly among them, but not where its weeks, months and years begin.
-- **Ends.** COUNT cuts off just the starts that come after that many, counting the first, and UNTIL
-  those that come after it. Neither looks at exceptions, so an excluded date still uses up the count.
-- **Periods.** A series' planned times for a period are distinct, in order and in the period. Each
-  is its first start, an RDATE or a start of one of its rules, and none of those is missed. If two
-  have the same start, one stands for both. That it's the RDATE is only tested.
-- **Exceptions.** No occurrence of a series is listed twice.
-  - A moved one appears at its new time, if that's in the period, wherever its original date lies.
-    Otherwise it doesn't appear.
-  - Nothing canceled appears. An excluded occurrence doesn't either, unless it was also edited, and
-    no other is added to make up for it.
-  - Every other planned occurrence appears.
-  - An edit is marked "may be outdated" just when its series' main entry is there, and either
-    excludes the start that it replaces, or doesn't plan it. Nothing else is marked.
-  - Which occurrence an edit or an exclusion names is only tested. A mistake there would leave a
-    meeting at its old time too, or mark an edit wrongly.
-- **The agenda** has each series' occurrences that are in the period, even those that began earlier,
-  once each, and nothing else. Their order is only tested.
-- **Local times.** An occurrence starts when its zone's clocks first show its local time (in the
-  years 1 to 9998). What becomes of a time that the clocks skip is only tested. So are the time that's
-  printed, and that the machine's zone gives the same answer as `--zone` with its name.
-- **Who attends.** Somebody who is named attends, unless they have an ATTENDEE line and all of those
-  decline. Nobody else does, if anybody is named. It's only tested whom a line names and whether it
-  declines, which entries' lines count for an occurrence, and that an event that names nobody is
-  everyone's. A mistake there would hide a clash, or a meeting from a person's agenda.
-- **Clashes.** Two busy events on the agenda that share some time and an attendee are both marked.
-  With `--person`, the attendee has to be that person.
-  - A marked event really clashes with something, and with each that is picked to be named.
-  - A busy event is only left unmarked once its whole length has been searched, even outside the
-    period.
-  - That the number of clashes agrees with how many are named, up to three, is checked on every
-    call. Beyond that, the number is only tested.
-- **A person's agenda** has each occurrence in the period that they attend, once, and no other. The
-  full agenda has each occurrence whoever attends. That `explain --person` agrees is only tested.
-- **Chosen events.** `list --event` has just the chosen series' part of the same `list` without it:
-  each occurrence once, in the same order and with the same clashes. Which series a text chooses,
-  that `explain` chooses the same, and when they say that nothing matches, are only tested.
-
-## What's only tested
-
-Besides what's named above: reading the file and its time zones, choosing among versions of an
-event, passing over replies, which malformed lines are ignored, reporting what's left out, the end
-of an event that lasts some days, the titles, addresses and numbers in "clashes with", the
-explanations, refusing an unknown address, and all printing.
-
-- Plain models, which share no code with the program, draw rules with every BY part, and calendars
-  of several series in seven zones. Those have all-day and long events, RDATEs, every kind of
-  exception, older and tied versions, guests, replies and unreadable entries. Each agenda, whether
-  it's the full one, a person's or some chosen events', has to be the model's, word for word. So
-  do the headings of an explanation's readable events, and each reason has to be one that the model
-  finds true.
-- A script compares agendas with ones from Python's dateutil, and skips itself if that's missing.
-- Other tests try damaged files, calendars with over 100,000 events, and 30,000 meetings with guests
-  at one hour.
+A module's tests are beside it. Those in src/commands/ run the whole program, the plain_*.tests files
+are the models, and the scripts in test/ try the built program.
