@@ -290,6 +290,7 @@ fn Unended.add_overlaps(
       }
     }
   } by {
+    // One that has been looked at is still kept, since it hasn't ended.
     prove if index < @next { @first.has(members[index]) }
 
     // One that hasn't been looked at yet starts no earlier than those that are kept.
